@@ -1,0 +1,35 @@
+// The requests that a client can send, and the ways in which one can be refused.
+
+pub const max_line_size = 64 << 10
+const max_id_size = 128
+
+// The name of a document or a parcel, which is one word of printable ASCII.
+pub type Id = Text where 1 <= it.size <= max_id_size and it.bytes.all(byte => byte is '!'..='~')
+
+pub type Request = publish(document: Id, description: Text)
+
+// A client is sent the case's name, after ERR.
+pub type Refusal = unknown_command | bad_id | conflict
+
+pub fn parse(line: Str) -> Request {
+  (verb, arguments) = first_word(line)
+  (id, description) = first_word(arguments)
+  match verb.upper_ascii() {
+    "PUBLISH" => :publish(parse_id(id), description)
+    else => fail Refusal.unknown_command
+  }
+}
+
+// Returns the first word and the rest, either of which may be empty.
+fn first_word(text: Str) -> (Str, Str) {
+  (word, rest) = text.trim().cut(' ')
+  (word, (rest else "").trim())
+}
+
+fn parse_id(word: Str) -> Id { Id.of(word) else fail Refusal.bad_id }
+
+expect parse(" publish  2027-1  N1/2 SEC 1 ") == :publish("2027-1", "N1/2 SEC 1")
+expect parse("PUBLISH") fails :bad_id
+expect parse("PUBLISH a\rb N1/2") fails :bad_id
+expect parse("PUBLISH {"x".repeat(129)} N1/2") fails :bad_id
+expect parse("") fails :unknown_command
