@@ -11,19 +11,20 @@ import server/listener
 import server/saved_state
 import ./state { database }
 import ./talk
+import ./users { Directory }
 
 data Options is cli.Cli {
   listen: net.Address,  // where clerks and reviewers connect
   data: cli.File?,      // the folder for the broker's data (data by default)
 }
 
-fn serve(address: net.Address) {
+fn serve(address: net.Address, directory: Directory) {
   has_listened = listener.serve(
     address.host,
     address.port,
     talk.options,
     port => Console.line("listening on {address.line_with_port(port)}"),
-    connection => talk.handle_connection(edit connection),
+    connection => talk.handle_connection(edit connection, directory),
     talk.send_goodbye,
   )
   if not has_listened { tasks.quit(1) }
@@ -34,8 +35,9 @@ fn serve(address: net.Address) {
 fn main() {
   system.private_file_modes()  // so that this machine's other users can't read what it saves
   options = cli.read<Options>("land-watch")
+  directory = Directory.from_environment()
   data: Path = options.data?.path() else "data"
   with saved_state.Store = database.open_in(data) {
-    database.upkeep().run(() => serve(options.listen))
+    database.upkeep().run(() => serve(options.listen, directory))
   }
 }

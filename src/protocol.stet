@@ -9,7 +9,7 @@ pub type Id = Text where 1 <= it.size <= max_id_size and it.bytes.all(byte => by
 pub type Request = publish(document: Id, description: Text)
 
 // A client is sent the case's name, after ERR.
-pub type Refusal = unknown_command | bad_id | conflict
+pub type Refusal = unknown_command | forbidden | bad_id | conflict
 
 pub fn parse(line: Str) -> Request {
   (verb, arguments) = first_word(line)

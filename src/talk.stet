@@ -5,6 +5,9 @@ import server/listener
 import server/rules
 import ./protocol { max_line_size, Refusal, Request }
 import ./state { database }
+import ./users { Directory, User }
+
+const max_greeting_size = 1_024
 
 pub const options: listener.Options = listener.Options {
   request_read_timeout: 30s,
@@ -13,11 +16,17 @@ pub const options: listener.Options = listener.Options {
   memory_per_connection: 4 * max_line_size,
 }
 
-pub fn handle_connection(edit connection: listener.Connection) {
+pub fn handle_connection(edit connection: listener.Connection, directory: Directory) {
+  connection.mark_idle()  // A shutdown doesn't wait for a connection that is between requests.
+  greeting = connection.read_line(max_greeting_size).utf8_lossy()
+  user = directory.sign_in(connection.socket, greeting) else return connection.send("ERR denied\n")
+  connection.send("OK {user.name}\n")
+
+  connection.idle_timeout = forever  // A client may only listen. TCP keepalive drops a dead one.
   loop {
-    connection.mark_idle()  // A shutdown doesn't wait for a connection that is between requests.
+    connection.mark_idle()
     line = connection.read_line(max_line_size).utf8_lossy()
-    reply = run(protocol.parse(line)) catch e {
+    reply = run(user, protocol.parse(line)) catch e {
       match e {
         // The client may be speaking another protocol, so its later lines mustn't run as commands.
         Refusal(:unknown_command) => return connection.send("ERR unknown_command\n")
@@ -33,7 +42,9 @@ pub fn handle_connection(edit connection: listener.Connection) {
   }
 }
 
-fn run(request: Request) -> Text {
+fn run(user: User, request: Request) -> Text {
+  if not user.may_send(request) { fail Refusal.forbidden }
+
   match request {
     :publish(id, description) => {
       database.change(rules.no_caller(), (state, _) => state.publish(id, description))
