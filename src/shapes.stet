@@ -1,0 +1,103 @@
+// Exact geometry inside one idealized square section. A shape is a tree of quarters, so it has no
+// coordinates to round, and no edges for two neighbors to share.
+import ./parts { Column, Part, Row }
+
+// Four quarters that are all empty or all whole are always merged, so the same ground has the same
+// Shape however it was put together.
+pub type Shape = empty | whole | split(ne: Shape, nw: Shape, sw: Shape, se: Shape)
+
+fn merged(take ne: Shape, take nw: Shape, take sw: Shape, take se: Shape) -> Shape {
+  if ne is :empty and nw is :empty and sw is :empty and se is :empty { return :empty }
+  if ne is :whole and nw is :whole and sw is :whole and se is :whole { return :whole }
+  :split(ne, nw, sw, se)
+}
+
+pub fn Shape.of_part(part: Part) -> Shape { of_halves(part.rows, part.columns) }
+
+fn of_halves(rows: [Row], columns: [Column]) -> Shape {
+  if rows.is_empty() and columns.is_empty() { return :whole }
+
+  // Every quarter that the first halves reach is divided by the later ones in the same way.
+  inner = of_halves(after_first(rows), after_first(columns))
+  merged(
+    if reaches(rows, columns, :north, :east) { inner } else { :empty },
+    if reaches(rows, columns, :north, :west) { inner } else { :empty },
+    if reaches(rows, columns, :south, :west) { inner } else { :empty },
+    if reaches(rows, columns, :south, :east) { inner } else { :empty },
+  )
+}
+
+// Returns whether the part with these halves has any ground in the given quarter.
+fn reaches(rows: [Row], columns: [Column], row: Row, column: Column) -> Bool {
+  (rows.is_empty() or rows[0] == row) and (columns.is_empty() or columns[0] == column)
+}
+
+fn after_first<T>(items: [T]) -> [T] {
+  if items.is_empty() { items } else { items[1..] }
+}
+
+// ## Combining shapes
+
+pub fn Shape.intersection(self, other: Shape) -> Shape {
+  :split(ne, nw, sw, se) = self else return if self is :whole { other } else { :empty }
+  match other {
+    :empty => :empty
+    :whole => self
+    :split(other_ne, other_nw, other_sw, other_se) => merged(
+      ne.intersection(other_ne),
+      nw.intersection(other_nw),
+      sw.intersection(other_sw),
+      se.intersection(other_se),
+    )
+  }
+}
+
+// This and `without` take the shape, so that a long list of small changes doesn't keep copying it.
+pub fn Shape.union(take self, other: Shape) -> Shape {
+  :split(other_ne, other_nw, other_sw, other_se) = other
+    else return if other is :whole { :whole } else { self }
+  match take self {
+    :empty => other
+    :whole => :whole
+    :split(ne, nw, sw, se) =>
+      merged(ne.union(other_ne), nw.union(other_nw), sw.union(other_sw), se.union(other_se))
+  }
+}
+
+pub fn Shape.without(take self, other: Shape) -> Shape {
+  :split(other_ne, other_nw, other_sw, other_se) = other
+    else return if other is :whole { :empty } else { self }
+  (ne, nw, sw, se) = match take self {
+    :empty => return :empty
+    :whole => (Shape.whole, Shape.whole, Shape.whole, Shape.whole)
+    :split(ne, nw, sw, se) => (ne, nw, sw, se)
+  }
+
+  merged(ne.without(other_ne), nw.without(other_nw), sw.without(other_sw), se.without(other_se))
+}
+
+// ## Measuring
+
+// The area of a section, counted in the smallest squares that a description can name.
+pub const section_area = 1 << (2 * parts.max_halvings)
+
+// Returns the area that's covered, if the whole square's is `square_area`.
+pub fn Shape.area(self, square_area: Int = section_area) -> Int {
+  require square_area > 0
+
+  match self {
+    :empty => 0
+    :whole => square_area
+    :split(ne, nw, sw, se) => {
+      quarter = square_area / 4
+      ne.area(quarter) + nw.area(quarter) + sw.area(quarter) + se.area(quarter)
+    }
+  }
+}
+
+// Returns how many squares the section is cut into, covered or not. Time and memory grow with this,
+// so quotas count it.
+pub fn Shape.squares(self) -> Size {
+  :split(ne, nw, sw, se) = self else return 1
+  ne.squares() + nw.squares() + sw.squares() + se.squares()
+}
