@@ -1,0 +1,163 @@
+// The second stage of reading a description, which groups its words into fractions, sections,
+// townships and the words that connect them. No word is passed over for being unknown.
+import ./land { SectionNumber, Township }
+import ./parts { Part }
+import ./problems { Problem }
+import ./words { Words }
+
+pub type Token =
+  | fraction(Part)
+  | sections(List<SectionNumber>)
+  | township(Township)
+  | all
+  | the
+  | of
+  | conjunction
+  | except
+  | thereof
+  | comma
+  | semicolon
+  | colon
+  | open
+  | close
+
+pub fn tokenize(description: Str) -> List<Token> {
+  var input = Words(description), found = List<Token>()
+  while not input.is_empty() { found.push(read_token(edit input)) }
+  found
+}
+
+fn read_token(edit input: Words) -> Token {
+  if read_fraction(edit input) is some(part) { return :fraction(part) }
+  if input.eat("ALL IN") { return :of }
+  if input.eat_any(["LESS AND EXCEPT", "SAVE AND EXCEPT", "LESS", "EXCEPT"]) {
+    _ = input.eat("THEREFROM")
+    return :except
+  }
+
+  match input.next() else panic("the caller saw another word") {
+    "SEC" => :sections(read_section_numbers(edit input) else fail Problem.bad_section)
+    "T" => :township(read_township(edit input) else fail Problem.bad_township)
+    "ALL" => :all
+    "THE" => :the
+    "OF" | "IN" => :of
+    "AND" => :conjunction
+    "THEREOF" => :thereof
+    "," => :comma
+    ";" => :semicolon
+    ":" => :colon
+    "(" => :open
+    ")" => :close
+    else => fail Problem.unknown_word
+  }
+}
+
+// Returns none if the next word isn't a direction.
+fn read_fraction(edit input: Words) -> Part? {
+  var part = Part {}
+  if input.eat("N") { part.rows.push(:north) } else if input.eat("S") { part.rows.push(:south) }
+  if input.eat("E") { part.columns.push(:east) } else if input.eat("W") { part.columns.push(:west) }
+
+  has_size = match part.rows.size + part.columns.size {
+    0 => return none
+    1 => input.eat_any(["1 / 2", "/ 2", "2", "HALF", "ONE HALF"])
+    else => input.eat_any(["1 / 4", "/ 4", "4", "QUARTER", "ONE QUARTER", "ONE FOURTH"])
+  }
+
+  if not has_size { fail Problem.bad_fraction }
+
+  part
+}
+
+// Reads a list such as "1, 2, and 12".
+fn read_section_numbers(edit input: Words) -> List<SectionNumber>? {
+  var numbers = List<SectionNumber>()
+  loop {
+    _ = numbers.push_unique(try SectionNumber.of(try input.eat_number()))
+
+    var separator_size = 0
+    if input.has_at(separator_size, ",") { separator_size += 1 }
+    if input.has_at(separator_size, "AND") { separator_size += 1 }
+    if input.number_at(separator_size) is none { return numbers }
+
+    // "1-3" mustn't be taken for sections 1 and 3.
+    if separator_size == 0 { return none }
+    input.skip(separator_size)
+  }
+}
+
+// Reads what follows the T of "T3N, R4W, 6th P.M.".
+fn read_township(edit input: Words) -> Township? {
+  tier = try read_offset(edit input, "N", "S")
+  _ = input.eat(",")
+  if not input.eat("R") { return none }
+  range = try read_offset(edit input, "E", "W")
+  skip_meridian(edit input)
+  Township { tier, range }
+}
+
+fn read_offset(edit input: Words, positive: Str, negative: Str) -> Int? {
+  number = try input.eat_number()
+  if number <= 0 { return none }
+  if input.eat(positive) { number } else if input.eat(negative) { -number } else { none }
+}
+
+// Only known names are accepted, so that no other words can hide in front of "Meridian".
+const meridians: List<Text> = [
+  "1 ST",
+  "2 ND",
+  "3 RD",
+  "4 TH",
+  "5 TH",
+  "6 TH",
+  "FIRST",
+  "SECOND",
+  "THIRD",
+  "FOURTH",
+  "FIFTH",
+  "SIXTH",
+  "BLACK HILLS",
+  "BOISE",
+  "CHICKASAW",
+  "CHOCTAW",
+  "CIMARRON",
+  "COPPER RIVER",
+  "FAIRBANKS",
+  "GILA AND SALT RIVER",
+  "HUMBOLDT",
+  "HUNTSVILLE",
+  "INDIAN",
+  "KATEEL RIVER",
+  "LOUISIANA",
+  "MICHIGAN",
+  "MONTANA",
+  "MOUNT DIABLO",
+  "MT DIABLO",
+  "NAVAJO",
+  "NEW MEXICO",
+  "SALT LAKE",
+  "SAN BERNARDINO",
+  "SEWARD",
+  "ST HELENA",
+  "ST STEPHENS",
+  "TALLAHASSEE",
+  "UINTAH",
+  "UMIAT",
+  "UTE",
+  "WASHINGTON",
+  "WILLAMETTE",
+  "WIND RIVER",
+]
+
+fn skip_meridian(edit input: Words) {
+  var start = 0
+  for word in [",", "OF", "THE"] {
+    if input.has_at(start, word) { start += 1 }
+  }
+
+  name = meridians.first_where(each => input.has_at(start, each)) else return
+  end = start + name.words().count()
+  titles = ["P M", "PRINCIPAL MERIDIAN", "BASE AND MERIDIAN", "MERIDIAN"]
+  title = titles.first_where(each => input.has_at(end, each)) else return
+  input.skip(end + title.words().count())
+}

@@ -1,0 +1,112 @@
+// The first stage of reading a description, which splits it into words, numbers and punctuation,
+// and gives each one spelling.
+import ./problems { Problem }
+
+const letters = ascii_set_where(byte => byte is 'A'..='Z')
+const digits = ascii_set_where(byte => byte is '0'..='9')
+const punctuation = ascii_set(",;:()/&")
+
+// A period after any other word ends a sentence.
+const abbreviations: List<Text> =
+  "N S E W NE NW SE SW QTR SEC SECS T TWP R RNG RGE P M PM MT ST".words().map(word => copy word)
+
+fn usual_spelling(word: Str) -> Str {
+  match word {
+    "NORTH" => "N"
+    "SOUTH" => "S"
+    "EAST" => "E"
+    "WEST" => "W"
+    "NE" | "NORTHEAST" => "N E"
+    "NW" | "NORTHWEST" => "N W"
+    "SE" | "SOUTHEAST" => "S E"
+    "SW" | "SOUTHWEST" => "S W"
+    "QTR" => "QUARTER"
+    "SECTION" | "SECTIONS" | "SECS" => "SEC"
+    "TOWNSHIP" | "TWP" => "T"
+    "RANGE" | "RNG" | "RGE" => "R"
+    "EXCEPTING" | "EXCLUDING" => "EXCEPT"
+    "PM" => "P M"
+    "&" => "AND"
+    else => word
+  }
+}
+
+// The words that haven't been read yet.
+pub type Words { rest: Deque<Text> }
+
+pub fn Words.new(description: Str) -> Words {
+  text =
+    description.upper_ascii().replace("½", " 1/2 ").replace("¼", " 1/4 ").replace("\u{a0}", " ")
+
+  var found = Deque<Text>(), previous = "", at = 0
+  while at < text.size {
+    end = max(text.skip(at, letters), max(text.skip(at, digits), at + 1))
+    word = text.slice(at, end) else fail Problem.unknown_word
+
+    if is_alphanumeric(text[at]) or punctuation.has(text[at]) {
+      for spelled in usual_spelling(word).words() { found.push_back(spelled) }
+    } else if word == "." {
+      if not abbreviations.has(previous) { found.push_back(";") }
+    } else if not word.is_blank() and not is_hyphen(text, at) {
+      fail Problem.unknown_word
+    }
+
+    previous = word
+    at = end
+  }
+
+  Words { rest: found }
+}
+
+fn is_alphanumeric(byte: u8) -> Bool { letters.has(byte) or digits.has(byte) }
+
+// A hyphen joins words, as in "one-half". A dash that stands apart might mean "except".
+fn is_hyphen(text: Str, at: Int) -> Bool {
+  0 < at < text.size - 1
+    and text[at] == '-'
+    and is_alphanumeric(text[at - 1])
+    and is_alphanumeric(text[at + 1])
+}
+
+pub fn Words.is_empty(self) -> Bool { @rest.is_empty() }
+
+pub fn Words.next(edit self) -> Text? { @rest.pop_front() }
+
+// Returns whether a phrase comes next, once `offset` words have been passed over.
+pub fn Words.has_at(self, offset: Int, phrase: Str) -> Bool {
+  var at = offset
+  for word in phrase.words() {
+    if at >= @rest.size or @rest[at] != word { return false }
+    at += 1
+  }
+
+  true
+}
+
+pub fn Words.number_at(self, offset: Int) -> Int? { (try @rest.get(offset)).to_int() }
+
+pub fn Words.skip(edit self, count: Int) {
+  for _ in 0..count { _ = @next() }
+}
+
+// Reads a phrase if it comes next, and returns whether it did.
+pub fn Words.eat(edit self, phrase: Str) -> Bool {
+  if not @has_at(0, phrase) { return false }
+  @skip(phrase.words().count())
+  true
+}
+
+// Reads the first of these phrases that comes next.
+pub fn Words.eat_any(edit self, phrases: [Str]) -> Bool {
+  for phrase in phrases {
+    if @eat(phrase) { return true }
+  }
+
+  false
+}
+
+pub fn Words.eat_number(edit self) -> Int? {
+  number = try @number_at(0)
+  @skip(1)
+  number
+}
