@@ -1,2 +1,8 @@
 // Why a description can't be read. Clients are sent the case's name, which README.md explains.
-pub type Problem = unknown_word | bad_fraction | bad_section | bad_township
+pub type Problem =
+  | unknown_word
+  | bad_fraction
+  | bad_section
+  | bad_township
+  | bad_grammar
+  | no_township

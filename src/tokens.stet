@@ -1,6 +1,6 @@
 // The second stage of reading a description, which groups its words into fractions, sections,
 // townships and the words that connect them. No word is passed over for being unknown.
-import ./land { SectionNumber, Township }
+import ./land { Section, SectionNumber, Township }
 import ./parts { Part }
 import ./problems { Problem }
 import ./words { Words }
@@ -9,6 +9,7 @@ pub type Token =
   | fraction(Part)
   | sections(List<SectionNumber>)
   | township(Township)
+  | place(List<Section>)  // The next stage makes this out of the two above.
   | all
   | the
   | of
@@ -103,51 +104,14 @@ fn read_offset(edit input: Words, positive: Str, negative: Str) -> Int? {
 }
 
 // Only known names are accepted, so that no other words can hide in front of "Meridian".
-const meridians: List<Text> = [
-  "1 ST",
-  "2 ND",
-  "3 RD",
-  "4 TH",
-  "5 TH",
-  "6 TH",
-  "FIRST",
-  "SECOND",
-  "THIRD",
-  "FOURTH",
-  "FIFTH",
-  "SIXTH",
-  "BLACK HILLS",
-  "BOISE",
-  "CHICKASAW",
-  "CHOCTAW",
-  "CIMARRON",
-  "COPPER RIVER",
-  "FAIRBANKS",
-  "GILA AND SALT RIVER",
-  "HUMBOLDT",
-  "HUNTSVILLE",
-  "INDIAN",
-  "KATEEL RIVER",
-  "LOUISIANA",
-  "MICHIGAN",
-  "MONTANA",
-  "MOUNT DIABLO",
-  "MT DIABLO",
-  "NAVAJO",
-  "NEW MEXICO",
-  "SALT LAKE",
-  "SAN BERNARDINO",
-  "SEWARD",
-  "ST HELENA",
-  "ST STEPHENS",
-  "TALLAHASSEE",
-  "UINTAH",
-  "UMIAT",
-  "UTE",
-  "WASHINGTON",
-  "WILLAMETTE",
-  "WIND RIVER",
-]
+const meridians: List<Text> = """
+  1 ST, 2 ND, 3 RD, 4 TH, 5 TH, 6 TH, FIRST, SECOND, THIRD, FOURTH, FIFTH, SIXTH, BLACK HILLS,
+  BOISE, CHICKASAW, CHOCTAW, CIMARRON, COPPER RIVER, FAIRBANKS, GILA AND SALT RIVER, HUMBOLDT,
+  HUNTSVILLE, INDIAN, KATEEL RIVER, LOUISIANA, MICHIGAN, MONTANA, MOUNT DIABLO, MT DIABLO, NAVAJO,
+  NEW MEXICO, SALT LAKE, SAN BERNARDINO, SEWARD, ST HELENA, ST STEPHENS, TALLAHASSEE, UINTAH,
+  UMIAT, UTE, WASHINGTON, WILLAMETTE, WIND RIVER
+  """.split(',')
+  .map(name => copy name.trim())
 
 fn skip_meridian(edit input: Words) {
   var start = 0
