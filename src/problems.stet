@@ -6,3 +6,7 @@ pub type Problem =
   | bad_township
   | bad_grammar
   | no_township
+  | no_section
+  | ambiguous
+  | too_fine
+  | too_complex

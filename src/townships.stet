@@ -19,16 +19,23 @@ fn located(token: Token, township: Township) -> Token {
 
 // In "T3N R4W, Sec 1; Sec 2; T4N R4W, Sec 36", each township holds until the next one.
 fn under_headings(input: [Token], first: Township) -> List<Token> {
-  var output = List<Token>(), current = first
+  var output = List<Token>(), current = first, has_section = false
   for at in 1..input.size {
     match (input[at - 1], input[at]) {
-      (:semicolon, :township(next)) => current = next
+      (:semicolon, :township(next)) if has_section => {
+        current = next
+        has_section = false
+      }
       (_, :township(_)) => fail Problem.bad_grammar
       (:township(_), :comma | :colon) => {}
-      (_, token) => output.push(located(token, current))
+      (_, token) => {
+        output.push(located(token, current))
+        if token is :sections(_) { has_section = true }
+      }
     }
   }
 
+  if not has_section { fail Problem.bad_grammar }
   output
 }
 

@@ -32,6 +32,7 @@ test "a township that's out of place is refused" {
     "Sec 1 T3N R4W and T4N R4W",
     "Sec 1 T3N R4W; T4N R4W Sec 2",
     "T3N R4W Sec 1; Sec 2 T4N R4W",
+    "T3N R4W Sec 1; Township 4 North, Range 4 West.",
     "N1/2 T3N R4W SE1/4 Sec 1",
     "Sec 1 except N1/2 T3N R4W SE1/4",
   )

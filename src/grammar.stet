@@ -1,0 +1,145 @@
+// The fourth stage of reading a description, which builds a tree from its tokens. Wording that
+// could fairly mean two things is refused, since a wrong guess could hide a claim from a reviewer.
+//
+//     description = tract { ";" ["and"] tract }
+//     tract       = [place ":"] list
+//     list        = term [["of"] place] { ("and" | ",") term [["of"] place] }
+//     term        = "all" | ["all of"] (place | chain | "(" list ")" ["of" chain])
+//     chain       = ["the"] fraction { ["of" ["the"]] fraction }
+import ./land { Section }
+import ./parts { Part }
+import ./problems { Problem }
+import ./tokens { Token }
+
+pub type Tree =
+  | part(Part)
+  | several(List<Tree>)
+  | inside(Tree, outer: Part)
+  | placed(Tree, sections: List<Section>)
+
+// Returns each list of sections that the tree names.
+fn Tree.places(self) -> List<List<Section>> {
+  match self {
+    :part(_) => []
+    :several(trees) => trees.flat_map(tree => tree.places())
+    :inside(tree, _) => tree.places()
+    :placed(_, sections) => [sections]
+  }
+}
+
+fn Tree.names_place(self) -> Bool { not @places().is_empty() }
+
+pub fn parse(input: [Token]) -> Tree {
+  var parser = Parser { rest: input }, tracts = List<Tree>()
+  loop {
+    tracts.push(parser.tract() catch TooDeep {} { fail Problem.too_complex })
+    if parser.rest is [] | [:semicolon] { return :several(tracts) }
+    if not parser.eat(:semicolon) { fail Problem.bad_grammar }
+    _ = parser.eat(:conjunction)
+  }
+}
+
+type Parser { rest: [Token] }
+
+fn Parser.skip(edit self, count: Int) { @rest = @rest[count..] }
+
+fn Parser.eat(edit self, token: Token) -> Bool {
+  if @rest.is_empty() or @rest[0] != token { return false }
+  @skip(1)
+  true
+}
+
+fn Parser.tract(edit self) -> Tree {
+  [:place(sections), :colon, ..] = @rest else return @list()
+  @skip(2)
+  tree = @list()
+  if tree.names_place() { fail Problem.ambiguous }
+  :placed(tree, sections)
+}
+
+fn Parser.list(edit self) -> Tree {
+  max_depth 32
+
+  // The latest terms wait for a place, since "N1/2 and SW1/4 of Sec 12" puts both in section 12.
+  var done = List<Tree>(), waiting = List<Tree>()
+  var has_open_comma = false, could_share_outer_part = false
+  loop {
+    // "NE1/4 and NW1/4 of the SE1/4" may or may not put the first term in the SE1/4 too.
+    has_outer_part = @is_at_chain_with_of()
+    if could_share_outer_part and has_outer_part and @rest is not [:the, ..] {
+      fail Problem.ambiguous
+    }
+
+    term = @term()
+    if term.names_place() {
+      done.append(replace(edit waiting, []))
+      done.push(term)
+    } else {
+      waiting.push(term)
+    }
+
+    place = if waiting.is_empty() { none } else { @place() }
+    if place is some(sections) {
+      done.push(:placed(as_one(replace(edit waiting, [])), sections))
+    }
+
+    could_share_outer_part = not waiting.is_empty() and not has_outer_part
+
+    // Deeds use "NE1/4, SW1/4" for both "and" and "of", so such a list has to end with an "and".
+    has_comma = @eat(:comma)
+    has_conjunction = @eat(:conjunction)
+    is_last = not has_comma and not has_conjunction
+    if has_open_comma and (is_last or place is not none) { fail Problem.ambiguous }
+    if is_last { return as_one(done + waiting) }
+    has_open_comma = not has_conjunction and place is none
+  }
+}
+
+fn as_one(take trees: List<Tree>) -> Tree {
+  if trees is [only] { only } else { :several(trees) }
+}
+
+fn Parser.term(edit self) -> Tree {
+  if @rest is [:place(_), ..] or @eat(:all) {
+    if @place() is some(sections) { return :placed(:part(Part {}), sections) }
+    if not @eat(:of) { return :part(Part {}) }
+  }
+
+  if not @eat(:open) { return :part(@chain()) }
+  group = @list()
+  if not @eat(:close) { fail Problem.bad_grammar }
+  if group.names_place() or not is_at_outer_part(@rest) { return group }
+
+  @skip(1)
+  :inside(group, @chain())
+}
+
+// Reads a place if one comes next, along with the ", of" that may lead up to it.
+fn Parser.place(edit self) -> List<Section>? {
+  var ahead = Parser { rest: @rest }
+  _ = ahead.eat(:comma)
+  _ = ahead.eat(:of)
+  [:place(sections), ..] = ahead.rest else return none
+  @rest = ahead.rest[1..]
+  sections
+}
+
+fn Parser.chain(edit self) -> Part {
+  var part = Part {}
+  loop {
+    _ = @eat(:the)
+    [:fraction(outer), ..] = @rest else fail Problem.bad_grammar
+    part = part.within(outer)
+    if part.is_too_fine() { fail Problem.too_fine }
+
+    @skip(1)
+    if is_at_outer_part(@rest) { @skip(1) } else if @rest is not [:fraction(_), ..] { return part }
+  }
+}
+
+fn is_at_outer_part(rest: [Token]) -> Bool { rest is [:of, :the | :fraction(_), ..] }
+
+fn Parser.is_at_chain_with_of(self) -> Bool {
+  end = @rest.find_where(token => token is not :the | :fraction(_)) else return false
+  is_at_outer_part(@rest[end..])
+}

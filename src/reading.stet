@@ -1,0 +1,47 @@
+// Turns a description into the land that it describes.
+import ./grammar { Tree }
+import ./land { Land, Section }
+import ./parts { Part }
+import ./problems { Problem }
+import ./shapes { Shape }
+import ./tokens
+import ./townships
+
+// This bounds the work that one description can cause. It's enough for 2,800 quarter-quarters.
+const max_squares = 20_000
+
+pub fn read_description(description: Str) -> Land {
+  tree = grammar.parse(townships.locate_sections(tokens.tokenize(description)))
+  var squares_left = max_squares
+  evaluate(tree, Part {}, [], edit squares_left)
+}
+
+// The tree's fractions are taken of the part `outer`, in each of `sections`.
+fn evaluate(tree: Tree, outer: Part, sections: [Section], edit squares_left: Int) -> Land {
+  match tree {
+    :part(part) => land_of_part(part.within(outer), sections, edit squares_left)
+    :inside(inner, part) => evaluate(inner, part.within(outer), sections, edit squares_left)
+    :placed(inner, named) => evaluate(inner, outer, named, edit squares_left)
+    :several(trees) => {
+      var total = Land()
+      for each in trees {
+        total.add_all(evaluate(each, outer, sections, edit squares_left))
+      }
+
+      total
+    }
+  }
+}
+
+fn land_of_part(part: Part, sections: [Section], edit squares_left: Int) -> Land {
+  if sections.is_empty() { fail Problem.no_section }
+  if part.is_too_fine() { fail Problem.too_fine }
+
+  shape = Shape.of_part(part)
+  squares_left -= shape.squares() * sections.size
+  if squares_left < 0 { fail Problem.too_complex }
+
+  var total = Land()
+  for section in sections { total.add(section, shape) }
+  total
+}

@@ -1,0 +1,111 @@
+import ./land { Township }
+import ./parts { Column, Row }
+
+// Draws the sixteen quarter-quarters of section 12, T3N R4W, in rows from north to south.
+fn picture(description: Str) -> Text {
+  section = Section { township: Township { tier: 3, range: -4 }, number: 12 }
+  shape = read_description(description).shape_in(section)
+  (rows, columns) = ([Row.north, Row.south], [Column.west, Column.east])
+
+  var drawn = ""
+  for y in 0..4 {
+    for x in 0..4 {
+      cell = Shape.of_part(Part {
+        rows: [rows[y / 2], rows[y % 2]],
+        columns: [columns[x / 2], columns[x % 2]],
+      })
+
+      covered = cell.intersection(shape)
+      drawn.add(if covered == cell { "#" } else if covered is :empty { "." } else { "?" })
+    }
+
+    drawn.add(" ")
+  }
+
+  drawn.trim()
+}
+
+expect picture("N1/2 SE1/4 Sec 12 T3N R4W") == ".... .... ..## ...."
+expect picture("SE1/4 N1/2 Sec 12 T3N R4W") == ".... ..## .... ...."
+expect picture("W1/2 E1/2 Sec 12 T3N R4W") == "..#. ..#. ..#. ..#."
+expect picture("NE1/4 NE1/4 SW1/4 Sec 12 T3N R4W") == ".... .... .?.. ...."
+expect picture("the NE1/4 and the NW1/4 of the SE1/4 of Sec 12 T3N R4W") == "..## ..## ..#. ...."
+expect picture("(NE1/4 and SW1/4) of the SE1/4 of Sec 12 T3N R4W") == ".... .... ...# ..#."
+expect picture("N1/2 Sec 11 and Sec 12 T3N R4W") == "#### #### #### ####"
+expect picture("Sec 12 T3N R4E") == ".... .... .... ...."
+
+test "different wordings of one part are the same land" {
+  text = each(
+    "The north half of the southeast quarter of Section 12, Township 3 North, Range 4 West.",
+    "N½SE¼, Sec. 12, T. 3 N., R. 4 W., Willamette Meridian",
+    "n2se4 sec 12-t3n-r4w",
+    "E1/2 N1/2 S1/2 Sec 12 T3N R4W",
+    "all of the NE1/4 of the S1/2 in Sec 12 T3N R4W",
+    "NE1/4 of SE1/4 and NW1/4 of SE1/4, all in Sec 12 T3N R4W",
+    "NE1/4SE1/4, N1/2NW1/4SE1/4, and S1/2NW1/4SE1/4 Sec 12 T3N R4W",
+    "NE1/4 SE1/4 Sec 12; and N1/2 SE1/4 Sec 12; all in T3N R4W",
+    "((E1/2 and W1/2) of the N1/2) of the SE1/4 of Sec 12 T3N R4W",
+    "T3N R4W, Sec 12: N1/2 SE1/4",
+    "Sec 12, T3N R4W: N1/2 SE1/4",
+  )
+  expect read_description(text) == read_description("N1/2 SE1/4 Sec 12 T3N R4W")
+}
+
+test "different wordings of several sections are the same land" {
+  text = each(
+    "N1/2 of Sections 1 and 2, and all of Section 3, T3N R4W",
+    "N1/2 Sec 2, N1/2 Sec 1, Sec 3, T3N R4W",
+    "T3N R4W: Secs 1, 2: N1/2; Sec 3: all",
+    "N1/2 Secs 1, 2, 3. S1/2 Sec 3, T3N R4W",
+  )
+  expect read_description(text) == read_description("N1/2 Sec 1; N1/2 Sec 2; Sec 3 T3N R4W")
+}
+
+test "wording with two meanings is refused" {
+  text = each(
+    "NE1/4, SW1/4, Sec 12",
+    "NE1/4, SW1/4 Sec 12 and NW1/4 Sec 13",
+    "NE1/4, NW1/4 and SE1/4, NW1/4 Sec 12",
+    "the NE1/4 and NW1/4 of the SE1/4 of Sec 12",
+    "Sec 12, NE1/4",
+    "Sec 12: NE1/4 Sec 13",
+  )
+  expect read_description("{text} T3N R4W") fails :ambiguous
+}
+
+test "a part's section is never guessed" {
+  text = each(
+    "N1/2",
+    "N1/2 and all of Sec 13 T3N R4W",
+    "NE1/4 Sec 12 and SW1/4, T3N R4W",
+    "N1/2; S1/2 Sec 1 T3N R4W",
+  )
+  expect read_description(text) fails :no_section
+}
+
+test "a description that's cut off or jumbled is refused" {
+  text = each(
+    "",
+    "T3N R4W",
+    "Sec 12 T3N R4W and",
+    "(N1/2 Sec 12 T3N R4W",
+    "(N1/2 Sec 1) of Sec 2 T3N R4W",
+    "the NE1/4 the SW1/4 Sec 12 T3N R4W",
+    "T3N R4W Sec 1; T4N R4W",
+  )
+  expect read_description(text) fails :bad_grammar
+}
+
+test "a side can be halved eight times" {
+  expect "{read_description("{"NE1/4 ".repeat(8)} Sec 1 T3N R4W").area()}" == "1/65536"
+  expect read_description(
+    "{each("N1/2", "(N1/2) of")} {"NE1/4 ".repeat(8)} Sec 1 T3N R4W"
+  ) fails :too_fine
+}
+
+test "a description can't cause unlimited work" {
+  expect read_description("{"(".repeat(1_000)}Sec 1 T3N R4W") fails :too_complex
+  expect read_description(
+    "{"N2 N2 N2 N2 N2 N2 N2 N2 and ".repeat(27)} N2 Sec 1 T3N R4W"
+  ) fails :too_complex
+}
