@@ -2,9 +2,11 @@
 // could fairly mean two things is refused, since a wrong guess could hide a claim from a reviewer.
 //
 //     description = tract { ";" ["and"] tract }
-//     tract       = [place ":"] list
+//     tract       = [place ":"] list exceptions
+//     exceptions  = { "except" list }
 //     list        = term [["of"] place] { ("and" | ",") term [["of"] place] }
-//     term        = "all" | ["all of"] (place | chain | "(" list ")" ["of" chain])
+//     term        = ("all" | ["all of"] (place | chain ["thereof"] | group)) ["(" exceptions ")"]
+//     group       = "(" list exceptions ")" ["of" chain]
 //     chain       = ["the"] fraction { ["of" ["the"]] fraction }
 import ./land { Section }
 import ./parts { Part }
@@ -13,14 +15,17 @@ import ./tokens { Token }
 
 pub type Tree =
   | part(Part)
+  | thereof(Part)  // One that's left in the finished tree had no single part to refer to.
   | several(List<Tree>)
+  | except(Tree, exceptions: List<Tree>)
   | inside(Tree, outer: Part)
   | placed(Tree, sections: List<Section>)
 
 // Returns each list of sections that the tree names.
 fn Tree.places(self) -> List<List<Section>> {
   match self {
-    :part(_) => []
+    :part(_) | :thereof(_) => []
+    :except(base, exceptions) => base.places() + exceptions.flat_map(tree => tree.places())
     :several(trees) => trees.flat_map(tree => tree.places())
     :inside(tree, _) => tree.places()
     :placed(_, sections) => [sections]
@@ -28,6 +33,30 @@ fn Tree.places(self) -> List<List<Section>> {
 }
 
 fn Tree.names_place(self) -> Bool { not @places().is_empty() }
+
+pub fn Tree.only_place(self) -> List<Section>? {
+  places = @places()
+  first = try places.first()
+  if places.all(place => place == first) { first } else { none }
+}
+
+fn Tree.only_part(self) -> Part? {
+  match self {
+    :part(part) => part
+    :placed(tree, _) => tree.only_part()
+    else => none
+  }
+}
+
+// Replaces each "thereof" in an exception with the part that it's excepted from.
+fn Tree.referring_to(self, outer: Part) -> Tree {
+  match self {
+    :thereof(part) => :part(part.within(outer))
+    :several(trees) => :several(trees.map(tree => tree.referring_to(outer)))
+    :placed(tree, sections) => :placed(tree.referring_to(outer), sections)
+    else => self
+  }
+}
 
 pub fn parse(input: [Token]) -> Tree {
   var parser = Parser { rest: input }, tracts = List<Tree>()
@@ -50,11 +79,43 @@ fn Parser.eat(edit self, token: Token) -> Bool {
 }
 
 fn Parser.tract(edit self) -> Tree {
-  [:place(sections), :colon, ..] = @rest else return @list()
+  [:place(sections), :colon, ..] = @rest else return @list_with_exceptions()
   @skip(2)
-  tree = @list()
+  tree = @list_with_exceptions()
   if tree.names_place() { fail Problem.ambiguous }
   :placed(tree, sections)
+}
+
+fn Parser.list_with_exceptions(edit self) -> Tree {
+  base = @list()
+  @exceptions(base)
+}
+
+fn Parser.exceptions(edit self, take base: Tree) -> Tree {
+  var exceptions = List<Tree>()
+  while @eat(:except) {
+    exception = @list()
+    exceptions.push(
+      if base.only_part() is some(part) { exception.referring_to(part) } else { exception }
+    )
+  }
+
+  if exceptions.is_empty() { return base }
+
+  // In "SE1/4 except the N1/2 thereof, Sec 12", the place at the end is the base's too.
+  if not base.names_place() and Tree.several(exceptions).only_place() is some(sections) {
+    return :except(:placed(base, sections), exceptions)
+  }
+
+  :except(base, exceptions)
+}
+
+fn Parser.bracketed_exceptions(edit self, take base: Tree) -> Tree {
+  if @rest is not [:open, :except, ..] { return base }
+  @skip(1)
+  tree = @exceptions(base)
+  if not @eat(:close) { fail Problem.bad_grammar }
+  tree
 }
 
 fn Parser.list(edit self) -> Tree {
@@ -70,7 +131,14 @@ fn Parser.list(edit self) -> Tree {
       fail Problem.ambiguous
     }
 
-    term = @term()
+    base = @term()
+    term = @bracketed_exceptions(base)
+
+    // Likewise, the "thereof" in "NE1/4 and NW1/4 thereof" may or may not cover both.
+    if term is :thereof(_) and waiting.last() is not none | some(:thereof(_)) {
+      fail Problem.ambiguous
+    }
+
     if term.names_place() {
       done.append(replace(edit waiting, []))
       done.push(term)
@@ -80,7 +148,8 @@ fn Parser.list(edit self) -> Tree {
 
     place = if waiting.is_empty() { none } else { @place() }
     if place is some(sections) {
-      done.push(:placed(as_one(replace(edit waiting, [])), sections))
+      placed = Tree.placed(as_one(replace(edit waiting, [])), sections)
+      done.push(@bracketed_exceptions(placed))
     }
 
     could_share_outer_part = not waiting.is_empty() and not has_outer_part
@@ -105,8 +174,12 @@ fn Parser.term(edit self) -> Tree {
     if not @eat(:of) { return :part(Part {}) }
   }
 
-  if not @eat(:open) { return :part(@chain()) }
-  group = @list()
+  if not @eat(:open) {
+    part = @chain()
+    return if @eat(:thereof) { :thereof(part) } else { :part(part) }
+  }
+
+  group = @list_with_exceptions()
   if not @eat(:close) { fail Problem.bad_grammar }
   if group.names_place() or not is_at_outer_part(@rest) { return group }
 

@@ -5,6 +5,7 @@ pub type Problem =
   | bad_section
   | bad_township
   | bad_grammar
+  | bad_exception
   | no_township
   | no_section
   | ambiguous

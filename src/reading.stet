@@ -20,6 +20,7 @@ pub fn read_description(description: Str) -> Land {
 fn evaluate(tree: Tree, outer: Part, sections: [Section], edit squares_left: Int) -> Land {
   match tree {
     :part(part) => land_of_part(part.within(outer), sections, edit squares_left)
+    :thereof(_) => fail Problem.ambiguous
     :inside(inner, part) => evaluate(inner, part.within(outer), sections, edit squares_left)
     :placed(inner, named) => evaluate(inner, outer, named, edit squares_left)
     :several(trees) => {
@@ -30,7 +31,24 @@ fn evaluate(tree: Tree, outer: Part, sections: [Section], edit squares_left: Int
 
       total
     }
+    :except(base, exceptions) => {
+      var left = evaluate(base, outer, sections, edit squares_left)
+      base_sections = base.only_place() else copy sections
+      for exception in exceptions {
+        apply_exception(edit left, evaluate(exception, outer, base_sections, edit squares_left))
+      }
+
+      left
+    }
   }
+}
+
+// An exception that reaches outside the land, or takes all of it, was probably meant another way,
+// as in "SE1/4 except the N1/2".
+fn apply_exception(edit left: Land, excepted: Land) {
+  if not excepted.is_within(left) { fail Problem.bad_exception }
+  left.remove_all(excepted)
+  if left.is_empty() { fail Problem.bad_exception }
 }
 
 fn land_of_part(part: Part, sections: [Section], edit squares_left: Int) -> Land {

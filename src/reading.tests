@@ -109,3 +109,50 @@ test "a description can't cause unlimited work" {
     "{"N2 N2 N2 N2 N2 N2 N2 N2 and ".repeat(27)} N2 Sec 1 T3N R4W"
   ) fails :too_complex
 }
+
+test "different wordings of an exception are the same land" {
+  text = each(
+    "SE1/4 Sec 12 T3N R4W, except the NE1/4 SE1/4",
+    "SE1/4 Sec 12 T3N R4W, less and except the NE1/4 thereof",
+    "SE1/4 of Section 12, Township 3 North, Range 4 West. Excepting therefrom the NE1/4 thereof.",
+    "SE1/4 Sec 12 T3N R4W except NE1/4 SE1/4 Sec 12 T3N R4W",
+    "SE1/4, except the NE1/4 thereof, Sec 12 T3N R4W",
+    "SE1/4 (except the NE1/4 thereof) of Sec 12 T3N R4W",
+    "(SE1/4 except NE1/4 SE1/4) of Sec 12 T3N R4W",
+    "(all except NE1/4) of the SE1/4 of Sec 12 T3N R4W",
+    "SE1/4 Sec 12 (except NE1/4 SE1/4) and NW1/4 Sec 13 T3N R4W",
+    "Sec 12 T3N R4W except N1/2, SW1/4 and NE1/4 SE1/4",
+    "Sec 12 T3N R4W except N1/2 and W1/2; and except NE1/4 SE1/4",
+    "S1/2 Sec 12 T3N R4W except W1/2 thereof and E1/2 NE1/4 thereof",
+    "SE1/4 Sec 12 T3N R4W except (N1/2 SE1/4 except the W1/2 thereof)",
+    "T3N R4W Sec 12: SE1/4 except N1/2 thereof; Sec 12: NW1/4 SE1/4",
+  )
+  expect picture(text) == ".... .... ..#. ..##"
+}
+
+expect picture("N1/2 and SE1/4 (except N1/2 thereof) Sec 12 T3N R4W") == "#### #### .... ..##"
+expect picture("N1/2 Secs 11 and 12 T3N R4W except NE1/4") == "##.. ##.. .... ...."
+expect picture("N1/2 Secs 11 and 12 T3N R4W except NE1/4 Sec 11") == "#### #### .... ...."
+
+test "an exception has to take some of what's left, and nothing else" {
+  text = each(
+    "SE1/4 except the N1/2, Sec 12",
+    "NE1/4 except the NE1/4, Sec 12",
+    "N1/2 except the E1/2, Sec 12",
+    "Sec 12 except N1/2 except NE1/4",
+    "SE1/4 Sec 12 except NE1/4 SE1/4 and NW1/4 Sec 13",
+  )
+  expect read_description("{text} T3N R4W") fails :bad_exception
+}
+
+test "thereof has to refer to one part" {
+  text = each(
+    "N1/2 thereof",
+    "NE1/4 and SW1/4 except the N1/2 thereof",
+    "N1/2 except the NE1/4 and NW1/4 thereof",
+  )
+  expect read_description("{text}, Sec 12 T3N R4W") fails :ambiguous
+}
+
+expect read_description("Sec 12 and Sec 13 T3N R4W except NE1/4") fails :no_section
+expect read_description("Sec 1 T3N R4W {"(except N1/2 ".repeat(1_000)}") fails :too_complex

@@ -24,7 +24,17 @@ pub type Token =
 
 pub fn tokenize(description: Str) -> List<Token> {
   var input = Words(description), found = List<Token>()
-  while not input.is_empty() { found.push(read_token(edit input)) }
+  while not input.is_empty() {
+    token = read_token(edit input)
+
+    // "; and except" says no more than "except" does.
+    while token is :except and found.last() is some(:comma | :semicolon | :conjunction) {
+      _ = found.pop()
+    }
+
+    found.push(token)
+  }
+
   found
 }
 
