@@ -4,8 +4,15 @@
 // A side can be halved this many times, which leaves about 20 feet of a section's mile.
 pub const max_halvings = 8
 
-pub type Row = north | south
-pub type Column = east | west
+pub table Row | letter: Str {
+  north       | "N"
+  south       | "S"
+}
+
+pub table Column | letter: Str {
+  east           | "E"
+  west           | "W"
+}
 
 // The halves that are taken in each direction, largest first. A quarter is one of each. The two
 // directions are independent, so "N1/2 E1/2", "E1/2 N1/2" and "NE1/4" are the same Part.

@@ -101,3 +101,44 @@ pub fn Shape.squares(self) -> Size {
   :split(ne, nw, sw, se) = self else return 1
   ne.squares() + nw.squares() + sw.squares() + se.squares()
 }
+
+// How much of a part a shape covers. `depth` is how many times the shape is quartered there,
+// counted no further than one level below the part.
+pub type Coverage = empty | whole | mixed(depth: Int)
+
+pub fn Shape.coverage_of(self, part: Part) -> Coverage {
+  @coverage_of_halves(part.rows, part.columns)
+}
+
+fn Shape.coverage_of_halves(self, rows: [Row], columns: [Column]) -> Coverage {
+  :split(ne, nw, sw, se) = self else return if self is :whole { :whole } else { :empty }
+  if rows.is_empty() and columns.is_empty() { return :mixed(1) }
+
+  (inner_rows, inner_columns) = (after_first(rows), after_first(columns))
+  var found = List<Coverage>()
+  if reaches(rows, columns, :north, :east) {
+    found.push(ne.coverage_of_halves(inner_rows, inner_columns))
+  }
+
+  if reaches(rows, columns, :north, :west) {
+    found.push(nw.coverage_of_halves(inner_rows, inner_columns))
+  }
+
+  if reaches(rows, columns, :south, :west) {
+    found.push(sw.coverage_of_halves(inner_rows, inner_columns))
+  }
+
+  if reaches(rows, columns, :south, :east) {
+    found.push(se.coverage_of_halves(inner_rows, inner_columns))
+  }
+
+  if found.all(each => each is :empty) { return :empty }
+  if found.all(each => each is :whole) { return :whole }
+
+  var deepest = 0
+  for each in found {
+    if each is :mixed(depth) { deepest = max(deepest, depth) }
+  }
+
+  :mixed(deepest + 1)
+}
