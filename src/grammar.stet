@@ -160,7 +160,7 @@ fn Parser.list(edit self) -> Tree {
     is_last = not has_comma and not has_conjunction
     if has_open_comma and (is_last or place is not none) { fail Problem.ambiguous }
     if is_last { return as_one(done + waiting) }
-    has_open_comma = not has_conjunction and place is none
+    has_open_comma = not has_conjunction and place is none and @rest is not [:place(_), ..]
   }
 }
 
