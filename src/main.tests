@@ -53,6 +53,39 @@ test "a reviewer can't do a clerk's work" {
   })
 }
 
+test "a clerk can't do a reviewer's work" {
+  with_server(() => {
+    connect_clerk("clerk")
+    for line in ["WATCH farm Sec 1 T3N R4W", "UNWATCH farm", "PARCELS"] {
+      expect send("clerk", line) == "ERR forbidden"
+    }
+  })
+}
+
+test "a description can be checked without saving anything" {
+  with_server(() => {
+    connect_clerk("clerk")
+    expect send("clerk", "CHECK E/2 N/2 Sec 1 T3N R4W") == "OK 1/4 NE1/4 Sec 1 T3N R4W"
+    expect send("clerk", "CHECK Lot 4") == "ERR unreadable unknown_word"
+  })
+}
+
+test "each reviewer has their own parcels" {
+  with_server(() => {
+    for name in ["ann", "bo"] { expect connect_reviewer(name, name) == "" }
+    expect send("ann", "WATCH farm E/2 N/2 Sec 1 T3N R4W") == "OK 1/4 NE1/4 Sec 1 T3N R4W"
+    expect send("ann", "WATCH farm NE/4 Sec 1 T3N R4W") == "OK 1/4 NE1/4 Sec 1 T3N R4W"
+    expect send("ann", "WATCH farm Sec 2 T3N R4W") == "ERR conflict"
+    expect send("ann", "WATCH field N/2 Sec 2") == "ERR unreadable no_township"
+
+    expect send("bo", "UNWATCH farm") == "ERR not_found"
+    expect send("bo", "WATCH farm Sec 2 T3N R4W") == "OK 1/1 Sec 2 T3N R4W"
+    expect send("bo", "UNWATCH farm") == "OK"
+    expect send("bo", "PARCELS") == "OK 0"
+    expect send("ann", "PARCELS") == "PARCEL farm 1/4 NE1/4 Sec 1 T3N R4W\nOK 1"
+  })
+}
+
 test "a document's id can't be given to other land, even after a power failure" {
   with_server(() => {
     connect_clerk("before")

@@ -6,16 +6,33 @@ const max_id_size = 128
 // The name of a document or a parcel, which is one word of printable ASCII.
 pub type Id = Text where 1 <= it.size <= max_id_size and it.bytes.all(byte => byte is '!'..='~')
 
-pub type Request = publish(document: Id, description: Text)
+pub type Request =
+  | check(description: Text)
+  | publish(document: Id, description: Text)
+  | watch(parcel: Id, description: Text)
+  | unwatch(parcel: Id)
+  | parcels
 
 // A client is sent the case's name, after ERR.
-pub type Refusal = unknown_command | forbidden | bad_id | conflict
+pub type Refusal =
+  | unknown_command
+  | forbidden
+  | bad_arguments
+  | bad_id
+  | conflict
+  | not_found
+  | over_quota
 
 pub fn parse(line: Str) -> Request {
   (verb, arguments) = first_word(line)
   (id, description) = first_word(arguments)
   match verb.upper_ascii() {
+    "CHECK" => :check(arguments)
     "PUBLISH" => :publish(parse_id(id), description)
+    "WATCH" => :watch(parse_id(id), description)
+    "UNWATCH" => :unwatch(parse_id(arguments))
+    "PARCELS" if arguments.is_empty() => :parcels
+    "PARCELS" => fail Refusal.bad_arguments
     else => fail Refusal.unknown_command
   }
 }

@@ -2,10 +2,10 @@
 import error
 import net
 import server/listener
-import server/rules
-import ./protocol { max_line_size, Refusal, Request }
-import ./state { database }
-import ./users { Directory, User }
+import ./commands
+import ./problems { Problem }
+import ./protocol { max_line_size, Refusal }
+import ./users { Directory }
 
 const max_greeting_size = 1_024
 
@@ -26,11 +26,13 @@ pub fn handle_connection(edit connection: listener.Connection, directory: Direct
   loop {
     connection.mark_idle()
     line = connection.read_line(max_line_size).utf8_lossy()
-    reply = run(user, protocol.parse(line)) catch e {
+    reply = commands.run(user, protocol.parse(line)) catch e {
       match e {
         // The client may be speaking another protocol, so its later lines mustn't run as commands.
         Refusal(:unknown_command) => return connection.send("ERR unknown_command\n")
         Refusal(refusal) => "ERR {refusal.name}"
+        Problem(problem) => "ERR unreadable {problem.name}"
+        listener.EndReason(reason) => fail reason
         error.Error(failure) => {
           Log.line("can't save a change: {failure}")
           "ERR try_again"
@@ -39,17 +41,6 @@ pub fn handle_connection(edit connection: listener.Connection, directory: Direct
     }
 
     connection.send("{reply}\n")
-  }
-}
-
-fn run(user: User, request: Request) -> Text {
-  if not user.may_send(request) { fail Refusal.forbidden }
-
-  match request {
-    :publish(id, description) => {
-      database.change(rules.no_caller(), (state, _) => state.publish(id, description))
-      "OK published"
-    }
   }
 }
 
