@@ -16,7 +16,8 @@ pub fn run(user: User, request: Request) -> Text {
   match request {
     :check(description) => "OK {area_and_description(read_description(description))}"
     :publish(id, description) => {
-      database.change(rules.no_caller(), (state, _) => state.publish(id, description))
+      claimed = read_description(description)
+      database.change(rules.no_caller(), (state, _) => state.publish(id, description, claimed))
       "OK published"
     }
     :watch(id, description) => {
@@ -29,6 +30,10 @@ pub fn run(user: User, request: Request) -> Text {
       "OK"
     }
     :parcels => list_parcels(user)
+    :acknowledge(number) => {
+      database.change(rules.no_caller(), (state, _) => state.acknowledge(user.name, number))
+      "OK"
+    }
   }
 }
 
@@ -40,7 +45,7 @@ fn list_parcels(user: User) -> Text {
 }
 
 // Intricate land is slow to describe, so this is done where it doesn't hold up other clients.
-fn area_and_description(described: Land) -> Text {
+pub fn area_and_description(described: Land) -> Text {
   cores.compute(() => "{described.area()} {writing.describe(described)}")
     else fail listener.EndReason.aborted
 }

@@ -1,5 +1,8 @@
 // These tests run the real main on a simulated network, disk and clock.
-import server/scenarios { power_loss, start, write_bytes }
+import tasks
+import server/scenarios {
+  checkpoint, close, power_loss, send_sigterm, set_disk_fault, start, wait, write_bytes,
+}
 
 with scenarios
 
@@ -7,7 +10,7 @@ fn with_server(scenario: fn()) {
   settings = [
     "--listen",
     "127.0.0.1:8090",
-    "CLERK_TOKENS=cy:the-test-token-of-cy",
+    "CLERK_TOKENS=cy:the-test-token-of-cy,ann:the-test-token-of-clerk-ann",
     "REVIEWER_TOKENS=ann:the-test-token-of-ann,bo:the-test-token-of-bo",
   ]
   scenarios.run(main, settings: settings, scenario)
@@ -16,6 +19,10 @@ fn with_server(scenario: fn()) {
 // Sends a line on the named connection, which stays open, and returns the lines that come back.
 fn send(connection: Str, line: Str) -> Text {
   write_bytes(connection, "{line}\n", 10s).bytes().utf8_lossy().trim_suffix("\n")
+}
+
+fn receive(connection: Str) -> Text {
+  write_bytes(connection, "", 1s).bytes().utf8_lossy().trim_suffix("\n")
 }
 
 fn connect_clerk(connection: Str) {
@@ -56,7 +63,7 @@ test "a reviewer can't do a clerk's work" {
 test "a clerk can't do a reviewer's work" {
   with_server(() => {
     connect_clerk("clerk")
-    for line in ["WATCH farm Sec 1 T3N R4W", "UNWATCH farm", "PARCELS"] {
+    for line in ["WATCH farm Sec 1 T3N R4W", "UNWATCH farm", "PARCELS", "ACK 1"] {
       expect send("clerk", line) == "ERR forbidden"
     }
   })
@@ -104,5 +111,126 @@ test "a line that isn't a command closes the connection, and later lines aren't 
     reply = write_bytes("clerk", "HELLO\nPUBLISH d1 Sec 1 T3N R4W\n", 1s)
     expect reply.bytes() == "ERR unknown_command\n"
     expect reply.is_closed()
+  })
+}
+
+// ## Notices
+
+// Signs in a clerk and two reviewers, whose parcels are neighbors in section 12.
+fn with_parcels(scenario: fn()) {
+  with_server(() => {
+    connect_clerk("clerk")
+    for name in ["ann", "bo"] { expect connect_reviewer(name, name) == "" }
+    expect send("ann", "WATCH farm N1/2 SE1/4 Sec 12 T3N R4W").starts_with("OK 1/8 ")
+    expect send("bo", "WATCH woods NE1/4 Sec 12 T3N R4W except NE1/4 thereof")
+      .starts_with("OK 3/16 ")
+    scenario()
+  })
+}
+
+const publish_east_half = "PUBLISH d1 E1/2 Sec 12 T3N R4W"
+const farm_notice = "NOTICE 1 d1 farm 1/8 N1/2 SE1/4 Sec 12 T3N R4W"
+
+test "each reviewer is sent the land that they share with a document, however it's worded" {
+  with_parcels(() => {
+    wording = each(
+      "E1/2 E1/2 Sec 12 T3N R4W",
+      "the east half of the northeast quarter and the E/2 of the SE/4 of Section 12, T3N, R4W",
+      "T3N R4W Sec 12: all except W2 and W2E2",
+    )
+    expect send("clerk", "PUBLISH d1 {wording}") == "OK published"
+    expect receive("ann") == "NOTICE 1 d1 farm 1/16 NE1/4 SE1/4 Sec 12 T3N R4W"
+    expect receive("bo") == "NOTICE 1 d1 woods 1/16 SE1/4 NE1/4 Sec 12 T3N R4W"
+  })
+}
+
+test "an edge, a corner, excepted land and another township don't match" {
+  with_parcels(() => {
+    line = "PUBLISH d1 W1/2, S1/2 SE1/4 and NE1/4 NE1/4 Sec 12 T3N R4W; Secs 7, 12 T3N R3W"
+    expect send("clerk", line) == "OK published"
+    expect receive("ann") == "" and receive("bo") == ""
+  })
+}
+
+test "a notice is sent on each new connection until its own reviewer acknowledges it" {
+  with_parcels(() => {
+    close("ann")
+    expect send("clerk", "PUBLISH d1 SE1/4 Sec 12 T3N R4W") == "OK published"
+    expect send("bo", "ACK 1") == "ERR not_found"
+    expect send("namesake", "AUTH clerk the-test-token-of-clerk-ann") == "OK ann"
+
+    expect connect_reviewer("first", "ann") == farm_notice
+    expect send("first", "UNWATCH farm") == "OK"
+    expect connect_reviewer("second", "ann") == farm_notice
+    expect send("second", "ACK 1\nACK 1\nACK 2\nACK") == "OK\nOK\nERR not_found\nERR bad_arguments"
+
+    expect send("clerk", "PUBLISH d2 SE1/4 Sec 12 T3N R4W") == "OK published"
+    expect connect_reviewer("third", "ann") == ""
+  })
+}
+
+test "a reviewer who only listens stays connected, and doesn't hold up a shutdown" {
+  with_parcels(() => {
+    wait(3h)
+    expect send("clerk", publish_east_half) == "OK published"
+    expect receive("ann") == farm_notice
+
+    since = checkpoint()
+    send_sigterm()
+    expect since.exit_codes() == [0]
+    expect checkpoint().at - since.at < 1000
+  })
+}
+
+test "a document that several clerks publish at once is announced once" {
+  with_parcels(() => {
+    for number in 0..3 { connect_clerk("clerk-{number}") }
+    replies = simulate(
+      only: [],
+      () => tasks.map_index(3, number => send("clerk-{number}", publish_east_half)),
+    )
+    expect replies.all(reply => reply == "OK published")
+    expect receive("ann") == farm_notice
+  })
+}
+
+test "a notice that arrives as another is acknowledged isn't lost" {
+  with_parcels(() => {
+    expect send("clerk", publish_east_half) == "OK published"
+    expect receive("ann") == farm_notice
+    (reply, _) = simulate(
+      only: [],
+      () => tasks.all(() => send("ann", "ACK 1"), () => send("clerk", "PUBLISH d2 Sec 12 T3N R4W")),
+    )
+
+    second = "NOTICE 2 d2 farm 1/8 N1/2 SE1/4 Sec 12 T3N R4W"
+    expect (reply.lines() + receive("ann").lines()).sorted() == [second[..], "OK"]
+    expect connect_reviewer("again", "ann") == second
+  })
+}
+
+test "a document that can't be saved is neither confirmed nor announced" {
+  with_parcels(() => {
+    set_disk_fault(:full)
+    expect send("clerk", publish_east_half) == "ERR try_again"
+    expect receive("ann") == ""
+
+    set_disk_fault(:ok)
+    expect send("clerk", publish_east_half) == "OK published"
+    expect receive("ann") == farm_notice
+  })
+}
+
+test "whatever fails, a confirmed document's notice arrives, and a retry doesn't double it" {
+  with_parcels(() => {
+    reply = simulate(() => send("clerk", publish_east_half))
+    waiting = connect_reviewer("before retry", "ann")
+    expect waiting == farm_notice or (waiting == "" and reply != "OK published")
+
+    connect_clerk("retry")
+    expect send("retry", publish_east_half) == "OK published"
+    power_loss()
+    start([])
+    expect connect_reviewer("after retry", "ann") == farm_notice
   })
 }

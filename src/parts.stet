@@ -22,7 +22,7 @@ pub fn Part.quarter(row: Row, column: Column) -> Part { Part { rows: [row], colu
 
 // Returns this part of a larger one, as in `north_half.within(southeast_quarter)`.
 pub fn Part.within(self, outer: Part) -> Part {
-  Part { rows: outer.rows + @rows, columns: outer.columns + @columns }
+  Part { rows: outer.rows + copy @rows, columns: outer.columns + copy @columns }
 }
 
 pub fn Part.is_too_fine(self) -> Bool { max(@rows.size, @columns.size) > max_halvings }

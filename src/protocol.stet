@@ -12,6 +12,7 @@ pub type Request =
   | watch(parcel: Id, description: Text)
   | unwatch(parcel: Id)
   | parcels
+  | acknowledge(notice: Int)
 
 // A client is sent the case's name, after ERR.
 pub type Refusal =
@@ -33,6 +34,7 @@ pub fn parse(line: Str) -> Request {
     "UNWATCH" => :unwatch(parse_id(arguments))
     "PARCELS" if arguments.is_empty() => :parcels
     "PARCELS" => fail Refusal.bad_arguments
+    "ACK" => :acknowledge(arguments.to_int() else fail Refusal.bad_arguments)
     else => fail Refusal.unknown_command
   }
 }

@@ -22,9 +22,15 @@ ParcelIndexes is store.Indexes<ParcelKey, Land> {
 
 data Document { description: Text }
 
+pub data Notice { document: Id, parcel: Id, overlap: Land }
+
 pub type State {
   parcels: store.Table<ParcelKey, Land, store.InMemory, ParcelIndexes> = store.Table(),
   documents: store.Table<Id, Document> = store.Table(),
+
+  // Each reviewer's notices are numbered from 1, and are kept until they're acknowledged.
+  notices: store.Table<(Text, Int), Notice> = store.Table(),
+  notice_counts: store.Table<Text, Size> = store.Table(),
 }
 
 pub State is store.Tables
@@ -66,11 +72,57 @@ pub fn State.parcels_of(self, reviewer: Str) -> List<(Id, Land)> {
 // ## Documents
 
 // Publishing a document again changes nothing, so a clerk who got no reply can safely retry.
-pub fn State.publish(edit self, id: Id, description: Str) {
+pub fn State.publish(edit self, id: Id, description: Str, claimed: Land) {
   if @documents.get(id) is some(earlier) {
     if earlier.description != description { fail Refusal.conflict }
     return
   }
 
   @documents.insert(id, Document { description })
+  @announce(id, claimed)
+}
+
+// ## Notices
+
+// Adds a notice for each parcel that shares ground with a document.
+fn State.announce(edit self, document: Id, claimed: Land) {
+  for key in @parcels_near(claimed) {
+    parcel = @parcels.get(key) else panic("the index only lists parcels that exist")
+    if notice_for(document, claimed, key.1, parcel) is some(notice) { @add_notice(key.0, notice) }
+  }
+}
+
+fn notice_for(document: Id, claimed: Land, parcel_id: Id, parcel: Land) -> Notice? {
+  overlap = parcel.overlap(claimed)
+  if overlap.is_empty() { none } else { Notice { document, parcel: parcel_id, overlap } }
+}
+
+// Returns the parcels that have a section in common with this land, each of them once.
+fn State.parcels_near(self, claimed: Land) -> List<ParcelKey> {
+  var keys = Set<ParcelKey>()
+  for section, _ in claimed.shapes {
+    keys.extend(@parcels.all_with_key(it => it.section, section).keys())
+  }
+
+  keys.keys().sorted()
+}
+
+fn State.add_notice(edit self, reviewer: Str, take notice: Notice) {
+  number = @notice_count(reviewer) + 1
+  @notice_counts.put(reviewer, number)
+  @notices.insert((reviewer, number), notice)
+}
+
+fn State.notice_count(self, reviewer: Str) -> Size { @notice_counts.get(reviewer) else 0 }
+
+// Returns the reviewer's first unacknowledged notice with a higher number.
+pub fn State.notice_after(self, reviewer: Str, number: Int) -> (Int, Notice)? {
+  var later = @notices.all().under(reviewer).after((reviewer, number))
+  row = try later.next()
+  (row.key().1, row.value())
+}
+
+pub fn State.acknowledge(edit self, reviewer: Str, number: Int) {
+  if not 1 <= number <= @notice_count(reviewer) { fail Refusal.not_found }
+  @notices.remove((reviewer, number))
 }

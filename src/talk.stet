@@ -1,11 +1,13 @@
-// Handles one connection. A change gets its reply only once it's safely on disk.
+// Handles one connection. Only its own task writes to it, so replies and notices never interleave.
 import error
 import net
 import server/listener
 import ./commands
+import ./feed { Feed }
 import ./problems { Problem }
 import ./protocol { max_line_size, Refusal }
-import ./users { Directory }
+import ./state { database }
+import ./users { Directory, User }
 
 const max_greeting_size = 1_024
 
@@ -23,24 +25,50 @@ pub fn handle_connection(edit connection: listener.Connection, directory: Direct
   connection.send("OK {user.name}\n")
 
   connection.idle_timeout = forever  // A client may only listen. TCP keepalive drops a dead one.
+  connection.read_timeout = 30s
+  var feed = Feed(user)
   loop {
-    connection.mark_idle()
-    line = connection.read_line(max_line_size).utf8_lossy()
-    reply = commands.run(user, protocol.parse(line)) catch e {
-      match e {
-        // The client may be speaking another protocol, so its later lines mustn't run as commands.
-        Refusal(:unknown_command) => return connection.send("ERR unknown_command\n")
-        Refusal(refusal) => "ERR {refusal.name}"
-        Problem(problem) => "ERR unreadable {problem.name}"
-        listener.EndReason(reason) => fail reason
-        error.Error(failure) => {
-          Log.line("can't save a change: {failure}")
-          "ERR try_again"
-        }
+    line = push_and_read(edit connection, edit feed) else continue
+
+    // The client may be speaking another protocol, so its later lines mustn't run as commands.
+    reply = respond(user, line) else return connection.send("ERR unknown_command\n")
+    send_line(edit connection, reply)
+  }
+}
+
+// Sends the feed's next line, and then waits for a request. Returns none if the feed has more
+// first.
+fn push_and_read(edit connection: listener.Connection, edit feed: Feed) -> Text? {
+  if feed.next_line(database.state()) is some(line) { send_line(edit connection, line) }
+
+  news = database.watch(state => feed.has_next(state)) catch e {
+    Log.line("can't watch for notices: {e}")
+    fail listener.EndReason.aborted
+  }
+
+  connection.mark_idle()
+  (try connection.read_line_or(max_line_size, news.key, () => news.is_due())).utf8_lossy()
+}
+
+// A client may be writing ACKs while it's sent a backlog, and neither side should wait for the
+// other.
+fn send_line(edit connection: listener.Connection, line: Str) {
+  connection.send_while_reading("{line}\n", max_line_size)
+}
+
+// Returns none if the line isn't a command at all.
+fn respond(user: User, line: Str) -> Text? {
+  some(commands.run(user, protocol.parse(line))) catch e {
+    match e {
+      Refusal(:unknown_command) => none
+      Refusal(refusal) => "ERR {refusal.name}"
+      Problem(problem) => "ERR unreadable {problem.name}"
+      listener.EndReason(reason) => fail reason
+      error.Error(failure) => {
+        Log.line("can't save a change: {failure}")
+        "ERR try_again"
       }
     }
-
-    connection.send("{reply}\n")
   }
 }
 

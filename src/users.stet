@@ -37,6 +37,6 @@ pub fn User.may_send(self, request: Request) -> Bool {
   match request {
     :check(_) => true
     :publish(_, _) => @role is :clerk
-    :watch(_, _) | :unwatch(_) | :parcels => @role is :reviewer
+    :watch(_, _) | :unwatch(_) | :parcels | :acknowledge(_) => @role is :reviewer
   }
 }
