@@ -1,24 +1,36 @@
 // Carries out a request, and words its reply. A change gets its reply only once it's safely on
 // disk.
-import cores
-import server/listener
 import server/rules
-import ./land { Land }
+import ./feed { Feed }
+import ./messages { area_and_description }
 import ./protocol { Refusal, Request }
-import ./reading { read_description }
+import ./reading { read_description, Reading }
 import ./state { database }
 import ./users { User }
-import ./writing
 
-pub fn run(user: User, request: Request) -> Text {
+pub fn run(user: User, edit feed: Feed, request: Request) -> Text {
   if not user.may_send(request) { fail Refusal.forbidden }
 
   match request {
     :check(description) => "OK {area_and_description(read_description(description))}"
+    :follow_reviews => {
+      feed.follow_reviews()
+      "OK"
+    }
     :publish(id, description) => {
+      outcome = Reading.of_text(description)
+      status =
+        database.change(rules.no_caller(), (state, _) => state.publish(id, description, outcome))
+      "OK {messages.status_text(status)}"
+    }
+    :correct(id, description) => {
       claimed = read_description(description)
-      database.change(rules.no_caller(), (state, _) => state.publish(id, description, claimed))
-      "OK published"
+      database.change(rules.no_caller(), (state, _) => state.correct(id, description, claimed))
+      "OK corrected"
+    }
+    :dismiss(id) => {
+      database.change(rules.no_caller(), (state, _) => state.dismiss(id))
+      "OK dismissed"
     }
     :watch(id, description) => {
       parcel = read_description(description)
@@ -42,10 +54,4 @@ fn list_parcels(user: User) -> Text {
   var listing = ""
   for (id, parcel) in parcels { listing.add("PARCEL {id} {area_and_description(parcel)}\n") }
   "{listing}OK {parcels.size}"
-}
-
-// Intricate land is slow to describe, so this is done where it doesn't hold up other clients.
-pub fn area_and_description(described: Land) -> Text {
-  cores.compute(() => "{described.area()} {writing.describe(described)}")
-    else fail listener.EndReason.aborted
 }

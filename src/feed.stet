@@ -1,20 +1,32 @@
 // What a connection is sent without asking. It's read from the saved state and not from a queue, so
 // a slow client holds up nobody, and a new connection starts with all that's unacknowledged.
-import ./commands
-import ./state { Notice, State }
+import ./messages
+import ./protocol { Id }
+import ./state { Document, Notice, State }
 import ./users { User }
 
-pub type Feed { user: User, last_notice: Int = 0 }
+// `last_review` is none unless the client follows the review channel.
+pub type Feed { user: User, last_notice: Int = 0, last_review: Int? = none }
 
 pub fn Feed.new(user: User) -> Feed { Feed { user } }
 
-pub fn Feed.has_next(self, state: State) -> Bool { @next_notice(state) is not none }
+// Starts from the oldest document that's still in review.
+pub fn Feed.follow_reviews(edit self) { @last_review = 0 }
+
+pub fn Feed.has_next(self, state: State) -> Bool {
+  @next_notice(state) is not none or @next_review(state) is not none
+}
 
 // Returns the next line to send, and moves past it.
 pub fn Feed.next_line(edit self, state: State) -> Text? {
-  (number, notice) = try @next_notice(state)
-  @last_notice = number
-  "NOTICE {number} {notice.document} {notice.parcel} {commands.area_and_description(notice.overlap)}"
+  if @next_notice(state) is some((number, notice)) {
+    @last_notice = number
+    return messages.notice_line(number, notice)
+  }
+
+  (id, document) = try @next_review(state)
+  @last_review = document.number
+  messages.review_line(id, document)
 }
 
 fn Feed.next_notice(self, state: State) -> (Int, Notice)? {
@@ -22,3 +34,5 @@ fn Feed.next_notice(self, state: State) -> (Int, Notice)? {
   if @user.role is not :reviewer { return none }
   state.notice_after(@user.name, @last_notice)
 }
+
+fn Feed.next_review(self, state: State) -> (Id, Document)? { state.review_after(try @last_review) }

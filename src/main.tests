@@ -56,7 +56,9 @@ test "a client that doesn't sign in is turned away" {
 test "a reviewer can't do a clerk's work" {
   with_server(() => {
     expect connect_reviewer("ann", "ann") == ""
-    expect send("ann", "PUBLISH d1 Sec 1 T3N R4W") == "ERR forbidden"
+    for line in ["PUBLISH d1 Sec 1 T3N R4W", "CORRECT d1 Sec 1 T3N R4W", "DISMISS d1"] {
+      expect send("ann", line) == "ERR forbidden"
+    }
   })
 }
 
@@ -232,5 +234,82 @@ test "whatever fails, a confirmed document's notice arrives, and a retry doesn't
     power_loss()
     start([])
     expect connect_reviewer("after retry", "ann") == farm_notice
+  })
+}
+
+// ## The review channel
+
+const publish_lot = "PUBLISH d1 Lot 4 and the SE1/4 of Sec 12 T3N R4W"
+const lot_review = "REVIEW d1 unknown_word Lot 4 and the SE1/4 of Sec 12 T3N R4W"
+
+test "a description that's only partly readable goes to those who follow the review channel" {
+  with_parcels(() => {
+    expect send("bo", "REVIEWS") == "OK"
+    for _ in 0..2 {
+      expect send("clerk", publish_lot) == "OK in_review unknown_word"
+    }
+
+    expect send("clerk", "PUBLISH a2 N1/2") == "OK in_review no_section"
+
+    expect receive("bo") == "{lot_review}\nREVIEW a2 no_section N1/2"
+    expect receive("ann") == ""
+  })
+}
+
+test "a correction announces a document once, and takes it off the review channel" {
+  with_parcels(() => {
+    expect send("clerk", "CORRECT d1 Sec 12 T3N R4W") == "ERR not_found"
+    expect send("clerk", publish_lot) == "OK in_review unknown_word"
+    expect send("clerk", "CORRECT d1 SE1/4") == "ERR unreadable no_section"
+    expect send("clerk", "REVIEWS") == "OK\n{lot_review}"
+
+    for _ in 0..2 {
+      expect send("clerk", "CORRECT d1 S1/2 Sec 12 T3N R4W") == "OK corrected"
+    }
+
+    expect send("clerk", publish_lot) == "OK corrected"
+    expect send("clerk", "CORRECT d1 Sec 12 T3N R4W") == "ERR conflict"
+    expect receive("ann") == farm_notice
+    expect send("bo", "REVIEWS") == "OK"
+  })
+}
+
+test "when one clerk corrects a document as another dismisses it, only one succeeds" {
+  with_parcels(() => {
+    connect_clerk("other")
+    expect send("clerk", publish_lot) == "OK in_review unknown_word"
+    replies = simulate(
+      only: [],
+      () => tasks.all(
+        () => send("clerk", "CORRECT d1 SE1/4 Sec 12 T3N R4W"),
+        () => send("other", "DISMISS d1"),
+      ),
+    )
+
+    outcome = (replies.0, replies.1, receive("ann"))
+    expect outcome == ("OK corrected", "ERR conflict", farm_notice)
+      or outcome == ("ERR conflict", "OK dismissed", "")
+    expect send("bo", "REVIEWS") == "OK"
+  })
+}
+
+test "empty and damaged descriptions go to review, where they can't pass for other messages" {
+  with_parcels(() => {
+    expect send("clerk", "PUBLISH d1") == "OK in_review bad_grammar"
+    damaged = concat(["PUBLISH d2 N", [0xbd], "\rNOTICE\u{2028}9\n"])
+    expect write_bytes("clerk", damaged, 1s).bytes() == "OK in_review unknown_word\n"
+    expect send("bo", "REVIEWS")
+      == "OK\nREVIEW d1 bad_grammar \nREVIEW d2 unknown_word N\u{fffd} NOTICE 9"
+  })
+}
+
+test "whatever fails, a confirmed document stays on the review channel" {
+  with_server(() => {
+    connect_clerk("clerk")
+    reply = simulate(() => send("clerk", publish_lot))
+
+    connect_clerk("later")
+    listing = send("later", "REVIEWS")
+    expect listing == "OK\n{lot_review}" or (listing == "OK" and not reply.starts_with("OK"))
   })
 }

@@ -8,7 +8,10 @@ pub type Id = Text where 1 <= it.size <= max_id_size and it.bytes.all(byte => by
 
 pub type Request =
   | check(description: Text)
+  | follow_reviews
   | publish(document: Id, description: Text)
+  | correct(document: Id, description: Text)
+  | dismiss(document: Id)
   | watch(parcel: Id, description: Text)
   | unwatch(parcel: Id)
   | parcels
@@ -30,10 +33,13 @@ pub fn parse(line: Str) -> Request {
   match verb.upper_ascii() {
     "CHECK" => :check(arguments)
     "PUBLISH" => :publish(parse_id(id), description)
+    "CORRECT" => :correct(parse_id(id), description)
+    "DISMISS" => :dismiss(parse_id(arguments))
     "WATCH" => :watch(parse_id(id), description)
     "UNWATCH" => :unwatch(parse_id(arguments))
     "PARCELS" if arguments.is_empty() => :parcels
-    "PARCELS" => fail Refusal.bad_arguments
+    "REVIEWS" if arguments.is_empty() => :follow_reviews
+    "PARCELS" | "REVIEWS" => fail Refusal.bad_arguments
     "ACK" => :acknowledge(arguments.to_int() else fail Refusal.bad_arguments)
     else => fail Refusal.unknown_command
   }

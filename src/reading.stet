@@ -16,6 +16,12 @@ pub fn read_description(description: Str) -> Land {
   evaluate(tree, Part {}, [], edit squares_left)
 }
 
+pub type Reading = readable(Land) | unreadable(Problem)
+
+pub fn Reading.of_text(description: Str) -> Reading {
+  Reading.readable(read_description(description)) catch problem { Reading.unreadable(problem) }
+}
+
 // The tree's fractions are taken of the part `outer`, in each of `sections`.
 fn evaluate(tree: Tree, outer: Part, sections: [Section], edit squares_left: Int) -> Land {
   match tree {

@@ -2,7 +2,9 @@
 import server/saved_state
 import server/store
 import ./land { Land, Section }
+import ./problems { Problem }
 import ./protocol { Id, Refusal }
+import ./reading { Reading }
 
 // Each reviewer's quota bounds the work that their parcels can add to a clerk's PUBLISH. It's
 // enough for 14,000 quarter-quarters.
@@ -20,13 +22,25 @@ ParcelIndexes is store.Indexes<ParcelKey, Land> {
   }
 }
 
-data Document { description: Text }
+pub type Status = published | in_review(Problem) | corrected(description: Text) | dismissed
+
+// Documents are numbered from 1, in the order that they were published.
+pub data Document { number: Int, description: Text, status: Status }
+
+// This index is the review channel.
+data DocumentIndexes { in_review: store.Index<Int> }
+
+DocumentIndexes is store.Indexes<Id, Document> {
+  fn add_keys(edit self, _id: Id, document: Document) {
+    if document.status is :in_review(_) { @in_review.add(document.number) }
+  }
+}
 
 pub data Notice { document: Id, parcel: Id, overlap: Land }
 
 pub type State {
   parcels: store.Table<ParcelKey, Land, store.InMemory, ParcelIndexes> = store.Table(),
-  documents: store.Table<Id, Document> = store.Table(),
+  documents: store.Table<Id, Document, store.InMemory, DocumentIndexes> = store.Table(),
 
   // Each reviewer's notices are numbered from 1, and are kept until they're acknowledged.
   notices: store.Table<(Text, Int), Notice> = store.Table(),
@@ -39,9 +53,17 @@ pub const database = saved_state.Database<State>.new()
 
 pub State is saved_state.Stored {
   fn rules(before: State, after: State, edit tx: saved_state.Tx) {
-    documents_are_kept = after.documents.all_old_rows(before.documents, _ => false)
-    tx.guard_rule("a document is never forgotten or reworded", documents_are_kept)
+    documents_are_kept =
+      after.documents.all_changes(before.documents, (_, earlier, later) => is_kept(earlier, later))
+    tx.guard_rule("a document is never forgotten, reworded or settled twice", documents_are_kept)
   }
+}
+
+fn is_kept(before: Document?, after: Document?) -> Bool {
+  earlier = before else return true
+  later = after else return false
+  later.description == earlier.description
+    and (earlier.status is :in_review(_) or later.status == earlier.status)
 }
 
 // ## Parcels
@@ -72,14 +94,46 @@ pub fn State.parcels_of(self, reviewer: Str) -> List<(Id, Land)> {
 // ## Documents
 
 // Publishing a document again changes nothing, so a clerk who got no reply can safely retry.
-pub fn State.publish(edit self, id: Id, description: Str, claimed: Land) {
+pub fn State.publish(edit self, id: Id, description: Str, outcome: Reading) -> Status {
   if @documents.get(id) is some(earlier) {
     if earlier.description != description { fail Refusal.conflict }
-    return
+    return earlier.status
   }
 
-  @documents.insert(id, Document { description })
-  @announce(id, claimed)
+  status: Status = match outcome {
+    :readable(claimed) => {
+      @announce(id, claimed)
+      :published
+    }
+    :unreadable(problem) => :in_review(problem)
+  }
+
+  @documents.insert(id, Document { number: @documents.size() + 1, description, status })
+  status
+}
+
+// Takes a document off the review channel, and announces it as claiming the land that a clerk gave.
+pub fn State.correct(edit self, id: Id, description: Str, claimed: Land) {
+  if @end_review(id, :corrected(description)) { @announce(id, claimed) }
+}
+
+pub fn State.dismiss(edit self, id: Id) { _ = @end_review(id, :dismissed) }
+
+// Returns false if the review had already ended in just this way, as it has when a clerk retries.
+fn State.end_review(edit self, id: Id, status: Status) -> Bool {
+  document = @documents.get(id) else fail Refusal.not_found
+  if document.status == status { return false }
+  if document.status is not :in_review(_) { fail Refusal.conflict }
+
+  @documents.put(id, Document { ..document, status })
+  true
+}
+
+// Returns the first document on the review channel with a higher number.
+pub fn State.review_after(self, number: Int) -> (Id, Document)? {
+  var later = @documents.all_by(it => it.in_review).after(number)
+  row = try later.next()
+  (row.key(), row.value())
 }
 
 // ## Notices

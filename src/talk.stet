@@ -31,7 +31,7 @@ pub fn handle_connection(edit connection: listener.Connection, directory: Direct
     line = push_and_read(edit connection, edit feed) else continue
 
     // The client may be speaking another protocol, so its later lines mustn't run as commands.
-    reply = respond(user, line) else return connection.send("ERR unknown_command\n")
+    reply = respond(user, edit feed, line) else return connection.send("ERR unknown_command\n")
     send_line(edit connection, reply)
   }
 }
@@ -57,8 +57,8 @@ fn send_line(edit connection: listener.Connection, line: Str) {
 }
 
 // Returns none if the line isn't a command at all.
-fn respond(user: User, line: Str) -> Text? {
-  some(commands.run(user, protocol.parse(line))) catch e {
+fn respond(user: User, edit feed: Feed, line: Str) -> Text? {
+  some(commands.run(user, edit feed, protocol.parse(line))) catch e {
     match e {
       Refusal(:unknown_command) => none
       Refusal(refusal) => "ERR {refusal.name}"

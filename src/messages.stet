@@ -1,0 +1,38 @@
+// The wording of what the broker sends.
+import cores
+import server/listener
+import ./land { Land }
+import ./protocol { Id }
+import ./state { Document, Notice, Status }
+import ./writing
+
+// Intricate land is slow to describe, so this is done where it doesn't hold up other clients.
+pub fn area_and_description(described: Land) -> Text {
+  cores.compute(() => "{described.area()} {writing.describe(described)}")
+    else fail listener.EndReason.aborted
+}
+
+pub fn notice_line(number: Int, notice: Notice) -> Text {
+  "NOTICE {number} {notice.document} {notice.parcel} {area_and_description(notice.overlap)}"
+}
+
+pub fn review_line(id: Id, document: Document) -> Text {
+  :in_review(problem) = document.status else panic("only documents in review are on the channel")
+
+  // With a character such as CR, the rest of a description could pass for another message.
+  var line = "REVIEW {id} {problem.name} "
+  for char in document.description.chars {
+    line.push_char(if char.is_unsafe_to_print() { ' ' } else { char })
+  }
+
+  line
+}
+
+pub fn status_text(status: Status) -> Text {
+  match status {
+    :published => "published"
+    :in_review(problem) => "in_review {problem.name}"
+    :corrected(_) => "corrected"
+    :dismissed => "dismissed"
+  }
+}
