@@ -1,5 +1,7 @@
+import random
 import ./land { Township }
 import ./parts { Column, Row }
+import ./writing
 
 // Draws the sixteen quarter-quarters of section 12, T3N R4W, in rows from north to south.
 fn picture(description: Str) -> Text {
@@ -158,3 +160,29 @@ test "thereof has to refer to one part" {
 
 expect read_description("Sec 12 and Sec 13 T3N R4W except NE1/4") fails :no_section
 expect read_description("Sec 1 T3N R4W {"(except N1/2 ".repeat(1_000)}") fails :too_complex
+
+// Reading never panics, and whatever is accepted has some ground and can be written back.
+fn expect_sound(text: Str) -> Bool {
+  :readable(found) = Reading.of_text(text) else return false
+  expect not found.is_empty()
+  expect read_description(writing.describe(found)) == found
+  true
+}
+
+test "any text is either read or refused" (text: Text) {
+  _ = expect_sound(each(text, "N1/2 {text} Sec 1 T3N R4W"))
+}
+
+test "any jumble of the right words is either read or refused" {
+  vocabulary =
+    "N2|E2|NE4|SW4|all|of|the|and|,|;|:|(|)|except|thereof|Sec 1|Secs 1, 2|T1N R1E".split('|')
+      .list()
+  var rng = random.new(1), accepted = 0
+  for _ in 0..20_000 {
+    var text = ""
+    for _ in 0..rng.below(8) { text.add("{vocabulary[rng.below(vocabulary.size)]} ") }
+    if expect_sound("{text} Sec 1 T3N R4W") { accepted += 1 }
+  }
+
+  expect 1_000 < accepted < 19_000
+}
