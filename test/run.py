@@ -1,0 +1,129 @@
+#!/usr/bin/env python3
+"""Drives the built broker over real sockets, with the largest requests that its limits allow."""
+import os
+import random
+import socket
+import subprocess
+import time
+from contextlib import contextmanager
+from itertools import product
+
+PORT = int(os.environ["PORT"])
+MAX_LINE = 64 << 10
+CROWD = [f"r{number}" for number in range(200)]
+
+
+def token(name):
+    return f"the-test-token-of-{name}"
+
+
+@contextmanager
+def broker():
+    reviewers = ",".join(f"{name}:{token(name)}" for name in ["ann", "bo"] + CROWD)
+    environment = dict(os.environ, CLERK_TOKENS=f"cy:{token('cy')}", REVIEWER_TOKENS=reviewers)
+    command = [os.environ["PROGRAM"], "--listen", f"127.0.0.1:{PORT}"]
+    with subprocess.Popen(command, env=environment, stdout=subprocess.PIPE) as process:
+        try:
+            assert process.stdout.readline().startswith(b"listening on")
+            yield process
+        finally:
+            process.kill()
+
+
+class Client:
+    def __init__(self, role, name):
+        self.socket = socket.create_connection(("127.0.0.1", PORT), timeout=60)
+        self.lines = self.socket.makefile(encoding="utf-8")
+        self.expect(f"AUTH {role} {token(name)}", f"OK {name}")
+
+    def send(self, line):
+        self.socket.sendall(line.encode() + b"\n")
+
+    def receive(self):
+        return self.lines.readline().rstrip("\n")
+
+    def ask(self, line):
+        self.send(line)
+        return self.receive()
+
+    def expect(self, line, expected):
+        same(self.ask(line), expected)
+
+
+def same(found, expected):
+    assert found == expected, f"got {found[:200]!r}, expected {expected[:200]!r}"
+
+
+def crowd(clerk):
+    reviewers = [Client("reviewer", name) for name in CROWD]
+    for reviewer in reviewers:
+        reviewer.expect("WATCH farm N½ SE¼ Sec 12 T3N R4W", "OK 1/8 N1/2 SE1/4 Sec 12 T3N R4W")
+
+    clerk.expect("PUBLISH deed E2 E2 Sec 12 T3N R4W", "OK published")
+    for reviewer in reviewers:
+        same(reviewer.receive(), "NOTICE 1 deed farm 1/16 NE1/4 SE1/4 Sec 12 T3N R4W")
+
+
+def longest_lines(clerk):
+    clerk.expect("PUBLISH long " + "NE4 and " * 4_999 + "SE4 Sec 1 T1N R1E", "OK published")
+    townships = ";".join(f"Sec 1 T{tier}S R1E" for tier in range(1, 3_800))
+    clerk.expect(f"PUBLISH wide {townships}", "OK published")
+    assert clerk.ask(f"CHECK {townships}").startswith("OK 3799/1 ")
+
+    brackets = "(" * (MAX_LINE - len("PUBLISH deep "))
+    clerk.expect(f"PUBLISH deep {brackets}", "OK in_review too_complex")
+    follower = Client("clerk", "cy")
+    follower.expect("REVIEWS", "OK")
+    same(follower.receive(), f"REVIEW deep too_complex {brackets}")
+    follower.expect(f"PUBLISH over {brackets}(", "ERR too_long")
+
+
+def finest_overlap(clerk):
+    """Crosses as many of the thinnest strips as a description can have."""
+    def strips(directions):
+        chosen = random.Random(1).sample(list(product(directions, repeat=8)), 26)
+        parts = [" ".join(f"{letter}2" for letter in strip) for strip in chosen]
+        return " and ".join(parts) + " Sec 2 T1N R1E"
+
+    reviewer = Client("reviewer", "ann")
+    assert reviewer.ask(f"WATCH rows {strips('NS')}").startswith("OK 13/128 ")
+    clerk.expect(f"PUBLISH columns {strips('EW')}", "OK published")
+    notice = reviewer.receive()
+    assert notice.startswith("NOTICE 1 columns rows 169/16384 ")
+    description = notice.split(" ", 5)[5]
+    reviewer.expect(f"CHECK {description}", f"OK 169/16384 {description}")
+
+
+def backlog(clerk, count=int(os.environ.get("PARCELS", 2_000))):
+    """One document meets many parcels, whose reviewer acknowledges each notice as it arrives."""
+    reviewer = Client("reviewer", "bo")
+    for number in range(1, count + 1):
+        reviewer.expect(f"WATCH p{number:06} Sec 3 T1N R1E", "OK 1/1 Sec 3 T1N R1E")
+
+    clerk.expect("PUBLISH blanket N2 Sec 3 T1N R1E", "OK published")
+    seen = 0
+    for _ in range(2 * count):
+        line = reviewer.receive()
+        if line != "OK":
+            seen += 1
+            same(line, f"NOTICE {seen} blanket p{seen:06} 1/2 N1/2 Sec 3 T1N R1E")
+            reviewer.send(f"ACK {seen}")
+
+    reviewer.send("PARCELS")
+    for number in range(1, count + 1):
+        same(reviewer.receive(), f"PARCEL p{number:06} 1/1 Sec 3 T1N R1E")
+    same(reviewer.receive(), f"OK {count}")
+
+
+with broker():
+    for check in [crowd, longest_lines, finest_overlap, backlog]:
+        started = time.monotonic()
+        check(Client("clerk", "cy"))
+        print(f"{check.__name__}: {time.monotonic() - started:.2f} s", flush=True)
+
+# That broker was killed, and the next one still has the notices that weren't acknowledged.
+with broker() as restarted:
+    notice = Client("reviewer", "r0").receive()
+    same(notice, "NOTICE 1 deed farm 1/16 NE1/4 SE1/4 Sec 12 T3N R4W")
+    restarted.terminate()
+    assert restarted.wait(10) == 0
