@@ -25,7 +25,7 @@ pub fn run(user: User, edit feed: Feed, request: Request) -> Text {
     }
     :correct(id, description) => {
       claimed = read_description(description)
-      database.change(rules.no_caller(), (state, _) => state.correct(id, description, claimed))
+      database.change(rules.no_caller(), (state, _) => state.correct(id, claimed))
       "OK corrected"
     }
     :dismiss(id) => {

@@ -57,6 +57,12 @@ pub fn Land.overlap(self, other: Land) -> Land {
   common
 }
 
+pub fn Land.overlaps(self, other: Land) -> Bool {
+  @shapes.any(
+    (section, shape) => other.shapes.get(section) is some(theirs) and shape.overlaps(theirs)
+  )
+}
+
 pub fn Land.is_within(self, other: Land) -> Bool { @overlap(other) == self }
 
 pub fn Land.squares(self) -> Size {

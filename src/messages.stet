@@ -30,7 +30,7 @@ pub fn review_line(id: Id, document: Document) -> Text {
 
 pub fn status_text(status: Status) -> Text {
   match status {
-    :published => "published"
+    :published(_) => "published"
     :in_review(problem) => "in_review {problem.name}"
     :corrected(_) => "corrected"
     :dismissed => "dismissed"

@@ -52,6 +52,13 @@ pub fn Shape.intersection(self, other: Shape) -> Shape {
   }
 }
 
+// Returns whether the intersection has any ground, without building it.
+pub fn Shape.overlaps(self, other: Shape) -> Bool {
+  :split(ne, nw, sw, se) = self else return self is :whole and other is not :empty
+  :split(other_ne, other_nw, other_sw, other_se) = other else return other is :whole
+  ne.overlaps(other_ne) or nw.overlaps(other_nw) or sw.overlaps(other_sw) or se.overlaps(other_se)
+}
+
 // This and `without` take the shape, so that a long list of small changes doesn't keep copying it.
 pub fn Shape.union(take self, other: Shape) -> Shape {
   :split(other_ne, other_nw, other_sw, other_se) = other

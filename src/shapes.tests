@@ -16,6 +16,7 @@ test "shapes combine as sets of cells do" (these: List<CoarsePart>, those: List<
   (grid_a, grid_b) = (grids.cells_of(these), grids.cells_of(those))
 
   expect_same(a.intersection(b), grid_a.intersection(grid_b))
+  expect a.overlaps(b) == not grid_a.intersection(grid_b).is_empty()
   expect_same(a.union(b), grid_a.union(grid_b))
   expect_same(a.without(b), grid_a.difference(grid_b))
 }

@@ -22,7 +22,7 @@ ParcelIndexes is store.Indexes<ParcelKey, Land> {
   }
 }
 
-pub type Status = published | in_review(Problem) | corrected(description: Text) | dismissed
+pub type Status = published(Land) | in_review(Problem) | corrected(Land) | dismissed
 
 // Documents are numbered from 1, in the order that they were published.
 pub data Document { number: Int, description: Text, status: Status }
@@ -38,12 +38,16 @@ DocumentIndexes is store.Indexes<Id, Document> {
 
 pub data Notice { document: Id, parcel: Id, overlap: Land }
 
+// This is what's saved of a notice. It has the parcel's land, which a quota bounds, and not the
+// overlap, which can be as intricate as the document.
+data Match { document: Id, parcel: Id, watched: Land }
+
 pub type State {
   parcels: store.Table<ParcelKey, Land, store.InMemory, ParcelIndexes> = store.Table(),
   documents: store.Table<Id, Document, store.InMemory, DocumentIndexes> = store.Table(),
 
   // Each reviewer's notices are numbered from 1, and are kept until they're acknowledged.
-  notices: store.Table<(Text, Int), Notice> = store.Table(),
+  notices: store.Table<(Text, Int), Match> = store.Table(),
   notice_counts: store.Table<Text, Size> = store.Table(),
 }
 
@@ -103,7 +107,7 @@ pub fn State.publish(edit self, id: Id, description: Str, outcome: Reading) -> S
   status: Status = match outcome {
     :readable(claimed) => {
       @announce(id, claimed)
-      :published
+      :published(claimed)
     }
     :unreadable(problem) => :in_review(problem)
   }
@@ -113,8 +117,8 @@ pub fn State.publish(edit self, id: Id, description: Str, outcome: Reading) -> S
 }
 
 // Takes a document off the review channel, and announces it as claiming the land that a clerk gave.
-pub fn State.correct(edit self, id: Id, description: Str, claimed: Land) {
-  if @end_review(id, :corrected(description)) { @announce(id, claimed) }
+pub fn State.correct(edit self, id: Id, claimed: Land) {
+  if @end_review(id, :corrected(claimed)) { @announce(id, claimed) }
 }
 
 pub fn State.dismiss(edit self, id: Id) { _ = @end_review(id, :dismissed) }
@@ -141,14 +145,11 @@ pub fn State.review_after(self, number: Int) -> (Id, Document)? {
 // Adds a notice for each parcel that shares ground with a document.
 fn State.announce(edit self, document: Id, claimed: Land) {
   for key in @parcels_near(claimed) {
-    parcel = @parcels.get(key) else panic("the index only lists parcels that exist")
-    if notice_for(document, claimed, key.1, parcel) is some(notice) { @add_notice(key.0, notice) }
+    watched = @parcels.get(key) else panic("the index only lists parcels that exist")
+    if watched.overlaps(claimed) {
+      @add_notice(key.0, Match { document, parcel: key.1, watched })
+    }
   }
-}
-
-fn notice_for(document: Id, claimed: Land, parcel_id: Id, parcel: Land) -> Notice? {
-  overlap = parcel.overlap(claimed)
-  if overlap.is_empty() { none } else { Notice { document, parcel: parcel_id, overlap } }
 }
 
 // Returns the parcels that have a section in common with this land, each of them once.
@@ -161,10 +162,10 @@ fn State.parcels_near(self, claimed: Land) -> List<ParcelKey> {
   keys.keys().sorted()
 }
 
-fn State.add_notice(edit self, reviewer: Str, take notice: Notice) {
+fn State.add_notice(edit self, reviewer: Str, take found: Match) {
   number = @notice_count(reviewer) + 1
   @notice_counts.put(reviewer, number)
-  @notices.insert((reviewer, number), notice)
+  @notices.insert((reviewer, number), found)
 }
 
 fn State.notice_count(self, reviewer: Str) -> Size { @notice_counts.get(reviewer) else 0 }
@@ -173,7 +174,15 @@ fn State.notice_count(self, reviewer: Str) -> Size { @notice_counts.get(reviewer
 pub fn State.notice_after(self, reviewer: Str, number: Int) -> (Int, Notice)? {
   var later = @notices.all().under(reviewer).after((reviewer, number))
   row = try later.next()
-  (row.key().1, row.value())
+  Match { document, parcel, watched } = row.value()
+  (row.key().1, Notice { document, parcel, overlap: watched.overlap(@land_claimed_by(document)) })
+}
+
+fn State.land_claimed_by(self, document: Id) -> Land {
+  match @documents.get(document)?.status {
+    some(:published(claimed)) | some(:corrected(claimed)) => claimed
+    else => panic("a notice's document is kept, and has been read")
+  }
 }
 
 pub fn State.acknowledge(edit self, reviewer: Str, number: Int) {

@@ -22,7 +22,7 @@ test "the store refuses a change that loses a document or settles it twice" {
   match each(0..3) {
     0 => after.documents.remove("d1")
     1 => _ = after.documents.update("d1", document => { document.description = "Lot 5" })
-    else => _ = after.documents.update("d1", document => { document.status = :published })
+    else => _ = after.documents.update("d1", document => { document.status = :published(Land()) })
   }
 
   saved_state.run_rules(before, after, edit tx)
@@ -107,7 +107,7 @@ test "reviewers get just the notices that the model says" (steps: List<Step>) {
       }
       :publish(deed) => {
         (id, text) = (Id("d{index}"), wording(deed.tracts()))
-        expect state.publish(id, text, Reading.of_text(text)) == :published
+        expect state.publish(id, text, Reading.of_text(text)) is :published(_)
 
         var expected = Map<(Text, Text), Land>()
         for key, cells in watched {

@@ -115,8 +115,23 @@ def backlog(clerk, count=int(os.environ.get("PARCELS", 2_000))):
     same(reviewer.receive(), f"OK {count}")
 
 
+def intricate_over_many(clerk):
+    """A document's detail mustn't be multiplied by the parcels that `backlog` left in its section."""
+    strips = " and ".join(f"{'N2 ' * 4}{'2 '.join(halves)}2" for halves in product("NS", repeat=4))
+    clerk.expect(f"PUBLISH stripes {strips} Sec 3 T1N R1E", "OK published")
+    assert " stripes p000001 1/16 " in Client("reviewer", "bo").receive()
+
+
+def slowest_to_describe(clerk):
+    rng = random.Random(2)
+    squares = [" ".join(rng.choices(["NE4", "NW4", "SE4", "SW4"], k=8)) for _ in range(800)]
+    tracts = [f"{square} Sec 1 T{tier}S R2E" for tier, square in enumerate(squares, 1)]
+    assert clerk.ask(f"CHECK {';'.join(tracts)}").startswith("OK 25/2048 ")
+
+
 with broker():
-    for check in [crowd, longest_lines, finest_overlap, backlog]:
+    for check in [crowd, longest_lines, finest_overlap, backlog, intricate_over_many,
+                  slowest_to_describe]:
         started = time.monotonic()
         check(Client("clerk", "cy"))
         print(f"{check.__name__}: {time.monotonic() - started:.2f} s", flush=True)
