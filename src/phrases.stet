@@ -30,6 +30,7 @@ fn plan_part(shape: Shape, part: Part, edit plans: Plans) -> (Int, Int) {
   plan = match shape.coverage_of(part) {
     :empty => Plan { ground: Choice { count: 0 }, gaps: Choice { count: 1 } }
     :whole => Plan { ground: Choice { count: 1 }, gaps: Choice { count: 0 } }
+    // allow(may-not-terminate): each cut halves the part, and none goes deeper than the shape.
     :mixed(depth) => plan_cuts(shape, useful_cuts(part, depth), edit plans)
   }
 
@@ -73,12 +74,16 @@ fn shortest(choices: [Choice]) -> Choice {
 
 fn ground_in(part: Part, plans: Plans) -> List<Phrase> {
   choice = plans[part].ground
+
+  // allow(may-not-terminate): it follows the cuts that plan_part made.
   if choice.halves is some(halves) { return halves.flat_map(half => ground_in(half, plans)) }
   if choice.count == 0 { [] } else { [Phrase { part, exceptions: gaps_in(part, plans) }] }
 }
 
 fn gaps_in(part: Part, plans: Plans) -> List<Part> {
   choice = plans[part].gaps
+
+  // allow(may-not-terminate): it follows the cuts that plan_part made.
   if choice.halves is some(halves) { return halves.flat_map(half => gaps_in(half, plans)) }
   if choice.count == 0 { [] } else { [part] }
 }

@@ -1,5 +1,7 @@
 // Exact geometry inside one idealized square section. A shape is a tree of quarters, so it has no
 // coordinates to round, and no edges for two neighbors to share.
+part spots
+
 import ./parts { Column, Part, Row }
 
 // Four quarters that are all empty or all whole are always merged, so the same ground has the same
@@ -15,6 +17,11 @@ fn merged(take ne: Shape, take nw: Shape, take sw: Shape, take se: Shape) -> Sha
 pub fn Shape.of_part(part: Part) -> Shape { of_halves(part.rows, part.columns) }
 
 fn of_halves(rows: [Row], columns: [Column]) -> Shape {
+  claim every spot: Spot { result.covers(spot) == spot.is_in(rows, columns) }
+  claim result.is_merged()
+  claim terminates
+  decreases rows.size + columns.size
+
   if rows.is_empty() and columns.is_empty() { return :whole }
 
   // Every quarter that the first halves reach is divided by the later ones in the same way.
@@ -39,6 +46,12 @@ fn after_first<T>(items: [T]) -> [T] {
 // ## Combining shapes
 
 pub fn Shape.intersection(self, other: Shape) -> Shape {
+  claim every spot: Spot {
+    result.covers(spot) == (@covers(spot) and other.covers(spot))
+  }
+
+  claim if @is_merged() and other.is_merged() { result.is_merged() }
+
   :split(ne, nw, sw, se) = self else return if self is :whole { other } else { :empty }
   match other {
     :empty => :empty
@@ -54,6 +67,8 @@ pub fn Shape.intersection(self, other: Shape) -> Shape {
 
 // Returns whether the intersection has any ground, without building it.
 pub fn Shape.overlaps(self, other: Shape) -> Bool {
+  claim result == (@intersection(other) is not :empty)
+
   :split(ne, nw, sw, se) = self else return self is :whole and other is not :empty
   :split(other_ne, other_nw, other_sw, other_se) = other else return other is :whole
   ne.overlaps(other_ne) or nw.overlaps(other_nw) or sw.overlaps(other_sw) or se.overlaps(other_se)
@@ -61,6 +76,12 @@ pub fn Shape.overlaps(self, other: Shape) -> Bool {
 
 // This and `without` take the shape, so that a long list of small changes doesn't keep copying it.
 pub fn Shape.union(take self, other: Shape) -> Shape {
+  claim every spot: Spot {
+    result.covers(spot) == ((old self).covers(spot) or other.covers(spot))
+  }
+
+  claim if (old self).is_merged() and other.is_merged() { result.is_merged() }
+
   :split(other_ne, other_nw, other_sw, other_se) = other
     else return if other is :whole { :whole } else { self }
   match take self {
@@ -72,6 +93,12 @@ pub fn Shape.union(take self, other: Shape) -> Shape {
 }
 
 pub fn Shape.without(take self, other: Shape) -> Shape {
+  claim every spot: Spot {
+    result.covers(spot) == ((old self).covers(spot) and not other.covers(spot))
+  }
+
+  claim if (old self).is_merged() and other.is_merged() { result.is_merged() }
+
   :split(other_ne, other_nw, other_sw, other_se) = other
     else return if other is :whole { :empty } else { self }
   (ne, nw, sw, se) = match take self {
