@@ -1,6 +1,6 @@
 // Land is a shape in each of some survey sections.
 import server/store
-import ./shapes { section_area, Shape }
+import ./shapes { section_area, Shape, Spot }
 
 // Tiers count north from the base line and ranges count east from the meridian. South and west are
 // negative.
@@ -12,9 +12,30 @@ pub type SectionNumber = Int where 1 <= it <= 36
 pub data Section { township: Township, number: SectionNumber }
 pub Section is Ordered
 
-// It never lists a section in which it has no ground.
 pub type Land { pub readonly shapes: Map<Section, Shape> = Map() }
+  // It never lists a section in which it has no ground.
+  claim every _, shape in @shapes { shape is not :empty and shape.is_merged() }
+
 pub Land is Equal, store.Row
+
+// Land is saved as a list, and checked when it's loaded.
+pub Land is StandIn {
+  fn stand_in(self) -> List<(Section, Shape)> { @shapes.map((section, shape) => (section, shape)) }
+
+  fn from_stand_in(take saved: List<(Section, Shape)>) -> Land? {
+    var loaded = Land()
+    for (section, shape) in take saved {
+      if not shape.is_merged() { return none }
+      loaded.put(section, shape)
+    }
+
+    loaded
+  }
+}
+
+pub spec fn Land.covers(self, section: Section, spot: Spot) -> Bool {
+  @shapes.get(section) is some(shape) and shape.covers(spot)
+}
 
 pub fn Land.new() -> Land { Land {} }
 
@@ -23,10 +44,14 @@ pub fn Land.is_empty(self) -> Bool { @shapes.is_empty() }
 pub fn Land.shape_in(self, section: Section) -> Shape { @shapes.get(section) else :empty }
 
 pub fn Land.add(edit self, section: Section, shape: Shape) {
+  proved require shape.is_merged()
+
   @put(section, @take_shape(section).union(shape))
 }
 
 pub fn Land.remove(edit self, section: Section, shape: Shape) {
+  proved require shape.is_merged()
+
   @put(section, @take_shape(section).without(shape))
 }
 
@@ -35,6 +60,8 @@ fn Land.take_shape(edit self, section: Section) -> Shape {
 }
 
 fn Land.put(edit self, section: Section, take shape: Shape) {
+  proved require shape.is_merged()
+
   if shape is not :empty { @shapes[section] = shape }
 }
 
@@ -48,8 +75,24 @@ pub fn Land.remove_all(edit self, other: Land) {
 
 // Returns the ground that the two share.
 pub fn Land.overlap(self, other: Land) -> Land {
+  claim every section: Section {
+    every spot: Spot {
+      result.covers(section, spot) == (@covers(section, spot) and other.covers(section, spot))
+    }
+  }
+
   var common = Land()
   for section, shape in @shapes {
+    invariant every each: Section {
+      if _rest.has(each) {
+        not common.shapes.has(each)
+      } else {
+        every spot: Spot {
+          common.covers(each, spot) == (@covers(each, spot) and other.covers(each, spot))
+        }
+      }
+    }
+
     other_shape = other.shapes.get(section) else continue
     common.put(section, shape.intersection(other_shape))
   }
@@ -58,9 +101,25 @@ pub fn Land.overlap(self, other: Land) -> Land {
 }
 
 pub fn Land.overlaps(self, other: Land) -> Bool {
+  // No overlap is too small to count, and an edge isn't one.
+  claim result == any section: Section {
+    any spot: Spot { @covers(section, spot) and other.covers(section, spot) }
+  }
+
   @shapes.any(
     (section, shape) => other.shapes.get(section) is some(theirs) and shape.overlaps(theirs)
   )
+}
+
+pub proof fn same_ground_matches_alike(a: Land, b: Land, parcel: Land) {
+  require every section: Section {
+    every spot: Spot { a.covers(section, spot) == b.covers(section, spot) }
+  }
+
+  claim parcel.overlaps(a) == parcel.overlaps(b)
+  claim every section: Section { a.shape_in(section) == b.shape_in(section) } by {
+    shapes.same_ground_is_same_shape(a.shape_in(section), b.shape_in(section))
+  }
 }
 
 pub fn Land.is_within(self, other: Land) -> Bool { @overlap(other) == self }

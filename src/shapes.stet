@@ -8,6 +8,13 @@ import ./parts { Column, Part, Row }
 // Shape however it was put together.
 pub type Shape = empty | whole | split(ne: Shape, nw: Shape, sw: Shape, se: Shape)
 
+pub fn Shape.is_merged(self) -> Bool {
+  :split(ne, nw, sw, se) = self else return true
+  if ne is :empty and nw is :empty and sw is :empty and se is :empty { return false }
+  if ne is :whole and nw is :whole and sw is :whole and se is :whole { return false }
+  ne.is_merged() and nw.is_merged() and sw.is_merged() and se.is_merged()
+}
+
 fn merged(take ne: Shape, take nw: Shape, take sw: Shape, take se: Shape) -> Shape {
   if ne is :empty and nw is :empty and sw is :empty and se is :empty { return :empty }
   if ne is :whole and nw is :whole and sw is :whole and se is :whole { return :whole }
@@ -25,6 +32,7 @@ fn of_halves(rows: [Row], columns: [Column]) -> Shape {
   if rows.is_empty() and columns.is_empty() { return :whole }
 
   // Every quarter that the first halves reach is divided by the later ones in the same way.
+  // allow(deep-input): a part that has too many halves is refused when it's read.
   inner = of_halves(after_first(rows), after_first(columns))
   merged(
     if reaches(rows, columns, :north, :east) { inner } else { :empty },
@@ -68,6 +76,12 @@ pub fn Shape.intersection(self, other: Shape) -> Shape {
 // Returns whether the intersection has any ground, without building it.
 pub fn Shape.overlaps(self, other: Shape) -> Bool {
   claim result == (@intersection(other) is not :empty)
+  claim if @is_merged() and other.is_merged() {
+    result == any spot: Spot { @covers(spot) and other.covers(spot) }
+  } by {
+    spec common = @intersection(other)
+    prove common is :empty or common.covers(spot_between(common, :empty))
+  }
 
   :split(ne, nw, sw, se) = self else return self is :whole and other is not :empty
   :split(other_ne, other_nw, other_sw, other_se) = other else return other is :whole

@@ -36,13 +36,6 @@ pub spec fn Shape.covers(self, spot: Spot) -> Bool {
   }
 }
 
-pub spec fn Shape.is_merged(self) -> Bool {
-  :split(ne, nw, sw, se) = self else return true
-  if ne is :empty and nw is :empty and sw is :empty and se is :empty { return false }
-  if ne is :whole and nw is :whole and sw is :whole and se is :whole { return false }
-  ne.is_merged() and nw.is_merged() and sw.is_merged() and se.is_merged()
-}
-
 // If two shapes differ, this is a spot that only one of them covers.
 pub spec fn spot_between(a: Shape, b: Shape) -> Spot {
   claim if a.is_merged() and b.is_merged() and a != b { a.covers(result) != b.covers(result) }
