@@ -5,10 +5,14 @@ import ./feed { Feed }
 import ./messages { area_and_description }
 import ./protocol { Refusal, Request }
 import ./reading { read_description, Reading }
-import ./state { database }
+import ./state { database, State }
 import ./users { User }
 
 pub fn run(user: User, edit feed: Feed, request: Request) -> Text {
+  claim if user.role is not :clerk {
+    State.publish never called and State.correct never called and State.dismiss never called
+  }
+
   if not user.may_send(request) { fail Refusal.forbidden }
 
   match request {

@@ -74,6 +74,8 @@ fn is_kept(before: Document?, after: Document?) -> Bool {
 
 // A name can't be given to other land while it's in use, so a slip can't end a watch unnoticed.
 pub fn State.watch(edit self, reviewer: Str, id: Id, parcel: Land) {
+  claim @parcels.differs_only_at(old @parcels, (reviewer, id))
+
   if @parcels.get((reviewer, id)) is some(earlier) {
     if earlier != parcel { fail Refusal.conflict }
     return
@@ -87,6 +89,8 @@ pub fn State.watch(edit self, reviewer: Str, id: Id, parcel: Land) {
 }
 
 pub fn State.unwatch(edit self, reviewer: Str, id: Id) {
+  claim @parcels.differs_only_at(old @parcels, (reviewer, id))
+
   if not @parcels.has((reviewer, id)) { fail Refusal.not_found }
   @parcels.remove((reviewer, id))
 }
@@ -99,6 +103,14 @@ pub fn State.parcels_of(self, reviewer: Str) -> List<(Id, Land)> {
 
 // Publishing a document again changes nothing, so a clerk who got no reply can safely retry.
 pub fn State.publish(edit self, id: Id, description: Str, outcome: Reading) -> Status {
+  claim if (old @documents).has(id) { identical(self, old self) }
+  claim if not (old @documents).has(id) and outcome is :unreadable(problem) {
+    succeeds
+      and @documents.row(id) is some(saved)
+      and saved.status == :in_review(problem)
+      and identical(@notices, old @notices)
+  }
+
   if @documents.get(id) is some(earlier) {
     if earlier.description != description { fail Refusal.conflict }
     return earlier.status
@@ -186,6 +198,8 @@ fn State.land_claimed_by(self, document: Id) -> Land {
 }
 
 pub fn State.acknowledge(edit self, reviewer: Str, number: Int) {
+  claim @notices.differs_only_at(old @notices, (reviewer, number))
+
   if not 1 <= number <= @notice_count(reviewer) { fail Refusal.not_found }
   @notices.remove((reviewer, number))
 }
