@@ -1,6 +1,5 @@
 // A plain model for the tests to compare with, in which a section is a grid and a shape is a set of
 // its cells.
-import arrays
 import ./parts { Column, Part, Row }
 
 pub const side = 8
@@ -16,16 +15,13 @@ pub fn CoarsePart.part(self) -> Part {
 }
 
 pub fn CoarsePart.of_cell(cell: (Int, Int)) -> CoarsePart {
-  CoarsePart {
-    rows: arrays.map(
-      [4, 2, 1],
-      bit => some(if (cell.0 & bit) == 0 { Row.north } else { Row.south }),
-    ),
-    columns: arrays.map(
-      [4, 2, 1],
-      bit => some(if (cell.1 & bit) == 0 { Column.west } else { Column.east }),
-    ),
+  var piece = CoarsePart { rows: [none; 3], columns: [none; 3] }
+  for level, bit in [4, 2, 1] {
+    piece.rows[level] = if (cell.0 & bit) == 0 { Row.north } else { Row.south }
+    piece.columns[level] = if (cell.1 & bit) == 0 { Column.west } else { Column.east }
   }
+
+  piece
 }
 
 pub fn cells_of(pieces: [CoarsePart]) -> Grid {
