@@ -211,6 +211,31 @@ test "a notice that arrives as another is acknowledged isn't lost" {
   })
 }
 
+test "a description that's cut off by a dropped connection isn't published" {
+  with_parcels(() => {
+    expect write_bytes("clerk", "PUBLISH d1 W1/2 Sec 12 T3N R4W", 1s).bytes() == ""
+    close("clerk")
+    wait(1s)
+
+    connect_clerk("retry")
+    expect send("retry", "PUBLISH d1 W1/2 Sec 12 T3N R4W and SE1/4 Sec 12") == "OK published"
+    expect receive("ann") == farm_notice
+  })
+}
+
+test "a client that stops reading holds up nobody else" {
+  with_parcels(() => {
+    expect send("bo", "REVIEWS") == "OK"
+    for number in 0..4 {
+      expect send("clerk", "PUBLISH long{number} {"x".repeat(60_000)}")
+        == "OK in_review unknown_word"
+    }
+
+    expect send("clerk", publish_east_half) == "OK published"
+    expect receive("ann") == farm_notice
+  })
+}
+
 test "a document that can't be saved is neither confirmed nor announced" {
   with_parcels(() => {
     set_disk_fault(:full)
