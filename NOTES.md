@@ -13,3 +13,14 @@
 5. A description that can't be read in full goes to the review channel, and stays there until a clerk deals with it.
 6. Only a clerk can publish, and nobody else can see or change my parcels and notices.
 7. A document that's sent twice is announced once.
+
+## Other rules
+- An exception without "thereof" is a part of the section, and not of the parcel. It has to lie inside what's left of the land, and leave some of it.
+- An exception applies to all that comes before it in its tract, unless brackets narrow it. A semicolon or a sentence's period ends a tract, unless "except" follows.
+- "The NE1/4 and the NW1/4 of the SE1/4" is two separate parts. Without the second "the", it's ambiguous.
+- A corrected document reaches those who are watching when it's corrected.
+- Publishing a document again, in exactly the same words, replies with its status today. A document that was read can't be corrected or withdrawn, so a mistake needs a new document.
+- Unwatching a parcel leaves its unacknowledged notices in place.
+- Those who follow the review channel aren't told when a document leaves it.
+- Quotas count the squares that a section has to be cut into, which is 7 for a quarter-quarter. A description's parts may add up to 20,000, and a reviewer's parcels to 100,000. A notice's description is never cut short, so it can be over the limits on what a client sends.
+- Documents and unacknowledged notices are never dropped. They're held in memory as well as on disk, and when either is full, new ones get `ERR try_again`.

@@ -1,3 +1,107 @@
 # Land Description Watch
 
-A TCP broker that reads the land descriptions in newly recorded documents, and notifies the title reviewers whose parcels they overlap.
+A TCP broker that reads the land descriptions in newly recorded documents, and notifies the title reviewers whose parcels they overlap. Each notice has the shared land, as an exact fraction of a section and as a short description.
+
+## Running it
+
+    stet build
+    export CLERK_TOKENS=cy:example-token-for-cy
+    export REVIEWER_TOKENS=ann:example-token-for-ann,bo:example-token-for-bo
+    tmp/main --listen 127.0.0.1:7400 --data data
+
+For real use, make each token from 16 random bytes. There's no TLS, so keep the broker on a trusted network or behind a tunnel.
+
+Connect with a tool such as `nc`. Here `>` is what a client sends, and `<` is what it receives.
+
+    ann> AUTH reviewer example-token-for-ann
+    ann< OK ann
+    ann> WATCH farm The north half of the southeast quarter of Section 12, Township 3 North, Range 4 West
+    ann< OK 1/8 N1/2 SE1/4 Sec 12 T3N R4W
+    cy > AUTH clerk example-token-for-cy
+    cy < OK cy
+    cy > PUBLISH 2027-101 E½ Sec. 12, T3N, R4W, except the W½ thereof
+    cy < OK published
+    ann< NOTICE 1 2027-101 farm 1/16 NE1/4 SE1/4 Sec 12 T3N R4W
+    ann> ACK 1
+    ann< OK
+    cy > PUBLISH 2027-102 The old Miller place
+    cy < OK in_review unknown_word
+    cy > REVIEWS
+    cy < OK
+    cy < REVIEW 2027-102 unknown_word The old Miller place
+    cy > CORRECT 2027-102 W2SE4 Sec 12 T3N R4W
+    cy < OK corrected
+    ann< NOTICE 2 2027-102 farm 1/16 NW1/4 SE1/4 Sec 12 T3N R4W
+
+## The protocol
+
+Each request is one line of UTF-8, of up to 64 KB, and gets one `OK` or `ERR` line. The name of a document or a parcel is one word of up to 128 ASCII characters, and its case matters.
+
+| Who | Request | What it does |
+|-|-|-|
+| anyone | `AUTH clerk\|reviewer token` | Signs in. It has to be the first line. |
+| both | `CHECK description` | Shows how a description is read, and saves nothing. |
+| both | `REVIEWS` | Follows the review channel, from its oldest document. |
+| reviewer | `WATCH parcel description` | Starts watching a parcel. |
+| reviewer | `UNWATCH parcel` | Stops watching it. |
+| reviewer | `PARCELS` | Sends `PARCEL parcel area description` for each, and then `OK count`. |
+| reviewer | `ACK number` | Acknowledges that one notice. |
+| clerk | `PUBLISH document description` | Notifies reviewers, or puts the document on the review channel. |
+| clerk | `CORRECT document description` | Takes a document off the channel, and notifies reviewers of this land. |
+| clerk | `DISMISS document` | Takes it off the channel, and notifies nobody. |
+
+Two kinds of line can arrive at any time between replies:
+
+- `NOTICE number document parcel area description` is sent for each parcel that a document overlaps. It's sent again on every new connection until it's acknowledged.
+- `REVIEW document problem description` goes to those who follow the review channel.
+
+| `ERR` | Meaning |
+|-|-|
+| `denied`, `unknown_command`, `too_long`, `busy` | The connection is then closed. |
+| `forbidden` | That's the other role's request. |
+| `bad_id`, `bad_arguments`, `not_found` | A name or a number is wrong. |
+| `unreadable problem` | See the problems below. |
+| `conflict` | The name is in use for something else, or the document isn't in review. |
+| `over_quota` | The reviewer has too many parcels. |
+| `try_again` | The change may not have been saved. Any request is safe to repeat. |
+
+## Descriptions
+
+| To name | Write, in any case |
+|-|-|
+| a half or a quarter | `N1/2`, `N/2`, `N2`, `N½`, `north half`, `S.E. 1/4`, `southeast quarter` |
+| a part of a part | `N1/2 SE1/4`, `the N1/2 of the SE1/4`, `(NE1/4 and SW1/4) of the SE1/4` |
+| several parts | `NE1/4, NW1/4 and SW1/4` |
+| an exception | `SE1/4 except NE1/4 SE1/4`, `SE1/4 less and except the NE1/4 thereof`, `SE1/4 except (N1/2 SE1/4 except the W1/2 thereof)` |
+| where it is | `N1/2 of Secs 1 and 2, T3N R4W`, `T3N R4W, Sec 1: N1/2; Sec 2: all` |
+| several tracts | `N1/2 Sec 1; Sec 2; all in T3N R4W, 6th P.M.` |
+
+A description is read in full or not at all. If not, its problem is one of these.
+
+| Problem | For example |
+|-|-|
+| `unknown_word` | Lots, metes and bounds, or "containing 80 acres" |
+| `bad_fraction`, `bad_section`, `bad_township` | `N1/3`, `NE1/2`, `Sec 37`, or a township with no range |
+| `no_section`, `no_township` | A part that doesn't say where it is |
+| `bad_grammar` | Words that are missing or out of order |
+| `ambiguous` | `NE1/4, SW1/4`, which could mean "and" or "of" |
+| `bad_exception` | `SE1/4 except the N1/2`, since the section's north half isn't in the SE1/4 |
+| `too_fine` | A side that's halved more than eight times, to under 20 feet |
+| `too_complex` | Thousands of parts, or brackets 32 deep |
+
+## How sure it is
+
+**Proved**, of land once it has been read:
+- A parcel and a document match exactly when some ground is inside both, so an edge or a corner isn't enough.
+- Their overlap is all of the ground that they share, and no other.
+- The same ground has the same shape however it was put together, and matches the same parcels.
+
+**Proved**, of requests, taking the library's store on trust:
+- A request from someone who isn't signed in as a clerk never publishes, corrects or dismisses a document.
+- Publishing a document's name again changes nothing.
+- A new document that was found unreadable is saved as in review, and adds no notice.
+- Watching or unwatching a parcel changes no other parcel, and acknowledging a notice changes no other notice.
+
+**Checked on every change:** a document is never forgotten or reworded, and its review ends only once.
+
+**Only tested:** reading descriptions, writing them back, the fractions, finding the parcels to compare with a document, signing in, and that each notice and review reaches the right clients and survives a crash. The tests compare the broker with a plain grid model, simulate crashes and races, and drive the built program with its largest requests.
