@@ -186,3 +186,24 @@ test "any jumble of the right words is either read or refused" {
 
   expect 1_000 < accepted < 19_000
 }
+
+// ## A list that ends in a part of a part
+
+test "a list that could all lie in its last part is refused" {
+  text = each(
+    "The N1/2 and the SW1/4 of the SE1/4 of Sec 12 T3N R4W",
+    "The N1/2 and the SW1/4 of the NE1/4 of Sec 12 T3N R4W",
+    "the NE1/4 and the NW1/4 in the SE1/4 of Sec 12 T3N R4W",
+    "Sec 12 T3N R4W except the N1/2 and the SW1/4 of the NE1/4",
+  )
+  expect read_description(text) fails :ambiguous
+}
+
+test "parts that overlap, or that say what they're part of, are separate" {
+  text = each(
+    "The NE1/4 and the N1/2 of the SE1/4 of Sec 12 T3N R4W",
+    "The E1/2 of the N1/2 and the N1/2 of the SE1/4, all in Sec 12 T3N R4W",
+    "The NE1/4 of Sec 12 and the NE1/4 of the SE1/4 and the NW1/4 of the SE1/4 of Sec 12, all in T3N R4W",
+  )
+  expect writing.describe(read_description(text)) == "NE1/4 and N1/2 SE1/4 Sec 12 T3N R4W"
+}
