@@ -207,3 +207,58 @@ test "parts that overlap, or that say what they're part of, are separate" {
   )
   expect writing.describe(read_description(text)) == "NE1/4 and N1/2 SE1/4 Sec 12 T3N R4W"
 }
+
+// The halves, the quarters and a few smaller parts, all made of whole quarter-quarters.
+const plain_parts: List<Text> = [
+  "N2", "S2", "E2", "W2", "NE4", "NW4", "SE4", "SW4", "N2 NE4", "SW4 NE4", "W2 E2",
+]
+
+// Each of these has an @ where a list of parts can go.
+const list_settings: List<Text> = [
+  "@ of Sec 12 T3N R4W",
+  "T3N R4W Sec 12: @",
+  "Sec 12 T3N R4W except @",
+  "Sec 12 T3N R4W (except @)",
+  "(@) of the W2 of Sec 12 T3N R4W",
+  "Sec 11 and the SW4 SW4, @ and the NW4 NW4 of Sec 12 T3N R4W",
+]
+
+fn share_ground(first: Str, second: Str) -> Bool {
+  (one, other) = (picture("{first} Sec 12 T3N R4W"), picture("{second} Sec 12 T3N R4W"))
+  any at in 0..one.size { one[at] == '#' and other[at] == '#' }
+}
+
+test "a part and a part of a part are separate only if they'd overlap in one square" {
+  (setting, of) = (each(list_settings), each("of", "in"))
+  others: List<Text> = ["all of the N2", "N2 (except the NE4 of the N2)", "(NW4 and SE4)", "all"]
+  for earlier in plain_parts + others {
+    for inner in plain_parts {
+      expected = if share_ground(earlier, inner) {
+        Reading.of_text(setting.replace("@", "{earlier} and {inner} SE4"))
+      } else {
+        Reading.unreadable(:ambiguous)
+      }
+
+      for lead in ["the", "all of the"] {
+        text = setting.replace("@", "{earlier} and {lead} {inner} {of} the SE4")
+        expect (text, Reading.of_text(text)) == (text, expected)
+      }
+    }
+  }
+}
+
+test "a part that says what it's part of never shares the next one's square" {
+  earlier =
+    each("the N2 of the NE4", "all of the N2 in the NE4", "(N2) of the NE4", "N2 NE4 Sec 12")
+  inner = each(plain_parts)
+  expect picture("{earlier} and the {inner} of the SE4 of Sec 12 T3N R4W")
+    == picture("N2 NE4 and {inner} SE4 Sec 12 T3N R4W")
+}
+
+test "without a second \"the\", a part and a part of a part are always ambiguous" {
+  list = "the {each(plain_parts)} and {each(plain_parts)} of the SE4"
+  expect read_description("{list} of Sec 12 T3N R4W") fails :ambiguous
+}
+
+expect picture("S2 Sec 12 T3N R4W except the W2 thereof and the NE4 of the SE4")
+  == ".... .... ..#. ..##"
