@@ -17,7 +17,7 @@
 ## Other rules
 - An exception without "thereof" is a part of the section, and not of the parcel. It has to lie inside what's left of the land, and leave some of it.
 - An exception applies to all that comes before it in its tract, unless brackets narrow it. A semicolon or a sentence's period ends a tract, unless "except" follows.
-- "The NE1/4 and the NW1/4 of the SE1/4" is two separate parts. Without the second "the", it's ambiguous.
+- In README.md's rule for a list that ends in "of the", "all of the N1/2" counts as "the N1/2", on either side, and "thereof" counts as an "of". The earlier part may be a group in brackets, and its ground is what its own exceptions leave.
 - A corrected document reaches those who are watching when it's corrected.
 - Publishing a document again, in exactly the same words, replies with its status today. A document that was read can't be corrected or withdrawn, so a mistake needs a new document.
 - Unwatching a parcel leaves its unacknowledged notices in place.

@@ -84,10 +84,19 @@ A description is read in full or not at all. If not, its problem is one of these
 | `bad_fraction`, `bad_section`, `bad_township` | `N1/3`, `NE1/2`, `Sec 37`, or a township with no range |
 | `no_section`, `no_township` | A part that doesn't say where it is |
 | `bad_grammar` | Words that are missing or out of order |
-| `ambiguous` | `NE1/4, SW1/4`, which could mean "and" or "of" |
+| `ambiguous` | `NE1/4, SW1/4`, which could mean "and" or "of", and the wordings below |
 | `bad_exception` | `SE1/4 except the N1/2`, since the section's north half isn't in the SE1/4 |
 | `too_fine` | A side that's halved more than eight times, to under 20 feet |
 | `too_complex` | Thousands of parts, or brackets 32 deep |
+
+### Wording that the broker won't guess at
+
+**A list that ends in "of the".** `the N1/2 and the SW1/4 of the SE1/4` may or may not put the N1/2 in the SE1/4. The question comes up whenever "the X of" a part, or "the X in" one, comes just after a part that has no "of" and no section of its own, in an exception too. The broker takes that earlier part and X as parts of one square. If they share no ground, the description is `ambiguous`. If they share some, as in `the NE1/4 and the N1/2 of the SE1/4`, they're read as separate parts, so use brackets if you mean otherwise. Without the second "the", it's always `ambiguous`.
+
+| To mean | Write |
+|-|-|
+| both in the SE1/4 | `(N1/2 and SW1/4) of the SE1/4 of Sec 12` |
+| the section's own N1/2 | `N1/2 and SW1/4 SE1/4 Sec 12`, or `the N1/2 of Sec 12 and the SW1/4 of the SE1/4 of Sec 12` |
 
 ## How sure it is
 

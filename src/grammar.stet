@@ -20,6 +20,7 @@ pub type Tree =
   | except(Tree, exceptions: List<Tree>)
   | inside(Tree, outer: Part)
   | placed(Tree, sections: List<Section>)
+  | overlapping(Tree, part: Part)  // The tree, which is ambiguous unless it has ground in the part.
 
 // Returns each list of sections that the tree names.
 fn Tree.places(self) -> List<List<Section>> {
@@ -27,7 +28,7 @@ fn Tree.places(self) -> List<List<Section>> {
     :part(_) | :thereof(_) => []
     :except(base, exceptions) => base.places() + exceptions.flat_map(tree => tree.places())
     :several(trees) => trees.flat_map(tree => tree.places())
-    :inside(tree, _) => tree.places()
+    :inside(tree, _) | :overlapping(tree, _) => tree.places()
     :placed(_, sections) => [sections]
   }
 }
@@ -126,12 +127,14 @@ fn Parser.list(edit self) -> Tree {
   var has_open_comma = false, could_share_outer_part = false
   loop {
     // "NE1/4 and NW1/4 of the SE1/4" may or may not put the first term in the SE1/4 too.
-    has_outer_part = @is_at_chain_with_of()
+    has_outer_part = end_of_inner_part(@rest) is not none
     if could_share_outer_part and has_outer_part and @rest is not [:the, ..] {
       fail Problem.ambiguous
     }
 
+    start = @rest
     base = @term()
+    is_bare = is_bare_term(start[..start.size - @rest.size])
     term = @bracketed_exceptions(base)
 
     // Likewise, the "thereof" in "NE1/4 and NW1/4 thereof" may or may not cover both.
@@ -161,6 +164,12 @@ fn Parser.list(edit self) -> Tree {
     if has_open_comma and (is_last or place is not none) { fail Problem.ambiguous }
     if is_last { return as_one(done + waiting) }
     has_open_comma = not has_conjunction and place is none and @rest is not [:place(_), ..]
+
+    // A second "the" doesn't settle it: "the N1/2 and the SW1/4 of the SE1/4" could list two pieces
+    // of the SE1/4. That's only ruled out if the pieces would overlap.
+    if is_bare and inner_part(@rest) is some(inner) and waiting.pop() is some(earlier) {
+      waiting.push(:overlapping(earlier, inner))
+    }
   }
 }
 
@@ -212,7 +221,24 @@ fn Parser.chain(edit self) -> Part {
 
 fn is_at_outer_part(rest: [Token]) -> Bool { rest is [:of, :the | :fraction(_), ..] }
 
-fn Parser.is_at_chain_with_of(self) -> Bool {
-  end = @rest.find_where(token => token is not :the | :fraction(_)) else return false
-  is_at_outer_part(@rest[end..])
+// If a chain with an "of" comes next, returns where its first "of" is.
+fn end_of_inner_part(rest: [Token]) -> Int? {
+  end = try rest.find_where(token => token is not :the | :fraction(_))
+  if is_at_outer_part(rest[end..]) { end } else { none }
+}
+
+// Returns the N1/2 of a term that begins "the N1/2 of the SE1/4".
+fn inner_part(rest: [Token]) -> Part? {
+  term = without_all_of(rest)
+  var ahead = Parser { rest: term[..try end_of_inner_part(term)] }
+  ahead.chain()
+}
+
+// Returns whether a term leaves unsaid what it's a part of.
+fn is_bare_term(term: [Token]) -> Bool {
+  not without_all_of(term).any(token => token is :of | :thereof)
+}
+
+fn without_all_of(term: [Token]) -> [Token] {
+  if term is [:all, :of, ..] { term[2..] } else { term }
 }

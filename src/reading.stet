@@ -29,6 +29,14 @@ fn evaluate(tree: Tree, outer: Part, sections: [Section], edit squares_left: Int
     :thereof(_) => fail Problem.ambiguous
     :inside(inner, part) => evaluate(inner, part.within(outer), sections, edit squares_left)
     :placed(inner, named) => evaluate(inner, outer, named, edit squares_left)
+    :overlapping(inner, part) => {
+      found = evaluate(inner, outer, sections, edit squares_left)
+      if found.shapes.all((_, shape) => shape.coverage_of(part.within(outer)) is :empty) {
+        fail Problem.ambiguous
+      }
+
+      found
+    }
     :several(trees) => {
       var total = Land()
       for each in trees {

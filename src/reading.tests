@@ -31,7 +31,7 @@ expect picture("N1/2 SE1/4 Sec 12 T3N R4W") == ".... .... ..## ...."
 expect picture("SE1/4 N1/2 Sec 12 T3N R4W") == ".... ..## .... ...."
 expect picture("W1/2 E1/2 Sec 12 T3N R4W") == "..#. ..#. ..#. ..#."
 expect picture("NE1/4 NE1/4 SW1/4 Sec 12 T3N R4W") == ".... .... .?.. ...."
-expect picture("the NE1/4 and the NW1/4 of the SE1/4 of Sec 12 T3N R4W") == "..## ..## ..#. ...."
+expect picture("the NE1/4 and the NW1/4 SE1/4 of Sec 12 T3N R4W") == "..## ..## ..#. ...."
 expect picture("(NE1/4 and SW1/4) of the SE1/4 of Sec 12 T3N R4W") == ".... .... ...# ..#."
 expect picture("N1/2 Sec 11 and Sec 12 T3N R4W") == "#### #### #### ####"
 expect picture("Sec 11, Sec 12, T3N R4W") == "#### #### #### ####"
@@ -70,6 +70,7 @@ test "wording with two meanings is refused" {
     "NE1/4, SW1/4 Sec 12 and NW1/4 Sec 13",
     "NE1/4, NW1/4 and SE1/4, NW1/4 Sec 12",
     "the NE1/4 and NW1/4 of the SE1/4 of Sec 12",
+    "the NE1/4 and the NW1/4 of the SE1/4 of Sec 12",
     "Sec 12, NE1/4",
     "Sec 12, NE1/4, Sec 13",
     "Sec 12: NE1/4 Sec 13",
