@@ -263,3 +263,10 @@ test "without a second \"the\", a part and a part of a part are always ambiguous
 
 expect picture("S2 Sec 12 T3N R4W except the W2 thereof and the NE4 of the SE4")
   == ".... .... ..#. ..##"
+
+// ## "All in"
+
+test "\"all in\" a quarter is refused, since it may or may not nest the parts before it" {
+  text = "The N1/2 of the NE1/4 and the SW1/4{each("", ",")} all in the SE1/4 of Sec 12 T3N R4W"
+  expect read_description(text) fails :ambiguous
+}
