@@ -270,3 +270,25 @@ test "\"all in\" a quarter is refused, since it may or may not nest the parts be
   text = "The N1/2 of the NE1/4 and the SW1/4{each("", ",")} all in the SE1/4 of Sec 12 T3N R4W"
   expect read_description(text) fails :ambiguous
 }
+
+// Every list of one or two of these, to put before "all in".
+fn each_short_list() -> Text {
+  parts = ["the N2", "SW4", "the N2 of the NE4", "(NE4 and SW4)", "N2 (except NE4)"]
+  if each(true, false) { each(parts) } else { "{each(parts)} and {each(parts)}" }
+}
+
+test "no list is read as \"all in\" a half or a quarter" {
+  lead = "{each_short_list()}{each(" all in", ", all in", "; ALL IN", " all in,")}"
+  for setting in list_settings {
+    for outer in ["the SE1/4", "SE4", "the south half", "W½ of the S.E. qtr."] {
+      text = setting.replace("@", "{lead} {outer}")
+      expect (text, Reading.of_text(text)) == (text, Reading.unreadable(:ambiguous))
+    }
+  }
+}
+
+test "\"all in\" a section or a township only says where a list is" {
+  list = each_short_list()
+  ending = each(" all in Sec 12 T3N R4W", ", all in Sec 12 T3N R4W", " Sec 12, all in T3N R4W")
+  expect Reading.of_text("{list}{ending}") == Reading.of_text("{list} Sec 12 T3N R4W")
+}
