@@ -98,6 +98,13 @@ A description is read in full or not at all. If not, its problem is one of these
 | both in the SE1/4 | `(N1/2 and SW1/4) of the SE1/4 of Sec 12` |
 | the section's own N1/2 | `N1/2 and SW1/4 SE1/4 Sec 12`, or `the N1/2 of Sec 12 and the SW1/4 of the SE1/4 of Sec 12` |
 
+**"All in" a half or a quarter.** `the N1/2 of the NE1/4 and the SW1/4, all in the SE1/4` is `ambiguous`, with or without the comma or the last "the", since deeds use the phrase both to nest parts and just to say where they lie. "All in" a section or a township is read.
+
+| To mean | Write |
+|-|-|
+| parts of the SE1/4 | `(N1/2 NE1/4 and SW1/4) of the SE1/4 of Sec 12` |
+| parts that are already named in full | `N1/2 NE1/4 SE1/4 and SW1/4 SE1/4, all in Sec 12` |
+
 ## How sure it is
 
 **Proved**, of land once it has been read:

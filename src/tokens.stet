@@ -40,7 +40,12 @@ pub fn tokenize(description: Str) -> List<Token> {
 
 fn read_token(edit input: Words) -> Token {
   if read_fraction(edit input) is some(part) { return :fraction(part) }
-  if input.eat("ALL IN") { return :of }
+  if input.eat("ALL IN") {
+    // Deeds use "all in the SE1/4" both to nest parts in it, and just to say where they lie.
+    if is_at_fraction(input) { fail Problem.ambiguous }
+    return :of
+  }
+
   if input.eat_any(["LESS AND EXCEPT", "SAVE AND EXCEPT", "LESS", "EXCEPT"]) {
     _ = input.eat("THEREFROM")
     return :except
@@ -61,6 +66,11 @@ fn read_token(edit input: Words) -> Token {
     ")" => :close
     else => fail Problem.unknown_word
   }
+}
+
+fn is_at_fraction(input: Words) -> Bool {
+  start = input.count_leading([",", "THE"])
+  ["N", "S", "E", "W"].any(direction => input.has_at(start, direction))
 }
 
 // Returns none if the next word isn't a direction.
@@ -86,9 +96,7 @@ fn read_section_numbers(edit input: Words) -> List<SectionNumber>? {
   loop {
     _ = numbers.push_unique(try SectionNumber.of(try input.eat_number()))
 
-    var separator_size = 0
-    if input.has_at(separator_size, ",") { separator_size += 1 }
-    if input.has_at(separator_size, "AND") { separator_size += 1 }
+    separator_size = input.count_leading([",", "AND"])
     if input.number_at(separator_size) is none { return numbers }
 
     // "1-3" mustn't be taken for sections 1 and 3.
@@ -124,11 +132,7 @@ const meridians: List<Text> = """
   .map(name => copy name.trim())
 
 fn skip_meridian(edit input: Words) {
-  var start = 0
-  for word in [",", "OF", "THE"] {
-    if input.has_at(start, word) { start += 1 }
-  }
-
+  start = input.count_leading([",", "OF", "THE"])
   name = meridians.first_where(each => input.has_at(start, each)) else return
   end = start + name.words().count()
   titles = ["P M", "PRINCIPAL MERIDIAN", "BASE AND MERIDIAN", "MERIDIAN"]

@@ -83,6 +83,16 @@ pub fn Words.has_at(self, offset: Int, phrase: Str) -> Bool {
   true
 }
 
+// Returns how many of these words come next, in this order. Any of them may be left out.
+pub fn Words.count_leading(self, optional: [Str]) -> Int {
+  var count = 0
+  for word in optional {
+    if @has_at(count, word) { count += 1 }
+  }
+
+  count
+}
+
 pub fn Words.number_at(self, offset: Int) -> Int? { (try @rest.get(offset)).to_int() }
 
 pub fn Words.skip(edit self, count: Int) {
