@@ -292,3 +292,28 @@ test "\"all in\" a section or a township only says where a list is" {
   ending = each(" all in Sec 12 T3N R4W", ", all in Sec 12 T3N R4W", " Sec 12, all in T3N R4W")
   expect Reading.of_text("{list}{ending}") == Reading.of_text("{list} Sec 12 T3N R4W")
 }
+
+// ## A period after a township
+
+test "a sentence can end in an abbreviated township, and a heading in a period" {
+  text = each(
+    "The NE1/4 of Sec. 12, T. 3 N., R. 4 W. of the 6th P.M. All of Sec. 13, T. 3 N., R. 4 W.",
+    "NE1/4 Sec 12 T3N R4W. Sec 13 T3N R4W",
+    "T3N R4W. Sec 12: NE1/4. Sec 13: all.",
+    "Township 3 North, Range 4 West. Section 12: NE1/4. Section 13: all.",
+    "The NE1/4 of Sec. 12, T. 3 N., R. 4 W. and all of Sec. 13, T. 3 N., R. 4 W.",
+  )
+  expect writing.describe(read_description(text)) == "NE1/4 Sec 12 T3N R4W; Sec 13 T3N R4W"
+}
+
+test "an exception belongs to the sentence just before it" {
+  place = "of Sec. 12, T. 3 N., R. 4 W."
+  expect picture("The NE1/4 {place} The SE1/4 {place} Except the N1/2 thereof.")
+    == "..## ..## .... ..##"
+}
+
+test "an exception isn't applied to what may be an earlier sentence" {
+  second = "And the E1/2 of Section 12, T3N, R4W, except the NE1/4 NE1/4."
+  expect read_description("The N1/2 of Section 12, T3N, R4W. {second}") fails :ambiguous
+  expect picture("The N1/2 of Section 12, T3N, Range 4 West. {second}") == "#### #### ..## ..##"
+}
