@@ -317,3 +317,80 @@ test "an exception isn't applied to what may be an earlier sentence" {
   expect read_description("The N1/2 of Section 12, T3N, R4W. {second}") fails :ambiguous
   expect picture("The N1/2 of Section 12, T3N, Range 4 West. {second}") == "#### #### ..## ..##"
 }
+
+// Ways to write T3N R4W, short of the last period.
+table Spelling | words: Str                                      | is_abbreviated: Bool {
+  letters      | "T3N R4W"                                       | true
+  dotted       | "T. 3 N., R. 4 W"                               | true
+  initials     | "Township 3 North, Range 4 West of the 6th P.M" | true
+  joined       | "T3N R4W. 6th PM"                               | true
+  in_full      | "Township 3 North, Range 4 West"                | false
+  meridian     | "T. 3 N., R. 4 W. of the Sixth Principal Meridian" | false
+}
+
+// Each has an @ for its township. They overlap, so an exception that reaches too far is noticed.
+table Wording   | words: Str                                  | has_exception: Bool {
+  half          | "The N1/2 of Section 12, @"                 | false
+  fraction      | "east half Sec. 12 @"                       | false
+  whole         | "All of Sec 13; all in @"                   | false
+  section       | "Sections 11 and 14 of @"                   | false
+  excepts_first | "Sec 12 except the NE1/4; all in @"         | true
+  excepts_last  | "E1/2 Sec 12, @, except the NE1/4 NE1/4"    | true
+  excepts_apart | "The SE1/4 Sec 12 @. Except the N2 thereof" | true
+  brackets      | "S1/2 (except the SE1/4) Sec 12 @"          | true
+}
+
+data Sentence { wording: Wording, spelling: Spelling, follows_and: Bool }
+
+test "a deed is the land of its sentences, each read alone" (
+  first: Sentence,
+  others: [Sentence?; 3],
+) {
+  var text = "", total = Land(), is_ambiguous = false
+
+  // These are of the latest run of sentences that could all be one.
+  var has_exception = false, ends_in_abbreviation = false
+  for Sentence { wording, spelling, follows_and } in [first] + others.filter_map(other => other) {
+    runs_on = follows_and and ends_in_abbreviation
+    has_exception = wording.has_exception or (runs_on and has_exception)
+    if runs_on and has_exception { is_ambiguous = true }
+    ends_in_abbreviation = spelling.is_abbreviated and wording.words.ends_with("@")
+
+    if follows_and and not text.is_empty() { text.add("And ") }
+    text.add("{wording.words.replace("@", spelling.words)}. ")
+    total.add_all(read_description(wording.words.replace("@", "T3N R4W")))
+  }
+
+  expected = if is_ambiguous { Reading.unreadable(:ambiguous) } else { Reading.readable(total) }
+  expect (text, Reading.of_text(text)) == (text, expected)
+}
+
+test "any heading may end in a period" {
+  (spelling, tract) = (each(Spelling.all), each("Sec 12: N2", "The N2 of Sec 12", "(N2) Sec 12"))
+  text = each("@. {tract}.", "T4N R4W. Sec 1. @. {tract}").replace("@", spelling.words)
+  expect picture(text) == "#### #### .... ...."
+}
+
+expect read_description("T3N R4W; Sec 12") fails :bad_grammar
+
+test "how a township is spelled never changes the land, in any jumble of tracts" {
+  terms = "N2 Sec 1|the E2 Sec 1|Sec 1|Sec 2|NE4|all|Sec 1: N2|NE4 NE4 Sec 1".split('|').list()
+  links =
+    "@.|@. and|@. and|@., and|@. except|; all in @.|; @.|T4N R4W.|except|and|;|of".split('|').list()
+  var rng = random.new(1), compared = 0
+  for _ in 0..10_000 {
+    var text = ""
+    for _ in 0..=rng.below(3) {
+      text.add("{terms[rng.below(terms.size)]} {links[rng.below(links.size)]} ")
+    }
+
+    text.add("{terms[rng.below(terms.size)]} @.")
+    if Reading.of_text(text.replace("@", Spelling.letters.words)) is :readable(short)
+        and Reading.of_text(text.replace("@", Spelling.in_full.words)) is :readable(long) {
+      expect (text, short) == (text, long)
+      compared += 1
+    }
+  }
+
+  expect compared > 500
+}
