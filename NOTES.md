@@ -13,10 +13,14 @@
 5. A description that can't be read in full goes to the review channel, and stays there until a clerk deals with it.
 6. Only a clerk can publish, and nobody else can see or change my parcels and notices.
 7. A document that's sent twice is announced once.
+8. Wording that README.md calls ambiguous goes to review, and notifies nobody until it's corrected.
+9. Abbreviating a township or spelling it out never gives me different land.
+10. Every description that the broker writes reads back as the same land, within the limits on what a client sends.
 
 ## Other rules
 - An exception without "thereof" is a part of the section, and not of the parcel. It has to lie inside what's left of the land, and leave some of it.
 - An exception applies to all that comes before it in its tract, unless brackets narrow it. A semicolon or a sentence's period ends a tract, unless "except" follows.
+- An abbreviation's period can end a tract only where it closes a township, so the one in "qtr." never does. "R4W. And except" is ambiguous, like any other "and" there in a tract with an exception.
 - In README.md's rule for a list that ends in "of the", "all of the N1/2" counts as "the N1/2", on either side, and "thereof" counts as an "of". The earlier part may be a group in brackets, and its ground is what its own exceptions leave.
 - A corrected document reaches those who are watching when it's corrected.
 - Publishing a document again, in exactly the same words, replies with its status today. A document that was read can't be corrected or withdrawn, so a mistake needs a new document.

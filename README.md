@@ -74,7 +74,9 @@ Two kinds of line can arrive at any time between replies:
 | several parts | `NE1/4, NW1/4 and SW1/4` |
 | an exception | `SE1/4 except NE1/4 SE1/4`, `SE1/4 less and except the NE1/4 thereof`, `SE1/4 except (N1/2 SE1/4 except the W1/2 thereof)` |
 | where it is | `N1/2 of Secs 1 and 2, T3N R4W`, `T3N R4W, Sec 1: N1/2; Sec 2: all` |
-| several tracts | `N1/2 Sec 1; Sec 2; all in T3N R4W, 6th P.M.` |
+| several tracts | `N1/2 Sec 1; Sec 2; all in T3N R4W, 6th P.M.`, `N1/2 Sec 1, T3N R4W. All of Sec 2, T4N R4W.` |
+
+A period that closes a township, after its range or its meridian, ends the tract when another follows at once, beginning with "the", "all", a fraction or a section. An abbreviation's period doesn't end it before a meridian, "except" or punctuation. A township that heads its sections may end in a period, however it's spelled, as in `T3N R4W. Sec 1: N1/2. Sec 2: all.`
 
 A description is read in full or not at all. If not, its problem is one of these.
 
@@ -104,6 +106,13 @@ A description is read in full or not at all. If not, its problem is one of these
 |-|-|
 | parts of the SE1/4 | `(N1/2 NE1/4 and SW1/4) of the SE1/4 of Sec 12` |
 | parts that are already named in full | `N1/2 NE1/4 SE1/4 and SW1/4 SE1/4, all in Sec 12` |
+
+**"And" after an abbreviated township's period.** In `the N1/2 of Sec 12, T3N R4W. And the E1/2 of Sec 12`, nobody can tell whether a sentence ended, and the same goes for `P.M. And`. It's read on as one tract, but if that tract has an exception anywhere, it's `ambiguous`.
+
+| To mean | Write |
+|-|-|
+| an exception from one part | `N1/2 Sec 12 T3N R4W; E1/2 Sec 12 T3N R4W, except the NE1/4 NE1/4` |
+| an exception from both | `N1/2 Sec 12 T3N R4W and E1/2 Sec 12 T3N R4W, except the NE1/4 NE1/4` |
 
 ## How sure it is
 

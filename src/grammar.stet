@@ -60,13 +60,23 @@ fn Tree.referring_to(self, outer: Part) -> Tree {
 }
 
 pub fn parse(input: [Token]) -> Tree {
-  var parser = Parser { rest: input }, tracts = List<Tree>()
+  settled = without_doubtful_periods(input)
+  var parser = Parser { rest: settled }, tracts = List<Tree>()
   loop {
     tracts.push(parser.tract() catch TooDeep {} { fail Problem.too_complex })
     if parser.rest is [] | [:semicolon] { return :several(tracts) }
     if not parser.eat(:semicolon) { fail Problem.bad_grammar }
     _ = parser.eat(:conjunction)
   }
+}
+
+// Whether a sentence ended only matters to an exception, which doesn't reach into another tract.
+fn without_doubtful_periods(input: [Token]) -> List<Token> {
+  for tract in input.split_where(token => token is :semicolon) {
+    if tract.has(:doubtful_period) and tract.has(:except) { fail Problem.ambiguous }
+  }
+
+  input.filter(token => token is not :doubtful_period)
 }
 
 type Parser { rest: [Token] }

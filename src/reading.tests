@@ -365,6 +365,18 @@ test "a deed is the land of its sentences, each read alone" (
   expect (text, Reading.of_text(text)) == (text, expected)
 }
 
+test "an abbreviation's period ends nothing before a meridian, an exception or punctuation" {
+  text = each(
+    "N2 Sec 12 T3N R4W. The 6th P.M. except the NE4",
+    "N2 Sec 12 T3N R4W. (except the NE4)",
+    "NE4 Sec 12 T3N R4W., and the NW4 Sec 12 except the NE4",
+    "Sec 12, T3N R4W.: NW4",
+  )
+  expect picture(text) == "##.. ##.. .... ...."
+}
+
+expect read_description("N2 Sec 12 T3N R4W. And except the NE4") fails :ambiguous
+
 test "any heading may end in a period" {
   (spelling, tract) = (each(Spelling.all), each("Sec 12: N2", "The N2 of Sec 12", "(N2) Sec 12"))
   text = each("@. {tract}.", "T4N R4W. Sec 1. @. {tract}").replace("@", spelling.words)

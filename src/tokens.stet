@@ -18,6 +18,8 @@ pub type Token =
   | thereof
   | comma
   | semicolon
+  | period  // This closes a township. Any other period that ends a sentence is a semicolon.
+  | doubtful_period  // This closes an abbreviated township before "and", and may end a sentence.
   | colon
   | open
   | close
@@ -28,11 +30,14 @@ pub fn tokenize(description: Str) -> List<Token> {
     token = read_token(edit input)
 
     // "; and except" says no more than "except" does.
-    while token is :except and found.last() is some(:comma | :semicolon | :conjunction) {
+    while token is :except and found.last() is some(:comma | :semicolon | :period | :conjunction) {
       _ = found.pop()
     }
 
     found.push(token)
+    if token is :township(_) and read_closing_period(edit input) is some(ending) {
+      found.push(ending)
+    }
   }
 
   found
@@ -42,7 +47,7 @@ fn read_token(edit input: Words) -> Token {
   if read_fraction(edit input) is some(part) { return :fraction(part) }
   if input.eat("ALL IN") {
     // Deeds use "all in the SE1/4" both to nest parts in it, and just to say where they lie.
-    if is_at_fraction(input) { fail Problem.ambiguous }
+    if has_fraction_at(input, input.count_leading([",", "THE"])) { fail Problem.ambiguous }
     return :of
   }
 
@@ -60,7 +65,7 @@ fn read_token(edit input: Words) -> Token {
     "AND" => :conjunction
     "THEREOF" => :thereof
     "," => :comma
-    ";" => :semicolon
+    ";" | "." => :semicolon
     ":" => :colon
     "(" => :open
     ")" => :close
@@ -68,9 +73,8 @@ fn read_token(edit input: Words) -> Token {
   }
 }
 
-fn is_at_fraction(input: Words) -> Bool {
-  start = input.count_leading([",", "THE"])
-  ["N", "S", "E", "W"].any(direction => input.has_at(start, direction))
+fn has_fraction_at(input: Words, offset: Int) -> Bool {
+  ["N", "S", "E", "W"].any(direction => input.has_at(offset, direction))
 }
 
 // Returns none if the next word isn't a direction.
@@ -113,6 +117,17 @@ fn read_township(edit input: Words) -> Township? {
   range = try read_offset(edit input, "E", "W")
   skip_meridian(edit input)
   Township { tier, range }
+}
+
+// An abbreviation's period may end a sentence as well, and only the words after it can tell.
+fn read_closing_period(edit input: Words) -> Token? {
+  if input.eat(".") { return :period }
+  if not input.last_had_period { return none }
+  if input.has_at(0, "AND") { return :doubtful_period }
+
+  begins_tract =
+    ["THE", "ALL", "SEC"].any(word => input.has_at(0, word)) or has_fraction_at(input, 0)
+  if begins_tract { :period } else { none }
 }
 
 fn read_offset(edit input: Words, positive: Str, negative: Str) -> Int? {

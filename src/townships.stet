@@ -3,7 +3,8 @@ import ./land { Section, Township }
 import ./problems { Problem }
 import ./tokens { Token }
 
-// Turns each list of section numbers into a place, and drops the townships.
+// Turns each list of section numbers into a place, and drops the townships. The period that closes
+// one is dropped from a heading, and otherwise ends a tract as a semicolon does.
 pub fn locate_sections(input: [Token]) -> List<Token> {
   if input.first() is some(:township(first)) {
     under_headings(input, first)
@@ -27,7 +28,7 @@ fn under_headings(input: [Token], first: Township) -> List<Token> {
         has_section = false
       }
       (_, :township(_)) => fail Problem.bad_grammar
-      (:township(_), :comma | :colon) => {}
+      (:township(_), :comma | :colon | :period | :doubtful_period) => {}
       (_, token) => {
         output.push(located(token, current))
         if token is :sections(_) { has_section = true }
@@ -58,7 +59,7 @@ fn before_townships(input: [Token]) -> List<Token> {
         continue
       }
       :sections(_) => waiting.push(output.size)
-      :semicolon => {
+      :semicolon | :period => {
         // These sections could be in this tract's township, or in the next tract's.
         if tract_has_township and not waiting.is_empty() and only is none {
           fail Problem.no_township
@@ -69,7 +70,7 @@ fn before_townships(input: [Token]) -> List<Token> {
       else => {}
     }
 
-    output.push(token)
+    output.push(if token is :period { :semicolon } else { token })
   }
 
   for index in waiting {

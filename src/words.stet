@@ -31,22 +31,31 @@ fn usual_spelling(word: Str) -> Str {
   }
 }
 
-// The words that haven't been read yet.
-pub type Words { rest: Deque<Text> }
+// An abbreviation's period is kept with its word, and any other is a word of its own.
+data Word { text: Text, has_period: Bool = false }
+
+pub type Words {
+  rest: Deque<Word>,  // The words that haven't been read yet.
+  pub readonly last_had_period: Bool = false,
+}
 
 pub fn Words.new(description: Str) -> Words {
   text =
     description.upper_ascii().replace("½", " 1/2 ").replace("¼", " 1/4 ").replace("\u{a0}", " ")
 
-  var found = Deque<Text>(), previous = "", at = 0
+  var found = Deque<Word>(), previous = "", at = 0
   while at < text.size {
     end = max(text.skip(at, letters), max(text.skip(at, digits), at + 1))
     word = text.slice(at, end) else fail Problem.unknown_word
 
     if is_alphanumeric(text[at]) or punctuation.has(text[at]) {
-      for spelled in usual_spelling(word).words() { found.push_back(spelled) }
+      for spelled in usual_spelling(word).words() { found.push_back(Word { text: spelled }) }
     } else if word == "." {
-      if not abbreviations.has(previous) { found.push_back(";") }
+      if abbreviations.has(previous) and edit found.last() is some(abbreviation) {
+        abbreviation.has_period = true
+      } else {
+        found.push_back(Word { text: "." })
+      }
     } else if not word.is_blank() and not is_hyphen(text, at) {
       fail Problem.unknown_word
     }
@@ -70,13 +79,17 @@ fn is_hyphen(text: Str, at: Int) -> Bool {
 
 pub fn Words.is_empty(self) -> Bool { @rest.is_empty() }
 
-pub fn Words.next(edit self) -> Text? { @rest.pop_front() }
+pub fn Words.next(edit self) -> Text? {
+  Word { text, has_period } = try @rest.pop_front()
+  @last_had_period = has_period
+  text
+}
 
 // Returns whether a phrase comes next, once `offset` words have been passed over.
 pub fn Words.has_at(self, offset: Int, phrase: Str) -> Bool {
   var at = offset
   for word in phrase.words() {
-    if at >= @rest.size or @rest[at] != word { return false }
+    if at >= @rest.size or @rest[at].text != word { return false }
     at += 1
   }
 
@@ -93,7 +106,7 @@ pub fn Words.count_leading(self, optional: [Str]) -> Int {
   count
 }
 
-pub fn Words.number_at(self, offset: Int) -> Int? { (try @rest.get(offset)).to_int() }
+pub fn Words.number_at(self, offset: Int) -> Int? { (try @rest.get(offset)).text.to_int() }
 
 pub fn Words.skip(edit self, count: Int) {
   for _ in 0..count { _ = @next() }
