@@ -281,6 +281,32 @@ test "a description that's only partly readable goes to those who follow the rev
   })
 }
 
+test "two sentences are announced, and an ambiguous list only once it's corrected" {
+  with_server(() => {
+    connect_clerk("clerk")
+    expect connect_reviewer("ann", "ann") == ""
+    expect send("ann", "WATCH woods NW1/4 Sec 13 T3N R4W") == "OK 1/4 NW1/4 Sec 13 T3N R4W"
+    sentences = "The NE1/4 of Section 12, T3N, R4W. The NW1/4 of Section 13, T3N, R4W."
+    expect send("clerk", "PUBLISH d1 {sentences}") == "OK published"
+    expect receive("ann") == "NOTICE 1 d1 woods 1/4 NW1/4 Sec 13 T3N R4W"
+
+    expect send("ann", "WATCH farm N1/2 SE1/4 Sec 12 T3N R4W").starts_with("OK 1/8 ")
+    wording = each(
+      "The N1/2 and the SW1/4 of the SE1/4 of Sec 12 T3N R4W",
+      "The N1/2 of the NE1/4 and the SW1/4 all in the SE1/4 of Sec 12 T3N R4W",
+      "The N1/2 of Section 12, T3N, R4W. And the E1/2 of Section 12, T3N, R4W, except the NE1/4 NE1/4.",
+    )
+    expect send("clerk", "CHECK {wording}") == "ERR unreadable ambiguous"
+    expect send("clerk", "PUBLISH d2 {wording}") == "OK in_review ambiguous"
+    expect send("clerk", "REVIEWS") == "OK\nREVIEW d2 ambiguous {wording}"
+    expect receive("ann") == ""
+
+    correction = "CORRECT d2 (N1/2 and SW1/4) of the SE1/4 of Sec 12 T3N R4W"
+    expect send("clerk", correction) == "OK corrected"
+    expect receive("ann") == "NOTICE 2 d2 farm 1/8 N1/2 SE1/4 Sec 12 T3N R4W"
+  })
+}
+
 test "a correction announces a document once, and takes it off the review channel" {
   with_parcels(() => {
     expect send("clerk", "CORRECT d1 Sec 12 T3N R4W") == "ERR not_found"

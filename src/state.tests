@@ -29,6 +29,18 @@ test "the store refuses a change that loses a document or settles it twice" {
   expect tx.broken_rule is not none
 }
 
+test "a saved document keeps its land and status, though its words are read another way now" {
+  (text, saved) = each(
+    ("The N1/2 and the SW1/4 of the NE1/4 of Sec 12 T3N R4W", Reading.of_text("N2 Sec 12 T3N R4W")),
+    ("NE1/4 Sec 12 T3N R4W. Sec 13 T3N R4W", Reading.unreadable(:bad_grammar)),
+  )
+  expect Reading.of_text(text) != saved
+
+  var state = State {}
+  status = state.publish("d1", text, saved)
+  expect state.publish("d1", text, Reading.of_text(text)) == status
+}
+
 // ## A plain model, in which land is a set of cells and every parcel is compared with every document
 
 // There are few names and sections, so that steps often meet.

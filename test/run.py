@@ -78,6 +78,22 @@ def longest_lines(clerk):
     follower.expect(f"PUBLISH over {brackets}(", "ERR too_long")
 
 
+def longest_deeds(clerk):
+    """Fills a line with each wording whose meaning depends on the words around it."""
+    def check(repeated, ending, expected):
+        count = (MAX_LINE - len(f"CHECK {ending}")) // len(repeated)
+        clerk.expect(f"CHECK {repeated * count}{ending}", expected)
+
+    section, ambiguous = "OK 1/1 Sec 4 T1N R1E", "ERR unreadable ambiguous"
+    pair = "the north half and the NE4 of the SE4 and "
+    check(pair, "S2 Sec 4 T1N R1E", section)
+    check(pair, "N2 and the S2 of the SE4 Sec 4 T1N R1E", ambiguous)
+    check("N2 and ", "S2 all in the SE4 Sec 4 T1N R1E", ambiguous)
+    check("Sec 4 T1N R1E. ", "", section)
+    check("Sec 4 T1N R1E. And ", "Sec 4", section)
+    check("Sec 4 T1N R1E. And ", "Sec 4 except N2", ambiguous)
+
+
 def finest_overlap(clerk):
     """Crosses as many of the thinnest strips as a description can have."""
     def strips(directions):
@@ -130,8 +146,8 @@ def slowest_to_describe(clerk):
 
 
 with broker():
-    for check in [crowd, longest_lines, finest_overlap, backlog, intricate_over_many,
-                  slowest_to_describe]:
+    for check in [crowd, longest_lines, longest_deeds, finest_overlap, backlog,
+                  intricate_over_many, slowest_to_describe]:
         started = time.monotonic()
         check(Client("clerk", "cy"))
         print(f"{check.__name__}: {time.monotonic() - started:.2f} s", flush=True)
