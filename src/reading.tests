@@ -188,6 +188,20 @@ test "any jumble of the right words is either read or refused" {
   expect 1_000 < accepted < 19_000
 }
 
+// These are README.md's ways to avoid the ambiguous wordings below.
+test "each meaning of an ambiguous wording can be written so that it's read" {
+  (text, expected) = each(
+    ("(N1/2 and SW1/4) of the SE1/4 of Sec 12", ".... .... ..## ..#."),
+    ("N1/2 and SW1/4 SE1/4 Sec 12", "#### #### .... ..#."),
+    ("the N1/2 of Sec 12 and the SW1/4 of the SE1/4 of Sec 12", "#### #### .... ..#."),
+    ("(N1/2 NE1/4 and SW1/4) of the SE1/4 of Sec 12", ".... .... ...? ..#."),
+    ("N1/2 NE1/4 SE1/4 and SW1/4 SE1/4, all in Sec 12", ".... .... ...? ..#."),
+    ("N1/2 Sec 12 T3N R4W; E1/2 Sec 12 T3N R4W, except the NE1/4 NE1/4", "#### #### ..## ..##"),
+    ("N1/2 Sec 12 T3N R4W and E1/2 Sec 12 T3N R4W, except the NE1/4 NE1/4", "###. #### ..## ..##"),
+  )
+  expect picture(if text.contains("T3N") { text } else { "{text} T3N R4W" }) == expected
+}
+
 // ## A list that ends in a part of a part
 
 test "a list that could all lie in its last part is refused" {
