@@ -1,9 +1,7 @@
 # Notes
 
 ## Open questions
-- Should a reviewer who starts watching a parcel hear about documents published before that? The spec speaks of new claims, so today they don't.
-- Who reads the review channel? Today any clerk or reviewer may, since recorded documents are public, and only a clerk takes a document off it.
-- Can one broker cover more than one principal meridian? Today a meridian's name is read and ignored, so townships with the same numbers match. That can send a notice too many, and never one too few.
+- Should "R4W. And except the NE1/4" be read? It's the same land whether or not a sentence ended, but "and" follows an abbreviation's period in a tract with an exception, so today it's ambiguous.
 
 ## Rules that must always hold
 1. I hear about every new document that claims any of the land I'm watching, even if I was offline or the broker crashed.
@@ -20,8 +18,10 @@
 ## Other rules
 - An exception without "thereof" is a part of the section, and not of the parcel. It has to lie inside what's left of the land, and leave some of it.
 - An exception applies to all that comes before it in its tract, unless brackets narrow it. A semicolon or a sentence's period ends a tract, unless "except" follows.
-- An abbreviation's period can end a tract only where it closes a township, so the one in "qtr." never does. "R4W. And except" is ambiguous, like any other "and" there in a tract with an exception.
+- An abbreviation's period can end a tract only where it closes a township, so the one in "qtr." never does.
 - In README.md's rule for a list that ends in "of the", "all of the N1/2" counts as "the N1/2", on either side, and "thereof" counts as an "of". The earlier part may be a group in brackets, and its ground is what its own exceptions leave.
+- A new watch gets no notices of earlier documents.
+- Saved parcels, documents and notices keep their land and status, even if their words would be read another way today.
 - A corrected document reaches those who are watching when it's corrected.
 - Publishing a document again, in exactly the same words, replies with its status today. A document that was read can't be corrected or withdrawn, so a mistake needs a new document.
 - Unwatching a parcel leaves its unacknowledged notices in place.

@@ -11,6 +11,8 @@ A TCP broker that reads the land descriptions in newly recorded documents, and n
 
 For real use, make each token from 16 random bytes. There's no TLS, so keep the broker on a trusted network or behind a tunnel.
 
+One broker covers one principal meridian. A meridian's name is read and ignored, so townships with the same numbers always match. Run a separate broker for each meridian.
+
 Connect with a tool such as `nc`. Here `>` is what a client sends, and `<` is what it receives.
 
     ann> AUTH reviewer example-token-for-ann
