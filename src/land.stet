@@ -39,18 +39,37 @@ pub spec fn Land.covers(self, section: Section, spot: Spot) -> Bool {
 
 pub fn Land.new() -> Land { Land {} }
 
-pub fn Land.is_empty(self) -> Bool { @shapes.is_empty() }
+pub fn Land.is_empty(self) -> Bool {
+  claim result == every section: Section {
+    every spot: Spot { not @covers(section, spot) }
+  }
+
+  prove every section, shape in @shapes { @covers(section, shapes.spot_between(shape, :empty)) }
+  @shapes.is_empty()
+}
 
 pub fn Land.shape_in(self, section: Section) -> Shape { @shapes.get(section) else :empty }
 
 pub fn Land.add(edit self, section: Section, shape: Shape) {
   proved require shape.is_merged()
+  claim every each: Section {
+    every spot: Spot {
+      @covers(each, spot)
+        == ((old self).covers(each, spot) or (each == section and shape.covers(spot)))
+    }
+  }
 
   @put(section, @take_shape(section).union(shape))
 }
 
 pub fn Land.remove(edit self, section: Section, shape: Shape) {
   proved require shape.is_merged()
+  claim every each: Section {
+    every spot: Spot {
+      @covers(each, spot)
+        == ((old self).covers(each, spot) and not (each == section and shape.covers(spot)))
+    }
+  }
 
   @put(section, @take_shape(section).without(shape))
 }
@@ -66,11 +85,42 @@ fn Land.put(edit self, section: Section, take shape: Shape) {
 }
 
 pub fn Land.add_all(edit self, other: Land) {
-  for section, shape in other.shapes { @add(section, shape) }
+  claim every section: Section {
+    every spot: Spot {
+      @covers(section, spot) == ((old self).covers(section, spot) or other.covers(section, spot))
+    }
+  }
+
+  for section, shape in other.shapes {
+    invariant every each: Section {
+      every spot: Spot {
+        @covers(each, spot)
+          == ((old self).covers(each, spot) or (not _rest.has(each) and other.covers(each, spot)))
+      }
+    }
+
+    @add(section, shape)
+  }
 }
 
 pub fn Land.remove_all(edit self, other: Land) {
-  for section, shape in other.shapes { @remove(section, shape) }
+  claim every section: Section {
+    every spot: Spot {
+      @covers(section, spot)
+        == ((old self).covers(section, spot) and not other.covers(section, spot))
+    }
+  }
+
+  for section, shape in other.shapes {
+    invariant every each: Section {
+      every spot: Spot {
+        @covers(each, spot)
+          == ((old self).covers(each, spot) and (_rest.has(each) or not other.covers(each, spot)))
+      }
+    }
+
+    @remove(section, shape)
+  }
 }
 
 // Returns the ground that the two share.
@@ -122,7 +172,34 @@ pub proof fn same_ground_matches_alike(a: Land, b: Land, parcel: Land) {
   }
 }
 
-pub fn Land.is_within(self, other: Land) -> Bool { @overlap(other) == self }
+pub fn Land.is_within(self, other: Land) -> Bool {
+  claim result == every section: Section {
+    every spot: Spot {
+      if @covers(section, spot) { other.covers(section, spot) }
+    }
+  }
+
+  common = @overlap(other)
+  proof same_ground_is_same_land(common, self)
+  common == self
+}
+
+// So a repeated WATCH or CORRECT is recognized in any wording, and other ground never passes for
+// it.
+pub proof fn same_ground_is_same_land(a: Land, b: Land) {
+  claim (a == b) == every section: Section {
+    every spot: Spot { a.covers(section, spot) == b.covers(section, spot) }
+  }
+
+  if every section: Section {
+    every spot: Spot { a.covers(section, spot) == b.covers(section, spot) }
+  } {
+    same_ground_matches_alike(a, b, a)
+    prove every section: Section { a.shapes.get(section) == b.shapes.get(section) } by {
+      prove a.shape_in(section) == b.shape_in(section)
+    }
+  }
+}
 
 pub fn Land.squares(self) -> Size {
   var total: Size = 0

@@ -3,7 +3,7 @@ import ./grammar { Tree }
 import ./land { Land, Section }
 import ./parts { Part }
 import ./problems { Problem }
-import ./shapes { Shape }
+import ./shapes { Shape, Spot }
 import ./tokens
 import ./townships
 
@@ -60,6 +60,27 @@ fn evaluate(tree: Tree, outer: Part, sections: [Section], edit squares_left: Int
 // An exception that reaches outside the land, or takes all of it, was probably meant another way,
 // as in "SE1/4 except the N1/2".
 fn apply_exception(edit left: Land, excepted: Land) {
+  claim succeeds
+    == (every section: Section {
+      every spot: Spot {
+        if excepted.covers(section, spot) { (old left).covers(section, spot) }
+      }
+    }
+      and any section: Section {
+        any spot: Spot {
+          (old left).covers(section, spot) and not excepted.covers(section, spot)
+        }
+      })
+
+  claim if succeeds {
+    every section: Section {
+      every spot: Spot {
+        left.covers(section, spot)
+          == ((old left).covers(section, spot) and not excepted.covers(section, spot))
+      }
+    }
+  }
+
   if not excepted.is_within(left) { fail Problem.bad_exception }
   left.remove_all(excepted)
   if left.is_empty() { fail Problem.bad_exception }
