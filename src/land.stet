@@ -215,9 +215,43 @@ pub Area is Shown {
 }
 
 pub fn Land.area(self) -> Area {
+  // A section is 256 of the smallest squares on a side.
+  claim result.numerator * 256 * 256
+    == result.denominator * @shapes.values().sum(shape => shape.squares_covered(8))
+  claim result.denominator > 0
+  claim every factor in 2..=result.denominator {
+    result.numerator % factor != 0 or result.denominator % factor != 0
+  }
+
   var total = 0
   for _, shape in @shapes { total += shape.area() }
 
   divisor = total.gcd(section_area)
+  proof dividing_by_gcd_leaves_no_factor(total, section_area, divisor)
   Area { numerator: total / divisor, denominator: section_area / divisor }
+}
+
+proof fn dividing_by_gcd_leaves_no_factor(a: Int, b: Int, divisor: Int) {
+  require divisor > 0 and a % divisor == 0 and b % divisor == 0 and 0 < b <= section_area
+  require every other: Int {
+    if other > 0 and a % other == 0 and b % other == 0 { divisor % other == 0 }
+  }
+
+  claim every factor in 2..=b / divisor {
+    (a / divisor) % factor != 0 or (b / divisor) % factor != 0
+  } by {
+    if (a / divisor) % factor == 0 and (b / divisor) % factor == 0 {
+      factors_multiply(a, divisor, factor)
+      factors_multiply(b, divisor, factor)
+      prove divisor < divisor * factor <= b
+      prove divisor % (divisor * factor) == 0
+    }
+  }
+}
+
+proof fn factors_multiply(number: Int, first: Int, second: Int) {
+  require first > 0 and second > 0 and number % first == 0 and (number / first) % second == 0
+  claim number % (first * second) == 0
+
+  prove number == (first * second) * (number / first / second)
 }

@@ -132,6 +132,13 @@ pub const section_area = 1 << (2 * parts.max_halvings)
 // Returns the area that's covered, if the whole square's is `square_area`.
 pub fn Shape.area(self, square_area: Int = section_area) -> Int {
   require square_area > 0
+  claim every halvings in 0..=parts.max_halvings {
+    if square_area == 4.power(halvings) {
+      result == @squares_covered(halvings) and @depth() <= halvings
+    }
+  } by {
+    if halvings > 0 { quarters_add_up(self, halvings) }
+  }
 
   match self {
     :empty => 0

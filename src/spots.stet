@@ -36,6 +36,53 @@ pub spec fn Shape.covers(self, spot: Spot) -> Bool {
   }
 }
 
+// Returns one spot in each square of a section that's been quartered this many times over.
+pub spec fn grid(halvings: Int) -> [Spot] {
+  claim result.size == 4.power(max(halvings, 0))
+
+  if halvings <= 0 { return [Spot.corner] }
+  inner = grid(halvings - 1)
+  in_quarter(:north, :east, inner)
+    + in_quarter(:north, :west, inner)
+    + in_quarter(:south, :west, inner)
+    + in_quarter(:south, :east, inner)
+}
+
+spec fn in_quarter(row: Row, column: Column, spots: [Spot]) -> [Spot] {
+  spots.map(spot => Spot.inside(row, column, spot))
+}
+
+pub spec fn Shape.squares_covered(self, halvings: Int) -> Int {
+  grid(halvings).count(spot => @covers(spot))
+}
+
+proof fn quarters_add_up(shape: Shape, halvings: Int) {
+  require halvings > 0
+  claim if shape is :split(ne, nw, sw, se) {
+    shape.squares_covered(halvings)
+      == ne.squares_covered(halvings - 1)
+        + nw.squares_covered(halvings - 1)
+        + sw.squares_covered(halvings - 1)
+        + se.squares_covered(halvings - 1)
+  }
+
+  :split(ne, nw, sw, se) = shape else return
+  inner = grid(halvings - 1)
+  count_in_quarter(shape, :north, :east, ne, inner)
+  count_in_quarter(shape, :north, :west, nw, inner)
+  count_in_quarter(shape, :south, :west, sw, inner)
+  count_in_quarter(shape, :south, :east, se, inner)
+}
+
+proof fn count_in_quarter(shape: Shape, row: Row, column: Column, quarter: Shape, spots: [Spot]) {
+  require every spot: Spot {
+    shape.covers(:inside(row, column, spot)) == quarter.covers(spot)
+  }
+
+  claim in_quarter(row, column, spots).count(spot => shape.covers(spot))
+    == spots.count(spot => quarter.covers(spot))
+}
+
 // If two shapes differ, this is a spot that only one of them covers.
 pub spec fn spot_between(a: Shape, b: Shape) -> Spot {
   claim if a.is_merged() and b.is_merged() and a != b { a.covers(result) != b.covers(result) }
