@@ -1,4 +1,6 @@
 // Turns a description into the land that it describes.
+part meaning
+
 import ./grammar { Tree }
 import ./land { Land, Section }
 import ./parts { Part }
@@ -24,6 +26,15 @@ pub fn Reading.of_text(description: Str) -> Reading {
 
 // The tree's fractions are taken of the part `outer`, in each of `sections`.
 fn evaluate(tree: Tree, outer: Part, sections: [Section], edit squares_left: Int) -> Land {
+  spec setting = Setting { rows: outer.rows, columns: outer.columns, sections }
+  claim if succeeds {
+    every section: Section {
+      every spot: Spot {
+        result.covers(section, spot) == describes(tree, setting, section, spot)
+      }
+    }
+  }
+
   match tree {
     :part(part) => land_of_part(part.within(outer), sections, edit squares_left)
     :thereof(_) => fail Problem.ambiguous
@@ -39,7 +50,14 @@ fn evaluate(tree: Tree, outer: Part, sections: [Section], edit squares_left: Int
     }
     :several(trees) => {
       var total = Land()
-      for each in trees {
+      for done, each in trees {
+        invariant every section: Section {
+          every spot: Spot {
+            total.covers(section, spot)
+              == any at in 0..done { describes(trees[at], setting, section, spot) }
+          }
+        }
+
         total.add_all(evaluate(each, outer, sections, edit squares_left))
       }
 
@@ -48,7 +66,16 @@ fn evaluate(tree: Tree, outer: Part, sections: [Section], edit squares_left: Int
     :except(base, exceptions) => {
       var left = evaluate(base, outer, sections, edit squares_left)
       base_sections = base.only_place() else copy sections
-      for exception in exceptions {
+      spec of_base = Setting { ..setting, sections: base_sections }
+      for done, exception in exceptions {
+        invariant every section: Section {
+          every spot: Spot {
+            left.covers(section, spot)
+              == (describes(base, setting, section, spot)
+                and not any at in 0..done { describes(exceptions[at], of_base, section, spot) })
+          }
+        }
+
         apply_exception(edit left, evaluate(exception, outer, base_sections, edit squares_left))
       }
 
@@ -87,6 +114,15 @@ fn apply_exception(edit left: Land, excepted: Land) {
 }
 
 fn land_of_part(part: Part, sections: [Section], edit squares_left: Int) -> Land {
+  claim if succeeds {
+    every section: Section {
+      every spot: Spot {
+        result.covers(section, spot)
+          == (sections.has(section) and spot.is_in(part.rows, part.columns))
+      }
+    }
+  }
+
   if sections.is_empty() { fail Problem.no_section }
   if part.is_too_fine() { fail Problem.too_fine }
 
@@ -95,6 +131,15 @@ fn land_of_part(part: Part, sections: [Section], edit squares_left: Int) -> Land
   if squares_left < 0 { fail Problem.too_complex }
 
   var total = Land()
-  for section in sections { total.add(section, shape) }
+  for done, section in sections {
+    invariant every each: Section {
+      every spot: Spot {
+        total.covers(each, spot) == (sections[..done].has(each) and shape.covers(spot))
+      }
+    }
+
+    total.add(section, shape)
+  }
+
   total
 }

@@ -11,7 +11,7 @@ spec fn Spot.step(self) -> (Row, Column, Spot) {
 }
 
 // Whether the spot is in every one of these halves.
-spec fn Spot.is_in(self, rows: [Row], columns: [Column]) -> Bool {
+pub spec fn Spot.is_in(self, rows: [Row], columns: [Column]) -> Bool {
   decreases rows.size + columns.size
 
   if rows.is_empty() and columns.is_empty() { return true }

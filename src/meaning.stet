@@ -1,0 +1,30 @@
+// What a description means once it has been parsed, one spot at a time. None of this is compiled.
+part of reading
+
+import ./parts { Column, Row }
+
+// The halves that a tree's fractions are taken of, largest first, and the sections that it lies in.
+spec data Setting { rows: List<Row>, columns: List<Column>, sections: List<Section> }
+
+spec fn Setting.narrowed_to(self, part: Part) -> Setting {
+  Setting { ..self, rows: @rows + part.rows, columns: @columns + part.columns }
+}
+
+spec fn describes(tree: Tree, setting: Setting, section: Section, spot: Spot) -> Bool {
+  match tree {
+    :part(part) => {
+      Setting { rows, columns, sections } = setting.narrowed_to(part)
+      sections.has(section) and spot.is_in(rows, columns)
+    }
+    :thereof(_) => false
+    :inside(inner, part) => describes(inner, setting.narrowed_to(part), section, spot)
+    :placed(inner, sections) => describes(inner, Setting { ..setting, sections }, section, spot)
+    :overlapping(inner, _) => describes(inner, setting, section, spot)
+    :several(trees) => any each in trees { describes(each, setting, section, spot) }
+    :except(base, exceptions) => {
+      of_base = Setting { ..setting, sections: base.only_place() else setting.sections }
+      describes(base, setting, section, spot)
+        and not any exception in exceptions { describes(exception, of_base, section, spot) }
+    }
+  }
+}
