@@ -37,6 +37,12 @@ pub spec fn Land.covers(self, section: Section, spot: Spot) -> Bool {
   @shapes.get(section) is some(shape) and shape.covers(spot)
 }
 
+pub spec fn Land.shares_ground(self, other: Land) -> Bool {
+  any section: Section {
+    any spot: Spot { @covers(section, spot) and other.covers(section, spot) }
+  }
+}
+
 pub fn Land.new() -> Land { Land {} }
 
 pub fn Land.is_empty(self) -> Bool {
@@ -152,9 +158,7 @@ pub fn Land.overlap(self, other: Land) -> Land {
 
 pub fn Land.overlaps(self, other: Land) -> Bool {
   // No overlap is too small to count, and an edge isn't one.
-  claim result == any section: Section {
-    any spot: Spot { @covers(section, spot) and other.covers(section, spot) }
-  }
+  claim result == @shares_ground(other)
 
   @shapes.any(
     (section, shape) => other.shapes.get(section) is some(theirs) and shape.overlaps(theirs)

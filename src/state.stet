@@ -1,4 +1,6 @@
 // What the broker saves, and the changes that can be made to it. A change that fails saves nothing.
+part announcements
+
 import server/saved_state
 import server/store
 import ./land { Land, Section }
@@ -17,6 +19,8 @@ data ParcelIndexes { section: store.Index<Section>, squares: store.Index<Text> }
 
 ParcelIndexes is store.Indexes<ParcelKey, Land> {
   fn add_keys(edit self, key: ParcelKey, parcel: Land) {
+    claim every section, _ in parcel.shapes { @section.has(section) }
+
     for section, _ in parcel.shapes { @section.add(section) }
     @squares.add_amount(key.0, parcel.squares())
   }
@@ -111,6 +115,18 @@ pub fn State.publish(edit self, id: Id, description: Str, outcome: Reading) -> S
       and identical(@notices, old @notices)
   }
 
+  claim if not (old @documents).has(id) and outcome is :readable(claimed) {
+    succeeds
+      and identical(result, :published(claimed))
+      and is_announced(old self, self, id, claimed)
+  }
+
+  claim if succeeds {
+    @documents.row(id) is some(saved)
+      and saved.description == description
+      and identical(saved.status, result)
+  }
+
   if @documents.get(id) is some(earlier) {
     if earlier.description != description { fail Refusal.conflict }
     return earlier.status
@@ -130,10 +146,30 @@ pub fn State.publish(edit self, id: Id, description: Str, outcome: Reading) -> S
 
 // Takes a document off the review channel, and announces it as claiming the land that a clerk gave.
 pub fn State.correct(edit self, id: Id, claimed: Land) {
+  claim if (old self).is_in_review(id) {
+    succeeds
+      and identical(@status_of(id), some(:corrected(claimed)))
+      and is_announced(old self, self, id, claimed)
+  } else {
+    identical(self, old self)
+  }
+
   if @end_review(id, :corrected(claimed)) { @announce(id, claimed) }
 }
 
-pub fn State.dismiss(edit self, id: Id) { _ = @end_review(id, :dismissed) }
+pub fn State.dismiss(edit self, id: Id) {
+  claim if (old self).is_in_review(id) {
+    succeeds and @status_of(id) is some(:dismissed) and identical(@notices, old @notices)
+  } else {
+    identical(self, old self)
+  }
+
+  _ = @end_review(id, :dismissed)
+}
+
+spec fn State.status_of(self, id: Id) -> Status? { @documents.row(id)?.status }
+
+spec fn State.is_in_review(self, id: Id) -> Bool { @status_of(id) is some(:in_review(_)) }
 
 // Returns false if the review had already ended in just this way, as it has when a clerk retries.
 fn State.end_review(edit self, id: Id, status: Status) -> Bool {
@@ -156,7 +192,25 @@ pub fn State.review_after(self, number: Int) -> (Id, Document)? {
 
 // Adds a notice for each parcel that shares ground with a document.
 fn State.announce(edit self, document: Id, claimed: Land) {
-  for key in @parcels_near(claimed) {
+  claim is_announced(old self, self, document, claimed)
+
+  near = @parcels_near(claimed)
+  for done, key in near {
+    invariant only_adds_notices(old self, self)
+    invariant new_notices_are_due(old self, self, document, claimed)
+    invariant every added: NoticeKey {
+      if is_new(old self, self, added) and @notices.row(added) is some(notice) {
+        every at in done..near.size {
+          if near[at].0 == added.0 { notice.parcel < near[at].1 }
+        }
+      }
+    }
+
+    invariant new_notices_are_in_order(old self, self)
+    invariant every at in 0..done {
+      if (old self).is_affected(near[at], claimed) { has_new_notice(old self, self, near[at]) }
+    }
+
     watched = @parcels.get(key) else panic("the index only lists parcels that exist")
     if watched.overlaps(claimed) {
       @add_notice(key.0, Match { document, parcel: key.1, watched })
@@ -166,8 +220,29 @@ fn State.announce(edit self, document: Id, claimed: Land) {
 
 // Returns the parcels that have a section in common with this land, each of them once.
 fn State.parcels_near(self, claimed: Land) -> List<ParcelKey> {
+  claim every key: ParcelKey {
+    if @is_affected(key, claimed) { result.has(key) }
+  }
+
+  claim every key in result { @parcels.row(key) is not none }
+  claim every later in 0..result.size {
+    every earlier in 0..later { result[earlier] < result[later] }
+  }
+
   var keys = Set<ParcelKey>()
   for section, _ in claimed.shapes {
+    invariant every key in keys { @parcels.row(key) is not none }
+    invariant every key: ParcelKey {
+      every done: Section {
+        if @parcels.row(key) is some(watched)
+            and watched.shapes.has(done)
+            and claimed.shapes.has(done)
+            and not _rest.has(done) {
+          keys.has(key)
+        }
+      }
+    }
+
     keys.extend(@parcels.all_with_key(it => it.section, section).keys())
   }
 
