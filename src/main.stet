@@ -9,9 +9,15 @@ import system
 import tasks
 import server/listener
 import server/saved_state
+import ./commands
 import ./state { database }
 import ./talk
 import ./users { Directory }
+
+// So the claims on `commands.run` and `State.apply` cover all that's ever saved.
+claim never uses saved_state.Database.write
+claim never uses saved_state.Database.change except [commands.save]
+claim never uses commands.save except [commands.run]
 
 data Options is cli.Cli {
   listen: net.Address,  // where clerks and reviewers connect

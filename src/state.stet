@@ -1,5 +1,5 @@
 // What the broker saves, and the changes that can be made to it. A change that fails saves nothing.
-part announcements
+part announcements, changes
 
 import server/saved_state
 import server/store
@@ -77,7 +77,7 @@ fn is_kept(before: Document?, after: Document?) -> Bool {
 // ## Parcels
 
 // A name can't be given to other land while it's in use, so a slip can't end a watch unnoticed.
-pub fn State.watch(edit self, reviewer: Str, id: Id, parcel: Land) {
+fn State.watch(edit self, reviewer: Str, id: Id, parcel: Land) {
   claim @parcels.differs_only_at(old @parcels, (reviewer, id))
 
   if @parcels.get((reviewer, id)) is some(earlier) {
@@ -92,7 +92,7 @@ pub fn State.watch(edit self, reviewer: Str, id: Id, parcel: Land) {
   @parcels.insert((reviewer, id), parcel)
 }
 
-pub fn State.unwatch(edit self, reviewer: Str, id: Id) {
+fn State.unwatch(edit self, reviewer: Str, id: Id) {
   claim @parcels.differs_only_at(old @parcels, (reviewer, id))
 
   if not @parcels.has((reviewer, id)) { fail Refusal.not_found }
@@ -106,7 +106,7 @@ pub fn State.parcels_of(self, reviewer: Str) -> List<(Id, Land)> {
 // ## Documents
 
 // Publishing a document again changes nothing, so a clerk who got no reply can safely retry.
-pub fn State.publish(edit self, id: Id, description: Str, outcome: Reading) -> Status {
+fn State.publish(edit self, id: Id, description: Str, outcome: Reading) -> Status {
   claim if (old @documents).has(id) { identical(self, old self) }
   claim if not (old @documents).has(id) and outcome is :unreadable(problem) {
     succeeds
@@ -145,7 +145,7 @@ pub fn State.publish(edit self, id: Id, description: Str, outcome: Reading) -> S
 }
 
 // Takes a document off the review channel, and announces it as claiming the land that a clerk gave.
-pub fn State.correct(edit self, id: Id, claimed: Land) {
+fn State.correct(edit self, id: Id, claimed: Land) {
   claim if (old self).is_in_review(id) {
     succeeds
       and identical(@status_of(id), some(:corrected(claimed)))
@@ -157,7 +157,7 @@ pub fn State.correct(edit self, id: Id, claimed: Land) {
   if @end_review(id, :corrected(claimed)) { @announce(id, claimed) }
 }
 
-pub fn State.dismiss(edit self, id: Id) {
+fn State.dismiss(edit self, id: Id) {
   claim if (old self).is_in_review(id) {
     succeeds and @status_of(id) is some(:dismissed) and identical(@notices, old @notices)
   } else {
@@ -272,7 +272,7 @@ fn State.land_claimed_by(self, document: Id) -> Land {
   }
 }
 
-pub fn State.acknowledge(edit self, reviewer: Str, number: Int) {
+fn State.acknowledge(edit self, reviewer: Str, number: Int) {
   claim @notices.differs_only_at(old @notices, (reviewer, number))
 
   if not 1 <= number <= @notice_count(reviewer) { fail Refusal.not_found }

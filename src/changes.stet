@@ -1,0 +1,48 @@
+// The one way in which other modules can change the state, and the rows that each change may touch.
+part of state
+
+// A request that saves something, once its description has been read.
+pub type Change =
+  | publish(document: Id, description: Text, outcome: Reading)
+  | correct(document: Id, claimed: Land)
+  | dismiss(document: Id)
+  | watch(parcel: Id, watched: Land)
+  | unwatch(parcel: Id)
+  | acknowledge(notice: Int)
+
+// If the change is to a document, returns its status.
+pub fn State.apply(edit self, sender: Str, change: Change) -> Status? {
+  // A notice stays as it is until its own reviewer acknowledges that very one.
+  claim every key: NoticeKey {
+    (old @notices).row(key) is none
+      or identical(@notices.row(key), (old @notices).row(key))
+      or (change is :acknowledge(number) and key.0 == sender and key.1 == number)
+  }
+
+  claim every key: ParcelKey {
+    identical(@parcels.row(key), (old @parcels).row(key))
+      or (change is :watch(id, _) | :unwatch(id) and key.0 == sender and key.1 == id)
+  }
+
+  claim every document: Id {
+    identical(@documents.row(document), (old @documents).row(document))
+      or (change is :publish(id, _, _) | :correct(id, _) | :dismiss(id) and document == id)
+  }
+
+  match change {
+    :publish(id, description, outcome) => return @publish(id, description, outcome)
+    :correct(id, claimed) => {
+      @correct(id, claimed)
+      return :corrected(claimed)
+    }
+    :dismiss(id) => {
+      @dismiss(id)
+      return :dismissed
+    }
+    :watch(id, watched) => @watch(sender, id, watched)
+    :unwatch(id) => @unwatch(sender, id)
+    :acknowledge(number) => @acknowledge(sender, number)
+  }
+
+  none
+}
