@@ -19,6 +19,18 @@ pub fn Feed.has_next(self, state: State) -> Bool {
 
 // Returns the next line to send, and moves past it.
 pub fn Feed.next_line(edit self, state: State) -> Text? {
+  // Only a reviewer is sent a notice, and it's their own next one.
+  claim before messages.notice_line(number, notice) {
+    (old @user).role is :reviewer
+      and identical(state.notice_after((old @user).name, old @last_notice), some((number, notice)))
+  }
+
+  claim if succeeds
+      and @user.role is :reviewer
+      and state.notice_after(@user.name, old @last_notice) is some((number, _)) {
+    @last_notice == number and last messages.notice_line returned line and result == some(line)
+  }
+
   if @next_notice(state) is some((number, notice)) {
     @last_notice = number
     return messages.notice_line(number, notice)

@@ -7,6 +7,7 @@ import ./land { Land, Section }
 import ./problems { Problem }
 import ./protocol { Id, Refusal }
 import ./reading { Reading }
+import ./shapes { Spot }
 
 // Each reviewer's quota bounds the work that their parcels can add to a clerk's PUBLISH. It's
 // enough for 14,000 quarter-quarters.
@@ -100,6 +101,17 @@ fn State.unwatch(edit self, reviewer: Str, id: Id) {
 }
 
 pub fn State.parcels_of(self, reviewer: Str) -> List<(Id, Land)> {
+  claim every (id, parcel) in result { identical(@parcels.row((reviewer, id)), some(parcel)) }
+  claim every key: ParcelKey {
+    if key.0 == reviewer and @parcels.row(key) is not none {
+      any (id, _) in result { id == key.1 }
+    }
+  }
+
+  claim every later in 0..result.size {
+    every earlier in 0..later { result[earlier].0 < result[later].0 }
+  }
+
   @parcels.all().under(reviewer).to_list().map(((key, parcel)) => (key.1, parcel))
 }
 
@@ -183,9 +195,18 @@ fn State.end_review(edit self, id: Id, status: Status) -> Bool {
 
 // Returns the first document on the review channel with a higher number.
 pub fn State.review_after(self, number: Int) -> (Id, Document)? {
-  var later = @documents.all_by(it => it.in_review).after(number)
-  row = try later.next()
-  (row.key(), row.value())
+  claim if result is some((id, found)) {
+    found.number > number and @is_in_review(id) and identical(@documents.row(id), some(found))
+  }
+
+  // None is passed over.
+  claim every id: Id {
+    if @is_in_review(id) and @documents.row(id) is some(waiting) and waiting.number > number {
+      result is some((_, found)) and found.number <= waiting.number
+    }
+  }
+
+  @documents.all_by(it => it.in_review).after(number).limit(1).to_list().first()
 }
 
 // ## Notices
@@ -259,10 +280,33 @@ fn State.notice_count(self, reviewer: Str) -> Size { @notice_counts.get(reviewer
 
 // Returns the reviewer's first unacknowledged notice with a higher number.
 pub fn State.notice_after(self, reviewer: Str, number: Int) -> (Int, Notice)? {
+  claim if result is some((found, notice)) {
+    found > number and @notices.row((reviewer, found)) is some(saved) and @is_told_by(saved, notice)
+  }
+
+  // None is passed over.
+  claim every key: NoticeKey {
+    if key.0 == reviewer and key.1 > number and @notices.row(key) is not none {
+      result is some((found, _)) and found <= key.1
+    }
+  }
+
   var later = @notices.all().under(reviewer).after((reviewer, number))
   row = try later.next()
   Match { document, parcel, watched } = row.value()
   (row.key().1, Notice { document, parcel, overlap: watched.overlap(@land_claimed_by(document)) })
+}
+
+spec fn State.is_told_by(self, saved: Match, notice: Notice) -> Bool {
+  notice.document == saved.document
+    and notice.parcel == saved.parcel
+    and @status_of(saved.document) is some(:published(claimed)) | some(:corrected(claimed))
+    and every section: Section {
+      every spot: Spot {
+        notice.overlap.covers(section, spot)
+          == (saved.watched.covers(section, spot) and claimed.covers(section, spot))
+      }
+    }
 }
 
 fn State.land_claimed_by(self, document: Id) -> Land {
