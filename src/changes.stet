@@ -29,6 +29,10 @@ pub fn State.apply(edit self, sender: Str, change: Change) -> Status? {
       or (change is :publish(id, _, _) | :correct(id, _) | :dismiss(id) and document == id)
   }
 
+  claim is_announced_once(old self, self)
+  claim numbers_only_rise(old self, self)
+  claim if (old self).is_consistent() { @is_consistent() }
+
   match change {
     :publish(id, description, outcome) => return @publish(id, description, outcome)
     :correct(id, claimed) => {

@@ -1,5 +1,5 @@
 // What the broker saves, and the changes that can be made to it. A change that fails saves nothing.
-part announcements, changes
+part announcements, changes, consistency
 
 import server/saved_state
 import server/store
@@ -64,7 +64,9 @@ pub State is saved_state.Stored {
   fn rules(before: State, after: State, edit tx: saved_state.Tx) {
     documents_are_kept =
       after.documents.all_changes(before.documents, (_, earlier, later) => is_kept(earlier, later))
-    tx.guard_rule("a document is never forgotten, reworded or settled twice", documents_are_kept)
+    kept =
+      tx.keeps_rule("a document is never forgotten, reworded or settled twice", documents_are_kept)
+    proved require kept
   }
 }
 
@@ -80,6 +82,13 @@ fn is_kept(before: Document?, after: Document?) -> Bool {
 // A name can't be given to other land while it's in use, so a slip can't end a watch unnoticed.
 fn State.watch(edit self, reviewer: Str, id: Id, parcel: Land) {
   claim @parcels.differs_only_at(old @parcels, (reviewer, id))
+  claim if (old @parcels).row((reviewer, id)) is some(earlier) {
+    succeeds == (earlier == parcel) and identical(self, old self)
+  } else if succeeds {
+    identical(@parcels.row((reviewer, id)), some(parcel))
+  } else {
+    fails Refusal.over_quota
+  }
 
   if @parcels.get((reviewer, id)) is some(earlier) {
     if earlier != parcel { fail Refusal.conflict }
@@ -95,6 +104,7 @@ fn State.watch(edit self, reviewer: Str, id: Id, parcel: Land) {
 
 fn State.unwatch(edit self, reviewer: Str, id: Id) {
   claim @parcels.differs_only_at(old @parcels, (reviewer, id))
+  claim succeeds == (old @parcels).has((reviewer, id)) and not @parcels.has((reviewer, id))
 
   if not @parcels.has((reviewer, id)) { fail Refusal.not_found }
   @parcels.remove((reviewer, id))
@@ -119,6 +129,7 @@ pub fn State.parcels_of(self, reviewer: Str) -> List<(Id, Land)> {
 
 // Publishing a document again changes nothing, so a clerk who got no reply can safely retry.
 fn State.publish(edit self, id: Id, description: Str, outcome: Reading) -> Status {
+  claim if (old self).documents_are_numbered() { @documents_are_numbered() }
   claim if (old @documents).has(id) { identical(self, old self) }
   claim if not (old @documents).has(id) and outcome is :unreadable(problem) {
     succeeds
@@ -158,6 +169,7 @@ fn State.publish(edit self, id: Id, description: Str, outcome: Reading) -> Statu
 
 // Takes a document off the review channel, and announces it as claiming the land that a clerk gave.
 fn State.correct(edit self, id: Id, claimed: Land) {
+  claim if (old self).documents_are_numbered() { @documents_are_numbered() }
   claim if (old self).is_in_review(id) {
     succeeds
       and identical(@status_of(id), some(:corrected(claimed)))
@@ -170,6 +182,7 @@ fn State.correct(edit self, id: Id, claimed: Land) {
 }
 
 fn State.dismiss(edit self, id: Id) {
+  claim if (old self).documents_are_numbered() { @documents_are_numbered() }
   claim if (old self).is_in_review(id) {
     succeeds and @status_of(id) is some(:dismissed) and identical(@notices, old @notices)
   } else {
@@ -318,6 +331,8 @@ fn State.land_claimed_by(self, document: Id) -> Land {
 
 fn State.acknowledge(edit self, reviewer: Str, number: Int) {
   claim @notices.differs_only_at(old @notices, (reviewer, number))
+  claim succeeds == (1 <= number <= (old self).last_number(reviewer))
+  claim if succeeds { not @notices.has((reviewer, number)) }
 
   if not 1 <= number <= @notice_count(reviewer) { fail Refusal.not_found }
   @notices.remove((reviewer, number))
