@@ -1,5 +1,5 @@
 // What the broker saves, and the changes that can be made to it. A change that fails saves nothing.
-part announcements, changes, consistency
+part announcements, changes, consistency, privacy
 
 import server/saved_state
 import server/store
@@ -84,10 +84,10 @@ fn State.watch(edit self, reviewer: Str, id: Id, parcel: Land) {
   claim @parcels.differs_only_at(old @parcels, (reviewer, id))
   claim if (old @parcels).row((reviewer, id)) is some(earlier) {
     succeeds == (earlier == parcel) and identical(self, old self)
-  } else if succeeds {
-    identical(@parcels.row((reviewer, id)), some(parcel))
+  } else if (old self).squares_used(reviewer) + parcel.squares() <= 100_000 {
+    succeeds and identical(@parcels.row((reviewer, id)), some(parcel))
   } else {
-    fails Refusal.over_quota
+    fails Refusal.over_quota and identical(self, old self)
   }
 
   if @parcels.get((reviewer, id)) is some(earlier) {
@@ -95,12 +95,14 @@ fn State.watch(edit self, reviewer: Str, id: Id, parcel: Land) {
     return
   }
 
-  if @parcels.sum_by(it => it.squares, reviewer) + parcel.squares() > max_squares_per_reviewer {
+  if @squares_used(reviewer) + parcel.squares() > max_squares_per_reviewer {
     fail Refusal.over_quota
   }
 
   @parcels.insert((reviewer, id), parcel)
 }
+
+fn State.squares_used(self, reviewer: Str) -> Size { @parcels.sum_by(it => it.squares, reviewer) }
 
 fn State.unwatch(edit self, reviewer: Str, id: Id) {
   claim @parcels.differs_only_at(old @parcels, (reviewer, id))

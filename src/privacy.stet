@@ -1,0 +1,185 @@
+// Proves that what the state gives a reviewer doesn't depend on anyone else's parcels or notices.
+// Two states that look alike to them give the same answers, and go on looking alike whatever is
+// changed. Nothing calls this code.
+part of state
+
+spec fn look_alike(one: State, other: State, reviewer: Text) -> Bool {
+  have_same_own_rows(one, other, reviewer)
+    and one.documents.count_in(:all) == other.documents.count_in(:all)
+    and every id: Id { identical(one.documents.row(id), other.documents.row(id)) }
+}
+
+spec fn have_same_own_rows(one: State, other: State, reviewer: Text) -> Bool {
+  one.last_number(reviewer) == other.last_number(reviewer)
+    and every key: ParcelKey {
+      if key.0 == reviewer { identical(one.parcels.row(key), other.parcels.row(key)) }
+    }
+    and every key: NoticeKey {
+      if key.0 == reviewer { identical(one.notices.row(key), other.notices.row(key)) }
+    }
+}
+
+pub proof fn listings_are_alike(one: State, other: State, reviewer: Text) {
+  require look_alike(one, other, reviewer)
+  claim identical(one.parcels_of(reviewer), other.parcels_of(reviewer)) by {
+    same_members_sorted(one.parcels_of(reviewer), other.parcels_of(reviewer), (a, b) => a.0 < b.0)
+  }
+}
+
+pub fn notices_are_alike(one: State, other: State, reviewer: Text, number: Int) -> ProofOnly<Bool>
+    fails nothing {
+  claim result
+
+  (first, second) = (one.notice_after(reviewer, number), other.notice_after(reviewer, number))
+  if first is some((_, ours)) and second is some((_, theirs)) {
+    proof land.same_ground_is_same_land(ours.overlap, theirs.overlap)
+  }
+
+  proof_only(not look_alike(one, other, reviewer) or first == second)
+}
+
+pub fn reviews_are_alike(one: State, other: State, reviewer: Text, number: Int) -> ProofOnly<Bool>
+    fails nothing {
+  claim result
+
+  (first, second) = (one.review_after(number), other.review_after(number))
+  proof_only(
+    not (one.is_consistent() and look_alike(one, other, reviewer)) or identical(first, second)
+  )
+}
+
+type Outcome = saved(Status?) | refused(Refusal)
+
+fn outcome_of(edit state: State, sender: Str, change: Change) -> Outcome {
+  :saved(state.apply(sender, change) catch refusal { return :refused(refusal) })
+}
+
+fn Change.is_to_document(self) -> Bool { self is :publish(_, _, _) | :correct(_, _) | :dismiss(_) }
+
+pub fn other_reviewers_change_is_unseen(
+  edit state: State,
+  reviewer: Text,
+  sender: Text,
+  change: Change,
+) -> ProofOnly<Bool> fails nothing {
+  claim result
+
+  if sender == reviewer or change.is_to_document() { return proof_only(true) }
+  _ = outcome_of(edit state, sender, change)
+  proof_only(look_alike(old state, state, reviewer))
+}
+
+pub fn own_change_ends_alike(
+  edit one: State,
+  edit other: State,
+  reviewer: Text,
+  change: Change,
+) -> ProofOnly<Bool> fails nothing {
+  claim result
+
+  if change.is_to_document() { return proof_only(true) }
+
+  // A proof can't see which rows an index adds up, so it's only tested that these are equal.
+  if one.squares_used(reviewer) != other.squares_used(reviewer) { return proof_only(true) }
+
+  spec were_alike = look_alike(one, other, reviewer)
+  first = outcome_of(edit one, reviewer, change)
+  second = outcome_of(edit other, reviewer, change)
+  proof_only(not were_alike or (identical(first, second) and look_alike(one, other, reviewer)))
+}
+
+pub fn clerks_change_ends_alike(
+  edit one: State,
+  edit other: State,
+  reviewer: Text,
+  clerk: Text,
+  change: Change,
+) -> ProofOnly<Bool> fails nothing {
+  claim result
+
+  if not change.is_to_document() { return proof_only(true) }
+
+  spec were_alike = look_alike(one, other, reviewer)
+  first = outcome_of(edit one, clerk, change)
+  second = outcome_of(edit other, clerk, change)
+  prove if were_alike { have_same_own_rows(one, other, reviewer) } by {
+    if change is :publish(id, _, :readable(claimed)) | :correct(id, claimed) {
+      announcements_are_alike(
+        Runs { one: old one, one_after: one, other: old other, other_after: other },
+        reviewer,
+        id,
+        claimed,
+      )
+    }
+  }
+
+  proof_only(not were_alike or (identical(first, second) and look_alike(one, other, reviewer)))
+}
+
+// ## A document gives a reviewer the same notices in both states, under the same numbers
+
+spec data Runs { one: State, one_after: State, other: State, other_after: State }
+
+spec fn Runs.both_announce(self, reviewer: Text, id: Id, claimed: Land) -> Bool {
+  have_same_own_rows(@one, @other, reviewer)
+    and is_announced(@one, @one_after, id, claimed)
+    and is_announced(@other, @other_after, id, claimed)
+}
+
+spec fn Runs.agree_below(self, reviewer: Text, number: Int) -> Bool {
+  every key: NoticeKey {
+    if key.0 == reviewer and key.1 < number {
+      identical(@one_after.notices.row(key), @other_after.notices.row(key))
+    }
+  }
+}
+
+spec fn Runs.swapped(self) -> Runs {
+  Runs { one: @other, one_after: @other_after, other: @one, other_after: @one_after }
+}
+
+proof fn announcements_are_alike(runs: Runs, reviewer: Text, id: Id, claimed: Land) {
+  claim if runs.both_announce(reviewer, id, claimed) {
+    runs.agree_below(reviewer, 1 << 63)
+      and runs.one_after.last_number(reviewer) == runs.other_after.last_number(reviewer)
+  }
+
+  if not runs.both_announce(reviewer, id, claimed) { return }
+  agree_by_induction(runs, reviewer, id, claimed, 1 << 63)
+  ours: NoticeKey = (reviewer, runs.one_after.last_number(reviewer))
+  theirs: NoticeKey = (reviewer, runs.other_after.last_number(reviewer))
+  prove identical(runs.one_after.notices.row(ours), runs.other_after.notices.row(ours))
+  prove identical(runs.one_after.notices.row(theirs), runs.other_after.notices.row(theirs))
+}
+
+proof fn agree_by_induction(runs: Runs, reviewer: Text, id: Id, claimed: Land, number: Int) {
+  require runs.both_announce(reviewer, id, claimed)
+  claim runs.agree_below(reviewer, number)
+  decreases number
+
+  if number <= 0 { return }
+  agree_by_induction(runs, reviewer, id, claimed, number - 1)
+  prove every key: NoticeKey {
+    if key.0 == reviewer and key.1 == number - 1 {
+      identical(runs.one_after.notices.row(key), runs.other_after.notices.row(key))
+    }
+  } by {
+    next_comes_no_later(runs, key, id, claimed)
+    next_comes_no_later(runs.swapped(), key, id, claimed)
+  }
+}
+
+// The other run has to announce the same parcel, and hasn't yet, so its next can't be a later one.
+proof fn next_comes_no_later(runs: Runs, key: NoticeKey, id: Id, claimed: Land) {
+  require runs.both_announce(key.0, id, claimed) and runs.agree_below(key.0, key.1)
+  claim if is_new(runs.one, runs.one_after, key) and runs.one_after.notices.row(key) is some(ours) {
+    is_new(runs.other, runs.other_after, key)
+      and runs.other_after.notices.row(key) is some(theirs)
+      and theirs.parcel <= ours.parcel
+  }
+
+  if is_new(runs.one, runs.one_after, key) and runs.one_after.notices.row(key) is some(ours) {
+    prove runs.other.is_affected((key.0, ours.parcel), claimed)
+    prove has_new_notice(runs.other, runs.other_after, (key.0, ours.parcel))
+  }
+}
