@@ -1,4 +1,5 @@
 import random
+import ./deeds { Drafter }
 import ./land { Township }
 import ./parts { Column, Row }
 import ./writing
@@ -200,6 +201,39 @@ test "each meaning of an ambiguous wording can be written so that it's read" {
     ("N1/2 Sec 12 T3N R4W and E1/2 Sec 12 T3N R4W, except the NE1/4 NE1/4", "###. #### ..## ..##"),
   )
   expect picture(if text.contains("T3N") { text } else { "{text} T3N R4W" }) == expected
+}
+
+// ## Drafted descriptions, whose ground is worked out apart from the reader
+
+// Returns the description, unless it's one that has to be refused.
+fn expect_read_as_drafted(seed: Int) -> deeds.Draft? {
+  var drafter = Drafter(seed)
+  draft = drafter.description()
+  found = Reading.of_text(draft.text)
+  if drafter.has_bad_exception {
+    expect (draft.text, found) == (draft.text, Reading.unreadable(:bad_exception))
+    return none
+  }
+
+  expect (draft.text, found) == (draft.text, Reading.readable(draft.ground.land()))
+  expect found is :readable(described) and "{described.area()}" == draft.ground.fraction()
+  draft
+}
+
+test "exceptions, brackets and \"thereof\" are read as they were drafted" (seed: u32) {
+  _ = expect_read_as_drafted(seed)
+}
+
+test "the drafts have every kind of wording, and parts of every size" {
+  drafts = List.filled_by(2_000, seed => expect_read_as_drafted(seed)).filter_map(draft => draft)
+  expect 1_000 < drafts.size < 1_900
+  for words in [
+    "thereof)", "thereof and", "(except", ") of the", "less (", "))", ":", ";", "and 36",
+  ] {
+    expect (words, drafts.count(draft => draft.text.contains(words)) > 20) == (words, true)
+  }
+
+  expect drafts.count(draft => draft.ground.fraction().ends_with("/65536")) > 5
 }
 
 // ## A list that ends in a part of a part
