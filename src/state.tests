@@ -1,4 +1,5 @@
-import ./grids { CoarsePart }
+import ./messages
+import ./models { Exchange, Model, Reviewer, Step }
 import ./reading { read_description }
 import ./writing
 
@@ -41,94 +42,60 @@ test "a saved document keeps its land and status, though its words are read anot
   expect state.publish("d1", text, Reading.of_text(text)) == status
 }
 
-// ## A plain model, in which land is a set of cells and every parcel is compared with every document
+// ## The plain model
 
-// There are few names and sections, so that steps often meet.
-type Name = a | b
-type Number = Int where 1 <= it <= 2
-type Cells = Set<(Int, (Int, Int))>
+fn land_text(described: Land) -> Text { "{described.area()} {writing.describe(described)}" }
 
-data Tract { section: Number, part: CoarsePart }
-data Deed { first: Tract, others: [Tract?; 2] }
-
-type Step =
-  | watch(reviewer: Name, parcel: Name, deed: Deed)
-  | unwatch(reviewer: Name, parcel: Name)
-  | publish(Deed)
-
-fn Deed.tracts(self) -> List<Tract> { [@first] + @others.filter_map(tract => tract) }
-
-fn Deed.cells(self) -> Cells {
-  Set.of(
-    @tracts()
-      .flat_map(tract => grids.cells_of([tract.part]).map(cell => (Int(tract.section), cell)))
-  )
-}
-
-fn wording(tracts: [Tract]) -> Text {
-  var text = ""
-  for tract in tracts {
-    part = tract.part.part()
-    text.add("all of ")
-    for row in part.rows.reversed() { text.add("the {row.name} half of ") }
-    for column in part.columns.reversed() { text.add("the {column.name} half of ") }
-    text.add("section {tract.section}, T3N R4W; ")
+fn State.reply_to(edit self, exchange: Exchange) -> Text {
+  change: Change = match protocol.parse(exchange.request) {
+    :publish(id, words) => :publish(id, words, Reading.of_text(words))
+    :correct(id, words) => :correct(id, read_description(words))
+    :dismiss(id) => :dismiss(id)
+    :watch(id, words) => :watch(id, read_description(words))
+    :unwatch(id) => :unwatch(id)
+    :acknowledge(number) => :acknowledge(number)
+    else => panic("every step is a change")
   }
 
-  text
+  status = @apply(exchange.sender?.name else "cy", change) catch e { return "ERR {e.name}" }
+  if change is :watch(_, watched) { return "OK {land_text(watched)}" }
+  if status is some(current) { "OK {messages.status_text(current)}" } else { "OK" }
 }
 
-fn land_of(cells: Cells) -> Land {
-  tracts = cells.keys()
-    .map(((section, cell)) => Tract { section: Number(section), part: CoarsePart.of_cell(cell) })
-  read_description(wording(tracts))
-}
-
-// Acknowledges all the notices, and returns the land that each one's text describes.
-fn take_notices(edit state: State, document: Id) -> Map<(Text, Text), Land> {
-  var found = Map<(Text, Text), Land>()
-  for reviewer in Name.all {
-    while state.notice_after(reviewer.name, 0) is some((number, notice)) {
-      key: (Text, Text) = (reviewer.name, notice.parcel)
-      expect notice.document == document and not found.has(key)
-      found[key] = read_description(writing.describe(notice.overlap))
-      state.acknowledge(reviewer.name, number)
-    }
+fn State.notice_lines(self, reviewer: Reviewer, after: Int = 0) -> List<Text> {
+  var lines = List<Text>(), last = after
+  while @notice_after(reviewer.name, last) is some((number, notice)) {
+    lines.push("NOTICE {number} {notice.document} {notice.parcel} {land_text(notice.overlap)}")
+    last = number
   }
 
-  found
+  lines
+}
+
+fn State.review_lines(self) -> List<Text> {
+  var lines = List<Text>(), last = 0
+  while @review_after(last) is some((id, document)) {
+    lines.push(messages.review_line(id, document))
+    last = document.number
+  }
+
+  lines
 }
 
 test "reviewers get just the notices that the model says" (steps: List<Step>) {
-  var state = State {}, watched = Map<(Text, Text), Cells>()
-  for index, step in steps {
-    match step {
-      :watch(reviewer, parcel, deed) => {
-        key: (Text, Text) = (reviewer.name, parcel.name)
-        described = read_description(wording(deed.tracts()))
-        if watched.get_or_insert(key, deed.cells()) == deed.cells() {
-          state.watch(reviewer.name, Id(parcel.name), described)
-        } else {
-          expect state.watch(reviewer.name, Id(parcel.name), described) fails :conflict
-        }
-      }
-      :unwatch(reviewer, parcel) => {
-        if watched.swap_remove((reviewer.name, parcel.name)) is not none {
-          state.unwatch(reviewer.name, Id(parcel.name))
-        }
-      }
-      :publish(deed) => {
-        (id, text) = (Id("d{index}"), wording(deed.tracts()))
-        expect state.publish(id, text, Reading.of_text(text)) is :published(_)
-
-        var expected = Map<(Text, Text), Land>()
-        for key, cells in watched {
-          common = cells.intersection(deed.cells())
-          if not common.is_empty() { expected[key] = land_of(common) }
-        }
-
-        expect take_notices(edit state, id) == expected
-      }
+  set_time_limit(120s)
+  var state = State {}, model = Model()
+  for step in steps {
+    counts = model.notice_counts()
+    exchange = model.take_step(step)
+    expect (exchange.request, state.reply_to(exchange)) == (exchange.request, exchange.reply)
+    expect state.review_lines() == model.review_lines()
+    for at, reviewer in Reviewer.all {
+      expect state.notice_lines(reviewer, counts[at]) == model.notice_lines(reviewer, counts[at])
     }
+  }
+
+  for reviewer in Reviewer.all {
+    expect state.notice_lines(reviewer) == model.notice_lines(reviewer)
   }
 }
