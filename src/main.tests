@@ -3,6 +3,7 @@ import tasks
 import server/scenarios {
   checkpoint, close, power_loss, send_sigterm, set_disk_fault, start, wait, write_bytes,
 }
+import ./models { Exchange, Model, Reviewer, Step }
 
 with scenarios
 
@@ -362,5 +363,68 @@ test "whatever fails, a confirmed document stays on the review channel" {
     connect_clerk("later")
     listing = send("later", "REVIEWS")
     expect listing == "OK\n{lot_review}" or (listing == "OK" and not reply.starts_with("OK"))
+  })
+}
+
+test "whatever fails, a document that leaves review by a correction is announced once" {
+  with_parcels(() => {
+    expect send("clerk", publish_lot) == "OK in_review unknown_word"
+    correction = "CORRECT d1 SE1/4 Sec 12 T3N R4W"
+    reply = simulate(() => send("clerk", correction))
+
+    seen = (connect_reviewer("before retry", "ann"), send("before retry", "REVIEWS"))
+    expect seen == (farm_notice, "OK")
+      or (seen == ("", "OK\n{lot_review}") and reply != "OK corrected")
+
+    connect_clerk("retry")
+    expect send("retry", correction) == "OK corrected"
+    expect connect_reviewer("after retry", "ann") == farm_notice
+  })
+}
+
+// ## The plain model
+
+type Steps = List<Step> where it.size <= 24
+
+// Signs in the clerk and both reviewers, and checks all that each reviewer can be shown. The
+// connections' names end with `session`.
+fn connect_all(model: Model, session: Str) {
+  connect_clerk("clerk {session}")
+  for reviewer in Reviewer.all {
+    connection = "{reviewer.name} {session}"
+    parcels = model.parcel_lines(reviewer)
+    expect connect_reviewer(connection, reviewer.name) == model.notice_lines(reviewer).join("\n")
+    expect send(connection, "PARCELS") == (parcels + ["OK {parcels.size}"]).join("\n")
+    expect send(connection, "REVIEWS") == "OK\n{model.review_lines().join("\n")}".trim()
+  }
+}
+
+// Takes a step, and checks every line that the sender and the reviewers are sent.
+fn take_step(edit model: Model, step: Step, session: Str) {
+  (counts, earlier_reviews) = (model.notice_counts(), model.review_lines())
+  Exchange { sender, request, reply } = model.take_step(step)
+  expect (request, send("{sender?.name else "clerk"} {session}", request)) == (request, reply)
+
+  reviews = model.review_lines().filter(line => not earlier_reviews.has(line))
+  for at, reviewer in Reviewer.all {
+    expected = model.notice_lines(reviewer, counts[at]) + reviews
+    expect receive("{reviewer.name} {session}") == expected.join("\n")
+  }
+}
+
+test "clients are sent just what the model says, before and after a power failure" (
+  earlier: Steps,
+  later: Steps,
+) {
+  with_server(() => {
+    var model = Model()
+    connect_all(model, "before")
+    for step in earlier { take_step(edit model, step, "before") }
+
+    power_loss()
+    start([])
+    connect_all(model, "after")
+    for step in later { take_step(edit model, step, "after") }
+    connect_all(model, "at last")
   })
 }

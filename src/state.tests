@@ -83,7 +83,6 @@ fn State.review_lines(self) -> List<Text> {
 }
 
 test "reviewers get just the notices that the model says" (steps: List<Step>) {
-  set_time_limit(120s)
   var state = State {}, model = Model()
   for step in steps {
     counts = model.notice_counts()
