@@ -3,7 +3,7 @@ import tasks
 import server/scenarios {
   checkpoint, close, power_loss, send_sigterm, set_disk_fault, start, wait, write_bytes,
 }
-import ./models { Exchange, Model, Reviewer, Step }
+import ./models { Exchange, Model, Parcel, Reviewer, Step }
 
 with scenarios
 
@@ -426,5 +426,71 @@ test "clients are sent just what the model says, before and after a power failur
     connect_all(model, "after")
     for step in later { take_step(edit model, step, "after") }
     connect_all(model, "at last")
+  })
+}
+
+// ## One reviewer can't tell what another has
+
+// Returns all that Ann and the clerk are sent. At the end, Ann tries every name and number that Bo
+// could have used.
+fn seen_by_ann_and_clerk(exchanges: [Exchange], highest_number: Int) -> List<Text> {
+  var seen = List<Text>()
+  with_server(() => {
+    connect_clerk("clerk")
+    for name in ["ann", "bo"] { expect connect_reviewer(name, name) == "" }
+    seen.push(send("ann", "REVIEWS"))
+    for Exchange { sender, request, .. } in exchanges {
+      reply = send(sender?.name else "clerk", request)
+      if sender is not some(:bo) { seen.append([reply, receive("ann")]) }
+    }
+
+    seen.append([connect_reviewer("again", "ann"), send("ann", "PARCELS")])
+    for number in 1..=highest_number { seen.push(send("ann", "ACK {number}")) }
+    for parcel in Parcel.all {
+      seen.push(send("ann", "UNWATCH {parcel.name}"))
+      seen.push(send("ann", "WATCH {parcel.name} Sec 12 T3N R4W"))
+    }
+
+    seen.push(send("ann", "CHECK Sec 12 T3N R4W"))
+  })
+
+  seen
+}
+
+test "Ann and the clerk are sent the same lines, whether or not Bo does anything" (steps: Steps) {
+  var model = Model(), exchanges = List<Exchange>()
+  for step in steps { exchanges.push(model.take_step(step)) }
+
+  others = exchanges.filter(exchange => exchange.sender is not some(:bo))
+  highest_number = model.notice_counts().sum()
+  expect seen_by_ann_and_clerk(exchanges, highest_number)
+    == seen_by_ann_and_clerk(others, highest_number)
+}
+
+// Watches parcels of exactly 100,000 squares, and sees that one more square is refused.
+fn fill_quota(connection: Str) {
+  strips = "{"N2 ".repeat(8)} Secs 1, 2, 3, 4, 5, 6, 7, 8, 9, 10"  // 7,660 squares
+
+  // 420
+  rest: List<Text> = ["{"N2 ".repeat(7)} Sec 1", "N2 N2 N2 Sec 1", "{"NE4 ".repeat(5)} Sec 1"]
+  for number, parcel in List.filled(13, strips) + rest {
+    expect send(connection, "WATCH p{number} {parcel} T3N R4W").starts_with("OK ")
+  }
+
+  expect send(connection, "WATCH more Sec 1 T3N R4W") == "ERR over_quota"
+}
+
+test "a reviewer has the whole quota, whether or not another has filled theirs" {
+  with_server(() => {
+    for name in ["ann", "bo"] { expect connect_reviewer(name, name) == "" }
+    fill_quota("bo")
+    fill_quota("ann")
+
+    power_loss()
+    start([])
+    expect connect_reviewer("again", "ann") == ""
+    expect send("again", "WATCH more Sec 1 T3N R4W") == "ERR over_quota"
+    expect send("again", "WATCH p14 N2 N2 N2 Sec 1 T3N R4W")
+      == "OK 1/8 N1/2 N1/2 N1/2 Sec 1 T3N R4W"
   })
 }
