@@ -12,6 +12,9 @@ pub type Change =
 
 // If the change is to a document, returns its status.
 pub fn State.apply(edit self, sender: Str, change: Change) -> Status? {
+  claim if succeeds { @shows(sender, change, old self) }
+  claim if change is :publish(id, _, _) and not (old @documents).has(id) { succeeds }
+
   // A notice stays as it is until its own reviewer acknowledges that very one.
   claim every key: NoticeKey {
     (old @notices).row(key) is none
@@ -49,4 +52,18 @@ pub fn State.apply(edit self, sender: Str, change: Change) -> Status? {
   }
 
   none
+}
+
+// Whether the state is now as the change asked.
+spec fn State.shows(self, sender: Str, change: Change, before: State) -> Bool {
+  match change {
+    :publish(id, _, _) if before.documents.has(id) => identical(self, before)
+    :publish(id, _, :readable(claimed)) => identical(@status_of(id), some(:published(claimed)))
+    :publish(id, _, :unreadable(_)) => @is_in_review(id)
+    :correct(id, claimed) => @status_of(id) is some(:corrected(saved)) and saved == claimed
+    :dismiss(id) => @status_of(id) is some(:dismissed)
+    :watch(id, watched) => @parcels.row((sender, id)) is some(saved) and saved == watched
+    :unwatch(id) => @parcels.row((sender, id)) is none
+    :acknowledge(number) => @notices.row((sender, number)) is none
+  }
 }

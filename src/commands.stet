@@ -60,7 +60,10 @@ spec fn is_asked_for(change: Change, user: User, request: Request) -> Bool {
 
 // Returns the reply that confirms the change.
 fn save(sender: User, change: Change) -> Text {
-  claim if succeeds { saved_state.Database.change returned _ }
+  claim before State.apply(_, name, applied) { name == sender.name and identical(applied, change) }
+  claim if succeeds {
+    State.apply returned _ and saved_state.Database.change returned _
+  }
 
   status = database.change(rules.no_caller(), (state, _) => state.apply(sender.name, change))
   if status is some(current) { "OK {messages.status_text(current)}" } else { "OK" }

@@ -188,8 +188,7 @@ pub fn Land.is_within(self, other: Land) -> Bool {
   common == self
 }
 
-// So a repeated WATCH or CORRECT is recognized in any wording, and other ground never passes for
-// it.
+// So a repeated WATCH or CORRECT is recognized in any wording, and only if it's the same ground.
 pub proof fn same_ground_is_same_land(a: Land, b: Land) {
   claim (a == b) == every section: Section {
     every spot: Spot { a.covers(section, spot) == b.covers(section, spot) }

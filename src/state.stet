@@ -178,6 +178,7 @@ fn State.correct(edit self, id: Id, claimed: Land) {
       and is_announced(old self, self, id, claimed)
   } else {
     identical(self, old self)
+      and succeeds == (@status_of(id) is some(:corrected(saved)) and saved == claimed)
   }
 
   if @end_review(id, :corrected(claimed)) { @announce(id, claimed) }
@@ -188,7 +189,7 @@ fn State.dismiss(edit self, id: Id) {
   claim if (old self).is_in_review(id) {
     succeeds and @status_of(id) is some(:dismissed) and identical(@notices, old @notices)
   } else {
-    identical(self, old self)
+    identical(self, old self) and succeeds == (@status_of(id) is some(:dismissed))
   }
 
   _ = @end_review(id, :dismissed)
