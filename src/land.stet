@@ -198,9 +198,6 @@ pub proof fn same_ground_is_same_land(a: Land, b: Land) {
     every spot: Spot { a.covers(section, spot) == b.covers(section, spot) }
   } {
     same_ground_matches_alike(a, b, a)
-    prove every section: Section { a.shapes.get(section) == b.shapes.get(section) } by {
-      prove a.shape_in(section) == b.shape_in(section)
-    }
   }
 }
 
@@ -245,9 +242,7 @@ proof fn dividing_by_gcd_leaves_no_factor(a: Int, b: Int, divisor: Int) {
   } by {
     if (a / divisor) % factor == 0 and (b / divisor) % factor == 0 {
       factors_multiply(a, divisor, factor)
-      factors_multiply(b, divisor, factor)
-      prove divisor < divisor * factor <= b
-      prove divisor % (divisor * factor) == 0
+      factors_multiply(b, divisor, factor)  // So there would be a greater common divisor.
     }
   }
 }
@@ -255,6 +250,4 @@ proof fn dividing_by_gcd_leaves_no_factor(a: Int, b: Int, divisor: Int) {
 proof fn factors_multiply(number: Int, first: Int, second: Int) {
   require first > 0 and second > 0 and number % first == 0 and (number / first) % second == 0
   claim number % (first * second) == 0
-
-  prove number == (first * second) * (number / first / second)
 }

@@ -180,6 +180,5 @@ proof fn next_comes_no_later(runs: Runs, key: NoticeKey, id: Id, claimed: Land) 
 
   if is_new(runs.one, runs.one_after, key) and runs.one_after.notices.row(key) is some(ours) {
     prove runs.other.is_affected((key.0, ours.parcel), claimed)
-    prove has_new_notice(runs.other, runs.other_after, (key.0, ours.parcel))
   }
 }

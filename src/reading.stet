@@ -131,15 +131,6 @@ fn land_of_part(part: Part, sections: [Section], edit squares_left: Int) -> Land
   if squares_left < 0 { fail Problem.too_complex }
 
   var total = Land()
-  for done, section in sections {
-    invariant every each: Section {
-      every spot: Spot {
-        total.covers(each, spot) == (sections[..done].has(each) and shape.covers(spot))
-      }
-    }
-
-    total.add(section, shape)
-  }
-
+  for section in sections { total.add(section, shape) }
   total
 }
