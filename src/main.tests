@@ -366,20 +366,36 @@ test "whatever fails, a confirmed document stays on the review channel" {
   })
 }
 
-test "whatever fails, a document that leaves review by a correction is announced once" {
+const correct_lot = "CORRECT d1 SE1/4 Sec 12 T3N R4W"
+
+// Whatever came of the first try, the document is either announced or in review, and never both.
+fn expect_corrected_once(first_try: fn() -> Text) {
   with_parcels(() => {
     expect send("clerk", publish_lot) == "OK in_review unknown_word"
-    correction = "CORRECT d1 SE1/4 Sec 12 T3N R4W"
-    reply = simulate(() => send("clerk", correction))
+    reply = first_try()
 
+    wait(30s)  // A save can outlast its connection, and mustn't end between these two looks.
     seen = (connect_reviewer("before retry", "ann"), send("before retry", "REVIEWS"))
     expect seen == (farm_notice, "OK")
       or (seen == ("", "OK\n{lot_review}") and reply != "OK corrected")
 
     connect_clerk("retry")
-    expect send("retry", correction) == "OK corrected"
+    expect send("retry", correct_lot) == "OK corrected"
     expect connect_reviewer("after retry", "ann") == farm_notice
   })
+}
+
+test "whatever fails, a document that leaves review by a correction is announced once" {
+  expect_corrected_once(() => simulate(() => send("clerk", correct_lot)))
+}
+
+test "a correction is announced once, though its clerk is cut off during a slow flush" {
+  expect_corrected_once(
+    () => simulate(
+      replay: "random_fault(step, 1), random_fault(step, 2), random_fault(step, 4), order(3801260000), dice(950315)",
+      () => send("clerk", correct_lot),
+    )
+  )
 }
 
 // ## The plain model
