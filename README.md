@@ -118,17 +118,39 @@ A description is read in full or not at all. If not, its problem is one of these
 
 ## How sure it is
 
-**Proved**, of land once it has been read:
-- A parcel and a document match exactly when some ground is inside both, so an edge or a corner isn't enough.
-- Their overlap is all of the ground that they share, and no other.
-- The same ground has the same shape however it was put together, and matches the same parcels.
+The proofs cover the calls that return. They don't rule out a panic, which ends that connection, and they take the library's store on trust.
 
-**Proved**, of requests, taking the library's store on trust:
-- A request from someone who isn't signed in as a clerk never publishes, corrects or dismisses a document.
-- Publishing a document's name again changes nothing.
-- A new document that was found unreadable is saved as in review, and adds no notice.
-- Watching or unwatching a parcel changes no other parcel, and acknowledging a notice changes no other notice.
+**Proved, of land:**
+- A parcel and a document match exactly when some ground is inside both, so an edge or a corner isn't enough. Their overlap is all of the ground that they share, and no other.
+- The same ground is the same land however it was put together, and matches the same parcels.
+- Once a description has been parsed, a list covers just the ground of its parts, and an exception takes away just its own. An exception is accepted exactly when it lies inside what's left and leaves some of it.
+- An area counts each of the smallest squares that's covered once, and is in lowest terms.
 
-**Checked on every change:** a document is never forgotten or reworded, and its review ends only once.
+These stop at the parser. What a bracket, an exception or a "thereof" applies to, and which sections it's in, is only tested.
 
-**Only tested:** reading descriptions, writing them back, the fractions, finding the parcels to compare with a document, signing in, and that each notice and review reaches the right clients and survives a crash. The tests compare the broker with a plain grid model, simulate crashes and races, and drive the built program with its largest requests.
+**Proved, of what's saved:**
+- Publishing a new, readable document, or correcting one in review, adds one notice for each watched parcel that it overlaps, and no other. Nothing else adds a notice.
+- A new document that was found unreadable is saved as in review, and stays there until a clerk corrects or dismisses it.
+- Publishing a document's name again changes nothing. A document is never forgotten or reworded, and its review ends only once, which is also checked on every change.
+- Only a clerk's request changes a document. Only its own reviewer's `WATCH` or `UNWATCH` changes a parcel, and only its own reviewer's `ACK` of its number removes a notice.
+- A command that succeeds has saved what it was asked to.
+
+These begin with a request that has been parsed, from a user who has signed in. That a command gets as far as saving is only tested.
+
+**Proved, of what's read back:**
+- A reviewer's next notice is their own, passes over none that's waiting, and has exactly the ground that the document shares with the parcel as it was watched then.
+- The next document in review passes over none either. That needs documents to have different numbers, which every change keeps true, but which isn't checked when the data is loaded.
+- A reviewer's parcels, their notices and those notices' numbers, the review channel, and whether a change is refused don't depend on any other reviewer's parcels or notices.
+
+These stop before the lines are worded and sent, and say nothing of timing. That a quota counts only its own reviewer's parcels is only tested. Memory and disk are shared, so anyone can get `ERR try_again` once others have filled them.
+
+**Only tested:**
+
+| What | How |
+|-|-|
+| Parsing descriptions | Examples, jumbles of words, and drafted descriptions whose exceptions, brackets and "thereof" are worked out apart from the reader |
+| Writing them | What's written reads back as the same land |
+| The replies, and which clients are sent each line | A plain model, with every kind of change, three townships and all eight halvings, before and after a power failure |
+| That those lines leak nothing | The same requests with and without another reviewer's, and quotas that are filled to the last square |
+| Signing in, crashes and races | Examples, and simulated faults |
+| The largest requests | A script that drives the built program |
