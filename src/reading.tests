@@ -454,3 +454,19 @@ test "how a township is spelled never changes the land, in any jumble of tracts"
 
   expect compared > 500
 }
+
+// ## A section that only an exception names
+
+test "a part isn't confined to its exception's section, when the list names more" {
+  text = each(
+    "The N1/2 (except the NE1/4 NE1/4 of Sec 1) and the SW1/4 of Secs 1 and 2, T3N R4W",
+    "The N1/2 (except the NE1/4 NE1/4 of Sec 1), Secs 1 and 2, T3N R4W",
+    "Secs 1 and 2, T3N R4W, except the N1/2 (less the NE1/4 of Sec 1)",
+  )
+  expect read_description(text) fails :ambiguous
+}
+
+test "a section that's repeated to say where a part lies isn't claimed whole" {
+  text = each("The N1/2 (except the NE1/4 of Sec 12)", "The N1/2 of Sec 12 (except the NE1/4)")
+  expect read_description("{text}, Sec 12, T3N R4W") fails :ambiguous
+}
