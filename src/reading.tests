@@ -470,3 +470,65 @@ test "a section that's repeated to say where a part lies isn't claimed whole" {
   text = each("The N1/2 (except the NE1/4 of Sec 12)", "The N1/2 of Sec 12 (except the NE1/4)")
   expect read_description("{text}, Sec 12, T3N R4W") fails :ambiguous
 }
+
+// Each has an @ for a part, and a # for the sections that the part lies in.
+const part_settings: List<Text> = [
+  "@ of #",
+  "@, #",
+  "(@), #",
+  "#: @",
+  "@ and the SW4 of #",
+  "@, SE4 and SW4, #",
+  "SW4 and @, #",
+  "(@ and SW4) of #",
+  "Sec 9 and @ and SW4 # and Sec 8",
+  "# except @",
+  "# (except @ and SW4)",
+]
+
+test "an exception that names its section changes no ground but its own" {
+  (setting, sections) = (each(part_settings), each("Sec 1", "Secs 1 and 2", "Secs 3, 2, 1"))
+  template = "{setting.replace("#", sections)} T3N R4W"
+  corner = read_description("NE4 NE4 Sec 1 T3N R4W")
+  var expected = read_description(template.replace("@", "N2"))
+  if setting.contains("except") { expected.add_all(corner) } else { expected.remove_all(corner) }
+
+  for part in [
+    "N2 (except NE4 NE4 Sec 1)",
+    "(N2 except the NE4 of the NE4, Sec 1)",
+    "N2 (less N2 NE4 NE4 of Sec 1 less S2 NE4 NE4 of Sec 1)",
+  ] {
+    text = template.replace("@", part)
+    if Reading.of_text(text) is :readable(found) { expect (text, found) == (text, expected) }
+  }
+}
+
+test "a part that could only lie in its exception's section is read" {
+  text = each(
+    "N2 (except NE4 Sec 12)",
+    "N2 (except NE4 Sec 12) and NW4 NW4 of Sec 12",
+    "N2 (except NE4 Sec 12) and SW4 of Secs 1 and 2",
+    "N2 (except NE4 Sec 12); Secs 12 and 13: NW4",
+    "Sec 12 except E2 and S2 (less SE4 Sec 12)",
+  )
+  expect picture("{text} T3N R4W") == "##.. ##.. .... ...."
+}
+
+test "sections after a comma are claimed whole, unless one of them was just named" {
+  earlier = each(
+    "N2 Sec 1",
+    "N2 of Sec 1, T3N R4W",
+    "N2 Secs 1 and 9 (except NE4)",
+    "N2 (except NE4 Sec 1)",
+    "(N2 Sec 1 and S2 Sec 9)",
+  )
+  for later in ["Sec 2", "Secs 2 and 3", "Sec 1", "Secs 2 and 1"] {
+    expected = if later.contains("1") {
+      Reading.unreadable(:ambiguous)
+    } else {
+      Reading.of_text("{earlier}; {later} T3N R4W")
+    }
+
+    expect (later, Reading.of_text("{earlier}, {later} T3N R4W")) == (later, expected)
+  }
+}
