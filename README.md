@@ -116,6 +116,15 @@ A description is read in full or not at all. If not, its problem is one of these
 | an exception from one part | `N1/2 Sec 12 T3N R4W; E1/2 Sec 12 T3N R4W, except the NE1/4 NE1/4` |
 | an exception from both | `N1/2 Sec 12 T3N R4W and E1/2 Sec 12 T3N R4W, except the NE1/4 NE1/4` |
 
+**A section that only an exception names.** A part with no section of its own takes its exception's. But `N1/2 (except the NE1/4 of Sec 1) and SW1/4 of Secs 1 and 2` is `ambiguous`, since the tract also names that section along with others.
+
+| To mean | Write |
+|-|-|
+| the N1/2 of both | `N1/2 and SW1/4 of Secs 1 and 2, except the NE1/4 of Sec 1` |
+| the N1/2 of one | `N1/2 of Sec 1 (except the NE1/4) and SW1/4 of Secs 1 and 2` |
+
+**A section that's named again after a comma.** `N1/2 (except the NE1/4 of Sec 12), Sec 12` is `ambiguous`, since the last words may claim the whole section or just say where the part lies. Name the section once, or write `and all of Sec 12`.
+
 ## How sure it is
 
 The proofs cover the calls that return. They don't rule out a panic, which ends that connection, and they take the library's store on trust.

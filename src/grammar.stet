@@ -35,6 +35,10 @@ fn Tree.places(self) -> List<List<Section>> {
 
 fn Tree.names_place(self) -> Bool { not @places().is_empty() }
 
+fn Tree.names_any_of(self, sections: [Section]) -> Bool {
+  @places().any(place => place.any(section => sections.has(section)))
+}
+
 pub fn Tree.only_place(self) -> List<Section>? {
   places = @places()
   first = try places.first()
@@ -79,7 +83,10 @@ fn without_doubtful_periods(input: [Token]) -> List<Token> {
   input.filter(token => token is not :doubtful_period)
 }
 
-type Parser { rest: [Token] }
+type Parser {
+  rest: [Token],
+  borrowed: List<List<Section>> = [],  // The places that this tract's parts took from exceptions.
+}
 
 fn Parser.skip(edit self, count: Int) { @rest = @rest[count..] }
 
@@ -90,11 +97,27 @@ fn Parser.eat(edit self, token: Token) -> Bool {
 }
 
 fn Parser.tract(edit self) -> Tree {
-  [:place(sections), :colon, ..] = @rest else return @list_with_exceptions()
+  [:place(sections), :colon, ..] = @rest else return @tract_without_heading()
   @skip(2)
   tree = @list_with_exceptions()
   if tree.names_place() { fail Problem.ambiguous }
   :placed(tree, sections)
+}
+
+fn Parser.tract_without_heading(edit self) -> Tree {
+  tree = @list_with_exceptions()
+
+  // In "N1/2 (except NE1/4 Sec 1) and SW1/4 of Secs 1 and 2", the N1/2 may lie in one or in both.
+  places = tree.places()
+  for borrowed in replace(edit @borrowed, []) {
+    if places.any(place => is_wider(place, borrowed)) { fail Problem.ambiguous }
+  }
+
+  tree
+}
+
+fn is_wider(place: [Section], other: [Section]) -> Bool {
+  place.size > other.size and other.all(section => place.has(section))
 }
 
 fn Parser.list_with_exceptions(edit self) -> Tree {
@@ -115,6 +138,7 @@ fn Parser.exceptions(edit self, take base: Tree) -> Tree {
 
   // In "SE1/4 except the N1/2 thereof, Sec 12", the place at the end is the base's too.
   if not base.names_place() and Tree.several(exceptions).only_place() is some(sections) {
+    @borrowed.push(sections)
     return :except(:placed(base, sections), exceptions)
   }
 
@@ -174,6 +198,14 @@ fn Parser.list(edit self) -> Tree {
     if has_open_comma and (is_last or place is not none) { fail Problem.ambiguous }
     if is_last { return as_one(done + waiting) }
     has_open_comma = not has_conjunction and place is none and @rest is not [:place(_), ..]
+
+    // In "N1/2 (except NE1/4 Sec 12), Sec 12", the last place may only say where the N1/2 lies.
+    if not has_conjunction
+        and @rest is [:place(next), ..]
+        and done.last() is some(earlier)
+        and earlier.names_any_of(next) {
+      fail Problem.ambiguous
+    }
 
     // A second "the" doesn't settle it: "the N1/2 and the SW1/4 of the SE1/4" could list two pieces
     // of the SE1/4. That's only ruled out if the pieces would overlap.

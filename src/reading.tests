@@ -199,6 +199,9 @@ test "each meaning of an ambiguous wording can be written so that it's read" {
     ("N1/2 NE1/4 SE1/4 and SW1/4 SE1/4, all in Sec 12", ".... .... ...? ..#."),
     ("N1/2 Sec 12 T3N R4W; E1/2 Sec 12 T3N R4W, except the NE1/4 NE1/4", "#### #### ..## ..##"),
     ("N1/2 Sec 12 T3N R4W and E1/2 Sec 12 T3N R4W, except the NE1/4 NE1/4", "###. #### ..## ..##"),
+    ("N1/2 and SW1/4 of Secs 1 and 12, except the NE1/4 of Sec 1", "#### #### ##.. ##.."),
+    ("N1/2 of Sec 1 (except the NE1/4) and SW1/4 of Secs 1 and 12", ".... .... ##.. ##.."),
+    ("N1/2 (except the NE1/4 of Sec 12) and all of Sec 12", "#### #### #### ####"),
   )
   expect picture(if text.contains("T3N") { text } else { "{text} T3N R4W" }) == expected
 }

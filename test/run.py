@@ -92,6 +92,7 @@ def longest_deeds(clerk):
     check("Sec 4 T1N R1E. ", "", section)
     check("Sec 4 T1N R1E. And ", "Sec 4", section)
     check("Sec 4 T1N R1E. And ", "Sec 4 except N2", ambiguous)
+    check("N2(less NE4 Sec4)&S2 Secs 5,6&", "Sec 4 and Secs 4, 5 T1N R1E", ambiguous)
 
 
 def finest_overlap(clerk):
