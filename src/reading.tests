@@ -542,3 +542,32 @@ test "a part that's said to be in one township isn't put in the next one" {
   first = each("The NE1/4 of Sec 12 and the SW1/4", "Sec 12, NE1/4 and SW1/4")
   expect read_description("{first}, T3N R4W, and the NW1/4 of Sec 5, T4N R4W") fails :no_section
 }
+
+test "what follows a township never changes the parts before it" {
+  terms: List<Text> = ["N2 Sec 1", "Sec 2", "S2 Sec 3 (except SE4)", "(E2 Sec 4)"]
+  unplaced: List<Text> = ["SW4", "all", "(NE4 and SW4)", "N2 (except NE4)", "the N2 of the NE4"]
+  first = "{each(terms)} and {each(terms + unplaced)}{each(",", "; all in")} T3N R4W"
+  for second in ["NW4 of Sec 5, T4N R4W", "NW4 and SE4, Sec 5, T3N R4W", "Sec 5, T4N R4W"] {
+    for link in [" and", ", and", ". And"] {
+      text = "{first}{link} {second}"
+      expected = if link == ". And" and first.contains("except") {
+        Reading.unreadable(:ambiguous)
+      } else {
+        Reading.of_text("{first}; {second}")
+      }
+
+      expect (text, Reading.of_text(text)) == (text, expected)
+    }
+  }
+}
+
+test "a part never reaches past its township for a section" {
+  part = each("SW4, @", "(SW4, @)", "SW4, @ (except the N2 thereof)", "SW4 @ and SE4")
+  text = "N2 Sec 1 and {part.replace("@", "T3N R4W")}{each(",", " and NW4 of")} Sec 5, T4N R4W"
+  expect read_description(text) fails :no_section
+}
+
+test "a township may follow a part that already has its section" {
+  text = each("Sec 12 except E2, @, and SW4", "Sec 12: N2 NW4, @, and S2 NW4")
+  expect picture(text.replace("@", "T3N R4W")) == "##.. ##.. .... ...."
+}
