@@ -18,6 +18,7 @@
 ## Other rules
 - An exception without "thereof" is a part of the section, and not of the parcel. It has to lie inside what's left of the land, and leave some of it.
 - An exception applies to all that comes before it in its tract, unless brackets narrow it. A semicolon or a sentence's period ends a tract, unless "except" follows.
+- A part never takes its section from beyond the township that follows it, so the SW1/4 in "Sec 12 and the SW1/4, T3N R4W, and the NW1/4 of Sec 5" has none.
 - An abbreviation's period can end a tract only where it closes a township, so the one in "qtr." never does.
 - In README.md's rule for a list that ends in "of the", "all of the N1/2" counts as "the N1/2", on either side, and "thereof" counts as an "of". The earlier part may be a group in brackets, and its ground is what its own exceptions leave.
 - A new watch gets no notices of earlier documents.

@@ -88,7 +88,14 @@ type Parser {
   borrowed: List<List<Section>> = [],  // The places that this tract's parts took from exceptions.
 }
 
-fn Parser.skip(edit self, count: Int) { @rest = @rest[count..] }
+// A township is passed over wherever it stands, since the sections already have theirs.
+fn Parser.skip(edit self, count: Int) {
+  @rest = @rest[count..]
+  if @rest is [:township(_), ..] { @rest = @rest[1..] }
+}
+
+// Returns the tokens that have been read since `@rest` was `start`.
+fn Parser.read_since(self, start: [Token]) -> [Token] { start[..start.size - @rest.size] }
 
 fn Parser.eat(edit self, token: Token) -> Bool {
   if @rest.is_empty() or @rest[0] != token { return false }
@@ -157,7 +164,7 @@ fn Parser.list(edit self) -> Tree {
   max_depth 32
 
   // The latest terms wait for a place, since "N1/2 and SW1/4 of Sec 12" puts both in section 12.
-  var done = List<Tree>(), waiting = List<Tree>()
+  var done = List<Tree>(), waiting = List<Tree>(), start_of_waiting = @rest
   var has_open_comma = false, could_share_outer_part = false
   loop {
     // "NE1/4 and NW1/4 of the SE1/4" may or may not put the first term in the SE1/4 too.
@@ -167,8 +174,9 @@ fn Parser.list(edit self) -> Tree {
     }
 
     start = @rest
+    if waiting.is_empty() { start_of_waiting = start }
     base = @term()
-    is_bare = is_bare_term(start[..start.size - @rest.size])
+    is_bare = is_bare_term(@read_since(start))
     term = @bracketed_exceptions(base)
 
     // Likewise, the "thereof" in "NE1/4 and NW1/4 thereof" may or may not cover both.
@@ -185,6 +193,11 @@ fn Parser.list(edit self) -> Tree {
 
     place = if waiting.is_empty() { none } else { @place() }
     if place is some(sections) {
+      // In "Sec 12 and the SW1/4, T3N R4W, and the NW1/4 of Sec 5", the SW1/4 isn't in section 5.
+      if @read_since(start_of_waiting).any(token => token is :township(_)) {
+        fail Problem.no_section
+      }
+
       placed = Tree.placed(as_one(replace(edit waiting, [])), sections)
       done.push(@bracketed_exceptions(placed))
     }

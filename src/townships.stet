@@ -3,8 +3,9 @@ import ./land { Section, Township }
 import ./problems { Problem }
 import ./tokens { Token }
 
-// Turns each list of section numbers into a place, and drops the townships. The period that closes
-// one is dropped from a heading, and otherwise ends a tract as a semicolon does.
+// Turns each list of section numbers into a place, and drops the townships that head or follow one.
+// The period that closes a township is dropped from a heading, and otherwise ends a tract as a
+// semicolon does.
 pub fn locate_sections(input: [Token]) -> List<Token> {
   if input.first() is some(:township(first)) {
     under_headings(input, first)
@@ -56,7 +57,9 @@ fn before_townships(input: [Token]) -> List<Token> {
         waiting.clear()
         tract_has_township = true
         while output.last() is some(:of | :comma | :semicolon) { _ = output.pop() }
-        continue
+
+        // One that follows a part is kept, so that the part can't take a later section.
+        if output.last() is some(:place(_)) { continue }
       }
       :sections(_) => waiting.push(output.size)
       :semicolon | :period => {
