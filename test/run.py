@@ -11,6 +11,7 @@ from itertools import product
 PORT = int(os.environ["PORT"])
 MAX_LINE = 64 << 10
 CROWD = [f"r{number}" for number in range(200)]
+FAR = 10**18
 
 
 def token(name):
@@ -146,9 +147,23 @@ def slowest_to_describe(clerk):
     assert clerk.ask(f"CHECK {';'.join(tracts)}").startswith("OK 25/2048 ")
 
 
+def many_full_quotas(clerk):
+    """One small document's notices take over 64 MiB to save. Long numbers get there sooner."""
+    sections = ",".join(str(number) for number in range(1, 37))
+    parcel = ";".join(f"Secs {sections} T{FAR + tier}N R{FAR}E" for tier in range(400))
+    for name in CROWD[1:41]:
+        reviewer = Client("reviewer", name)
+        assert reviewer.receive().startswith("NOTICE 1 ")
+        reviewer.expect("ACK 1", "OK")
+        for number in range(6):
+            assert reviewer.ask(f"WATCH p{number} {parcel}").startswith("OK 14400/1 ")
+
+    clerk.expect(f"PUBLISH small NE4 Sec 1 T{FAR}N R{FAR}E", "OK published")
+
+
 with broker():
     for check in [crowd, longest_lines, longest_deeds, finest_overlap, backlog,
-                  intricate_over_many, slowest_to_describe]:
+                  intricate_over_many, slowest_to_describe, many_full_quotas]:
         started = time.monotonic()
         check(Client("clerk", "cy"))
         print(f"{check.__name__}: {time.monotonic() - started:.2f} s", flush=True)
@@ -157,5 +172,7 @@ with broker():
 with broker() as restarted:
     notice = Client("reviewer", "r0").receive()
     same(notice, "NOTICE 1 deed farm 1/16 NE1/4 SE1/4 Sec 12 T3N R4W")
+    notice = Client("reviewer", "r40").receive()
+    same(notice, f"NOTICE 2 small p0 1/4 NE1/4 Sec 1 T{FAR}N R{FAR}E")
     restarted.terminate()
     assert restarted.wait(10) == 0
