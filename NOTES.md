@@ -28,4 +28,5 @@
 - Unwatching a parcel leaves its unacknowledged notices in place.
 - Those who follow the review channel aren't told when a document leaves it.
 - Quotas count the squares that a section has to be cut into, which is 7 for a quarter-quarter. A description's parts may add up to 20,000, and a reviewer's parcels to 100,000. A notice's description is never cut short, so it can be over the limits on what a client sends.
-- Documents and unacknowledged notices are never dropped. They're held in memory as well as on disk, and when either is full, new ones get `ERR try_again`.
+- Documents and unacknowledged notices are never dropped. They're held in memory as well as on disk, and when either is full, new ones get `ERR try_again`. If memory runs out partway through a document's notices, nothing is saved and the clerk's connection is reset.
+- A document is saved with all of its notices at once, however many there are, and other changes wait for it.

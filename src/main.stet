@@ -24,6 +24,10 @@ data Options is cli.Cli {
   data: cli.File?,      // the folder for the broker's data (data by default)
 }
 
+// A document is saved in one change with all of its notices. Quotas bound those for each reviewer,
+// but not in all, so any limit here would keep some documents from ever being published.
+const store_options = saved_state.Options { max_change_bytes: system.no_limit }
+
 fn serve(address: net.Address, directory: Directory) {
   has_listened = listener.serve(
     address.host,
@@ -43,7 +47,7 @@ fn main() {
   options = cli.read<Options>("land-watch")
   directory = Directory.from_environment()
   data: Path = options.data?.path() else "data"
-  with saved_state.Store = database.open_in(data) {
+  with saved_state.Store = database.open_in(data, store_options) {
     database.upkeep().run(() => serve(options.listen, directory))
   }
 }
