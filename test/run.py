@@ -55,6 +55,14 @@ def same(found, expected):
     assert found == expected, f"got {found[:200]!r}, expected {expected[:200]!r}"
 
 
+def piped(role, name, requests):
+    """Returns all that a client is sent if it stops sending at once, as `printf … | nc -N` does."""
+    with socket.create_connection(("127.0.0.1", PORT), timeout=60) as connection:
+        connection.sendall(f"AUTH {role} {token(name)}\n{requests}".encode())
+        connection.shutdown(socket.SHUT_WR)
+        return connection.makefile(encoding="utf-8").read().splitlines()
+
+
 def crowd(clerk):
     reviewers = [Client("reviewer", name) for name in CROWD]
     for reviewer in reviewers:
@@ -140,6 +148,15 @@ def intricate_over_many(clerk):
     assert " stripes p000001 1/16 " in Client("reviewer", "bo").receive()
 
 
+def polling(clerk):
+    clerk.expect("DISMISS deep", "OK dismissed")
+    for number in range(3):
+        clerk.expect(f"PUBLISH lot{number} Lot {number}", "OK in_review unknown_word")
+
+    reviews = [f"REVIEW lot{number} unknown_word Lot {number}" for number in range(3)]
+    same(piped("clerk", "cy", "REVIEWS\n"), ["OK cy", "OK"] + reviews)
+
+
 def slowest_to_describe(clerk):
     rng = random.Random(2)
     squares = [" ".join(rng.choices(["NE4", "NW4", "SE4", "SW4"], k=8)) for _ in range(800)]
@@ -163,7 +180,7 @@ def many_full_quotas(clerk):
 
 with broker():
     for check in [crowd, longest_lines, longest_deeds, finest_overlap, backlog,
-                  intricate_over_many, slowest_to_describe, many_full_quotas]:
+                  intricate_over_many, polling, slowest_to_describe, many_full_quotas]:
         started = time.monotonic()
         check(Client("clerk", "cy"))
         print(f"{check.__name__}: {time.monotonic() - started:.2f} s", flush=True)
