@@ -41,7 +41,20 @@ class Client:
         self.socket.sendall(line.encode() + b"\n")
 
     def receive(self):
-        return self.lines.readline().rstrip("\n")
+        line = self.lines.readline()
+        assert line.endswith("\n"), "the broker closed the connection"
+        return line[:-1]
+
+    def receive_all(self):
+        """A waiting line is sent before each reply, so a reply that comes alone ends the feed."""
+        lines, marker = [], "OK 1/1 Sec 36 T9N R9E"
+        while True:
+            self.send("\n".join(["CHECK Sec 36 T9N R9E"] * 2))
+            lines.extend(iter(self.receive, marker))
+            between = list(iter(self.receive, marker))
+            if not between:
+                return lines
+            lines.extend(between)
 
     def ask(self, line):
         self.send(line)
@@ -157,6 +170,23 @@ def polling(clerk):
     same(piped("clerk", "cy", "REVIEWS\n"), ["OK cy", "OK"] + reviews)
 
 
+def polling_any_backlog(clerk):
+    """Whatever it asks, a client that stops sending gets all that one who stays connected does."""
+    # These are more than a socket holds, so the broker has to wait for the client to read.
+    for number in range(200):
+        clerk.expect(f"PUBLISH text{number} {'x' * 60_000}", "OK in_review unknown_word")
+
+    clients = [("clerk", "cy"), ("reviewer", "ann"), ("reviewer", "bo")]
+    requests = ["", "REVIEWS\n", "REVIEWS\nCHECK Lot 4\nPARCELS\n"]
+    for (role, name), sent in product(clients, requests):
+        staying = Client(role, name)
+        staying.socket.sendall(sent.encode())
+        expected = sorted([f"OK {name}"] + staying.receive_all())
+        for unfinished in ["", "ACK 1"]:
+            found = sorted(piped(role, name, sent + unfinished))
+            assert found == expected, f"{name} got {len(found)} of {len(expected)} lines for {sent!r}"
+
+
 def slowest_to_describe(clerk):
     rng = random.Random(2)
     squares = [" ".join(rng.choices(["NE4", "NW4", "SE4", "SW4"], k=8)) for _ in range(800)]
@@ -180,7 +210,8 @@ def many_full_quotas(clerk):
 
 with broker():
     for check in [crowd, longest_lines, longest_deeds, finest_overlap, backlog,
-                  intricate_over_many, polling, slowest_to_describe, many_full_quotas]:
+                  intricate_over_many, polling, polling_any_backlog, slowest_to_describe,
+                  many_full_quotas]:
         started = time.monotonic()
         check(Client("clerk", "cy"))
         print(f"{check.__name__}: {time.monotonic() - started:.2f} s", flush=True)
