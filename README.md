@@ -57,6 +57,8 @@ Two kinds of line can arrive at any time between replies:
 - `NOTICE number document parcel area description` is sent for each parcel that a document overlaps. It's sent again on every new connection until it's acknowledged.
 - `REVIEW document problem description` goes to those who follow the review channel.
 
+A client that closes just its sending side, as `nc -N` does, is sent all of these that are waiting before the broker closes the connection.
+
 | `ERR` | Meaning |
 |-|-|
 | `denied`, `unknown_command`, `too_long`, `busy` | The connection is then closed. |

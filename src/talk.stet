@@ -47,7 +47,15 @@ fn push_and_read(edit connection: listener.Connection, edit feed: Feed) -> Text?
   }
 
   connection.mark_idle()
-  (try connection.read_line_or(max_line_size, news.key, () => news.is_due())).utf8_lossy()
+  request = connection.read_line_or(max_line_size, news.key, () => news.is_due()) catch :closed {
+    // A client that has stopped sending may still be reading, and would take the close to mean that
+    // nothing more is waiting.
+    while feed.next_line(database.state()) is some(line) { send_line(edit connection, line) }
+    connection.mark_idle()
+    fail listener.EndReason.closed
+  }
+
+  (try request).utf8_lossy()
 }
 
 // A client may be writing ACKs while it's sent a backlog, and neither side should wait for the

@@ -176,7 +176,13 @@ def polling_any_backlog(clerk):
     for number in range(200):
         clerk.expect(f"PUBLISH text{number} {'x' * 60_000}", "OK in_review unknown_word")
 
-    clients = [("clerk", "cy"), ("reviewer", "ann"), ("reviewer", "bo")]
+    behind = Client("reviewer", "r100")
+    assert behind.receive().startswith("NOTICE 1 ")
+    behind.expect("WATCH field Sec 5 T1N R1E", "OK 1/1 Sec 5 T1N R1E")
+    for number in range(200):
+        clerk.expect(f"PUBLISH deed{number} Sec 5 T1N R1E", "OK published")
+
+    clients = [("clerk", "cy"), ("reviewer", "ann"), ("reviewer", "r100")]
     requests = ["", "REVIEWS\n", "REVIEWS\nCHECK Lot 4\nPARCELS\n"]
     for (role, name), sent in product(clients, requests):
         staying = Client(role, name)
