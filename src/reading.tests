@@ -315,6 +315,11 @@ test "without a second \"the\", a part and a part of a part are always ambiguous
 expect picture("S2 Sec 12 T3N R4W except the W2 thereof and the NE4 of the SE4")
   == ".... .... ..#. ..##"
 
+expect read_description("NE1/4 and all of N1/2 of the SE1/4 of Sec 12 T3N R4W") fails :ambiguous
+
+expect picture("all of the N1/2 of the NE1/4 and SW1/4 of the SE1/4 of Sec 12 T3N R4W")
+  == "..## .... .... ..#."
+
 // ## "All in"
 
 test "\"all in\" a quarter is refused, since it may or may not nest the parts before it" {
