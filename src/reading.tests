@@ -320,6 +320,26 @@ expect read_description("NE1/4 and all of N1/2 of the SE1/4 of Sec 12 T3N R4W") 
 expect picture("all of the N1/2 of the NE1/4 and SW1/4 of the SE1/4 of Sec 12 T3N R4W")
   == "..## .... .... ..#."
 
+test "\"all of\" before either part of a list changes nothing" {
+  (setting, the) = (each(list_settings), each("the ", ""))
+  for earlier in ["N2", "the NE4", "the N2 of the NE4", "(NW4 and SE4)", "(N2) of the NE4"] {
+    for inner in plain_parts {
+      later = "{the}{inner} of the SE4"
+      expected = Reading.of_text(setting.replace("@", "{earlier} and {later}"))
+      for list in ["all of {earlier} and {later}", "{earlier} and all of {later}"] {
+        text = setting.replace("@", list)
+        expect (text, Reading.of_text(text)) == (text, expected)
+      }
+    }
+  }
+}
+
+test "\"thereof\" counts as an \"of\" in the earlier part of a list" {
+  later = "{each("the ", "")}{each(plain_parts)} of the SE4"
+  expect Reading.of_text("S2 Sec 12 T3N R4W except the W2 thereof and {later}")
+    == Reading.of_text("S2 Sec 12 T3N R4W except the W2 of the S2 and {later}")
+}
+
 // ## "All in"
 
 test "\"all in\" a quarter is refused, since it may or may not nest the parts before it" {
