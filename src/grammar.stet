@@ -165,21 +165,15 @@ fn Parser.list(edit self) -> Tree {
 
   // The latest terms wait for a place, since "N1/2 and SW1/4 of Sec 12" puts both in section 12.
   var done = List<Tree>(), waiting = List<Tree>(), start_of_waiting = @rest
-  var has_open_comma = false, could_share_outer_part = false
+  var has_open_comma = false
   loop {
-    // "NE1/4 and NW1/4 of the SE1/4" may or may not put the first term in the SE1/4 too.
-    has_outer_part = end_of_inner_part(@rest) is not none
-    if could_share_outer_part and has_outer_part and @rest is not [:the, ..] {
-      fail Problem.ambiguous
-    }
-
     start = @rest
     if waiting.is_empty() { start_of_waiting = start }
     base = @term()
     is_bare = is_bare_term(@read_since(start))
     term = @bracketed_exceptions(base)
 
-    // Likewise, the "thereof" in "NE1/4 and NW1/4 thereof" may or may not cover both.
+    // The "thereof" in "NE1/4 and NW1/4 thereof" may or may not cover both.
     if term is :thereof(_) and waiting.last() is not none | some(:thereof(_)) {
       fail Problem.ambiguous
     }
@@ -202,8 +196,6 @@ fn Parser.list(edit self) -> Tree {
       done.push(@bracketed_exceptions(placed))
     }
 
-    could_share_outer_part = not waiting.is_empty() and not has_outer_part
-
     // Deeds use "NE1/4, SW1/4" for both "and" and "of", so such a list has to end with an "and".
     has_comma = @eat(:comma)
     has_conjunction = @eat(:conjunction)
@@ -220,9 +212,10 @@ fn Parser.list(edit self) -> Tree {
       fail Problem.ambiguous
     }
 
-    // A second "the" doesn't settle it: "the N1/2 and the SW1/4 of the SE1/4" could list two pieces
-    // of the SE1/4. That's only ruled out if the pieces would overlap.
+    // "NE1/4 and NW1/4 of the SE1/4" may or may not put the first term in the SE1/4 too. That's
+    // only ruled out if there's a second "the", and the two would overlap as pieces of the SE1/4.
     if is_bare and inner_part(@rest) is some(inner) and waiting.pop() is some(earlier) {
+      if without_all_of(@rest) is not [:the, ..] { fail Problem.ambiguous }
       waiting.push(:overlapping(earlier, inner))
     }
   }
@@ -276,16 +269,13 @@ fn Parser.chain(edit self) -> Part {
 
 fn is_at_outer_part(rest: [Token]) -> Bool { rest is [:of, :the | :fraction(_), ..] }
 
-// If a chain with an "of" comes next, returns where its first "of" is.
-fn end_of_inner_part(rest: [Token]) -> Int? {
-  end = try rest.find_where(token => token is not :the | :fraction(_))
-  if is_at_outer_part(rest[end..]) { end } else { none }
-}
-
 // Returns the N1/2 of a term that begins "the N1/2 of the SE1/4".
 fn inner_part(rest: [Token]) -> Part? {
   term = without_all_of(rest)
-  var ahead = Parser { rest: term[..try end_of_inner_part(term)] }
+  end = try term.find_where(token => token is not :the | :fraction(_))
+  if not is_at_outer_part(term[end..]) { return none }
+
+  var ahead = Parser { rest: term[..end] }
   ahead.chain()
 }
 
