@@ -2,6 +2,14 @@
 
 ## Open questions
 - Should "R4W. And except the NE1/4" be read? It's the same land whether or not a sentence ended, but "and" follows an abbreviation's period in a tract with an exception, so today it's ambiguous.
+- Should these go to review? Each could fairly mean two things, and today it's read one way with no warning. The first three can hide a claim if the other was meant, and the rest can send a false notice, or hide a claim if they stand in an exception.
+  - "Sec 12 except the NE1/4 less the SW1/4 thereof" excepts the section's SW1/4, though "thereof" could mean the NE1/4.
+  - "Sec 12, NE1/4 and SE1/4, Sec 13" is all of section 12 and the east half of 13, though the parts could belong to the section before them.
+  - "The NE1/4 and the N1/2 of the SE1/4" has the section's NE1/4, as README.md says, though it could be the SE1/4's.
+  - "The N1/2 of the NE1/4 and NW1/4" has the whole NW1/4, and "the N1/2 of Sec 12 and Sec 13" has all of section 13.
+  - "N1/2, NE1/4 and SW1/4" is three parts, though its comma could mean "of".
+  - "Sec 1; Sec 2; all in T3N R4W, except the NE1/4" excepts it from section 2 alone.
+- Should a reviewer's unacknowledged notices have a quota? Each holds a copy of its parcel, so one who watches the most that's allowed and never acknowledges can use 8 MB for every document. Once memory is full, no document can be published until they do. A quota would have to drop or merge their notices, against rule 1.
 
 ## Rules that must always hold
 1. I hear about every new document that claims any of the land I'm watching, even if I was offline or the broker crashed.

@@ -134,10 +134,11 @@ The proofs cover the calls that return. They don't rule out a panic, which ends 
 **Proved, of land:**
 - A parcel and a document match exactly when some ground is inside both, so an edge or a corner isn't enough. Their overlap is all of the ground that they share, and no other.
 - The same ground is the same land however it was put together, and matches the same parcels.
-- Once a description has been parsed, a list covers just the ground of its parts, and an exception takes away just its own. An exception is accepted exactly when it lies inside what's left and leaves some of it.
+- In a description that's accepted, a list covers just the ground of its parts, and an exception takes away just its own.
+- The check on an exception passes exactly when it lies inside what's left and leaves some of it. That every exception is checked is only tested.
 - An area counts each of the smallest squares that's covered once, and is in lowest terms.
 
-These stop at the parser. What a bracket, an exception or a "thereof" applies to, and which sections it's in, is only tested.
+These stop at the parser. What a bracket, an exception or a "thereof" applies to, which sections it's in, and which descriptions are accepted, are only tested.
 
 **Proved, of what's saved:**
 - Publishing a new, readable document, or correcting one in review, adds one notice for each watched parcel that it overlaps, and no other. Nothing else adds a notice.
@@ -146,14 +147,14 @@ These stop at the parser. What a bracket, an exception or a "thereof" applies to
 - Only a clerk's request changes a document. Only its own reviewer's `WATCH` or `UNWATCH` changes a parcel, and only its own reviewer's `ACK` of its number removes a notice.
 - A command that succeeds has saved what it was asked to.
 
-These begin with a request that has been parsed, from a user who has signed in. That a command gets as far as saving is only tested.
+These begin with a request that has been parsed, from a user who has signed in. That a command gets as far as saving, and that the store then accepts it, is only tested.
 
 **Proved, of what's read back:**
 - A reviewer's next notice is their own, passes over none that's waiting, and has exactly the ground that the document shares with the parcel as it was watched then.
 - The next document in review passes over none either. That needs documents to have different numbers, which every change keeps true, but which isn't checked when the data is loaded.
 - A reviewer's parcels, their notices and those notices' numbers, the review channel, and whether a change is refused don't depend on any other reviewer's parcels or notices.
 
-These stop before the lines are worded and sent, and say nothing of timing. That a quota counts only its own reviewer's parcels is only tested. Memory and disk are shared, so anyone can get `ERR try_again` once others have filled them.
+These stop before the lines are worded and sent, and say nothing of timing. That a connection starts from the oldest line and goes on to the last is only tested. That a quota counts only its own reviewer's parcels is only tested. Memory and disk are shared, so anyone can get `ERR try_again` once others have filled them.
 
 **Only tested:**
 
@@ -164,4 +165,4 @@ These stop before the lines are worded and sent, and say nothing of timing. That
 | The replies, and which clients are sent each line | A plain model, with every kind of change, three townships and all eight halvings, before and after a power failure |
 | That those lines leak nothing | The same requests with and without another reviewer's, and quotas that are filled to the last square |
 | Signing in, crashes and races | Examples, and simulated faults |
-| The largest requests | A script that drives the built program |
+| The largest requests, many full quotas, and clients that stop sending | A script that drives the built program |
