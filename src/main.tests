@@ -398,6 +398,57 @@ test "a correction is announced once, though its clerk is cut off during a slow 
   )
 }
 
+// ## Wording that could hide a claim
+
+const ambiguous = "ERR unreadable ambiguous"
+
+fn expect_checked(descriptions: [Str], reply: Str) {
+  with_server(() => {
+    connect_clerk("clerk")
+    for text in descriptions {
+      expect (text, send("clerk", "CHECK {text}")) == (text, reply)
+    }
+  })
+}
+
+test "a \"thereof\" that may mean the last exception notifies nobody until it's corrected" {
+  with_server(() => {
+    connect_clerk("clerk")
+    expect connect_reviewer("ann", "ann") == ""
+    knoll = "1/16 SW1/4 NE1/4 Sec 12 T3N R4W"
+    expect send("ann", "WATCH knoll SW1/4 NE1/4 Sec 12 T3N R4W") == "OK {knoll}"
+
+    exceptions = "the NE1/4 less the SW1/4 thereof"
+    expect send("clerk", "PUBLISH d1 Sec 12 T3N R4W except {exceptions}")
+      == "OK in_review ambiguous"
+    expect receive("ann") == ""
+    expect send("clerk", "CORRECT d1 Sec 12 T3N R4W except ({exceptions})") == "OK corrected"
+    expect receive("ann") == "NOTICE 1 d1 knoll {knoll}"
+  })
+}
+
+test "neither a comma nor \"less and except\" sets a \"thereof\" apart from the last exception" {
+  expect_checked(
+    [
+      "Sec 12 T3N R4W, except the NE1/4, except the SW1/4 thereof",
+      "SE1/4 Sec 12 T3N R4W except the NE1/4 thereof less and except the SW1/4 thereof",
+    ],
+    ambiguous,
+  )
+}
+
+test "a \"thereof\" is read if it's in the first exception, or is set apart from the last" {
+  expect_checked(
+    [
+      "Sec 12 T3N R4W except the NE1/4, and except the SW1/4 thereof",
+      "Sec 12 T3N R4W except the NE1/4; except the SW1/4 thereof",
+      "Sec 12 T3N R4W except the SW1/4 thereof, except the NE1/4",
+      "Sec 12 T3N R4W except the NE1/4 thereof and the SW1/4 thereof",
+    ],
+    "OK 1/2 NW1/4 and SE1/4 Sec 12 T3N R4W",
+  )
+}
+
 // ## The plain model
 
 type Steps = List<Step> where it.size <= 24
