@@ -1,12 +1,16 @@
 // Drafts descriptions at random, and works out their ground by the rules in NOTES.md as it goes.
-// It avoids the wordings that are ambiguous.
+// It seldom drafts a wording that's ambiguous, and says so when it has.
 import random
 import ./land { Section, SectionNumber, Township }
 import ./plots { Ground, Plot }
 
 pub data Draft { text: Text, ground: Ground }
 
-pub type Drafter { rng: random.Rng, pub readonly has_bad_exception: Bool = false }
+pub type Drafter {
+  rng: random.Rng,
+  pub readonly has_bad_exception: Bool = false,
+  pub readonly is_ambiguous: Bool = false,
+}
 
 pub fn Drafter.new(seed: Int) -> Drafter { Drafter { rng: random.new(seed) } }
 
@@ -95,10 +99,14 @@ pub fn place_text(sections: [Section]) -> Text {
 // they may refer to it as "thereof".
 fn Drafter.exceptions(edit self, base: Ground, part: Plot?, scope: Scope, count: Int) -> Draft {
   var text = "", left = copy base
-  for _ in 0..count {
+  for earlier in 0..count {
+    is_set_apart = earlier > 0 and @one_in(2)
+    text.add(if is_set_apart { @pick([" and", ", and", ";", "."]) } else { "" })
+
     // Now and then, an exception isn't aimed at what's left.
     room = @piece_of(if @one_in(12) { part else scope.frame } else { @pick(left.plots) })
     exception = if part is some(whole) and room != whole and @one_in(2) {
+      if earlier > 0 and not is_set_apart { @is_ambiguous = true }
       @parts_thereof(whole, room)
     } else {
       @list(Scope { ..scope, room })

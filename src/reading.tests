@@ -202,6 +202,8 @@ test "each meaning of an ambiguous wording can be written so that it's read" {
     ("N1/2 and SW1/4 of Secs 1 and 12, except the NE1/4 of Sec 1", "#### #### ##.. ##.."),
     ("N1/2 of Sec 1 (except the NE1/4) and SW1/4 of Secs 1 and 12", ".... .... ##.. ##.."),
     ("N1/2 (except the NE1/4 of Sec 12) and all of Sec 12", "#### #### #### ####"),
+    ("Sec 12 except (the NE1/4 less the SW1/4 thereof)", "##.. ###. #### ####"),
+    ("Sec 12 except the NE1/4, and except the SW1/4 thereof", "##.. ##.. ..## ..##"),
   )
   expect picture(if text.contains("T3N") { text } else { "{text} T3N R4W" }) == expected
 }
@@ -213,8 +215,9 @@ fn expect_read_as_drafted(seed: Int) -> deeds.Draft? {
   var drafter = Drafter(seed)
   draft = drafter.description()
   found = Reading.of_text(draft.text)
-  if drafter.has_bad_exception {
-    expect (draft.text, found) == (draft.text, Reading.unreadable(:bad_exception))
+  if drafter.is_ambiguous or drafter.has_bad_exception {
+    problem: Problem = if drafter.is_ambiguous { :ambiguous } else { :bad_exception }
+    expect (draft.text, found) == (draft.text, Reading.unreadable(problem))
     return none
   }
 
@@ -232,6 +235,7 @@ test "the drafts have every kind of wording, and parts of every size" {
   expect 1_000 < drafts.size < 1_900
   for words in [
     "thereof)", "thereof and", "(except", ") of the", "less (", "))", ":", ";", "and 36",
+    "and less",
   ] {
     expect (words, drafts.count(draft => draft.text.contains(words)) > 20) == (words, true)
   }
@@ -595,4 +599,82 @@ test "a part never reaches past its township for a section" {
 test "a township may follow a part that already has its section" {
   text = each("Sec 12 except E2, @, and SW4", "Sec 12: N2 NW4, @, and S2 NW4")
   expect picture(text.replace("@", "T3N R4W")) == "##.. ##.. .... ...."
+}
+
+// ## A "thereof" after another exception
+
+// The text may go to review. But if it's read, none of the land that was meant is left out.
+fn expect_no_claim_hidden(text: Str, meant: Str) {
+  claimed = read_description(meant)
+  is_hidden = Reading.of_text(text) is :readable(found) and not claimed.is_within(found)
+  expect (text, is_hidden) == (text, false)
+}
+
+const words_for_except: List<Text> = [
+  "except",
+  "less",
+  "excluding",
+  "excepting therefrom",
+  "less and except",
+  "save & except",
+]
+
+// Each has an @ for the exceptions from a part, which is given beside it.
+const exception_settings: List<(Text, Text)> = [
+  ("Sec 12 T3N R4W @", ""),
+  ("T3N R4W, Sec 12: SE4, @", "SE4"),
+  ("the S2 (@) and the NE4 of Sec 12 T3N R4W", "S2"),
+  ("(all @) of the W2 of Sec 12 T3N R4W", ""),
+  ("Secs 1 and 12 T3N R4W except (the N2 @)", "N2"),
+]
+
+test "an exception from an exception is never taken from the whole" {
+  (except, comma) = (each(words_for_except), each("", ","))
+  for outer in plain_parts {
+    for inner in plain_parts {
+      exceptions = "the {outer}{comma} {except} the {inner} thereof"
+      expect_no_claim_hidden(
+        "Sec 12 T3N R4W except {exceptions}",
+        "Sec 12 T3N R4W except ({outer} except {inner} {outer})",
+      )
+    }
+  }
+}
+
+test "a later exception's \"thereof\" means the whole, if the two are set apart" {
+  ((setting, whole), except) = (each(exception_settings), each(words_for_except))
+
+  // Each has a # where it could say "thereof".
+  later = each("the SW4 #", "(SW4 #)", "N2 of the SW4 # and SE4 SE4 {whole}", "all of SW4 #")
+  for earlier in ["NE4 {whole}", "NE4 thereof", "NE4 {whole} (less N2 thereof) less NW4 {whole}"] {
+    in_full =
+      read_description(setting.replace("@", "less {earlier} less {later.replace("#", whole)}"))
+    for link in ["", ",", " and", ", and", " &", ";", "; and", ".", ". And"] {
+      text = setting.replace("@", "less {earlier}{link} {except} {later.replace("#", "thereof")}")
+      expected = if link is "" | "," {
+        Reading.unreadable(:ambiguous)
+      } else {
+        Reading.readable(in_full)
+      }
+
+      expect (text, Reading.of_text(text)) == (text, expected)
+    }
+  }
+}
+
+test "a township sets no exception apart, and nor does its abbreviation's period" {
+  link = each(" T3N R4W", ", T3N R4W,", ", all in T3N R4W,", " T3N R4W.", " T3N R4W, 6th P.M.")
+  text = "Sec 12 except the NE4{each("", " of Sec 12")}{link} except the SW4 thereof"
+  expect read_description(text) fails :ambiguous
+}
+
+test "a semicolon or a sentence's period sets an exception apart, on either side of a township" {
+  link = each(" T3N R4W;", "; all in T3N R4W,", ". All in T3N R4W", " T3N, Range 4 West.")
+  text = "Sec 12 except the NE4{each("", " of Sec 12")}{link} except the SW4 thereof"
+  expect picture(text) == "##.. ##.. ..## ..##"
+}
+
+test "a \"thereof\" in the first exception from a later exception is read" {
+  later = each("the SW4 (less the N2 thereof)", "(the SW4 less the N2 thereof)")
+  expect picture("Sec 12 T3N R4W except the NE4 less {later}") == "##.. ##.. #### ..##"
 }
