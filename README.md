@@ -127,6 +127,13 @@ A description is read in full or not at all. If not, its problem is one of these
 
 **A section that's named again after a comma.** `N1/2 (except the NE1/4 of Sec 12), Sec 12` is `ambiguous`, since the last words may claim the whole section or just say where the part lies. Name the section once, or write `and all of Sec 12`.
 
+**"Thereof" after another exception.** In `Sec 12 except the NE1/4 less the SW1/4 thereof`, "thereof" may mean the section or the NE1/4. An exception that says "thereof" is `ambiguous` when it comes straight after another exception from the same land. It's read if "and", a semicolon or a sentence's period separates them. A comma isn't enough, and nor is the "and" in "less and except" or "save and except".
+
+| To mean | Write |
+|-|-|
+| the NE1/4's SW1/4, which is then claimed | `Sec 12 except (the NE1/4 less the SW1/4 thereof)` |
+| the section's SW1/4 | `Sec 12 except the NE1/4, and except the SW1/4 thereof` |
+
 ## How sure it is
 
 The proofs cover the calls that return. They don't rule out a panic, which ends that connection, and they take the library's store on trust.

@@ -53,6 +53,16 @@ fn Tree.only_part(self) -> Part? {
   }
 }
 
+// A "thereof" in one of the tree's own exceptions doesn't count.
+fn Tree.says_thereof(self) -> Bool {
+  match self {
+    :thereof(_) => true
+    :several(trees) => trees.any(tree => tree.says_thereof())
+    :placed(tree, _) => tree.says_thereof()
+    else => false
+  }
+}
+
 // Replaces each "thereof" in an exception with the part that it's excepted from.
 fn Tree.referring_to(self, outer: Part) -> Tree {
   match self {
@@ -77,7 +87,9 @@ pub fn parse(input: [Token]) -> Tree {
 // Whether a sentence ended only matters to an exception, which doesn't reach into another tract.
 fn without_doubtful_periods(input: [Token]) -> List<Token> {
   for tract in input.split_where(token => token is :semicolon) {
-    if tract.has(:doubtful_period) and tract.has(:except) { fail Problem.ambiguous }
+    if tract.has(:doubtful_period) and tract.any(token => token is :except(_)) {
+      fail Problem.ambiguous
+    }
   }
 
   input.filter(token => token is not :doubtful_period)
@@ -134,8 +146,15 @@ fn Parser.list_with_exceptions(edit self) -> Tree {
 
 fn Parser.exceptions(edit self, take base: Tree) -> Tree {
   var exceptions = List<Tree>()
-  while @eat(:except) {
+  while @rest is [:except(is_set_apart), ..] {
+    @skip(1)
     exception = @list()
+
+    // In "Sec 12 except the NE1/4 less the SW1/4 thereof", "thereof" may mean the NE1/4.
+    if exception.says_thereof() and not exceptions.is_empty() and not is_set_apart {
+      fail Problem.ambiguous
+    }
+
     exceptions.push(
       if base.only_part() is some(part) { exception.referring_to(part) } else { exception }
     )
@@ -153,7 +172,7 @@ fn Parser.exceptions(edit self, take base: Tree) -> Tree {
 }
 
 fn Parser.bracketed_exceptions(edit self, take base: Tree) -> Tree {
-  if @rest is not [:open, :except, ..] { return base }
+  if @rest is not [:open, :except(_), ..] { return base }
   @skip(1)
   tree = @exceptions(base)
   if not @eat(:close) { fail Problem.bad_grammar }

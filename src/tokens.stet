@@ -14,7 +14,7 @@ pub type Token =
   | the
   | of
   | conjunction
-  | except
+  | except(is_set_apart: Bool)  // That is, by "and", a semicolon or a sentence's period.
   | thereof
   | comma
   | semicolon
@@ -27,10 +27,11 @@ pub type Token =
 pub fn tokenize(description: Str) -> List<Token> {
   var input = Words(description), found = List<Token>()
   while not input.is_empty() {
-    token = read_token(edit input)
+    token = read_token(edit input, found)
 
-    // "; and except" says no more than "except" does.
-    while token is :except and found.last() is some(:comma | :semicolon | :period | :conjunction) {
+    // What leads up to "except", as in "; and except", is summed up in its token.
+    while token is :except(_)
+        and found.last() is some(:comma | :semicolon | :period | :conjunction) {
       _ = found.pop()
     }
 
@@ -43,7 +44,7 @@ pub fn tokenize(description: Str) -> List<Token> {
   found
 }
 
-fn read_token(edit input: Words) -> Token {
+fn read_token(edit input: Words, earlier: [Token]) -> Token {
   if read_fraction(edit input) is some(part) { return :fraction(part) }
   if input.eat("ALL IN") {
     // Deeds use "all in the SE1/4" both to nest parts in it, and just to say where they lie.
@@ -53,7 +54,7 @@ fn read_token(edit input: Words) -> Token {
 
   if input.eat_any(["LESS AND EXCEPT", "SAVE AND EXCEPT", "LESS", "EXCEPT"]) {
     _ = input.eat("THEREFROM")
-    return :except
+    return :except(ends_in_break(earlier))
   }
 
   match input.next() else panic("the caller saw another word") {
@@ -71,6 +72,12 @@ fn read_token(edit input: Words) -> Token {
     ")" => :close
     else => fail Problem.unknown_word
   }
+}
+
+// The break may come before a township, as in "; all in T3N R4W,".
+fn ends_in_break(tokens: [Token]) -> Bool {
+  tokens.last_where(token => token is not :comma | :of | :township(_))
+    is some(:conjunction | :semicolon | :period)
 }
 
 fn has_fraction_at(input: Words, offset: Int) -> Bool {

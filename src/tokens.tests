@@ -29,7 +29,7 @@ test "a township has many spellings, and its meridian is passed over" {
 
 test "an exception has many spellings" {
   text = each("except", "less", "less & except", "save and except", "excepting therefrom")
-  expect tokenize(text) == [:except]
+  expect tokenize(text) == [:except(false)]
 }
 
 expect tokenize("T12S R1E") == [:township(Township { tier: -12, range: 1 })]
