@@ -449,6 +449,28 @@ test "a \"thereof\" is read if it's in the first exception, or is set apart from
   )
 }
 
+test "a section isn't claimed whole when its own parts may follow the comma" {
+  expect_checked(
+    [
+      "T3N R4W, Sec 12, NE1/4 and SE1/4, Sec 13",
+      "Secs 11 and 12, T3N R4W, the NE1/4 and SE1/4 of Sec 13, T3N R4W",
+    ],
+    ambiguous,
+  )
+}
+
+test "a section is claimed whole if it says \"all\", or if more than a comma follows it" {
+  expect_checked(
+    [
+      "All of Sec 12, NE1/4 and SE1/4, Sec 13, T3N R4W",
+      "Sec 12, and the NE1/4 and SE1/4, Sec 13, T3N R4W",
+      "N1/2 and S1/2 Sec 12, NE1/4 and SE1/4, Sec 13, T3N R4W",
+      "The E1/2 of Sec 13 and Sec 12, T3N R4W",
+    ],
+    "OK 3/2 Sec 12 T3N R4W; E1/2 Sec 13 T3N R4W",
+  )
+}
+
 // ## The plain model
 
 type Steps = List<Step> where it.size <= 24
