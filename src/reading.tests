@@ -204,6 +204,8 @@ test "each meaning of an ambiguous wording can be written so that it's read" {
     ("N1/2 (except the NE1/4 of Sec 12) and all of Sec 12", "#### #### #### ####"),
     ("Sec 12 except (the NE1/4 less the SW1/4 thereof)", "##.. ###. #### ####"),
     ("Sec 12 except the NE1/4, and except the SW1/4 thereof", "##.. ##.. ..## ..##"),
+    ("Sec 12: NE1/4 and SE1/4; Sec 13", "..## ..## ..## ..##"),
+    ("all of Sec 12, NE1/4 and SE1/4, Sec 13", "#### #### #### ####"),
   )
   expect picture(if text.contains("T3N") { text } else { "{text} T3N R4W" }) == expected
 }
@@ -677,4 +679,56 @@ test "a semicolon or a sentence's period sets an exception apart, on either side
 test "a \"thereof\" in the first exception from a later exception is read" {
   later = each("the SW4 (less the N2 thereof)", "(the SW4 less the N2 thereof)")
   expect picture("Sec 12 T3N R4W except the NE4 less {later}") == "##.. ##.. #### ..##"
+}
+
+// ## A comma after a whole section
+
+test "no land is left out of a tract index, which puts each section before its parts" {
+  entries = ["", "NE4", "the N2 of the SW4", "NE4 and SE4", "N2 NE4, W2, and the SE4"]
+  var listed = List<Text>(), meant = List<Text>()
+  for sections in ["Sec 1", "Secs 2 and 3", "Sec 4"] {
+    parts = each(entries)
+    listed.push(if parts.is_empty() { sections } else { "{sections}, {parts}" })
+    meant.push(if parts.is_empty() { sections } else { "{sections}: {parts}" })
+  }
+
+  for setting in ["T3N R4W, @", "@, T3N R4W", "@, all in T3N R4W"] {
+    expect_no_claim_hidden(setting.replace("@", listed.join(", ")), "T3N R4W {meant.join("; ")}")
+  }
+}
+
+// Each has an @ for a list whose parts name their sections.
+const placed_list_settings: List<Text> = [
+  "@ T3N R4W",
+  "N2 Sec 1, @ and Sec 2 T3N R4W",
+  "Sec 1; (@), T3N R4W",
+  "Secs 1, 11, 12, 13 except @ T3N R4W",
+]
+
+test "a comma after a whole section means \"and\", unless the section's own parts could follow" {
+  (setting, all) = (each(placed_list_settings), each("", "all ", "all of "))
+  sections = each("Sec 12", "Secs 11 and 12", "all of Sec 11, Sec 12", "Sec 11 and Sec 12")
+  whole = sections.replace("Sec 12", "{all}Sec 12").replace("Secs", "{all}Secs")
+  parts: List<Text> = ["NE4", "the north half", "N2 of the NE4", "NE4, NW4"]
+  for first in parts + ["all of the NE4", "(NE4 and SW4)"] {
+    later = "{first} and SE4 SE4"
+    with_and = read_description(setting.replace("@", "{whole} and {later} Sec 13"))
+    expected = if all.is_empty() and parts.has(first) {
+      Reading.unreadable(:ambiguous)
+    } else {
+      Reading.readable(with_and)
+    }
+
+    for township in ["", " T3N R4W", ", T. 3 N., R. 4 W.", ", all in T3N R4W, 6th P.M."] {
+      text = setting.replace("@", "{whole}{township}, {later} Sec 13")
+      expect (text, Reading.of_text(text)) == (text, expected)
+    }
+  }
+}
+
+test "a part may follow a section that has its own part, brackets or a break" {
+  earlier = each("NE4, Sec 12,", "Sec 12 (except W2 and SE4),", "(Sec 12 less W2 and SE4),")
+  expect picture("{earlier} SW4 and NW4 Sec 12 T3N R4W") == "#### #### ##.. ##.."
+  expect picture("Sec 11{each(";", ".", " T3N R4W.", ", and")} SW4 and NW4 Sec 12 T3N R4W")
+    == "##.. ##.. ##.. ##.."
 }
