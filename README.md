@@ -134,6 +134,13 @@ A description is read in full or not at all. If not, its problem is one of these
 | the NE1/4's SW1/4, which is then claimed | `Sec 12 except (the NE1/4 less the SW1/4 thereof)` |
 | the section's SW1/4 | `Sec 12 except the NE1/4, and except the SW1/4 thereof` |
 
+**A comma after a whole section.** In `Sec 12, NE1/4 and SE1/4, Sec 13`, the parts may lie in either section, since tract indexes put the section first. A whole section, or a list of them, is `ambiguous` when just a comma and then a half or a quarter follow it, with or without "the" or its township between. This rule doesn't apply if "all" or "all of" comes before the section, though a comma between parts still needs an "and" later in its list.
+
+| To mean | Write |
+|-|-|
+| parts of section 12, and all of 13 | `Sec 12: NE1/4 and SE1/4; Sec 13` |
+| all of section 12, and parts of 13 | `all of Sec 12, NE1/4 and SE1/4, Sec 13` |
+
 ## How sure it is
 
 The proofs cover the calls that return. They don't rule out a panic, which ends that connection, and they take the library's store on trust.

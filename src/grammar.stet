@@ -223,6 +223,11 @@ fn Parser.list(edit self) -> Tree {
     if is_last { return as_one(done + waiting) }
     has_open_comma = not has_conjunction and place is none and @rest is not [:place(_), ..]
 
+    // In "Sec 12, NE1/4 and SE1/4, Sec 13", the parts may belong to the section before them.
+    if @read_since(start) is [:place(_), :comma] and without_the(@rest) is [:fraction(_), ..] {
+      fail Problem.ambiguous
+    }
+
     // In "N1/2 (except NE1/4 Sec 12), Sec 12", the last place may only say where the N1/2 lies.
     if not has_conjunction
         and @rest is [:place(next), ..]
@@ -305,4 +310,8 @@ fn is_bare_term(term: [Token]) -> Bool {
 
 fn without_all_of(term: [Token]) -> [Token] {
   if term is [:all, :of, ..] { term[2..] } else { term }
+}
+
+fn without_the(term: [Token]) -> [Token] {
+  if term is [:the, ..] { term[1..] } else { term }
 }

@@ -570,8 +570,10 @@ test "sections after a comma are claimed whole, unless one of them was just name
 // ## A township in the middle of a list
 
 test "a part that's said to be in one township isn't put in the next one" {
-  first = each("The NE1/4 of Sec 12 and the SW1/4", "Sec 12, NE1/4 and SW1/4")
-  expect read_description("{first}, T3N R4W, and the NW1/4 of Sec 5, T4N R4W") fails :no_section
+  first = each("The NE1/4 of Sec 12 and the SW1/4", "All of Sec 12, NE1/4 and SW1/4")
+  ending = "T3N R4W, and the NW1/4 of Sec 5, T4N R4W"
+  expect read_description("{first}, {ending}") fails :no_section
+  expect read_description("Sec 12, NE1/4 and SW1/4, {ending}") fails :ambiguous
 }
 
 test "what follows a township never changes the parts before it" {
