@@ -471,6 +471,36 @@ test "a section is claimed whole if it says \"all\", or if more than a comma fol
   )
 }
 
+test "an item isn't excepted whole when it may share the last one's \"of\"" {
+  expect_checked(
+    [
+      "Sec 12 T3N R4W except the N1/2 of the NE1/4 and NW1/4",
+      "Sec 12 T3N R4W except the N1/2 of the NE1/4, the SE1/4 and the NW1/4",
+      "Secs 12, 13 and 14 T3N R4W except the N1/2 of Sec 12 and Sec 13",
+    ],
+    ambiguous,
+  )
+}
+
+test "a quarter is whole if it has no \"of\" to share, says \"all\", or isn't excepted" {
+  expect_checked(
+    [
+      "Sec 12 T3N R4W except N1/2 NE1/4 and NW1/4",
+      "Sec 12 T3N R4W except the N1/2 of the NE1/4 and all of the NW1/4",
+      "Sec 12 T3N R4W except the N1/2 of the NE1/4, and except the NW1/4",
+      "The S1/2 of the NE1/4 and S1/2 of Sec 12 T3N R4W",
+    ],
+    "OK 5/8 S1/2 NE1/4 and S1/2 Sec 12 T3N R4W",
+  )
+}
+
+test "a section is excepted whole if it says \"all\"" {
+  expect_checked(
+    ["Secs 12, 13 and 14 T3N R4W except the N1/2 of Sec 12 and all of Sec 13"],
+    "OK 3/2 S1/2 Sec 12 T3N R4W; Sec 14 T3N R4W",
+  )
+}
+
 // ## The plain model
 
 type Steps = List<Step> where it.size <= 24
