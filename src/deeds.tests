@@ -4,7 +4,10 @@ import random
 import ./land { Section, SectionNumber, Township }
 import ./plots { Ground, Plot }
 
-pub data Draft { text: Text, ground: Ground }
+// How an item of a list is worded, as in "the NW1/4" or "the N1/2 of the NE1/4".
+pub type Form = lone_fraction | fraction_of_another | other
+
+pub data Draft { text: Text, ground: Ground, form: Form = :other }
 
 pub type Drafter {
   rng: random.Rng,
@@ -15,7 +18,7 @@ pub type Drafter {
 pub fn Drafter.new(seed: Int) -> Drafter { Drafter { rng: random.new(seed) } }
 
 // Parts are named as fractions of `frame`, and chosen inside `room`. Brackets can go `depth` deep.
-data Scope { frame: Plot, room: Plot, depth: Int }
+data Scope { frame: Plot, room: Plot, depth: Int, is_excepted: Bool = false }
 
 fn Drafter.one_in(edit self, odds: Int) -> Bool { @rng.below(odds) == 0 }
 
@@ -66,7 +69,8 @@ fn Drafter.tract_in_two_places(edit self) -> Draft {
   both = first.ground.plus(second.ground)
 
   room = @pick(both.plots)
-  exception = @placed_list(Scope { frame: Plot { section: room.section }, room, depth: 1 })
+  exception =
+    @placed_list(Scope { frame: Plot { section: room.section }, room, depth: 1, is_excepted: true })
   Draft {
     text: "{first.text} and {second.text}, except {exception.text}",
     ground: @take_away(both, exception.ground),
@@ -109,7 +113,7 @@ fn Drafter.exceptions(edit self, base: Ground, part: Plot?, scope: Scope, count:
       if earlier > 0 and not is_set_apart { @is_ambiguous = true }
       @parts_thereof(whole, room)
     } else {
-      @list(Scope { ..scope, room })
+      @list(Scope { ..scope, room, is_excepted: true })
     }
 
     text.add(
@@ -125,7 +129,7 @@ fn Drafter.parts_thereof(edit self, whole: Plot, room: Plot) -> Draft {
   var words = List<Text>(), ground = Ground {}
   for _ in 0..=@rng.below(2) {
     plot = @piece_of(room)
-    words.push("{@fractions(whole, plot, words.is_empty())} thereof")
+    words.push("{@fractions(whole, plot, words.is_empty()).text} thereof")
     ground = ground.plus(Ground.of(plot))
   }
 
@@ -152,8 +156,14 @@ fn Drafter.list_or_part(edit self, scope: Scope) -> (Draft, Plot?) {
 
 fn Drafter.list(edit self, scope: Scope) -> Draft {
   var list = @term(scope, true)
+  var last_form = list.form
   for still_to_come in reverse 0..@pick([0, 0, 1, 2]) {
     term = @term(scope, false)
+    if scope.is_excepted and last_form is :fraction_of_another and term.form is :lone_fraction {
+      @is_ambiguous = true
+    }
+
+    last_form = term.form
     list.text.add("{if still_to_come > 0 { "," } else { @pick([" and", ", and"]) }} {term.text}")
     list.ground = list.ground.plus(term.ground)
   }
@@ -175,7 +185,7 @@ fn Drafter.term(edit self, scope: Scope, is_first: Bool) -> Draft {
     inner,
     1 + @rng.below(2),
   )
-  Draft { text: "{base.text} ({exceptions.text.trim()})", ground: exceptions.ground }
+  Draft { ..base, text: "{base.text} ({exceptions.text.trim()})", ground: exceptions.ground }
 }
 
 fn Drafter.group(edit self, scope: Scope) -> Draft {
@@ -185,19 +195,19 @@ fn Drafter.group(edit self, scope: Scope) -> Draft {
 
   (base, part) = @list_or_part(inner)
   exceptions = @exceptions(base.ground, part, inner, @rng.below(2))
-  ending = if has_outer { " of {@fractions(scope.frame, outer, true)}" } else { "" }
-  Draft { text: "({base.text}{exceptions.text}){ending}", ground: exceptions.ground }
+  ending = if has_outer { " of {@fractions(scope.frame, outer, true).text}" } else { "" }
+  form: Form = if has_outer { :fraction_of_another } else { :other }
+  Draft { text: "({base.text}{exceptions.text}){ending}", ground: exceptions.ground, form }
 }
 
 // ## Parts
 
 fn Drafter.part(edit self, scope: Scope, is_first: Bool) -> Draft {
   plot = @piece_of(scope.room)
+  if plot != scope.frame { return @fractions(scope.frame, plot, is_first) }
 
   // In "N1/2 and all of Sec 12", the place would only be the last term's.
-  whole = if is_first { "all" } else { "(all)" }
-  text = if plot == scope.frame { whole } else { @fractions(scope.frame, plot, is_first) }
-  Draft { text, ground: Ground.of(plot) }
+  Draft { text: if is_first { "all" } else { "(all)" }, ground: Ground.of(plot) }
 }
 
 fn Drafter.piece_of(edit self, room: Plot) -> Plot {
@@ -214,7 +224,7 @@ fn Drafter.piece_of(edit self, room: Plot) -> Plot {
 }
 
 // Names a plot as a part of a larger one. An "of" is only safe in the first term of a list.
-fn Drafter.fractions(edit self, frame: Plot, plot: Plot, may_use_of: Bool) -> Text {
+fn Drafter.fractions(edit self, frame: Plot, plot: Plot, may_use_of: Bool) -> Draft {
   way = frame.way_to(plot)
   var rows = way.0.reversed(), columns = way.1.reversed(), words = List<Text>()
   while not rows.is_empty() or not columns.is_empty() {
@@ -225,7 +235,16 @@ fn Drafter.fractions(edit self, frame: Plot, plot: Plot, may_use_of: Bool) -> Te
   }
 
   link = if may_use_of { @pick([" ", " of ", " of the "]) } else { " " }
-  "{@pick(["", "the "])}{words.reversed().join(link)}"
+  text = "{@pick(["", "the "])}{words.reversed().join(link)}"
+  form: Form = if words.size == 1 {
+    :lone_fraction
+  } else if link == " " {
+    :other
+  } else {
+    :fraction_of_another
+  }
+
+  Draft { text, ground: Ground.of(plot), form }
 }
 
 fn Drafter.fraction(edit self, directions: [Text]) -> Text {

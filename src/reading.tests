@@ -206,6 +206,10 @@ test "each meaning of an ambiguous wording can be written so that it's read" {
     ("Sec 12 except the NE1/4, and except the SW1/4 thereof", "##.. ##.. ..## ..##"),
     ("Sec 12: NE1/4 and SE1/4; Sec 13", "..## ..## ..## ..##"),
     ("all of Sec 12, NE1/4 and SE1/4, Sec 13", "#### #### #### ####"),
+    ("Sec 12 except the N1/2 of the NE1/4 and the N1/2 of the NW1/4", ".... #### #### ####"),
+    ("Sec 12 except the N1/2 of the NE1/4 and all of the NW1/4", ".... ..## #### ####"),
+    ("Secs 11, 12 and 13 except the N1/2 of Secs 11 and 12", ".... .... #### ####"),
+    ("Secs 11, 12 and 13 except the N1/2 of Sec 11 and all of Sec 12", ".... .... .... ...."),
   )
   expect picture(if text.contains("T3N") { text } else { "{text} T3N R4W" }) == expected
 }
@@ -733,4 +737,110 @@ test "a part may follow a section that has its own part, brackets or a break" {
   expect picture("{earlier} SW4 and NW4 Sec 12 T3N R4W") == "#### #### ##.. ##.."
   expect picture("Sec 11{each(";", ".", " T3N R4W.", ", and")} SW4 and NW4 Sec 12 T3N R4W")
     == "##.. ##.. ##.. ##.."
+}
+
+// ## A shared "of" in an exception
+
+test "an exception never takes the whole of an item that shares the first one's \"of\"" {
+  (setting, of) =
+    (each("# except @", "# (less @)", "# less SW4 SW4 Sec 11 less (@)"), each("of", "in"))
+  items: List<Text> = each(
+    ["NE4", "NW4"],
+    ["the north half", "the SE4"],
+    ["the NE4", "the SE4", "NW4"],
+    ["Sec 12", "Sec 13"],
+    ["Sec 12 T3N R4W", "Secs 13 and 14"],
+    ["Sec 12", "Sec 13", "Sec 14"],
+  )
+  template = "{setting.replace("#", "Secs 11, 12, 13, 14")} T3N R4W"
+  for part in plain_parts {
+    list = "{items[..items.size - 1].join(", ")} and {items[items.size - 1]}"
+    in_full = items.map(item => "({part} {of} {item})").join(" and ")
+    expect_no_claim_hidden(
+      template.replace("@", "the {part} {of} {list}"),
+      template.replace("@", in_full),
+    )
+  }
+}
+
+// Each has an @ for a list of parts, and says whether that's inside an exception.
+const sides_of_exceptions: List<(Text, Bool)> = [
+  ("# except @", true),
+  ("(#) (except @)", true),
+  ("# less SE4 SE4 SE4 Sec 12 less (@)", true),
+  ("# except (# less @)", true),
+  ("# except (SE4 SE4 Sec 12 less N2 thereof) and @", true),
+  ("@", false),
+  ("Sec 1 (except N2) and @", false),
+  ("Sec 1 except N2; @", false),
+]
+
+// Brackets leave no "of" to share, so they give the land of a list that isn't ambiguous.
+fn expect_listed(setting: Str, earlier: Str, link: Str, later: Str, is_ambiguous: Bool) {
+  text = setting.replace("@", "{earlier}{link} {later}")
+  expected = if is_ambiguous {
+    Reading.unreadable(:ambiguous)
+  } else {
+    Reading.readable(read_description(setting.replace("@", "({earlier}) and ({later})")))
+  }
+
+  expect (text, Reading.of_text(text)) == (text, expected)
+}
+
+test "a fraction after a fraction of another is whole, unless it's lone and in an exception" {
+  (side, is_excepted) = each(sides_of_exceptions)
+  setting = "{side.replace("#", "Sec 12").replace("@", "@ of Sec 12")} T3N R4W"
+  with_of: List<Text> = [
+    "the N2 of the NE4",
+    "all of N2 in NE4",
+    "N2 of the NW4 NE4",
+    "S2 of the NE4 and the N2 of the NE4",
+    "(N2 and SW4) of the NE4",
+    "N2 of the NE4 (less the W2 thereof)",
+    "N2 of the NE4 (less NW4 NE4 of Sec 12)",
+  ]
+  without_of: List<Text> = [
+    "N2 NE4",
+    "all of the NE4",
+    "(N2 of the NE4)",
+    "NE4 (less N2 of the NE4)",
+    "N2 of NE4, Sec 12",
+  ]
+  lone: List<Text> = ["NW4", "the west half", "NW4 (less N2 thereof)", "NW4 and SW4 SW4"]
+  for earlier in with_of + without_of {
+    for later in lone + ["all of the NW4", "the N2 NW4", "(NW4)", "N2 NW4 and SW4"] {
+      is_ambiguous = is_excepted and with_of.has(earlier) and lone.has(later)
+      for link in [" and", ", and"] { expect_listed(setting, earlier, link, later, is_ambiguous) }
+    }
+  }
+}
+
+test "a section after a part of one is whole, unless it's in an exception and lacks \"all\"" {
+  (side, is_excepted) = each(sides_of_exceptions)
+  setting = "{side.replace("#", "Sec 11 and Sec 12 and Secs 13, 14")} T3N R4W"
+  parts: List<Text> = [
+    "the N2 of Sec 12",
+    "N2 Sec 12",
+    "N2 and SW4, Secs 11 and 12, T3N R4W",
+    "(N2 and SW4) in Sec 12",
+    "N2 Sec 12 (less NE4)",
+    "N2 (less NE4 of Sec 12)",
+  ]
+  for earlier in parts + ["Sec 11", "all of Sec 11", "Sec 11 (less N2)", "(N2 of Sec 12)"] {
+    for later in ["Sec 13", "Secs 13 and 14", "Sec 13 (less SE4)"] {
+      for link in [" and", ", and", ","] {
+        expect_listed(setting, earlier, link, later, is_excepted and parts.has(earlier))
+      }
+
+      for lead in ["all", "all of", "the S2 of"] {
+        expect_listed(setting, earlier, " and", "{lead} {later}", false)
+      }
+    }
+  }
+}
+
+test "\"thereof\" says what the next item is a part of, but doesn't end the first one's \"of\"" {
+  text = "Sec 12 T3N R4W except the N2 of the NE4 thereof and the NW4"
+  expect picture("{text} thereof") == ".... ..## #### ####"
+  expect read_description(text) fails :ambiguous
 }
