@@ -2,9 +2,8 @@
 
 ## Open questions
 - Should "R4W. And except the NE1/4" be read? It's the same land whether or not a sentence ended, but "and" follows an abbreviation's period in a tract with an exception, so today it's ambiguous.
-- Should these go to review? Each could fairly mean two things, and today it's read one way with no warning. The first can hide a claim if the other was meant, and the rest can send a false notice, or hide a claim if they stand in an exception.
+- Should these go to review? Each could fairly mean two things, and today it's read one way with no warning. They can send a false notice, or hide a claim if they stand in an exception.
   - "The NE1/4 and the N1/2 of the SE1/4" has the section's NE1/4, as README.md says, though it could be the SE1/4's.
-  - "The N1/2 of the NE1/4 and NW1/4" has the whole NW1/4, and "the N1/2 of Sec 12 and Sec 13" has all of section 13.
   - "N1/2, NE1/4 and SW1/4" is three parts, though its comma could mean "of".
   - "Sec 1; Sec 2; all in T3N R4W, except the NE1/4" excepts it from section 2 alone.
 - Should a reviewer's unacknowledged notices have a quota? Each holds a copy of its parcel, so one who watches the most that's allowed and never acknowledges can use 8 MB for every document. Once memory is full, no document can be published until they do. A quota would have to drop or merge their notices, against rule 1.
@@ -29,6 +28,7 @@
 - In README.md's rule for a list that ends in "of the", "all of the N1/2" counts as "the N1/2", on either side, and "thereof" counts as an "of". The earlier part may be a group in brackets, and its ground is what its own exceptions leave.
 - In README.md's rule for "thereof" after another exception, a break before a township counts, as in "; all in T3N R4W, except", but an abbreviation's period doesn't, as in "R4W. Except". A "thereof" that's in a later exception's own exception, as in "less the SW1/4 (less the N1/2 thereof)", doesn't make it ambiguous.
 - In README.md's rule for a comma after a whole section, "all" only counts for the "Sec" or "Secs" just after it, so "all of Sec 11, Sec 12, NE1/4 and SE1/4, Sec 13" is ambiguous.
+- In README.md's rule for a shared "of", "in" counts as "of", and a group such as "(N1/2 and SW1/4) of the NE1/4" counts as a fraction of another. An item's own exception in brackets makes no difference, but brackets around the whole of either item leave no "of" to share.
 - A new watch gets no notices of earlier documents.
 - Saved parcels, documents and notices keep their land and status, even if their words would be read another way today.
 - A corrected document reaches those who are watching when it's corrected.

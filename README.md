@@ -141,6 +141,20 @@ A description is read in full or not at all. If not, its problem is one of these
 | parts of section 12, and all of 13 | `Sec 12: NE1/4 and SE1/4; Sec 13` |
 | all of section 12, and parts of 13 | `all of Sec 12, NE1/4 and SE1/4, Sec 13` |
 
+**A shared "of" in an exception.** `except the N1/2 of the NE1/4 and NW1/4` may except the whole NW1/4, or just its north half. Inside an exception, two things are `ambiguous`:
+
+- A fraction "of" another, with no section of its own, when the next item in its list is one lone half or quarter, with no "thereof".
+- A part of a section, with or without "of", when the next item in its list is a whole section, as in `except the N1/2 of Sec 12 and Sec 13`.
+
+With "all" or "all of" before that next item, it's taken whole. So it is outside an exception, where that gives the larger land.
+
+| To except | Write |
+|-|-|
+| the N1/2 of both quarters | `except the N1/2 of the NE1/4 and the N1/2 of the NW1/4` |
+| the whole NW1/4 | `except the N1/2 of the NE1/4 and all of the NW1/4` |
+| the N1/2 of both sections | `except the N1/2 of Secs 12 and 13` |
+| the whole of section 13 | `except the N1/2 of Sec 12 and all of Sec 13` |
+
 ## How sure it is
 
 The proofs cover the calls that return. They don't rule out a panic, which ends that connection, and they take the library's store on trust.

@@ -98,6 +98,7 @@ fn without_doubtful_periods(input: [Token]) -> List<Token> {
 type Parser {
   rest: [Token],
   borrowed: List<List<Section>> = [],  // The places that this tract's parts took from exceptions.
+  is_in_exception: Bool = false,
 }
 
 // A township is passed over wherever it stands, since the sections already have theirs.
@@ -148,7 +149,9 @@ fn Parser.exceptions(edit self, take base: Tree) -> Tree {
   var exceptions = List<Tree>()
   while @rest is [:except(is_set_apart), ..] {
     @skip(1)
+    was_in_exception = replace(edit @is_in_exception, true)
     exception = @list()
+    @is_in_exception = was_in_exception
 
     // In "Sec 12 except the NE1/4 less the SW1/4 thereof", "thereof" may mean the NE1/4.
     if exception.says_thereof() and not exceptions.is_empty() and not is_set_apart {
@@ -190,6 +193,8 @@ fn Parser.list(edit self) -> Tree {
     if waiting.is_empty() { start_of_waiting = start }
     base = @term()
     is_bare = is_bare_term(@read_since(start))
+    is_of_another = has_outer_part(@read_since(start))
+    names_own_place = base.names_place()
     term = @bracketed_exceptions(base)
 
     // The "thereof" in "NE1/4 and NW1/4 thereof" may or may not cover both.
@@ -234,6 +239,14 @@ fn Parser.list(edit self) -> Tree {
         and done.last() is some(earlier)
         and earlier.names_any_of(next) {
       fail Problem.ambiguous
+    }
+
+    // The next term may share this one's "of", as in "the N1/2 of the NE1/4 and NW1/4" or "the N1/2
+    // of Sec 12 and Sec 13". Taking it whole can only leave out claimed land in an exception.
+    if @is_in_exception {
+      is_part_of_section = not names_own_place and waiting.is_empty()
+      if is_part_of_section and @rest is [:place(_), ..] { fail Problem.ambiguous }
+      if is_of_another and place is none and is_at_lone_fraction(@rest) { fail Problem.ambiguous }
     }
 
     // "NE1/4 and NW1/4 of the SE1/4" may or may not put the first term in the SE1/4 too. That's
@@ -292,6 +305,19 @@ fn Parser.chain(edit self) -> Part {
 }
 
 fn is_at_outer_part(rest: [Token]) -> Bool { rest is [:of, :the | :fraction(_), ..] }
+
+// Returns whether a term ends as "the N1/2 of the NE1/4" does, outside any brackets.
+fn has_outer_part(term: [Token]) -> Bool {
+  without_all_of(term).last_where(token => token is :of | :close | :place(_)) is some(:of)
+}
+
+// Returns whether the next term is one half or quarter, which doesn't say what it's a part of.
+fn is_at_lone_fraction(rest: [Token]) -> Bool {
+  term = without_the(rest)
+  term is [:fraction(_), ..]
+    and term[1..] is not [:fraction(_) | :thereof, ..]
+    and not is_at_outer_part(term[1..])
+}
 
 // Returns the N1/2 of a term that begins "the N1/2 of the SE1/4".
 fn inner_part(rest: [Token]) -> Part? {
