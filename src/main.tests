@@ -501,6 +501,20 @@ test "a section is excepted whole if it says \"all\"" {
   )
 }
 
+test "\"And except\" is read after an abbreviated township's period" {
+  expect_checked(
+    ["Sec 12 T3N R4W. And except the NE1/4", "Sec 12, T3N R4W, 6th P.M. And less the NE1/4"],
+    "OK 3/4 NW1/4 and S1/2 Sec 12 T3N R4W",
+  )
+}
+
+test "\"And except\" doesn't settle an earlier \"And\"" {
+  expect_checked(
+    ["N1/2 Sec 12 T3N R4W. And the E1/2 Sec 12 T3N R4W. And except the NE1/4 NE1/4"],
+    ambiguous,
+  )
+}
+
 // ## The plain model
 
 type Steps = List<Step> where it.size <= 24
