@@ -415,15 +415,16 @@ table Spelling | words: Str                                      | is_abbreviate
 }
 
 // Each has an @ for its township. They overlap, so an exception that reaches too far is noticed.
-table Wording   | words: Str                                  | has_exception: Bool {
-  half          | "The N1/2 of Section 12, @"                 | false
-  fraction      | "east half Sec. 12 @"                       | false
-  whole         | "All of Sec 13; all in @"                   | false
-  section       | "Sections 11 and 14 of @"                   | false
-  excepts_first | "Sec 12 except the NE1/4; all in @"         | true
-  excepts_last  | "E1/2 Sec 12, @, except the NE1/4 NE1/4"    | true
-  excepts_apart | "The SE1/4 Sec 12 @. Except the N2 thereof" | true
-  brackets      | "S1/2 (except the SE1/4) Sec 12 @"          | true
+table Wording   | words: Str                                    | has_exception: Bool {
+  half          | "The N1/2 of Section 12, @"                   | false
+  fraction      | "east half Sec. 12 @"                         | false
+  whole         | "All of Sec 13; all in @"                     | false
+  section       | "Sections 11 and 14 of @"                     | false
+  excepts_first | "Sec 12 except the NE1/4; all in @"           | true
+  excepts_last  | "E1/2 Sec 12, @, except the NE1/4 NE1/4"      | true
+  excepts_apart | "The SE1/4 Sec 12 @. Except the N2 thereof"   | true
+  and_excepts   | "The SW1/4 Sec 12 @. And less the N2 thereof" | true
+  brackets      | "S1/2 (except the SE1/4) Sec 12 @"            | true
 }
 
 data Sentence { wording: Wording, spelling: Spelling, follows_and: Bool }
@@ -462,6 +463,29 @@ test "an abbreviation's period ends nothing before a meridian, an exception or p
 }
 
 expect read_description("N2 Sec 12 T3N R4W. And except the NE4") fails :ambiguous
+
+test "\"And except\" after a township's period is read as it is after a comma" {
+  (spelling, except) = (each(Spelling.all), each(words_for_except))
+  for setting in [
+    "N2 Sec 12 @ the NE4",
+    "N2 Sec 12 and E2 Sec 12 @ the NE4 NE4",
+    "Sec 1; Sec 12; all in @ the NE4",
+    "Sec 12 except the NE4 of Sec 12, @ the SW4 thereof",
+    "Sec 12 (less the NE4, @ the SW4)",
+    "Sec 12 @ the NE4 Sec 12 @ the SW4",
+  ] {
+    expected = read_description(setting.replace("@", "T3N R4W, and except"))
+    for conjunction in ["And", "&"] {
+      text = setting.replace("@", "{spelling.words}. {conjunction} {except}")
+      expect (text, Reading.of_text(text)) == (text, Reading.readable(expected))
+    }
+  }
+}
+
+test "a township's period is still in doubt if anything comes between \"And\" and \"except\"" {
+  between = each(",", "and", "the S2 Sec 12")
+  expect read_description("N2 Sec 12 T3N R4W. And {between} except the NE4") fails :ambiguous
+}
 
 test "any heading may end in a period" {
   (spelling, tract) = (each(Spelling.all), each("Sec 12: N2", "The N2 of Sec 12", "(N2) Sec 12"))
