@@ -1,7 +1,6 @@
 # Notes
 
 ## Open questions
-- Should "R4W. And except the NE1/4" be read? It's the same land whether or not a sentence ended, but "and" follows an abbreviation's period in a tract with an exception, so today it's ambiguous.
 - Should these go to review? Each could fairly mean two things, and today it's read one way with no warning. They can send a false notice, or hide a claim if they stand in an exception.
   - "The NE1/4 and the N1/2 of the SE1/4" has the section's NE1/4, as README.md says, though it could be the SE1/4's.
   - "N1/2, NE1/4 and SW1/4" is three parts, though its comma could mean "of".

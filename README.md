@@ -111,7 +111,7 @@ A description is read in full or not at all. If not, its problem is one of these
 | parts of the SE1/4 | `(N1/2 NE1/4 and SW1/4) of the SE1/4 of Sec 12` |
 | parts that are already named in full | `N1/2 NE1/4 SE1/4 and SW1/4 SE1/4, all in Sec 12` |
 
-**"And" after an abbreviated township's period.** In `the N1/2 of Sec 12, T3N R4W. And the E1/2 of Sec 12`, nobody can tell whether a sentence ended, and the same goes for `P.M. And`. It's read on as one tract, but if that tract has an exception anywhere, it's `ambiguous`.
+**"And" after an abbreviated township's period.** In `the N1/2 of Sec 12, T3N R4W. And the E1/2 of Sec 12`, nobody can tell whether a sentence ended, and the same goes for `P.M. And`. It's read on as one tract, but if that tract has an exception anywhere, it's `ambiguous`. `R4W. And except` raises no such doubt, and is read as `R4W, and except`, after a meridian too, and with any word for "except".
 
 | To mean | Write |
 |-|-|

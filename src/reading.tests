@@ -462,7 +462,7 @@ test "an abbreviation's period ends nothing before a meridian, an exception or p
   expect picture(text) == "##.. ##.. .... ...."
 }
 
-expect read_description("N2 Sec 12 T3N R4W. And except the NE4") fails :ambiguous
+expect picture("N2 Sec 12 T3N R4W. And except the NE4") == "##.. ##.. .... ...."
 
 test "\"And except\" after a township's period is read as it is after a comma" {
   (spelling, except) = (each(Spelling.all), each(words_for_except))

@@ -33,6 +33,8 @@ test "the store refuses a change that loses a document or settles it twice" {
 test "a saved document keeps its land and status, though its words are read another way now" {
   (text, saved) = each(
     ("The N1/2 and the SW1/4 of the NE1/4 of Sec 12 T3N R4W", Reading.of_text("N2 Sec 12 T3N R4W")),
+    ("Sec 12 T3N R4W except NE4 less SW4 thereof", Reading.of_text("NW4 and SE4 Sec 12 T3N R4W")),
+    ("Sec 12 T3N R4W. And except the NE1/4", Reading.unreadable(:ambiguous)),
     ("NE1/4 Sec 12 T3N R4W. Sec 13 T3N R4W", Reading.unreadable(:bad_grammar)),
   )
   expect Reading.of_text(text) != saved

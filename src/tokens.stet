@@ -24,6 +24,8 @@ pub type Token =
   | open
   | close
 
+const phrases_for_except: [Str] = ["LESS AND EXCEPT", "SAVE AND EXCEPT", "LESS", "EXCEPT"]
+
 pub fn tokenize(description: Str) -> List<Token> {
   var input = Words(description), found = List<Token>()
   while not input.is_empty() {
@@ -52,7 +54,7 @@ fn read_token(edit input: Words, earlier: [Token]) -> Token {
     return :of
   }
 
-  if input.eat_any(["LESS AND EXCEPT", "SAVE AND EXCEPT", "LESS", "EXCEPT"]) {
+  if input.eat_any(phrases_for_except) {
     _ = input.eat("THEREFROM")
     return :except(ends_in_break(earlier))
   }
@@ -130,7 +132,11 @@ fn read_township(edit input: Words) -> Township? {
 fn read_closing_period(edit input: Words) -> Token? {
   if input.eat(".") { return :period }
   if not input.last_had_period { return none }
-  if input.has_at(0, "AND") { return :doubtful_period }
+  if input.has_at(0, "AND") {
+    // "And except" belongs to the tract before it, whether or not a sentence ended.
+    is_exception = phrases_for_except.any(phrase => input.has_at(1, phrase))
+    return if is_exception { none } else { :doubtful_period }
+  }
 
   begins_tract =
     ["THE", "ALL", "SEC"].any(word => input.has_at(0, word)) or has_fraction_at(input, 0)
