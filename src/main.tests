@@ -515,6 +515,13 @@ test "\"And except\" doesn't settle an earlier \"And\"" {
   )
 }
 
+test "a third exception has to lie inside what's left, as the first two do" {
+  expect_checked(
+    ["SE1/4 Sec 12 T3N R4W except the NE1/4 SE1/4, except the SW1/4 SE1/4, except the E1/2"],
+    "ERR unreadable bad_exception",
+  )
+}
+
 // ## The plain model
 
 type Steps = List<Step> where it.size <= 24

@@ -151,6 +151,36 @@ test "an exception has to take some of what's left, and nothing else" {
   expect read_description("{text} T3N R4W") fails :bad_exception
 }
 
+test "every exception is checked, however many there are and wherever they stand" {
+  setting = each(
+    "S2 Sec 12 T3N R4W @",
+    "Sec 1; the NE4 and S2 (@) of Sec 12 T3N R4W",
+    "(S2 @) of the W2 of Sec 12 T3N R4W",
+    "Sec 12 T3N R4W except NE4 except NW4 NW4 except (S2 @)",
+  )
+
+  // These 32 parts don't overlap, and together they're the whole S2.
+  quarters = ["NE4", "NW4", "SE4", "SW4"]
+  good = quarters.flat_map(
+    inner => quarters.flat_map(
+      middle => ["SE4", "SW4"].map(outer => "less {inner} {middle} {outer}")
+    )
+  )
+  expect read_description(setting.replace("@", good.join(" "))) fails :bad_exception
+  for count in 1..good.size {
+    expect read_description(setting.replace("@", good[..count].join(" "))) succeeds
+  }
+
+  // These are outside the land, partly outside it, and a repeat of another exception.
+  for bad in ["less N2 N2", "less E2 E2 E2 E2", good[0]] {
+    for at in 0..good.size {
+      exceptions = "{good[..at].join(" ")} {bad} {good[at..good.size - 1].join(" ")}"
+      text = setting.replace("@", exceptions)
+      expect (text, Reading.of_text(text)) == (text, Reading.unreadable(:bad_exception))
+    }
+  }
+}
+
 test "thereof has to refer to one part" {
   text = each(
     "N1/2 thereof",
