@@ -163,7 +163,7 @@ The proofs cover the calls that return. They don't rule out a panic, which ends 
 - A parcel and a document match exactly when some ground is inside both, so an edge or a corner isn't enough. Their overlap is all of the ground that they share, and no other.
 - The same ground is the same land however it was put together, and matches the same parcels.
 - In a description that's accepted, a list covers just the ground of its parts, and an exception takes away just its own.
-- The check on an exception passes exactly when it lies inside what's left and leaves some of it. That every exception is checked is only tested.
+- In a description that's accepted, every exception lies inside what's left of its land and leaves some of it, however many there are and however deep in brackets. The check on an exception refuses nothing else.
 - An area counts each of the smallest squares that's covered once, and is in lowest terms.
 
 These stop at the parser. What a bracket, an exception or a "thereof" applies to, which sections it's in, and which descriptions are accepted, are only tested.

@@ -35,6 +35,9 @@ fn evaluate(tree: Tree, outer: Part, sections: [Section], edit squares_left: Int
     }
   }
 
+  // No exception goes unchecked.
+  claim if succeeds { exceptions_fit(tree, setting) }
+
   match tree {
     :part(part) => land_of_part(part.within(outer), sections, edit squares_left)
     :thereof(_) => fail Problem.ambiguous
@@ -58,6 +61,8 @@ fn evaluate(tree: Tree, outer: Part, sections: [Section], edit squares_left: Int
           }
         }
 
+        invariant every at in 0..done { exceptions_fit(trees[at], setting) }
+
         total.add_all(evaluate(each, outer, sections, edit squares_left))
       }
 
@@ -74,6 +79,11 @@ fn evaluate(tree: Tree, outer: Part, sections: [Section], edit squares_left: Int
               == (describes(base, setting, section, spot)
                 and not any at in 0..done { describes(exceptions[at], of_base, section, spot) })
           }
+        }
+
+        invariant every at in 0..done {
+          exceptions_fit(exceptions[at], of_base)
+            and fits(exceptions[at], base, exceptions[..at], setting)
         }
 
         apply_exception(edit left, evaluate(exception, outer, base_sections, edit squares_left))
