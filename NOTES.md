@@ -1,11 +1,9 @@
 # Notes
 
 ## Open questions
-- Should these go to review? Each could fairly mean two things, and today it's read one way with no warning. They can send a false notice, or hide a claim if they stand in an exception.
-  - "The NE1/4 and the N1/2 of the SE1/4" has the section's NE1/4, as README.md says, though it could be the SE1/4's.
-  - "N1/2, NE1/4 and SW1/4" is three parts, though its comma could mean "of".
-  - "Sec 1; Sec 2; all in T3N R4W, except the NE1/4" excepts it from section 2 alone.
-- Should a reviewer's unacknowledged notices have a quota? Each holds a copy of its parcel, so one who watches the most that's allowed and never acknowledges can use 8 MB for every document. Once memory is full, no document can be published until they do. A quota would have to drop or merge their notices, against rule 1.
+- Should these go to review too? They're close to wordings that README.md calls ambiguous, and could hide a claim if the other meaning was meant, but its rules don't name them.
+  - "Sec 12, all of the NE1/4 and SE1/4, Sec 13" and "Sec 12, (NE1/4 and SE1/4), Sec 13" are all of section 12 and the east half of 13.
+  - "Except the N1/2 of the NE1/4 and Sec 13" excepts all of section 13, since the part before it names no section.
 
 ## Rules that must always hold
 1. I hear about every new document that claims any of the land I'm watching, even if I was offline or the broker crashed.

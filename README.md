@@ -11,6 +11,8 @@ A TCP broker that reads the land descriptions in newly recorded documents, and n
 
 For real use, make each token from 16 random bytes. There's no TLS, so keep the broker on a trusted network or behind a tunnel.
 
+**Unacknowledged notices can fill the broker's memory.** They have no quota, since none may be dropped. Each holds a copy of its parcel, so a reviewer who watches the most that's allowed and never acknowledges can use 8 MB for every document. Once memory is full, no document can be published until notices are acknowledged, so watch the broker's memory, and see that every reviewer's client sends `ACK`.
+
 One broker covers one principal meridian. A meridian's name is read and ignored, so townships with the same numbers always match. Run a separate broker for each meridian.
 
 Connect with a tool such as `nc`. Here `>` is what a client sends, and `<` is what it receives.
@@ -154,6 +156,16 @@ With "all" or "all of" before that next item, it's taken whole. So it is outside
 | the whole NW1/4 | `except the N1/2 of the NE1/4 and all of the NW1/4` |
 | the N1/2 of both sections | `except the N1/2 of Secs 12 and 13` |
 | the whole of section 13 | `except the N1/2 of Sec 12 and all of Sec 13` |
+
+### Wording that's read one way, with no warning
+
+These could mean something else, and don't go to review. `CHECK` shows how any description is read.
+
+| Wording | It's read as | For the other meaning, write |
+|-|-|-|
+| `the NE1/4 and the N1/2 of the SE1/4` | the section's own NE1/4, and the N1/2 SE1/4 | `(NE1/4 and N1/2) of the SE1/4` |
+| `N1/2, NE1/4 and SW1/4` | three parts, though the comma could mean "of" | `N1/2 NE1/4 and SW1/4` |
+| `Sec 1; Sec 2; all in T3N R4W, except the NE1/4` | an exception from the last tract alone | `Secs 1 and 2, T3N R4W, except the NE1/4` |
 
 ## How sure it is
 

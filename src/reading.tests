@@ -244,6 +244,19 @@ test "each meaning of an ambiguous wording can be written so that it's read" {
   expect picture(if text.contains("T3N") { text } else { "{text} T3N R4W" }) == expected
 }
 
+test "the wordings that README.md reads one way, and their other meanings, are read as it says" {
+  (text, expected) = each(
+    ("the NE1/4 and the N1/2 of the SE1/4 of Sec 12 T3N R4W", "..## ..## ..## ...."),
+    ("(NE1/4 and N1/2) of the SE1/4 of Sec 12 T3N R4W", ".... .... ..## ...."),
+    ("N1/2, NE1/4 and SW1/4 Sec 12 T3N R4W", "#### #### ##.. ##.."),
+    ("N1/2 NE1/4 and SW1/4 Sec 12 T3N R4W", "..## .... ##.. ##.."),
+    ("Sec 12; Sec 13; all in T3N R4W, except the NE1/4", "#### #### #### ####"),
+    ("Sec 11; Sec 12; all in T3N R4W, except the NE1/4", "##.. ##.. #### ####"),
+    ("Secs 12 and 13, T3N R4W, except the NE1/4", "##.. ##.. #### ####"),
+  )
+  expect picture(text) == expected
+}
+
 // ## Drafted descriptions, whose ground is worked out apart from the reader
 
 // Returns the description, unless it's one that has to be refused.
