@@ -115,6 +115,14 @@ def longest_deeds(clerk):
     check("Sec 4 T1N R1E. And ", "Sec 4", section)
     check("Sec 4 T1N R1E. And ", "Sec 4 except N2", ambiguous)
     check("N2(less NE4 Sec4)&S2 Secs 5,6&", "Sec 4 and Secs 4, 5 T1N R1E", ambiguous)
+    check("Sec 4 T1N R1E. And less N2; ", "Sec 4", section)
+    check("Sec 4 less N2; less SW4 thereof; ", "Sec 4 T1N R1E", section)
+    check("Sec 4 less N2; less SW4 thereof; ", "Sec 4 less N2 less SW4 thereof T1N R1E", ambiguous)
+    check("Sec 4 and ", "all of Sec 4, N2 and S2 Sec 4 T1N R1E", section)
+    check("Sec 4 and ", "Sec 4, N2 and S2 Sec 4 T1N R1E", ambiguous)
+    excepted = "Sec 4 except the N2 of the NE4 and all of the NW4; "
+    check(excepted, "Sec 4 T1N R1E", section)
+    check(excepted, "Sec 4 except the N2 of the NE4 and the NW4 T1N R1E", ambiguous)
 
 
 def finest_overlap(clerk):
