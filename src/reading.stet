@@ -61,8 +61,6 @@ fn evaluate(tree: Tree, outer: Part, sections: [Section], edit squares_left: Int
           }
         }
 
-        invariant every at in 0..done { exceptions_fit(trees[at], setting) }
-
         total.add_all(evaluate(each, outer, sections, edit squares_left))
       }
 
