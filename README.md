@@ -148,7 +148,7 @@ A description is read in full or not at all. If not, its problem is one of these
 - A fraction "of" another, with no section of its own, when the next item in its list is one lone half or quarter, with no "thereof".
 - A part of a section, with or without "of", when the next item in its list is a whole section, as in `except the N1/2 of Sec 12 and Sec 13`.
 
-With "all" or "all of" before that next item, it's taken whole. So it is outside an exception, where that gives the larger land.
+That next item is taken whole if "all of" comes before it, or just "all" for a section. Outside an exception it's always taken whole, since that gives the larger land.
 
 | To except | Write |
 |-|-|
@@ -201,6 +201,7 @@ These stop before the lines are worded and sent, and say nothing of timing. That
 | What | How |
 |-|-|
 | Parsing descriptions | Examples, jumbles of words, and drafted descriptions whose exceptions, brackets and "thereof" are worked out apart from the reader |
+| Which wordings are `ambiguous` | Combinations of each wording and its surroundings, which have to go to review or give the same land as a plainer wording |
 | Writing them | What's written reads back as the same land |
 | The replies, and which clients are sent each line | A plain model, with every kind of change, three townships and all eight halvings, before and after a power failure |
 | That those lines leak nothing | The same requests with and without another reviewer's, and quotas that are filled to the last square |
