@@ -1,9 +1,9 @@
 # Notes
 
 ## Open questions
-- Should these go to review too? They're close to wordings that README.md calls ambiguous, and could hide a claim if the other meaning was meant, but its rules don't name them.
-  - "Sec 12, all of the NE1/4 and SE1/4, Sec 13" and "Sec 12, (NE1/4 and SE1/4), Sec 13" are all of section 12 and the east half of 13.
-  - "Except the N1/2 of the NE1/4 and Sec 13" excepts all of section 13, since the part before it names no section.
+- Should a text point further when one of its names may be stray, or covers only one of its tracts? By README.md's rule, naming one of a kind rules out the rest, so these can leave a reviewer with no alert until a clerk deals with the document.
+  - "Lot 1 of Sec 12, zoned R-1" and "Lot 1 of Sec 12, on C.R. 1" point only at range 1.
+  - "Lot 1 of Sec 12 T3N R4W, and all of T4N R4W" points only at section 12 of each township.
 
 ## Rules that must always hold
 1. I hear about every new document that claims any of the land I'm watching, even if I was offline or the broker crashed.
@@ -13,9 +13,12 @@
 5. A description that can't be read in full goes to the review channel, and stays there until a clerk deals with it.
 6. Only a clerk can publish, and nobody else can see or change my parcels and notices.
 7. A document that's sent twice is announced once.
-8. Wording that README.md calls ambiguous goes to review, and notifies nobody until it's corrected.
+8. Wording that README.md calls ambiguous goes to review, and gives nobody a notice until it's corrected.
 9. Abbreviating a township or spelling it out never gives me different land.
 10. Every description that the broker writes reads back as the same land, within the limits on what a client sends.
+11. If a document in review points at a section where I watch land, I'm alerted once for each such parcel, even if I was offline or the broker crashed. The exception is a document and a parcel that were both saved before the broker had alerts.
+12. Each alert on a parcel that I still watch gets exactly one ending when its document leaves review, and that's never `CLEARED` if the clerk's land overlaps my parcel.
+13. Nobody else can see my alerts, or tell from any reply that I have them.
 
 ## Other rules
 - An exception without "thereof" is a part of the section, and not of the parcel. It has to lie inside what's left of the land, and leave some of it.
@@ -26,12 +29,12 @@
 - In README.md's rule for "thereof" after another exception, a break before a township counts, as in "; all in T3N R4W, except", but an abbreviation's period doesn't, as in "R4W. Except". A "thereof" that's in a later exception's own exception, as in "less the SW1/4 (less the N1/2 thereof)", doesn't make it ambiguous.
 - In README.md's rule for a comma after a whole section, "all" only counts for the "Sec" or "Secs" just after it, so "all of Sec 11, Sec 12, NE1/4 and SE1/4, Sec 13" is ambiguous.
 - In README.md's rule for a shared "of", "in" counts as "of", and a group such as "(N1/2 and SW1/4) of the NE1/4" counts as a fraction of another. An item's own exception in brackets makes no difference, but brackets around the whole of either item leave no "of" to share.
-- A new watch gets no notices of earlier documents.
+- A new watch is alerted to documents that are still in review, and hears nothing of other earlier ones. Watching a parcel again after `UNWATCH` is a new watch.
 - Saved parcels, documents and notices keep their land and status, even if their words would be read another way today.
-- A corrected document reaches those who are watching when it's corrected.
+- A corrected or located document reaches those who are watching when it leaves review. A located one can't be corrected later.
+- An unacknowledged `ALERT` is sent again in the same words after its document has left review, and its ending follows it.
 - Publishing a document again, in exactly the same words, replies with its status today. A document that was read can't be corrected or withdrawn, so a mistake needs a new document.
-- Unwatching a parcel leaves its unacknowledged notices in place.
 - Those who follow the review channel aren't told when a document leaves it.
 - Quotas count the squares that a section has to be cut into, which is 7 for a quarter-quarter. A description's parts may add up to 20,000, and a reviewer's parcels to 100,000. A notice's description is never cut short, so it can be over the limits on what a client sends.
-- Documents and unacknowledged notices are never dropped. They're held in memory as well as on disk, and when either is full, new ones get `ERR try_again`. If memory runs out partway through a document's notices, nothing is saved and the clerk's connection is reset.
-- A document is saved with all of its notices at once, however many there are, and other changes wait for it.
+- Documents, open alerts and unacknowledged lines are never dropped. They're held in memory as well as on disk, and when either is full, new ones get `ERR try_again`. If memory runs out partway through a change's lines, nothing is saved and its sender's connection is reset.
+- A document or a watch is saved with all of its lines at once, however many there are, and other changes wait for it.
