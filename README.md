@@ -166,6 +166,10 @@ These could mean something else, and don't go to review. `CHECK` shows how any d
 | `the NE1/4 and the N1/2 of the SE1/4` | the section's own NE1/4, and the N1/2 SE1/4 | `(NE1/4 and N1/2) of the SE1/4` |
 | `N1/2, NE1/4 and SW1/4` | three parts, though the comma could mean "of" | `N1/2 NE1/4 and SW1/4` |
 | `Sec 1; Sec 2; all in T3N R4W, except the NE1/4` | an exception from the last tract alone | `Secs 1 and 2, T3N R4W, except the NE1/4` |
+| `Sec 12, all of the NE1/4 and SE1/4, Sec 13`, or `Sec 12, (NE1/4) and SE1/4, Sec 13` | all of section 12, and the east half of 13 | `Sec 12: NE1/4 and SE1/4; Sec 13` |
+| `except the N1/2 of the NE1/4 and Sec 13` | an exception of all of section 13 | `except the N1/2 of the NE1/4 of Sec 12 and the N1/2 of Sec 13` |
+
+With its only "and" inside the brackets, as in `Sec 12, (NE1/4 and SE1/4), Sec 13`, such a list is `ambiguous`.
 
 ## How sure it is
 

@@ -522,6 +522,22 @@ test "a third exception has to lie inside what's left, as the first two do" {
   )
 }
 
+test "a few wordings that are close to the ambiguous ones are read one way" {
+  (text, reply) = each(
+    (
+      "Sec 12, all of the NE1/4 and SE1/4, Sec 13 T3N R4W",
+      "OK 3/2 Sec 12 T3N R4W; E1/2 Sec 13 T3N R4W",
+    ),
+    ("Sec 12, (NE1/4) and SE1/4, Sec 13 T3N R4W", "OK 3/2 Sec 12 T3N R4W; E1/2 Sec 13 T3N R4W"),
+    ("Sec 12, (NE1/4 and SE1/4), Sec 13 T3N R4W", "ERR unreadable ambiguous"),
+    (
+      "Secs 12 and 13 T3N R4W except the N1/2 of the NE1/4 and Sec 13",
+      "OK 7/8 Sec 12 T3N R4W except N1/2 NE1/4",
+    ),
+  )
+  expect_checked([text], reply)
+}
+
 // ## The plain model
 
 type Steps = List<Step> where it.size <= 24
