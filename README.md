@@ -52,11 +52,13 @@ Each request is one line of UTF-8, of up to 64 KB, and gets one `OK` or `ERR` li
 | reviewer | `ACK number` | Acknowledges that one notice. |
 | clerk | `PUBLISH document description` | Notifies reviewers, or puts the document on the review channel. |
 | clerk | `CORRECT document description` | Takes a document off the channel, and notifies reviewers of this land. |
+| clerk | `LOCATE document description` | Takes it off the channel, and says that it claims land somewhere within this. |
 | clerk | `DISMISS document` | Takes it off the channel, and notifies nobody. |
 
-Two kinds of line can arrive at any time between replies:
+These lines can arrive at any time between replies:
 
 - `NOTICE number document parcel area description` is sent for each parcel that a document overlaps. It's sent again on every new connection until it's acknowledged.
+- `POSSIBLE number document parcel area description` takes its place if the document was located, and has the land that the parcel shares with the clerk's description.
 - `REVIEW document problem description` goes to those who follow the review channel.
 
 A client that closes just its sending side, as `nc -N` does, is sent all of these that are waiting before the broker closes the connection.

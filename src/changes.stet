@@ -5,6 +5,7 @@ part of state
 pub type Change =
   | publish(document: Id, description: Text, outcome: Reading)
   | correct(document: Id, claimed: Land)
+  | locate(document: Id, within: Land)
   | dismiss(document: Id)
   | watch(parcel: Id, watched: Land)
   | unwatch(parcel: Id)
@@ -29,7 +30,8 @@ pub fn State.apply(edit self, sender: Str, change: Change) -> Status? {
 
   claim every document: Id {
     identical(@documents.row(document), (old @documents).row(document))
-      or (change is :publish(id, _, _) | :correct(id, _) | :dismiss(id) and document == id)
+      or (change is :publish(id, _, _) | :correct(id, _) | :locate(id, _) | :dismiss(id)
+        and document == id)
   }
 
   claim is_announced_once(old self, self)
@@ -41,6 +43,10 @@ pub fn State.apply(edit self, sender: Str, change: Change) -> Status? {
     :correct(id, claimed) => {
       @correct(id, claimed)
       return :corrected(claimed)
+    }
+    :locate(id, within) => {
+      @locate(id, within)
+      return :located(within)
     }
     :dismiss(id) => {
       @dismiss(id)
@@ -61,6 +67,7 @@ spec fn State.shows(self, sender: Str, change: Change, before: State) -> Bool {
     :publish(id, _, :readable(claimed)) => identical(@status_of(id), some(:published(claimed)))
     :publish(id, _, :unreadable(_)) => @is_in_review(id)
     :correct(id, claimed) => @status_of(id) is some(:corrected(saved)) and saved == claimed
+    :locate(id, within) => @status_of(id) is some(:located(saved)) and saved == within
     :dismiss(id) => @status_of(id) is some(:dismissed)
     :watch(id, watched) => @parcels.row((sender, id)) is some(saved) and saved == watched
     :unwatch(id) => @parcels.row((sender, id)) is none

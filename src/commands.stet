@@ -11,7 +11,10 @@ import ./users { User }
 
 pub fn run(user: User, edit feed: Feed, request: Request) -> Text {
   claim if user.role is not :clerk {
-    State.publish never called and State.correct never called and State.dismiss never called
+    State.publish never called
+      and State.correct never called
+      and State.locate never called
+      and State.dismiss never called
   }
 
   claim before save(sender, change) {
@@ -30,6 +33,7 @@ pub fn run(user: User, edit feed: Feed, request: Request) -> Text {
     }
     :publish(id, description) => save(user, :publish(id, description, Reading.of_text(description)))
     :correct(id, description) => save(user, :correct(id, read_description(description)))
+    :locate(id, description) => save(user, :locate(id, read_description(description)))
     :dismiss(id) => save(user, :dismiss(id))
     :watch(id, description) => {
       parcel = read_description(description)
@@ -47,8 +51,9 @@ spec fn is_asked_for(change: Change, user: User, request: Request) -> Bool {
   match (user.role, request, change) {
     (:clerk, :publish(asked, words), :publish(id, description, outcome)) =>
       id == asked and description == words and identical(outcome, Reading.of_text(words))
-    (:clerk, :correct(asked, words), :correct(id, claimed)) =>
-      id == asked and read_description(words) returns found and identical(found, claimed)
+    (:clerk, :correct(asked, words), :correct(id, claimed))
+      | (:clerk, :locate(asked, words), :locate(id, claimed)) =>
+        id == asked and read_description(words) returns found and identical(found, claimed)
     (:clerk, :dismiss(asked), :dismiss(id)) => id == asked
     (:reviewer, :watch(asked, words), :watch(id, watched)) =>
       id == asked and read_description(words) returns found and identical(found, watched)

@@ -28,7 +28,9 @@ spec fn State.documents_are_numbered(self) -> Bool {
 }
 
 spec fn State.land_of(self, id: Id) -> Land? {
-  if @status_of(id) is some(:published(claimed)) | some(:corrected(claimed)) {
+  if @status_of(id) is some(:published(claimed))
+      | some(:corrected(claimed))
+      | some(:located(claimed)) {
     claimed
   } else {
     none

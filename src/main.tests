@@ -57,7 +57,12 @@ test "a client that doesn't sign in is turned away" {
 test "a reviewer can't do a clerk's work" {
   with_server(() => {
     expect connect_reviewer("ann", "ann") == ""
-    for line in ["PUBLISH d1 Sec 1 T3N R4W", "CORRECT d1 Sec 1 T3N R4W", "DISMISS d1"] {
+    for line in [
+      "PUBLISH d1 Sec 1 T3N R4W",
+      "CORRECT d1 Sec 1 T3N R4W",
+      "LOCATE d1 Sec 1 T3N R4W",
+      "DISMISS d1",
+    ] {
       expect send("ann", line) == "ERR forbidden"
     }
   })
@@ -396,6 +401,25 @@ test "a correction is announced once, though its clerk is cut off during a slow 
       () => send("clerk", correct_lot),
     )
   )
+}
+
+test "locating a document tells those whose land it may claim, and takes it off the channel" {
+  with_parcels(() => {
+    expect send("clerk", "LOCATE d1 Sec 12 T3N R4W") == "ERR not_found"
+    expect send("clerk", "PUBLISH d1 The old Miller place") == "OK in_review unknown_word"
+    expect send("clerk", "LOCATE d1 SE1/4") == "ERR unreadable no_section"
+    expect send("clerk", "LOCATE") == "ERR bad_id"
+
+    for wording in ["E1/2 SE1/4", "NE1/4 SE1/4 and SE1/4 SE1/4"] {
+      expect send("clerk", "LOCATE d1 {wording} Sec 12 T3N R4W") == "OK located"
+    }
+
+    expect receive("ann") == "POSSIBLE 1 d1 farm 1/16 NE1/4 SE1/4 Sec 12 T3N R4W"
+    expect send("bo", "REVIEWS") == "OK"
+
+    expect send("clerk", "PUBLISH d2 Sec 1 T3N R4W") == "OK published"
+    expect send("clerk", "LOCATE d2 Sec 1 T3N R4W") == "ERR conflict"
+  })
 }
 
 // ## Wording that could hide a claim

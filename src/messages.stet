@@ -13,7 +13,11 @@ pub fn area_and_description(described: Land) -> Text {
 }
 
 pub fn notice_line(number: Int, notice: Notice) -> Text {
-  "NOTICE {number} {notice.document} {notice.parcel} {area_and_description(notice.overlap)}"
+  subject = "{number} {notice.document} {notice.parcel}"
+  match notice.news {
+    :claimed(overlap) => "NOTICE {subject} {area_and_description(overlap)}"
+    :possible(overlap) => "POSSIBLE {subject} {area_and_description(overlap)}"
+  }
 }
 
 pub fn review_line(id: Id, document: Document) -> Text {
@@ -33,6 +37,7 @@ pub fn status_text(status: Status) -> Text {
     :published(_) => "published"
     :in_review(problem) => "in_review {problem.name}"
     :corrected(_) => "corrected"
+    :located(_) => "located"
     :dismissed => "dismissed"
   }
 }

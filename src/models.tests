@@ -49,6 +49,7 @@ pub type Step =
   | publish_unreadable
   | publish_again(Age, other_words: Deed?)
   | correct(Age, Deed)
+  | locate(Age, Deed)
   | dismiss(Age)
   | repeat
 
@@ -132,7 +133,7 @@ pub fn Model.take_step(edit self, step: Step) -> Exchange {
     :acknowledge_early(sender) => @acknowledge(sender, @desks[Int(sender)].count + 1)
     :publish(deed) => {
       draft = deed.draft()
-      @announce(@filings.size, draft.ground)
+      @announce(@filings.size, "published", draft.ground)
       @file(Filing { description: draft.text, status: "published" })
     }
     :publish_unreadable =>
@@ -149,6 +150,10 @@ pub fn Model.take_step(edit self, step: Step) -> Exchange {
     :correct(age, deed) => {
       (index, draft) = (@filings.size - 1 - age, deed.draft())
       from_clerk("CORRECT d{index} {draft.text}", @settle(index, "corrected", draft.ground))
+    }
+    :locate(age, deed) => {
+      (index, draft) = (@filings.size - 1 - age, deed.draft())
+      from_clerk("LOCATE d{index} {draft.text}", @settle(index, "located", draft.ground))
     }
     :dismiss(age) => {
       index = @filings.size - 1 - age
@@ -180,7 +185,7 @@ fn Model.settle(edit self, index: Int, status: Str, correction: Ground) -> Text 
   filing = @filings.get(index) else return "ERR not_found"
   if filing.status == in_review {
     @filings[index] = Filing { ..filing, status, correction }
-    @announce(index, correction)
+    @announce(index, status, correction)
   } else if filing.status != status or filing.correction.land() != correction.land() {
     return "ERR conflict"
   }
@@ -188,14 +193,15 @@ fn Model.settle(edit self, index: Int, status: Str, correction: Ground) -> Text 
   "OK {status}"
 }
 
-fn Model.announce(edit self, index: Int, claimed: Ground) {
+fn Model.announce(edit self, index: Int, status: Str, claimed: Ground) {
+  verb = if status == "located" { "POSSIBLE" } else { "NOTICE" }
   for edit desk in @desks {
     for parcel in Parcel.all {
       common = (desk.parcels.get(parcel) else continue).shared_with(claimed)
       if common.is_empty() { continue }
 
       desk.count += 1
-      desk.notices[desk.count] = "NOTICE {desk.count} d{index} {parcel.name} {ground_text(common)}"
+      desk.notices[desk.count] = "{verb} {desk.count} d{index} {parcel.name} {ground_text(common)}"
     }
   }
 }

@@ -32,10 +32,16 @@ pub fn notices_are_alike(one: State, other: State, reviewer: Text, number: Int) 
 
   (first, second) = (one.notice_after(reviewer, number), other.notice_after(reviewer, number))
   if first is some((_, ours)) and second is some((_, theirs)) {
-    proof land.same_ground_is_same_land(ours.overlap, theirs.overlap)
+    proof land.same_ground_is_same_land(ours.news.overlap(), theirs.news.overlap())
   }
 
   proof_only(not look_alike(one, other, reviewer) or first == second)
+}
+
+spec fn News.overlap(self) -> Land {
+  match self {
+    :claimed(overlap) | :possible(overlap) => overlap
+  }
 }
 
 pub fn reviews_are_alike(one: State, other: State, reviewer: Text, number: Int) -> ProofOnly<Bool>
@@ -54,7 +60,9 @@ fn outcome_of(edit state: State, sender: Str, change: Change) -> Outcome {
   :saved(state.apply(sender, change) catch refusal { return :refused(refusal) })
 }
 
-fn Change.is_to_document(self) -> Bool { self is :publish(_, _, _) | :correct(_, _) | :dismiss(_) }
+fn Change.is_to_document(self) -> Bool {
+  self is :publish(_, _, _) | :correct(_, _) | :locate(_, _) | :dismiss(_)
+}
 
 pub fn other_reviewers_change_is_unseen(
   edit state: State,
@@ -103,7 +111,9 @@ pub fn clerks_change_ends_alike(
   first = outcome_of(edit one, clerk, change)
   second = outcome_of(edit other, clerk, change)
   prove if were_alike { have_same_own_rows(one, other, reviewer) } by {
-    if change is :publish(id, _, :readable(claimed)) | :correct(id, claimed) {
+    if change is :publish(id, _, :readable(claimed))
+        | :correct(id, claimed)
+        | :locate(id, claimed) {
       announcements_are_alike(
         Runs { one: old one, one_after: one, other: old other, other_after: other },
         reviewer,

@@ -11,6 +11,7 @@ pub type Request =
   | follow_reviews
   | publish(document: Id, description: Text)
   | correct(document: Id, description: Text)
+  | locate(document: Id, description: Text)
   | dismiss(document: Id)
   | watch(parcel: Id, description: Text)
   | unwatch(parcel: Id)
@@ -34,6 +35,7 @@ pub fn parse(line: Str) -> Request {
     "CHECK" => :check(arguments)
     "PUBLISH" => :publish(parse_id(id), description)
     "CORRECT" => :correct(parse_id(id), description)
+    "LOCATE" => :locate(parse_id(id), description)
     "DISMISS" => :dismiss(parse_id(arguments))
     "WATCH" => :watch(parse_id(id), description)
     "UNWATCH" => :unwatch(parse_id(arguments))

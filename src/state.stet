@@ -27,7 +27,7 @@ ParcelIndexes is store.Indexes<ParcelKey, Land> {
   }
 }
 
-pub type Status = published(Land) | in_review(Problem) | corrected(Land) | dismissed
+pub type Status = published(Land) | in_review(Problem) | corrected(Land) | dismissed | located(Land)
 
 // Documents are numbered from 1, in the order that they were published.
 pub data Document { number: Int, description: Text, status: Status }
@@ -41,7 +41,10 @@ DocumentIndexes is store.Indexes<Id, Document> {
   }
 }
 
-pub data Notice { document: Id, parcel: Id, overlap: Land }
+// What a reviewer is told about a document and one of their parcels.
+pub type News = claimed(overlap: Land) | possible(overlap: Land)
+
+pub data Notice { document: Id, parcel: Id, news: News }
 
 // This is what's saved of a notice. It has the parcel's land, which a quota bounds, and not the
 // overlap, which can be as intricate as the document.
@@ -184,6 +187,22 @@ fn State.correct(edit self, id: Id, claimed: Land) {
   if @end_review(id, :corrected(claimed)) { @announce(id, claimed) }
 }
 
+// Takes a document off the review channel, and announces that its claim lies somewhere in this
+// land.
+fn State.locate(edit self, id: Id, within: Land) {
+  claim if (old self).documents_are_numbered() { @documents_are_numbered() }
+  claim if (old self).is_in_review(id) {
+    succeeds
+      and identical(@status_of(id), some(:located(within)))
+      and is_announced(old self, self, id, within)
+  } else {
+    identical(self, old self)
+      and succeeds == (@status_of(id) is some(:located(saved)) and saved == within)
+  }
+
+  if @end_review(id, :located(within)) { @announce(id, within) }
+}
+
 fn State.dismiss(edit self, id: Id) {
   claim if (old self).documents_are_numbered() { @documents_are_numbered() }
   claim if (old self).is_in_review(id) {
@@ -309,26 +328,36 @@ pub fn State.notice_after(self, reviewer: Str, number: Int) -> (Int, Notice)? {
 
   var later = @notices.all().under(reviewer).after((reviewer, number))
   row = try later.next()
-  Match { document, parcel, watched } = row.value()
-  (row.key().1, Notice { document, parcel, overlap: watched.overlap(@land_claimed_by(document)) })
+  saved = row.value()
+  (row.key().1, Notice { document: saved.document, parcel: saved.parcel, news: @news_of(saved) })
 }
 
 spec fn State.is_told_by(self, saved: Match, notice: Notice) -> Bool {
   notice.document == saved.document
     and notice.parcel == saved.parcel
-    and @status_of(saved.document) is some(:published(claimed)) | some(:corrected(claimed))
-    and every section: Section {
-      every spot: Spot {
-        notice.overlap.covers(section, spot)
-          == (saved.watched.covers(section, spot) and claimed.covers(section, spot))
-      }
+    and match (@status_of(saved.document), notice.news) {
+      (some(:published(claimed)) | some(:corrected(claimed)), :claimed(overlap))
+        | (some(:located(claimed)), :possible(overlap)) =>
+          is_shared(overlap, saved.watched, claimed)
+      else => false
     }
 }
 
-fn State.land_claimed_by(self, document: Id) -> Land {
-  match @documents.get(document)?.status {
-    some(:published(claimed)) | some(:corrected(claimed)) => claimed
-    else => panic("a notice's document is kept, and has been read")
+spec fn is_shared(overlap: Land, watched: Land, claimed: Land) -> Bool {
+  every section: Section {
+    every spot: Spot {
+      overlap.covers(section, spot)
+        == (watched.covers(section, spot) and claimed.covers(section, spot))
+    }
+  }
+}
+
+fn State.news_of(self, saved: Match) -> News {
+  match @documents.get(saved.document)?.status {
+    some(:published(claimed)) | some(:corrected(claimed)) =>
+      :claimed(saved.watched.overlap(claimed))
+    some(:located(within)) => :possible(saved.watched.overlap(within))
+    else => panic("a notice's document is kept, and has land")
   }
 }
 

@@ -52,6 +52,7 @@ fn State.reply_to(edit self, exchange: Exchange) -> Text {
   change: Change = match protocol.parse(exchange.request) {
     :publish(id, words) => :publish(id, words, Reading.of_text(words))
     :correct(id, words) => :correct(id, read_description(words))
+    :locate(id, words) => :locate(id, read_description(words))
     :dismiss(id) => :dismiss(id)
     :watch(id, words) => :watch(id, read_description(words))
     :unwatch(id) => :unwatch(id)
@@ -67,7 +68,7 @@ fn State.reply_to(edit self, exchange: Exchange) -> Text {
 fn State.notice_lines(self, reviewer: Reviewer, after: Int = 0) -> List<Text> {
   var lines = List<Text>(), last = after
   while @notice_after(reviewer.name, last) is some((number, notice)) {
-    lines.push("NOTICE {number} {notice.document} {notice.parcel} {land_text(notice.overlap)}")
+    lines.push(messages.notice_line(number, notice))
     last = number
   }
 

@@ -36,7 +36,7 @@ pub fn Directory.sign_in(self, socket: net.Conn, line: Str) -> User? {
 pub fn User.may_send(self, request: Request) -> Bool {
   match request {
     :check(_) | :follow_reviews => true
-    :publish(_, _) | :correct(_, _) | :dismiss(_) => @role is :clerk
+    :publish(_, _) | :correct(_, _) | :locate(_, _) | :dismiss(_) => @role is :clerk
     :watch(_, _) | :unwatch(_) | :parcels | :acknowledge(_) => @role is :reviewer
   }
 }
