@@ -25,6 +25,8 @@ pub type Token =
   | close
 
 const phrases_for_except: [Str] = ["LESS AND EXCEPT", "SAVE AND EXCEPT", "LESS", "EXCEPT"]
+pub const phrases_for_half: [Str] = ["1 / 2", "/ 2", "2", "HALF", "ONE HALF"]
+pub const phrases_for_quarter: [Str] = ["1 / 4", "/ 4", "4", "QUARTER", "ONE QUARTER", "ONE FOURTH"]
 
 pub fn tokenize(description: Str) -> List<Token> {
   var input = Words(description), found = List<Token>()
@@ -94,8 +96,8 @@ fn read_fraction(edit input: Words) -> Part? {
 
   has_size = match part.rows.size + part.columns.size {
     0 => return none
-    1 => input.eat_any(["1 / 2", "/ 2", "2", "HALF", "ONE HALF"])
-    else => input.eat_any(["1 / 4", "/ 4", "4", "QUARTER", "ONE QUARTER", "ONE FOURTH"])
+    1 => input.eat_any(phrases_for_half)
+    else => input.eat_any(phrases_for_quarter)
   }
 
   if not has_size { fail Problem.bad_fraction }

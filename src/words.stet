@@ -40,12 +40,10 @@ pub type Words {
 }
 
 pub fn Words.new(description: Str) -> Words {
-  text =
-    description.upper_ascii().replace("½", " 1/2 ").replace("¼", " 1/4 ").replace("\u{a0}", " ")
-
+  text = in_capitals(description)
   var found = Deque<Word>(), previous = "", at = 0
   while at < text.size {
-    end = max(text.skip(at, letters), max(text.skip(at, digits), at + 1))
+    end = end_of_word(text, at)
     word = text.slice(at, end) else fail Problem.unknown_word
 
     if is_alphanumeric(text[at]) or punctuation.has(text[at]) {
@@ -65,6 +63,61 @@ pub fn Words.new(description: Str) -> Words {
   }
 
   Words { rest: found }
+}
+
+// Splits a text that may not be a description at all. Unlike `Words.new`, it passes over unknown
+// symbols, and keeps a dash as a word.
+pub fn Words.of_any_text(original: Str) -> Words {
+  var text = in_capitals(original)
+  for (written, usual) in loose_spellings { text = text.replace(written, usual) }
+
+  var found = Deque<Word>(), previous = "", at = 0
+  while at < text.size {
+    end = if is_run_together(text, at) { at + 1 } else { end_of_word(text, at) }
+    word = text.slice(at, end) else ""  // This is one byte of a longer character.
+
+    // Any short word may be an abbreviation.
+    is_full_stop = word == "." and not (1 <= previous.size <= 4 and letters.has(previous[0]))
+    if is_alphanumeric(text[at]) or punctuation.has(text[at]) or word == "-" or is_full_stop {
+      for spelled in usual_spelling(word).words() { found.push_back(Word { text: spelled }) }
+    }
+
+    previous = word
+    at = end
+  }
+
+  Words { rest: found }
+}
+
+const loose_spellings: List<(Text, Text)> = [
+  ("§", " SEC "),
+  ("(S)", " "),
+  ("[", "("),
+  ("\u{2010}", "-"),
+  ("\u{2011}", "-"),
+  ("\u{2012}", "-"),
+  ("\u{2013}", "-"),
+  ("\u{2014}", "-"),
+  ("\u{2212}", "-"),
+  ("-EAST", " EAST"),
+  ("-WEST", " WEST"),
+  ("-HALF", " HALF"),
+  ("-QUARTER", " QUARTER"),
+  ("-FOURTH", " FOURTH"),
+]
+
+// Whether a number's direction runs into the next word, as the N of "T3NR4W" does.
+fn is_run_together(text: Str, at: Int) -> Bool {
+  at > 0 and digits.has(text[at - 1]) and text[at] is 'N' | 'S' | 'E' | 'W'
+    and usual_spelling(text[at + 1..text.skip(at, letters)]) is "SEC" | "R"
+}
+
+fn in_capitals(text: Str) -> Text {
+  text.upper_ascii().replace("½", " 1/2 ").replace("¼", " 1/4 ").replace("\u{a0}", " ")
+}
+
+fn end_of_word(text: Str, at: Int) -> Int {
+  max(text.skip(at, letters), max(text.skip(at, digits), at + 1))
 }
 
 fn is_alphanumeric(byte: u8) -> Bool { letters.has(byte) or digits.has(byte) }
@@ -105,6 +158,8 @@ pub fn Words.count_leading(self, optional: [Str]) -> Int {
 
   count
 }
+
+pub fn Words.peek(self) -> Str? { (try @rest.first()).text[..] }
 
 pub fn Words.number_at(self, offset: Int) -> Int? { (try @rest.get(offset)).text.to_int() }
 
