@@ -173,6 +173,28 @@ These could mean something else, and don't go to review. `CHECK` shows how any d
 
 With its only "and" inside the brackets, as in `Sec 12, (NE1/4 and SE1/4), Sec 13`, such a list is `ambiguous`.
 
+## What a text in review points at
+
+A text that can't be read is still searched for section numbers, townships and ranges, wherever they stand and whatever surrounds them. It points at every section whose number, township and range are each among those that it names. Where it names none of one kind, any will do. If it names nothing at all, it points nowhere.
+
+| These count | For example |
+|-|-|
+| any spelling that's read in a description | `Sec. 12`, `T3N-R4W`, `Twp 3 N` |
+| numbers in words, up to ninety-nine | `Township Three (3) North`. If the two disagree, both count. |
+| `No.` before a number | `Section No. 12` |
+| lists and runs | `Ranges 4 and 5 West`, `Secs 13 through 15`, and the same with "thru", "to" or a hyphen |
+| the short form | `12-3N-4W`, `Sec 12-3N-4W` |
+| a township or range with no direction, both ways | `T3` is T3N and T3S. So is `T3 N1/2`, whose N may be the fraction's. |
+
+Section numbers outside 1 to 36 don't count, and nor does a township or range 0. In doubt, the broker prefers an extra alert, so `Sec 12, 20 acres` names sections 12 and 20. A name that may be something else, such as `1-5-20` or `said section, 20 rods`, adds to what the rest of the text points at, and never rules anything out.
+
+**No alert doesn't mean no claim.** The rule has these limits:
+
+- Land that's only named by its lot, its owner or its bounds points nowhere.
+- Names aren't paired up, and parts and exceptions are ignored. `Sec 1 T3N R4W and Sec 2 T4N R5W` points at eight sections.
+- A stray name rules out others of its kind. `Lot 1 of Sec 12, zoned R-1` points only at range 1, and `Sec 12 T3N R4W, and all of T4N R4W` only at section 12 of each township.
+- A number has to follow its word, or be in a list that does, or in a short form. So the 13 is missed in `the N1/2 of Sec 12 and the S1/2 of 13`, in `the 13th section`, and after a misspelled word. A hundred or more is only found in digits.
+
 ## How sure it is
 
 The proofs cover the calls that return. They don't rule out a panic, which ends that connection, and they take the library's store on trust.
