@@ -47,19 +47,23 @@ Each request is one line of UTF-8, of up to 64 KB, and gets one `OK` or `ERR` li
 | both | `CHECK description` | Shows how a description is read, and saves nothing. |
 | both | `REVIEWS` | Follows the review channel, from its oldest document. |
 | reviewer | `WATCH parcel description` | Starts watching a parcel. |
-| reviewer | `UNWATCH parcel` | Stops watching it. |
+| reviewer | `UNWATCH parcel` | Stops watching it, and ends its alerts with no line. Its unacknowledged lines stay. |
 | reviewer | `PARCELS` | Sends `PARCEL parcel area description` for each, and then `OK count`. |
-| reviewer | `ACK number` | Acknowledges that one notice. |
-| clerk | `PUBLISH document description` | Notifies reviewers, or puts the document on the review channel. |
+| reviewer | `ACK number` | Acknowledges that one numbered line. |
+| clerk | `PUBLISH document description` | Notifies reviewers, or puts the document on the review channel and alerts them. |
 | clerk | `CORRECT document description` | Takes a document off the channel, and notifies reviewers of this land. |
 | clerk | `LOCATE document description` | Takes it off the channel, and says that it claims land somewhere within this. |
-| clerk | `DISMISS document` | Takes it off the channel, and notifies nobody. |
+| clerk | `DISMISS document` | Takes it off the channel, and clears its alerts. |
 
 These lines can arrive at any time between replies:
 
-- `NOTICE number document parcel area description` is sent for each parcel that a document overlaps. It's sent again on every new connection until it's acknowledged.
+- `NOTICE number document parcel area description` is sent for each parcel that a document overlaps.
 - `POSSIBLE number document parcel area description` takes its place if the document was located, and has the land that the parcel shares with the clerk's description.
+- `ALERT number document parcel problem words` is sent for each parcel with land in a section that a document in review points at. It isn't a notice, and claims no overlap. The words are as on the review channel.
+- `CLEARED number document parcel status` ends an alert whose parcel gets no `NOTICE` or `POSSIBLE` when the document leaves review. The status is `corrected`, `located` or `dismissed`.
 - `REVIEW document problem description` goes to those who follow the review channel.
+
+The numbered lines share one series of numbers for each reviewer, and one document's lines go by parcel name. Each is saved, and is sent again on every new connection until it's acknowledged.
 
 A client that closes just its sending side, as `nc -N` does, is sent all of these that are waiting before the broker closes the connection.
 

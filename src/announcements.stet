@@ -4,18 +4,24 @@ part of state
 // A reviewer's name, and the notice's number.
 type NoticeKey = (Text, Int)
 
-// Whether the notices went from `before` to `after` by announcing that a document claims this land.
-spec fn is_announced(before: State, after: State, document: Id, claimed: Land) -> Bool {
+// Whether the notices went from `before` to `after` by announcing what became of a document.
+spec fn is_announced(before: State, after: State, document: Id, event: Event) -> Bool {
   only_adds_notices(before, after)
-    and new_notices_are_due(before, after, document, claimed)
+    and new_notices_are_due(before, after, document, event)
     and new_notices_are_in_order(before, after)
     and every key: ParcelKey {
-      if before.is_affected(key, claimed) { has_new_notice(before, after, key) }
+      if before.topic_due(key, document, event) is not none { has_new_notice(before, after, key) }
     }
 }
 
-spec fn State.is_affected(self, key: ParcelKey, claimed: Land) -> Bool {
-  @parcels.row(key) is some(watched) and watched.shares_ground(claimed)
+// What a parcel's reviewer has to be told, if anything.
+spec fn State.topic_due(self, key: ParcelKey, document: Id, event: Event) -> Topic? {
+  watched = try @parcels.row(key)
+  match event {
+    :review(problem, named) => if named.points_into(watched) { :alert(problem) } else { none }
+    :land(claimed) if watched.shares_ground(claimed) => :overlap(watched)
+    :land(_) => if @alerts.row((key.0, key.1, document)) is none { none } else { :cleared }
+  }
 }
 
 spec fn State.last_number(self, reviewer: Text) -> Int { @notice_counts.row(reviewer) else 0 }
@@ -37,13 +43,12 @@ spec fn only_adds_notices(before: State, after: State) -> Bool {
     }
 }
 
-// Each names the document, and holds a parcel of its own reviewer's that the document affects.
-spec fn new_notices_are_due(before: State, after: State, document: Id, claimed: Land) -> Bool {
+// Each names the document, and says what's due for a parcel of its own reviewer's.
+spec fn new_notices_are_due(before: State, after: State, document: Id, event: Event) -> Bool {
   every key: NoticeKey {
     if is_new(before, after, key) and after.notices.row(key) is some(notice) {
       notice.document == document
-        and identical(before.parcels.row((key.0, notice.parcel)), some(notice.watched))
-        and notice.watched.shares_ground(claimed)
+        and identical(before.topic_due((key.0, notice.parcel), document, event), some(notice.topic))
     }
   }
 }

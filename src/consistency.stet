@@ -10,8 +10,10 @@ spec fn State.notices_are_sound(self) -> Bool {
   every key: NoticeKey {
     if @notices.row(key) is some(notice) {
       1 <= key.1 <= @last_number(key.0)
-        and @land_of(notice.document) is some(claimed)
-        and notice.watched.shares_ground(claimed)
+        and (notice.topic is not :overlap(_)
+          or (notice.topic is :overlap(watched)
+            and @land_of(notice.document) is some(claimed)
+            and watched.shares_ground(claimed)))
     }
   }
 }
@@ -41,11 +43,13 @@ spec fn State.land_of(self, id: Id) -> Land? {
 spec fn is_announced_once(before: State, after: State) -> Bool {
   every id: Id {
     if before.land_of(id) is none and after.land_of(id) is some(claimed) {
-      is_announced(before, after, id, claimed)
+      is_announced(before, after, id, :land(claimed))
     }
   }
     and every key: NoticeKey {
-      if before.notices.row(key) is none and after.notices.row(key) is some(notice) {
+      if before.notices.row(key) is none
+          and after.notices.row(key) is some(notice)
+          and notice.topic is :overlap(_) {
         before.land_of(notice.document) is none and after.land_of(notice.document) is not none
       }
     }

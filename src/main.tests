@@ -272,6 +272,9 @@ test "whatever fails, a confirmed document's notice arrives, and a retry doesn't
 
 const publish_lot = "PUBLISH d1 Lot 4 and the SE1/4 of Sec 12 T3N R4W"
 const lot_review = "REVIEW d1 unknown_word Lot 4 and the SE1/4 of Sec 12 T3N R4W"
+const farm_alert = "ALERT 1 d1 farm unknown_word Lot 4 and the SE1/4 of Sec 12 T3N R4W"
+const woods_alert = "ALERT 1 d1 woods unknown_word Lot 4 and the SE1/4 of Sec 12 T3N R4W"
+const farm_alert_and_notice = "{farm_alert}\nNOTICE 2 d1 farm 1/8 N1/2 SE1/4 Sec 12 T3N R4W"
 
 test "a description that's only partly readable goes to those who follow the review channel" {
   with_parcels(() => {
@@ -282,8 +285,8 @@ test "a description that's only partly readable goes to those who follow the rev
 
     expect send("clerk", "PUBLISH a2 N1/2") == "OK in_review no_section"
 
-    expect receive("bo") == "{lot_review}\nREVIEW a2 no_section N1/2"
-    expect receive("ann") == ""
+    expect receive("bo") == "{woods_alert}\n{lot_review}\nREVIEW a2 no_section N1/2"
+    expect receive("ann") == farm_alert
   })
 }
 
@@ -305,11 +308,11 @@ test "two sentences are announced, and an ambiguous list only once it's correcte
     expect send("clerk", "CHECK {wording}") == "ERR unreadable ambiguous"
     expect send("clerk", "PUBLISH d2 {wording}") == "OK in_review ambiguous"
     expect send("clerk", "REVIEWS") == "OK\nREVIEW d2 ambiguous {wording}"
-    expect receive("ann") == ""
+    expect receive("ann") == "ALERT 2 d2 farm ambiguous {wording}"
 
     correction = "CORRECT d2 (N1/2 and SW1/4) of the SE1/4 of Sec 12 T3N R4W"
     expect send("clerk", correction) == "OK corrected"
-    expect receive("ann") == "NOTICE 2 d2 farm 1/8 N1/2 SE1/4 Sec 12 T3N R4W"
+    expect receive("ann") == "NOTICE 3 d2 farm 1/8 N1/2 SE1/4 Sec 12 T3N R4W"
   })
 }
 
@@ -326,7 +329,8 @@ test "a correction announces a document once, and takes it off the review channe
 
     expect send("clerk", publish_lot) == "OK corrected"
     expect send("clerk", "CORRECT d1 Sec 12 T3N R4W") == "ERR conflict"
-    expect receive("ann") == farm_notice
+    expect receive("ann") == farm_alert_and_notice
+    expect receive("bo") == "{woods_alert}\nCLEARED 2 d1 woods corrected"
     expect send("bo", "REVIEWS") == "OK"
   })
 }
@@ -344,8 +348,10 @@ test "when one clerk corrects a document as another dismisses it, only one succe
     )
 
     outcome = (replies.0, replies.1, receive("ann"))
-    expect outcome == ("OK corrected", "ERR conflict", farm_notice)
-      or outcome == ("ERR conflict", "OK dismissed", "")
+    expect outcome == ("OK corrected", "ERR conflict", farm_alert_and_notice)
+      or outcome == ("ERR conflict", "OK dismissed", "{farm_alert}\nCLEARED 2 d1 farm dismissed")
+    expect receive("bo")
+      == "{woods_alert}\nCLEARED 2 d1 woods {if replies.0 == "OK corrected" { "corrected" } else { "dismissed" }}"
     expect send("bo", "REVIEWS") == "OK"
   })
 }
@@ -381,12 +387,13 @@ fn expect_corrected_once(first_try: fn() -> Text) {
 
     wait(30s)  // A save can outlast its connection, and mustn't end between these two looks.
     seen = (connect_reviewer("before retry", "ann"), send("before retry", "REVIEWS"))
-    expect seen == (farm_notice, "OK")
-      or (seen == ("", "OK\n{lot_review}") and reply != "OK corrected")
+    expect seen == (farm_alert_and_notice, "OK")
+      or (seen == (farm_alert, "OK\n{lot_review}") and reply != "OK corrected")
 
     connect_clerk("retry")
     expect send("retry", correct_lot) == "OK corrected"
-    expect connect_reviewer("after retry", "ann") == farm_notice
+    expect connect_reviewer("after retry", "ann") == farm_alert_and_notice
+    expect connect_reviewer("neighbor", "bo") == "{woods_alert}\nCLEARED 2 d1 woods corrected"
   })
 }
 
@@ -422,6 +429,49 @@ test "locating a document tells those whose land it may claim, and takes it off 
   })
 }
 
+// ## Alerts
+
+test "whatever fails, a confirmed document's alert arrives, and a retry doesn't double it" {
+  with_parcels(() => {
+    reply = simulate(() => send("clerk", publish_lot))
+    waiting = connect_reviewer("before retry", "ann")
+    expect waiting == farm_alert or (waiting == "" and not reply.starts_with("OK"))
+
+    connect_clerk("retry")
+    expect send("retry", publish_lot) == "OK in_review unknown_word"
+    power_loss()
+    start([])
+    expect connect_reviewer("after retry", "ann") == farm_alert
+    expect send("namesake", "AUTH clerk the-test-token-of-clerk-ann") == "OK ann"
+  })
+}
+
+test "an alert's words can't pass for other messages" {
+  with_parcels(() => {
+    expect send("clerk", "PUBLISH d1 Lot 1, Sec 12\rCLEARED\u{2028}9")
+      == "OK in_review unknown_word"
+    expect receive("ann") == "ALERT 1 d1 farm unknown_word Lot 1, Sec 12 CLEARED 9"
+  })
+}
+
+test "one document's endings go by parcel name, whatever their kinds" {
+  with_parcels(() => {
+    for line in ["WATCH acre NW4 Sec 12", "WATCH barn NW4 Sec 13", "WATCH glen SW4 Sec 12"] {
+      expect send("ann", "{line} T3N R4W").starts_with("OK 1/4 ")
+    }
+
+    expect send("clerk", publish_lot) == "OK in_review unknown_word"
+    expect receive("ann").lines().size == 3
+    expect send("clerk", "LOCATE d1 E1/2 Sec 12 and all of Sec 13, T3N R4W") == "OK located"
+    expect receive("ann").lines() == [
+      "CLEARED 4 d1 acre located",
+      "POSSIBLE 5 d1 barn 1/4 NW1/4 Sec 13 T3N R4W",
+      "POSSIBLE 6 d1 farm 1/8 N1/2 SE1/4 Sec 12 T3N R4W",
+      "CLEARED 7 d1 glen located",
+    ]
+  })
+}
+
 // ## Wording that could hide a claim
 
 const ambiguous = "ERR unreadable ambiguous"
@@ -435,7 +485,7 @@ fn expect_checked(descriptions: [Str], reply: Str) {
   })
 }
 
-test "a \"thereof\" that may mean the last exception notifies nobody until it's corrected" {
+test "a \"thereof\" that may mean the last exception gives no notice until it's corrected" {
   with_server(() => {
     connect_clerk("clerk")
     expect connect_reviewer("ann", "ann") == ""
@@ -445,9 +495,9 @@ test "a \"thereof\" that may mean the last exception notifies nobody until it's 
     exceptions = "the NE1/4 less the SW1/4 thereof"
     expect send("clerk", "PUBLISH d1 Sec 12 T3N R4W except {exceptions}")
       == "OK in_review ambiguous"
-    expect receive("ann") == ""
+    expect receive("ann") == "ALERT 1 d1 knoll ambiguous Sec 12 T3N R4W except {exceptions}"
     expect send("clerk", "CORRECT d1 Sec 12 T3N R4W except ({exceptions})") == "OK corrected"
-    expect receive("ann") == "NOTICE 1 d1 knoll {knoll}"
+    expect receive("ann") == "NOTICE 2 d1 knoll {knoll}"
   })
 }
 

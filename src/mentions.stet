@@ -2,6 +2,7 @@
 // townships and ranges that it names, and so the sections that it points at.
 import ./clues { Clue, find_clues, Kind }
 import ./land { Land, Section }
+import ./scopes { Scope }
 
 // This includes both ends.
 data Span { low: Int, high: Int }
@@ -19,6 +20,16 @@ pub fn Mentions.points_at(self, section: Section) -> Bool {
 
 pub fn Mentions.points_into(self, parcel: Land) -> Bool {
   parcel.shapes.any((section, _) => @points_at(section))
+}
+
+// Returns a scope that holds every section that the text points at, or none if it points nowhere.
+pub fn Mentions.scope(self) -> Scope? {
+  if @names_nothing() { return none }
+  Scope { tier: only(@tiers), range: only(@ranges), number: only(@numbers) }.widened()
+}
+
+fn only(named: [Span]) -> Int {
+  if named is [span] and span.low == span.high { span.low } else { 0 }
 }
 
 fn Mentions.names_nothing(self) -> Bool {

@@ -133,7 +133,11 @@ test "a text points at just the sections whose number, township and range it all
           and (numbers.is_empty() or numbers.has(number))
           and (tiers.is_empty() or tiers.any(each => each == tier))
           and (ranges.is_empty() or ranges.any(each => each == range))
-        expect found.points_at(section_at(number, tier, range)) == expected
+        section = section_at(number, tier, range)
+        expect found.points_at(section) == expected
+        if expected {
+          expect found.scope() is some(scope) and Scope.all_around(section).has(scope)
+        }
       }
     }
   }

@@ -2,6 +2,7 @@
 import cores
 import server/listener
 import ./land { Land }
+import ./problems { Problem }
 import ./protocol { Id }
 import ./state { Document, Notice, Status }
 import ./writing
@@ -17,15 +18,20 @@ pub fn notice_line(number: Int, notice: Notice) -> Text {
   match notice.news {
     :claimed(overlap) => "NOTICE {subject} {area_and_description(overlap)}"
     :possible(overlap) => "POSSIBLE {subject} {area_and_description(overlap)}"
+    :alert(problem, words) => "ALERT {subject} {problem_and_words(problem, words)}"
+    :cleared(status) => "CLEARED {subject} {status_text(status)}"
   }
 }
 
 pub fn review_line(id: Id, document: Document) -> Text {
   :in_review(problem) = document.status else panic("only documents in review are on the channel")
+  "REVIEW {id} {problem_and_words(problem, document.description)}"
+}
 
+fn problem_and_words(problem: Problem, words: Str) -> Text {
   // With a character such as CR, the rest of a description could pass for another message.
-  var line = "REVIEW {id} {problem.name} "
-  for char in document.description.chars {
+  var line = "{problem.name} "
+  for char in words.chars {
     line.push_char(if char.is_unsafe_to_print() { ' ' } else { char })
   }
 

@@ -37,6 +37,19 @@ pub data Piece { rows: Side?, columns: Side? }
 pub data Tract { away: Place?, piece: Piece, exception: Piece }
 pub data Deed { first: Tract, others: [Tract?; 2] }
 
+// What an unreadable text says of where it is, and the places that it then points at.
+pub table Hint | words: Str                       | places: [Place] {
+  exact        | "Sec 12 T3N R4W and Lot 4"       | [:home]
+  nowhere      | "Lot 4"                          | []
+  section      | "Lot 4 of Section Twelve"        | [:home, :south, :east]
+  township     | "Lot 4, Sec 37, T3N R4W"         | [:home, :next_door]
+  tier         | "Lot 4, T3S"                     | [:south]
+  range        | "Lot 4, Sec No. 12, R4E"         | [:east]
+  run          | "Lot 4, Secs 11 to 13, T3 R4"    | [:home, :next_door, :south, :east]
+  short_form   | "Lot 4, 13-3N-4W"                | [:next_door]
+  elsewhere    | "Lot 4, Secs 11 and 14, T3N R4W" | []
+}
+
 // Documents and notices are counted back from the latest, and may not exist.
 pub type Age = Int where 0 <= it <= 3
 
@@ -46,12 +59,20 @@ pub type Step =
   | acknowledge(Reviewer, Age)
   | acknowledge_early(Reviewer)
   | publish(Deed)
-  | publish_unreadable
+  | publish_unreadable(Hint)
   | publish_again(Age, other_words: Deed?)
   | correct(Age, Deed)
   | locate(Age, Deed)
   | dismiss(Age)
   | repeat
+
+fn Place.section(self) -> Section {
+  Section { township: Township { tier: @tier, range: @range }, number: @number }
+}
+
+fn Hint.points_into(self, ground: Ground) -> Bool {
+  @places.any(place => ground.plots.any(plot => plot.section == place.section()))
+}
 
 fn span_of(side: Side?) -> Span {
   Side { halvings, toward } = side else return Span {}
@@ -72,12 +93,7 @@ fn plot_text(plot: Plot) -> Text {
 fn Deed.draft(self) -> deeds.Draft {
   var words = List<Text>(), ground = Ground {}
   for tract in [@first] + @others.filter_map(other => other) {
-    place = tract.away else Place.home
-    section = Section {
-      township: Township { tier: place.tier, range: place.range },
-      number: place.number,
-    }
-
+    section = (tract.away else Place.home).section()
     base = Ground.of(tract.piece.plot(section))
     cut = base.shared_with(Ground.of(tract.exception.plot(section)))
     left = base.without(cut)
@@ -96,13 +112,19 @@ fn Deed.draft(self) -> deeds.Draft {
 
 // ## The model
 
-data Desk { parcels: Map<Parcel, Ground> = Map(), notices: Map<Int, Text> = Map(), count: Int = 0 }
+data Desk {
+  parcels: Map<Parcel, Ground> = Map(),
+  notices: Map<Int, Text> = Map(),
+  count: Int = 0,
+  alerts: List<(Int, Parcel)> = [],  // Each is a filing's index, and a parcel.
+}
+
 data Filing { description: Text, status: Text, correction: Ground = Ground {} }
 
 pub type Model {
   desks: [Desk; 2],
   filings: List<Filing> = [],
-  last_step: Step = :publish_unreadable,
+  last_step: Step = :publish_unreadable(:exact),
 }
 
 pub fn Model.new() -> Model { Model { desks: [Desk {}, Desk {}] } }
@@ -123,6 +145,7 @@ pub fn Model.take_step(edit self, step: Step) -> Exchange {
     }
     :unwatch(sender, parcel) => {
       was_watched = @desks[Int(sender)].parcels.swap_remove(parcel) is not none
+      @desks[Int(sender)].alerts.retain(alert => alert.1 != parcel)
       Exchange {
         sender,
         request: "UNWATCH {parcel.name}",
@@ -136,11 +159,16 @@ pub fn Model.take_step(edit self, step: Step) -> Exchange {
       @announce(@filings.size, "published", draft.ground)
       @file(Filing { description: draft.text, status: "published" })
     }
-    :publish_unreadable =>
-      @file(Filing { description: "Sec 12 T3N R4W and Lot 4", status: in_review })
+    :publish_unreadable(hint) => {
+      for edit desk in @desks {
+        for parcel in Parcel.all { desk.alert(@filings.size, hint, parcel) }
+      }
+
+      @file(Filing { description: hint.words, status: in_review })
+    }
     :publish_again(age, other_words) => {
       index = @filings.size - 1 - age
-      filing = @filings.get(index) else return @take_step(:publish_unreadable)
+      filing = @filings.get(index) else return @take_step(:publish_unreadable(:exact))
       words = other_words?.draft().text else filing.description
       from_clerk(
         "PUBLISH d{index} {words}",
@@ -167,6 +195,17 @@ fn from_clerk(request: Str, reply: Str) -> Exchange { Exchange { sender: none, r
 fn Desk.watch(edit self, parcel: Parcel, ground: Ground) -> Text {
   if @parcels.get_or_insert(parcel, ground).land() != ground.land() { return "ERR conflict" }
   "OK {ground_text(ground)}"
+}
+
+fn Desk.alert(edit self, index: Int, hint: Hint, parcel: Parcel) {
+  if not hint.points_into(@parcels.get(parcel) else return) { return }
+  @alerts.push((index, parcel))
+  @tell("ALERT", index, parcel, "unknown_word {hint.words}")
+}
+
+fn Desk.tell(edit self, verb: Str, index: Int, parcel: Parcel, details: Str) {
+  @count += 1
+  @notices[@count] = "{verb} {@count} d{index} {parcel.name} {details}"
 }
 
 fn Model.acknowledge(edit self, sender: Reviewer, number: Int) -> Exchange {
@@ -198,11 +237,14 @@ fn Model.announce(edit self, index: Int, status: Str, claimed: Ground) {
   for edit desk in @desks {
     for parcel in Parcel.all {
       common = (desk.parcels.get(parcel) else continue).shared_with(claimed)
-      if common.is_empty() { continue }
-
-      desk.count += 1
-      desk.notices[desk.count] = "{verb} {desk.count} d{index} {parcel.name} {ground_text(common)}"
+      if not common.is_empty() {
+        desk.tell(verb, index, parcel, ground_text(common))
+      } else if desk.alerts.has((index, parcel)) {
+        desk.tell("CLEARED", index, parcel, status)
+      }
     }
+
+    desk.alerts.retain(alert => alert.0 != index)
   }
 }
 

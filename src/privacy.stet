@@ -41,6 +41,7 @@ pub fn notices_are_alike(one: State, other: State, reviewer: Text, number: Int) 
 spec fn News.overlap(self) -> Land {
   match self {
     :claimed(overlap) | :possible(overlap) => overlap
+    :alert(_, _) | :cleared(_) => Land()
   }
 }
 
@@ -118,7 +119,7 @@ pub fn clerks_change_ends_alike(
         Runs { one: old one, one_after: one, other: old other, other_after: other },
         reviewer,
         id,
-        claimed,
+        :land(claimed),
       )
     }
   }
@@ -130,10 +131,10 @@ pub fn clerks_change_ends_alike(
 
 spec data Runs { one: State, one_after: State, other: State, other_after: State }
 
-spec fn Runs.both_announce(self, reviewer: Text, id: Id, claimed: Land) -> Bool {
+spec fn Runs.both_announce(self, reviewer: Text, id: Id, event: Event) -> Bool {
   have_same_own_rows(@one, @other, reviewer)
-    and is_announced(@one, @one_after, id, claimed)
-    and is_announced(@other, @other_after, id, claimed)
+    and is_announced(@one, @one_after, id, event)
+    and is_announced(@other, @other_after, id, event)
 }
 
 spec fn Runs.agree_below(self, reviewer: Text, number: Int) -> Bool {
@@ -148,40 +149,40 @@ spec fn Runs.swapped(self) -> Runs {
   Runs { one: @other, one_after: @other_after, other: @one, other_after: @one_after }
 }
 
-proof fn announcements_are_alike(runs: Runs, reviewer: Text, id: Id, claimed: Land) {
-  claim if runs.both_announce(reviewer, id, claimed) {
+proof fn announcements_are_alike(runs: Runs, reviewer: Text, id: Id, event: Event) {
+  claim if runs.both_announce(reviewer, id, event) {
     runs.agree_below(reviewer, 1 << 63)
       and runs.one_after.last_number(reviewer) == runs.other_after.last_number(reviewer)
   }
 
-  if not runs.both_announce(reviewer, id, claimed) { return }
-  agree_by_induction(runs, reviewer, id, claimed, 1 << 63)
+  if not runs.both_announce(reviewer, id, event) { return }
+  agree_by_induction(runs, reviewer, id, event, 1 << 63)
   ours: NoticeKey = (reviewer, runs.one_after.last_number(reviewer))
   theirs: NoticeKey = (reviewer, runs.other_after.last_number(reviewer))
   prove identical(runs.one_after.notices.row(ours), runs.other_after.notices.row(ours))
   prove identical(runs.one_after.notices.row(theirs), runs.other_after.notices.row(theirs))
 }
 
-proof fn agree_by_induction(runs: Runs, reviewer: Text, id: Id, claimed: Land, number: Int) {
-  require runs.both_announce(reviewer, id, claimed)
+proof fn agree_by_induction(runs: Runs, reviewer: Text, id: Id, event: Event, number: Int) {
+  require runs.both_announce(reviewer, id, event)
   claim runs.agree_below(reviewer, number)
   decreases number
 
   if number <= 0 { return }
-  agree_by_induction(runs, reviewer, id, claimed, number - 1)
+  agree_by_induction(runs, reviewer, id, event, number - 1)
   prove every key: NoticeKey {
     if key.0 == reviewer and key.1 == number - 1 {
       identical(runs.one_after.notices.row(key), runs.other_after.notices.row(key))
     }
   } by {
-    next_comes_no_later(runs, key, id, claimed)
-    next_comes_no_later(runs.swapped(), key, id, claimed)
+    next_comes_no_later(runs, key, id, event)
+    next_comes_no_later(runs.swapped(), key, id, event)
   }
 }
 
 // The other run has to announce the same parcel, and hasn't yet, so its next can't be a later one.
-proof fn next_comes_no_later(runs: Runs, key: NoticeKey, id: Id, claimed: Land) {
-  require runs.both_announce(key.0, id, claimed) and runs.agree_below(key.0, key.1)
+proof fn next_comes_no_later(runs: Runs, key: NoticeKey, id: Id, event: Event) {
+  require runs.both_announce(key.0, id, event) and runs.agree_below(key.0, key.1)
   claim if is_new(runs.one, runs.one_after, key) and runs.one_after.notices.row(key) is some(ours) {
     is_new(runs.other, runs.other_after, key)
       and runs.other_after.notices.row(key) is some(theirs)
@@ -189,6 +190,6 @@ proof fn next_comes_no_later(runs: Runs, key: NoticeKey, id: Id, claimed: Land) 
   }
 
   if is_new(runs.one, runs.one_after, key) and runs.one_after.notices.row(key) is some(ours) {
-    prove runs.other.is_affected((key.0, ours.parcel), claimed)
+    prove runs.other.topic_due((key.0, ours.parcel), id, event) is not none
   }
 }

@@ -1,12 +1,14 @@
 // What the broker saves, and the changes that can be made to it. A change that fails saves nothing.
-part announcements, changes, consistency, privacy
+part alerts, announcements, changes, consistency, privacy
 
 import server/saved_state
 import server/store
 import ./land { Land, Section }
+import ./mentions { Mentions }
 import ./problems { Problem }
 import ./protocol { Id, Refusal }
 import ./reading { Reading }
+import ./scopes { Scope, scopes_around }
 import ./shapes { Spot }
 
 // Each reviewer's quota bounds the work that their parcels can add to a clerk's PUBLISH. It's
@@ -16,13 +18,15 @@ const max_squares_per_reviewer = 100_000
 // A reviewer's name, and their own name for the parcel.
 type ParcelKey = (Text, Id)
 
-data ParcelIndexes { section: store.Index<Section>, squares: store.Index<Text> }
+data ParcelIndexes { scope: store.Index<Scope>, squares: store.Index<Text> }
 
 ParcelIndexes is store.Indexes<ParcelKey, Land> {
   fn add_keys(edit self, key: ParcelKey, parcel: Land) {
-    claim every section, _ in parcel.shapes { @section.has(section) }
+    claim every section, _ in parcel.shapes {
+      every scope in Scope.all_around(section) { @scope.has(scope) }
+    }
 
-    for section, _ in parcel.shapes { @section.add(section) }
+    for scope in scopes_around(parcel) { @scope.add(scope) }
     @squares.add_amount(key.0, parcel.squares())
   }
 }
@@ -42,21 +46,42 @@ DocumentIndexes is store.Indexes<Id, Document> {
 }
 
 // What a reviewer is told about a document and one of their parcels.
-pub type News = claimed(overlap: Land) | possible(overlap: Land)
+pub type News =
+  | claimed(overlap: Land)
+  | possible(overlap: Land)
+  | alert(Problem, words: Text)
+  | cleared(Status)
 
 pub data Notice { document: Id, parcel: Id, news: News }
 
-// This is what's saved of a notice. It has the parcel's land, which a quota bounds, and not the
-// overlap, which can be as intricate as the document.
+// An overlap has the parcel's land, which a quota bounds, and not the shared land, which can be as
+// intricate as the document. An alert has its problem, which the document loses on leaving review.
+type Topic = overlap(watched: Land) | alert(Problem) | cleared
+
+// Every kind of line that's numbered for a reviewer is saved and delivered as a notice.
+data SavedNotice { document: Id, parcel: Id, topic: Topic }
+
+SavedNotice is store.Row {
+  version = 2
+  fn upgrade(take old: Match) -> SavedNotice {
+    SavedNotice { document: old.document, parcel: old.parcel, topic: :overlap(old.watched) }
+  }
+}
+
+// This is how a notice was saved before there were alerts.
 data Match { document: Id, parcel: Id, watched: Land }
+Match is store.Row
 
 pub type State {
   parcels: store.Table<ParcelKey, Land, store.InMemory, ParcelIndexes> = store.Table(),
   documents: store.Table<Id, Document, store.InMemory, DocumentIndexes> = store.Table(),
 
   // Each reviewer's notices are numbered from 1, and are kept until they're acknowledged.
-  notices: store.Table<(Text, Int), Match> = store.Table(),
+  notices: store.Table<(Text, Int), SavedNotice> = store.Table(),
   notice_counts: store.Table<Text, Size> = store.Table(),
+
+  // The alerts that haven't ended, acknowledged or not, each with its document's number.
+  alerts: store.Table<AlertKey, Int, store.InMemory, AlertIndexes> = store.Table(),
 }
 
 pub State is store.Tables
@@ -113,6 +138,7 @@ fn State.unwatch(edit self, reviewer: Str, id: Id) {
 
   if not @parcels.has((reviewer, id)) { fail Refusal.not_found }
   @parcels.remove((reviewer, id))
+  _ = @alerts.remove_range(:under((reviewer, id)))
 }
 
 pub fn State.parcels_of(self, reviewer: Str) -> List<(Id, Land)> {
@@ -140,13 +166,13 @@ fn State.publish(edit self, id: Id, description: Str, outcome: Reading) -> Statu
     succeeds
       and @documents.row(id) is some(saved)
       and saved.status == :in_review(problem)
-      and identical(@notices, old @notices)
+      and is_announced(old self, self, id, :review(problem, Mentions.of_text(description)))
   }
 
   claim if not (old @documents).has(id) and outcome is :readable(claimed) {
     succeeds
       and identical(result, :published(claimed))
-      and is_announced(old self, self, id, claimed)
+      and is_announced(old self, self, id, :land(claimed))
   }
 
   claim if succeeds {
@@ -161,14 +187,16 @@ fn State.publish(edit self, id: Id, description: Str, outcome: Reading) -> Statu
   }
 
   status: Status = match outcome {
-    :readable(claimed) => {
-      @announce(id, claimed)
-      :published(claimed)
-    }
+    :readable(claimed) => :published(claimed)
     :unreadable(problem) => :in_review(problem)
   }
 
   @documents.insert(id, Document { number: @documents.size() + 1, description, status })
+  match outcome {
+    :readable(claimed) => @announce(id, :land(claimed))
+    :unreadable(problem) => @announce(id, :review(problem, Mentions.of_text(description)))
+  }
+
   status
 }
 
@@ -178,13 +206,13 @@ fn State.correct(edit self, id: Id, claimed: Land) {
   claim if (old self).is_in_review(id) {
     succeeds
       and identical(@status_of(id), some(:corrected(claimed)))
-      and is_announced(old self, self, id, claimed)
+      and is_announced(old self, self, id, :land(claimed))
   } else {
     identical(self, old self)
       and succeeds == (@status_of(id) is some(:corrected(saved)) and saved == claimed)
   }
 
-  if @end_review(id, :corrected(claimed)) { @announce(id, claimed) }
+  if @end_review(id, :corrected(claimed)) { @announce(id, :land(claimed)) }
 }
 
 // Takes a document off the review channel, and announces that its claim lies somewhere in this
@@ -194,24 +222,26 @@ fn State.locate(edit self, id: Id, within: Land) {
   claim if (old self).is_in_review(id) {
     succeeds
       and identical(@status_of(id), some(:located(within)))
-      and is_announced(old self, self, id, within)
+      and is_announced(old self, self, id, :land(within))
   } else {
     identical(self, old self)
       and succeeds == (@status_of(id) is some(:located(saved)) and saved == within)
   }
 
-  if @end_review(id, :located(within)) { @announce(id, within) }
+  if @end_review(id, :located(within)) { @announce(id, :land(within)) }
 }
 
 fn State.dismiss(edit self, id: Id) {
   claim if (old self).documents_are_numbered() { @documents_are_numbered() }
   claim if (old self).is_in_review(id) {
-    succeeds and @status_of(id) is some(:dismissed) and identical(@notices, old @notices)
+    succeeds
+      and @status_of(id) is some(:dismissed)
+      and is_announced(old self, self, id, :land(Land()))
   } else {
     identical(self, old self) and succeeds == (@status_of(id) is some(:dismissed))
   }
 
-  _ = @end_review(id, :dismissed)
+  if @end_review(id, :dismissed) { @announce(id, :land(Land())) }
 }
 
 spec fn State.status_of(self, id: Id) -> Status? { @documents.row(id)?.status }
@@ -246,66 +276,61 @@ pub fn State.review_after(self, number: Int) -> (Id, Document)? {
 
 // ## Notices
 
-// Adds a notice for each parcel that shares ground with a document.
-fn State.announce(edit self, document: Id, claimed: Land) {
-  claim is_announced(old self, self, document, claimed)
+// What has just become of a document. It went to review, or it was given its land, which is empty
+// if it was dismissed.
+type Event = review(Problem, Mentions) | land(Land)
 
-  near = @parcels_near(claimed)
-  for done, key in near {
-    invariant only_adds_notices(old self, self)
-    invariant new_notices_are_due(old self, self, document, claimed)
-    invariant every added: NoticeKey {
-      if is_new(old self, self, added) and @notices.row(added) is some(notice) {
-        every at in done..near.size {
-          if near[at].0 == added.0 { notice.parcel < near[at].1 }
-        }
-      }
-    }
+// Adds a notice for each parcel that the event affects, and opens or ends its alert.
+fn State.announce(edit self, document: Id, event: Event) {
+  claim is_announced(old self, self, document, event)
 
-    invariant new_notices_are_in_order(old self, self)
-    invariant every at in 0..done {
-      if (old self).is_affected(near[at], claimed) { has_new_notice(old self, self, near[at]) }
-    }
-
-    watched = @parcels.get(key) else panic("the index only lists parcels that exist")
-    if watched.overlaps(claimed) {
-      @add_notice(key.0, Match { document, parcel: key.1, watched })
-    }
+  number = @documents.read(document, saved => saved.number) else panic("the caller saved it")
+  near = @parcels_near(document, event)
+  for key in near {
+    alert = (key.0, key.1, document)
+    found = @parcels.read(key, watched => event.topic_for(watched, @alerts.has(alert)))
+    topic = (found else panic("the indexes only list parcels that exist")) else continue
+    if topic is :alert(_) { @alerts.put(alert, number) } else { @alerts.remove(alert) }
+    @add_notice(key.0, SavedNotice { document, parcel: key.1, topic })
   }
 }
 
-// Returns the parcels that have a section in common with this land, each of them once.
-fn State.parcels_near(self, claimed: Land) -> List<ParcelKey> {
+fn Event.topic_for(self, watched: Land, is_alerted: Bool) -> Topic? {
+  match self {
+    :review(problem, named) if named.points_into(watched) => :alert(problem)
+    :land(claimed) if watched.overlaps(claimed) => :overlap(watched)
+    :land(_) if is_alerted => :cleared
+    else => none
+  }
+}
+
+// Returns the parcels that an event could affect, each of them once.
+fn State.parcels_near(self, document: Id, event: Event) -> List<ParcelKey> {
   claim every key: ParcelKey {
-    if @is_affected(key, claimed) { result.has(key) }
+    if @topic_due(key, document, event) is not none { result.has(key) }
   }
 
-  claim every key in result { @parcels.row(key) is not none }
   claim every later in 0..result.size {
     every earlier in 0..later { result[earlier] < result[later] }
   }
 
   var keys = Set<ParcelKey>()
-  for section, _ in claimed.shapes {
-    invariant every key in keys { @parcels.row(key) is not none }
-    invariant every key: ParcelKey {
-      every done: Section {
-        if @parcels.row(key) is some(watched)
-            and watched.shapes.has(done)
-            and claimed.shapes.has(done)
-            and not _rest.has(done) {
-          keys.has(key)
-        }
-      }
-    }
-
-    keys.extend(@parcels.all_with_key(it => it.section, section).keys())
+  for alert in @alerts_to(document) { keys.add((alert.0, alert.1)) }
+  for scope in event.scopes() {
+    keys.extend(@parcels.all_with_key(it => it.scope, scope).keys())
   }
 
   keys.keys().sorted()
 }
 
-fn State.add_notice(edit self, reviewer: Str, take found: Match) {
+fn Event.scopes(self) -> List<Scope> {
+  match self {
+    :review(_, named) => if named.scope() is some(scope) { [scope] } else { [] }
+    :land(claimed) => claimed.shapes.keys().map(section => Scope.of(section))
+  }
+}
+
+fn State.add_notice(edit self, reviewer: Str, take found: SavedNotice) {
   number = @notice_count(reviewer) + 1
   @notice_counts.put(reviewer, number)
   @notices.insert((reviewer, number), found)
@@ -332,13 +357,16 @@ pub fn State.notice_after(self, reviewer: Str, number: Int) -> (Int, Notice)? {
   (row.key().1, Notice { document: saved.document, parcel: saved.parcel, news: @news_of(saved) })
 }
 
-spec fn State.is_told_by(self, saved: Match, notice: Notice) -> Bool {
+spec fn State.is_told_by(self, saved: SavedNotice, notice: Notice) -> Bool {
   notice.document == saved.document
     and notice.parcel == saved.parcel
-    and match (@status_of(saved.document), notice.news) {
-      (some(:published(claimed)) | some(:corrected(claimed)), :claimed(overlap))
-        | (some(:located(claimed)), :possible(overlap)) =>
-          is_shared(overlap, saved.watched, claimed)
+    and @documents.row(saved.document) is some(document)
+    and match (saved.topic, document.status, notice.news) {
+      (:overlap(watched), :published(claimed) | :corrected(claimed), :claimed(overlap))
+        | (:overlap(watched), :located(claimed), :possible(overlap)) =>
+          is_shared(overlap, watched, claimed)
+      (:alert(problem), _, :alert(told, words)) => told == problem and words == document.description
+      (:cleared, status, :cleared(told)) => identical(told, status)
       else => false
     }
 }
@@ -352,12 +380,15 @@ spec fn is_shared(overlap: Land, watched: Land, claimed: Land) -> Bool {
   }
 }
 
-fn State.news_of(self, saved: Match) -> News {
-  match @documents.get(saved.document)?.status {
-    some(:published(claimed)) | some(:corrected(claimed)) =>
-      :claimed(saved.watched.overlap(claimed))
-    some(:located(within)) => :possible(saved.watched.overlap(within))
-    else => panic("a notice's document is kept, and has land")
+fn State.news_of(self, saved: SavedNotice) -> News {
+  document = @documents.get(saved.document) else panic("a notice's document is kept")
+  match (saved.topic, document.status) {
+    (:overlap(watched), :published(claimed) | :corrected(claimed)) =>
+      :claimed(watched.overlap(claimed))
+    (:overlap(watched), :located(within)) => :possible(watched.overlap(within))
+    (:overlap(_), _) => panic("a document that overlaps a parcel has land")
+    (:alert(problem), _) => :alert(problem, document.description)
+    (:cleared, status) => :cleared(status)
   }
 }
 

@@ -44,6 +44,12 @@ test "a saved document keeps its land and status, though its words are read anot
   expect state.publish("d1", text, Reading.of_text(text)) == status
 }
 
+test "a notice that was saved before there were alerts is still an overlap" {
+  watched = read_description("NE1/4 Sec 12 T3N R4W")
+  expect SavedNotice.upgrade(Match { document: "d1", parcel: "farm", watched })
+    == SavedNotice { document: "d1", parcel: "farm", topic: :overlap(watched) }
+}
+
 // ## The plain model
 
 fn land_text(described: Land) -> Text { "{described.area()} {writing.describe(described)}" }

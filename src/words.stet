@@ -108,7 +108,9 @@ const loose_spellings: List<(Text, Text)> = [
 
 // Whether a number's direction runs into the next word, as the N of "T3NR4W" does.
 fn is_run_together(text: Str, at: Int) -> Bool {
-  at > 0 and digits.has(text[at - 1]) and text[at] is 'N' | 'S' | 'E' | 'W'
+  at > 0
+    and digits.has(text[at - 1])
+    and text[at] is 'N' | 'S' | 'E' | 'W'
     and usual_spelling(text[at + 1..text.skip(at, letters)]) is "SEC" | "R"
 }
 
