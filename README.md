@@ -46,7 +46,7 @@ Each request is one line of UTF-8, of up to 64 KB, and gets one `OK` or `ERR` li
 | anyone | `AUTH clerk\|reviewer token` | Signs in. It has to be the first line. |
 | both | `CHECK description` | Shows how a description is read, and saves nothing. |
 | both | `REVIEWS` | Follows the review channel, from its oldest document. |
-| reviewer | `WATCH parcel description` | Starts watching a parcel. |
+| reviewer | `WATCH parcel description` | Starts watching a parcel, and alerts it to documents that are still in review, oldest first. |
 | reviewer | `UNWATCH parcel` | Stops watching it, and ends its alerts with no line. Its unacknowledged lines stay. |
 | reviewer | `PARCELS` | Sends `PARCEL parcel area description` for each, and then `OK count`. |
 | reviewer | `ACK number` | Acknowledges that one numbered line. |

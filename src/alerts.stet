@@ -14,3 +14,29 @@ AlertIndexes is store.Indexes<AlertKey, Int> {
 fn State.alerts_to(self, document: Id) -> List<AlertKey> {
   @alerts.all_with_key(it => it.document, document).keys()
 }
+
+// Alerts a parcel to the documents that are still in review, oldest first.
+fn State.alert_new_watch(edit self, reviewer: Str, id: Id, parcel: Land) {
+  for (number, document) in @reviews_pointing_into(parcel) {
+    some(:in_review(problem)) =
+      @documents.read(document, saved => saved.status) else panic("these are in review")
+    @alerts.put((reviewer, id, document), number)
+    @add_notice(reviewer, SavedNotice { document, parcel: id, topic: :alert(problem) })
+  }
+}
+
+// Returns the number and the name of each, oldest first.
+fn State.reviews_pointing_into(self, parcel: Land) -> List<(Int, Id)> {
+  var found = Set<(Int, Id)>()
+  for scope in scopes_around(parcel) {
+    for id in @documents.all_with_key(it => it.scope, scope).keys() {
+      (number, points) = @documents.read(
+        id,
+        document => (document.number, document.named().points_into(parcel)),
+      ) else panic("the index only lists documents that exist")
+      if points { found.add((number, id)) }
+    }
+  }
+
+  found.keys().sorted()
+}

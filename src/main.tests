@@ -446,6 +446,59 @@ test "whatever fails, a confirmed document's alert arrives, and a retry doesn't 
   })
 }
 
+const watch_knoll = "WATCH knoll NW1/4 Sec 12 T3N R4W"
+const knoll_reply = "OK 1/4 NW1/4 Sec 12 T3N R4W"
+const knoll_alert = "ALERT 1 d1 knoll unknown_word Lot 4 and the SE1/4 of Sec 12 T3N R4W"
+
+test "whatever fails, a confirmed watch's alert arrives, and a retry doesn't double it" {
+  with_server(() => {
+    connect_clerk("clerk")
+    expect connect_reviewer("ann", "ann") == ""
+    expect send("clerk", publish_lot) == "OK in_review unknown_word"
+    reply = simulate(() => send("ann", watch_knoll))
+
+    // A save can outlast its connection, and its alert mustn't come before the next reply.
+    wait(30s)
+    waiting = connect_reviewer("retry", "ann")
+    expect waiting == knoll_alert or (waiting == "" and not reply.starts_with("OK"))
+
+    expect send("retry", watch_knoll).starts_with(knoll_reply)
+    power_loss()
+    start([])
+    expect connect_reviewer("after retry", "ann") == knoll_alert
+  })
+}
+
+test "a watch that's made twice as a document goes to review is alerted once" {
+  with_server(() => {
+    connect_clerk("clerk")
+    for connection in ["one", "other"] { expect connect_reviewer(connection, "ann") == "" }
+    _ = simulate(
+      only: [],
+      () => tasks.all(
+        () => send("one", watch_knoll),
+        () => send("clerk", publish_lot),
+        () => send("other", watch_knoll),
+      ),
+    )
+    expect connect_reviewer("again", "ann") == knoll_alert
+  })
+}
+
+test "a watch that's made as a document leaves review gets an alert and its ending, or neither" {
+  with_server(() => {
+    connect_clerk("clerk")
+    expect connect_reviewer("ann", "ann") == ""
+    expect send("clerk", publish_lot) == "OK in_review unknown_word"
+    _ = simulate(
+      only: [],
+      () => tasks.all(() => send("ann", watch_knoll), () => send("clerk", "DISMISS d1")),
+    )
+    waiting = connect_reviewer("again", "ann")
+    expect waiting == "{knoll_alert}\nCLEARED 2 d1 knoll dismissed" or waiting == ""
+  })
+}
+
 test "an alert's words can't pass for other messages" {
   with_parcels(() => {
     expect send("clerk", "PUBLISH d1 Lot 1, Sec 12\rCLEARED\u{2028}9")
@@ -633,12 +686,16 @@ fn connect_all(model: Model, session: Str) {
 fn take_step(edit model: Model, step: Step, session: Str) {
   (counts, earlier_reviews) = (model.notice_counts(), model.review_lines())
   Exchange { sender, request, reply } = model.take_step(step)
-  expect (request, send("{sender?.name else "clerk"} {session}", request)) == (request, reply)
+  received = send("{sender?.name else "clerk"} {session}", request)
+  (first_line, pushed) = received.cut('\n')
+  expect (request, first_line) == (request, reply[..])
+  if sender is none { expect pushed is none }
 
   reviews = model.review_lines().filter(line => not earlier_reviews.has(line))
   for at, reviewer in Reviewer.all {
     expected = model.notice_lines(reviewer, counts[at]) + reviews
-    expect receive("{reviewer.name} {session}") == expected.join("\n")
+    with_reply = if sender == reviewer { pushed else "" } else { "" }
+    expect "{with_reply}{receive("{reviewer.name} {session}")}" == expected.join("\n")
   }
 }
 

@@ -1,5 +1,6 @@
 // The second stage of searching a text that can't be read, which works out the section numbers,
 // townships and ranges that it names, and so the sections that it points at.
+import server/store
 import ./clues { Clue, find_clues, Kind }
 import ./land { Land, Section }
 import ./scopes { Scope }
@@ -9,7 +10,7 @@ data Span { low: Int, high: Int }
 
 // Each list is in order, with no overlaps. Tiers and ranges have signs, as they do in a Township.
 pub type Mentions { numbers: List<Span> = [], tiers: List<Span> = [], ranges: List<Span> = [] }
-pub Mentions is Equal
+pub Mentions is Equal, store.Row
 
 pub fn Mentions.points_at(self, section: Section) -> Bool {
   not @names_nothing()

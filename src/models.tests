@@ -119,7 +119,12 @@ data Desk {
   alerts: List<(Int, Parcel)> = [],  // Each is a filing's index, and a parcel.
 }
 
-data Filing { description: Text, status: Text, correction: Ground = Ground {} }
+data Filing {
+  description: Text,
+  status: Text,
+  hint: Hint = :nowhere,
+  correction: Ground = Ground {},
+}
 
 pub type Model {
   desks: [Desk; 2],
@@ -140,7 +145,13 @@ pub fn Model.take_step(edit self, step: Step) -> Exchange {
     :repeat => @take_step(@last_step)
     :watch(sender, parcel, deed) => {
       draft = deed.draft()
-      reply = @desks[Int(sender)].watch(parcel, draft.ground)
+      edit desk = @desks[Int(sender)]
+      is_new = not desk.parcels.has(parcel)
+      reply = desk.watch(parcel, draft.ground)
+      for index, filing in @filings {
+        if is_new and filing.status == in_review { desk.alert(index, filing.hint, parcel) }
+      }
+
       Exchange { sender, request: "WATCH {parcel.name} {draft.text}", reply }
     }
     :unwatch(sender, parcel) => {
@@ -164,7 +175,7 @@ pub fn Model.take_step(edit self, step: Step) -> Exchange {
         for parcel in Parcel.all { desk.alert(@filings.size, hint, parcel) }
       }
 
-      @file(Filing { description: hint.words, status: in_review })
+      @file(Filing { description: hint.words, status: in_review, hint })
     }
     :publish_again(age, other_words) => {
       index = @filings.size - 1 - age

@@ -33,15 +33,26 @@ ParcelIndexes is store.Indexes<ParcelKey, Land> {
 
 pub type Status = published(Land) | in_review(Problem) | corrected(Land) | dismissed | located(Land)
 
-// Documents are numbered from 1, in the order that they were published.
-pub data Document { number: Int, description: Text, status: Status }
+pub data Document {
+  number: Int,  // Documents are numbered from 1, in the order that they were published.
+  description: Text,
+  status: Status,
 
-// This index is the review channel.
-data DocumentIndexes { in_review: store.Index<Int> }
+  // This saves a watch from searching the text again. A document has none if it was read, or if it
+  // went to review before there were alerts.
+  mentions: Mentions? = none,
+}
+
+fn Document.named(self) -> Mentions { @mentions else Mentions.of_text(@description) }
+
+// The first index is the review channel, and the second has the same documents by where they point.
+data DocumentIndexes { in_review: store.Index<Int>, scope: store.Index<Scope> }
 
 DocumentIndexes is store.Indexes<Id, Document> {
   fn add_keys(edit self, _id: Id, document: Document) {
-    if document.status is :in_review(_) { @in_review.add(document.number) }
+    if document.status is not :in_review(_) { return }
+    @in_review.add(document.number)
+    if document.named().scope() is some(scope) { @scope.add(scope) }
   }
 }
 
@@ -128,6 +139,7 @@ fn State.watch(edit self, reviewer: Str, id: Id, parcel: Land) {
   }
 
   @parcels.insert((reviewer, id), parcel)
+  @alert_new_watch(reviewer, id, parcel)
 }
 
 fn State.squares_used(self, reviewer: Str) -> Size { @parcels.sum_by(it => it.squares, reviewer) }
@@ -186,17 +198,14 @@ fn State.publish(edit self, id: Id, description: Str, outcome: Reading) -> Statu
     return earlier.status
   }
 
-  status: Status = match outcome {
-    :readable(claimed) => :published(claimed)
-    :unreadable(problem) => :in_review(problem)
+  (status, event): (Status, Event) = match outcome {
+    :readable(claimed) => (:published(claimed), :land(claimed))
+    :unreadable(problem) => (:in_review(problem), :review(problem, Mentions.of_text(description)))
   }
 
-  @documents.insert(id, Document { number: @documents.size() + 1, description, status })
-  match outcome {
-    :readable(claimed) => @announce(id, :land(claimed))
-    :unreadable(problem) => @announce(id, :review(problem, Mentions.of_text(description)))
-  }
-
+  mentions = if event is :review(_, named) { some(named) } else { none }
+  @documents.insert(id, Document { number: @documents.size() + 1, description, status, mentions })
+  @announce(id, event)
   status
 }
 

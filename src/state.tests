@@ -50,6 +50,39 @@ test "a notice that was saved before there were alerts is still an overlap" {
     == SavedNotice { document: "d1", parcel: "farm", topic: :overlap(watched) }
 }
 
+test "a document that went to review before there were alerts only alerts new watches" {
+  parcel = read_description("NE1/4 Sec 12 T3N R4W")
+  var state = State {}
+  state.watch("ann", "farm", parcel)
+  state.documents.insert("d1", Document {
+    number: 1,
+    description: "Lot 4, Sec 12",
+    status: :in_review(:unknown_word),
+  })
+
+  _ = state.publish("d1", "Lot 4, Sec 12", Reading.of_text("Lot 4, Sec 12"))
+  state.watch("ann", "farm", parcel)
+  state.watch("ann", "field", parcel)
+  state.dismiss("d1")
+  expect state.notice_lines(:ann)
+    == ["ALERT 1 d1 field unknown_word Lot 4, Sec 12", "CLEARED 2 d1 field dismissed"]
+}
+
+test "a new watch is alerted oldest first, and again if it's watched again" {
+  parcel = read_description("Secs 12 and 13 T3N R4W")
+  var state = State {}
+  for (id, text) in [("c", "Lot 1, T3N"), ("a", "Lot 1, Secs 12-13"), ("b", "13-3N-4W")] {
+    _ = state.publish(id, text, Reading.unreadable(:unknown_word))
+  }
+
+  state.watch("ann", "farm", parcel)
+  state.unwatch("ann", "farm")
+  state.dismiss("a")
+  state.watch("ann", "farm", parcel)
+  expect state.notice_lines(:ann).map(line => copy line.cut_text(" farm").0)
+    == ["ALERT 1 c", "ALERT 2 a", "ALERT 3 b", "ALERT 4 c", "ALERT 5 b"]
+}
+
 // ## The plain model
 
 fn land_text(described: Land) -> Text { "{described.area()} {writing.describe(described)}" }
