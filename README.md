@@ -49,6 +49,7 @@ Each request is one line of UTF-8, of up to 64 KB, and gets one `OK` or `ERR` li
 | reviewer | `WATCH parcel description` | Starts watching a parcel, and alerts it to documents that are still in review, oldest first. |
 | reviewer | `UNWATCH parcel` | Stops watching it, and ends its alerts with no line. Its unacknowledged lines stay. |
 | reviewer | `PARCELS` | Sends `PARCEL parcel area description` for each, and then `OK count`. |
+| reviewer | `PENDING` | Sends `OPEN document parcel` for each alert that hasn't ended, acknowledged or not, and then `OK count`. They go by the document's age, oldest first, and then by parcel name. Ask this before insuring. |
 | reviewer | `ACK number` | Acknowledges that one numbered line. |
 | clerk | `PUBLISH document description` | Notifies reviewers, or puts the document on the review channel and alerts them. |
 | clerk | `CORRECT document description` | Takes a document off the channel, and notifies reviewers of this land. |

@@ -15,6 +15,11 @@ fn State.alerts_to(self, document: Id) -> List<AlertKey> {
   @alerts.all_with_key(it => it.document, document).keys()
 }
 
+// Returns the document's number, its name and the parcel's for each, in that order.
+pub fn State.alerts_of(self, reviewer: Str) -> List<(Int, Id, Id)> {
+  @alerts.all().under(reviewer).to_list().map(((key, number)) => (number, key.2, key.1)).sorted()
+}
+
 // Alerts a parcel to the documents that are still in review, oldest first.
 fn State.alert_new_watch(edit self, reviewer: Str, id: Id, parcel: Land) {
   for (number, document) in @reviews_pointing_into(parcel) {

@@ -21,7 +21,9 @@ pub fn run(user: User, edit feed: Feed, request: Request) -> Text {
     identical(sender, user) and is_asked_for(change, user, request)
   }
 
-  claim if succeeds and request is not :check(_) | :follow_reviews | :parcels { save returned _ }
+  claim if succeeds and request is not :check(_) | :follow_reviews | :parcels | :pending {
+    save returned _
+  }
 
   if not user.may_send(request) { fail Refusal.forbidden }
 
@@ -42,6 +44,7 @@ pub fn run(user: User, edit feed: Feed, request: Request) -> Text {
     }
     :unwatch(id) => save(user, :unwatch(id))
     :parcels => list_parcels(user)
+    :pending => list_alerts(user)
     :acknowledge(number) => save(user, :acknowledge(number))
   }
 }
@@ -79,4 +82,11 @@ fn list_parcels(user: User) -> Text {
   var listing = ""
   for (id, parcel) in parcels { listing.add("PARCEL {id} {area_and_description(parcel)}\n") }
   "{listing}OK {parcels.size}"
+}
+
+fn list_alerts(user: User) -> Text {
+  alerts = database.state().alerts_of(user.name)
+  var listing = ""
+  for (_, document, parcel) in alerts { listing.add("OPEN {document} {parcel}\n") }
+  "{listing}OK {alerts.size}"
 }

@@ -71,7 +71,7 @@ test "a reviewer can't do a clerk's work" {
 test "a clerk can't do a reviewer's work" {
   with_server(() => {
     connect_clerk("clerk")
-    for line in ["WATCH farm Sec 1 T3N R4W", "UNWATCH farm", "PARCELS", "ACK 1"] {
+    for line in ["WATCH farm Sec 1 T3N R4W", "UNWATCH farm", "PARCELS", "PENDING", "ACK 1"] {
       expect send("clerk", line) == "ERR forbidden"
     }
   })
@@ -525,6 +525,106 @@ test "one document's endings go by parcel name, whatever their kinds" {
   })
 }
 
+// Sends a clerk's line, and checks the reply and all that each reviewer then receives.
+fn expect_clerk(line: Str, reply: Str, ann: [Str] = [], bo: [Str] = []) {
+  expect (line, send("cy", line)) == (line, copy reply)
+  expect (line, receive("ann"), receive("bo")) == (line, ann.join("\n"), bo.join("\n"))
+}
+
+test "documents in review are alerted, corrected, located and dismissed, across a crash" {
+  with_server(() => {
+    connect_clerk("clerk")
+    for name in ["ann", "bo"] { expect connect_reviewer("first {name}", name) == "" }
+    expect send("first ann", "WATCH farm N1/2 SE1/4 Sec 12 T3N R4W")
+      == "OK 1/8 N1/2 SE1/4 Sec 12 T3N R4W"
+    expect send("first ann", watch_knoll) == knoll_reply
+    expect send("first bo", "WATCH mill NE1/4 Sec 13 T3N R4W") == "OK 1/4 NE1/4 Sec 13 T3N R4W"
+    expect send("first bo", "WATCH pond Sec 12 T4N R4W") == "OK 1/1 Sec 12 T4N R4W"
+
+    d1 = "SE1/4 of Section Twelve (12), Township Three (3) North, Range Four (4) West, Adams County"
+    for _ in 0..2 {
+      expect send("clerk", "PUBLISH d1 {d1}") == "OK in_review bad_section"
+    }
+
+    expect receive("first ann")
+      == "ALERT 1 d1 farm bad_section {d1}\nALERT 2 d1 knoll bad_section {d1}"
+    expect receive("first bo") == ""
+
+    expect send("first ann", "ACK 1") == "OK"
+    power_loss()
+    start([])
+    connect_clerk("cy")
+    expect connect_reviewer("ann", "ann") == "ALERT 2 d1 knoll bad_section {d1}"
+    expect connect_reviewer("bo", "bo") == ""
+    expect send("ann", "PENDING") == "OPEN d1 farm\nOPEN d1 knoll\nOK 2"
+    expect send("bo", "PENDING") == "OK 0"
+    expect_clerk("PENDING", "ERR forbidden")
+
+    expect_clerk("CORRECT d1 SE1/4 Sec 12 T3N R4W", "OK corrected", ann: [
+      "NOTICE 3 d1 farm 1/8 N1/2 SE1/4 Sec 12 T3N R4W",
+      "CLEARED 4 d1 knoll corrected",
+    ])
+    expect send("ann", "PENDING") == "OK 0"
+
+    d2 = "The east 20 acres of the NE1/4, 13-3N-4W"
+    east = "E1/2 E1/2 Sec 13 T3N R4W"
+    expect_clerk("PUBLISH d2 {d2}", "OK in_review bad_fraction", bo: [
+      "ALERT 1 d2 mill bad_fraction {d2}",
+    ])
+    expect send("bo", "LOCATE d2 {east}") == "ERR forbidden"
+    expect_clerk("LOCATE d2 {east}", "OK located", bo: [
+      "POSSIBLE 2 d2 mill 1/8 E1/2 NE1/4 Sec 13 T3N R4W",
+    ])
+    expect_clerk("LOCATE d2 {east}", "OK located")
+    expect_clerk("PUBLISH d2 {d2}", "OK located")
+    expect_clerk("DISMISS d2", "ERR conflict")
+    expect_clerk("LOCATE d2 Sec 13 T3N R4W", "ERR conflict")
+    expect_clerk("CORRECT d2 {east}", "ERR conflict")
+
+    d3 = "Lot 1 of Sec 12"
+    expect_clerk(
+      "PUBLISH d3 {d3}",
+      "OK in_review unknown_word",
+      ann: ["ALERT 5 d3 farm unknown_word {d3}", "ALERT 6 d3 knoll unknown_word {d3}"],
+      bo: ["ALERT 3 d3 pond unknown_word {d3}"],
+    )
+    expect send("ann", "UNWATCH knoll") == "OK"
+    expect_clerk("DISMISS d3", "OK dismissed", ann: ["CLEARED 7 d3 farm dismissed"], bo: [
+      "CLEARED 4 d3 pond dismissed",
+    ])
+
+    expect_clerk("PUBLISH d4 Lot 7, Block 2, Miller's Addition", "OK in_review unknown_word")
+    expect_clerk(
+      "LOCATE d4 SE1/4 SE1/4 Sec 12 T3N R4W; NW1/4 NW1/4 Sec 12 T4N R4W",
+      "OK located",
+      bo: ["POSSIBLE 5 d4 pond 1/16 NW1/4 NW1/4 Sec 12 T4N R4W"],
+    )
+
+    d5 = "Minerals under Secs 13 through 15, Townships 3 and 4 North, Range 4 West"
+    d6 = "Sec 37 T4N R4W"
+    expect_clerk("PUBLISH d5 {d5}", "OK in_review unknown_word", bo: [
+      "ALERT 6 d5 mill unknown_word {d5}",
+    ])
+    expect_clerk("PUBLISH d6 {d6}", "OK in_review bad_section", bo: [
+      "ALERT 7 d6 pond bad_section {d6}",
+    ])
+    creek = "W1/2 Sec 14 T4N R4W"
+    expect send("ann", "WATCH creek {creek}")
+      == "OK 1/2 {creek}\nALERT 8 d5 creek unknown_word {d5}\nALERT 9 d6 creek bad_section {d6}"
+    expect send("ann", "WATCH creek {creek}") == "OK 1/2 {creek}"
+
+    d7 = "NE1/4, SW1/4 Sec 13 T3N R4W"
+    expect_clerk("PUBLISH d7 {d7}", "OK in_review ambiguous", bo: [
+      "ALERT 8 d7 mill ambiguous {d7}",
+    ])
+    expect_clerk("LOCATE d7 SW1/4 Sec 13 T3N R4W", "OK located", bo: ["CLEARED 9 d7 mill located"])
+    expect_clerk("PUBLISH d8 NE1/4 Sec 13 T3N R4W", "OK published", bo: [
+      "NOTICE 10 d8 mill 1/4 NE1/4 Sec 13 T3N R4W",
+    ])
+    expect send("bo", "PENDING") == "OPEN d5 mill\nOPEN d6 pond\nOK 2"
+  })
+}
+
 // ## Wording that could hide a claim
 
 const ambiguous = "ERR unreadable ambiguous"
@@ -675,9 +775,10 @@ fn connect_all(model: Model, session: Str) {
   connect_clerk("clerk {session}")
   for reviewer in Reviewer.all {
     connection = "{reviewer.name} {session}"
-    parcels = model.parcel_lines(reviewer)
+    (parcels, pending) = (model.parcel_lines(reviewer), model.pending_lines(reviewer))
     expect connect_reviewer(connection, reviewer.name) == model.notice_lines(reviewer).join("\n")
     expect send(connection, "PARCELS") == (parcels + ["OK {parcels.size}"]).join("\n")
+    expect send(connection, "PENDING") == (pending + ["OK {pending.size}"]).join("\n")
     expect send(connection, "REVIEWS") == "OK\n{model.review_lines().join("\n")}".trim()
   }
 }
@@ -728,7 +829,7 @@ fn seen_by_ann_and_clerk(exchanges: [Exchange], highest_number: Int) -> List<Tex
     seen.push(send("ann", "REVIEWS"))
     for Exchange { sender, request, .. } in exchanges {
       reply = send(sender?.name else "clerk", request)
-      if sender is not some(:bo) { seen.append([reply, receive("ann")]) }
+      if sender is not some(:bo) { seen.append([reply, receive("ann"), send("ann", "PENDING")]) }
     }
 
     seen.append([connect_reviewer("again", "ann"), send("ann", "PARCELS")])

@@ -282,6 +282,19 @@ pub fn Model.parcel_lines(self, reviewer: Reviewer) -> List<Text> {
   )
 }
 
+pub fn Model.pending_lines(self, reviewer: Reviewer) -> List<Text> {
+  var lines = List<Text>()
+  for index in 0..@filings.size {
+    for parcel in Parcel.all {
+      if @desks[Int(reviewer)].alerts.has((index, parcel)) {
+        lines.push("OPEN d{index} {parcel.name}")
+      }
+    }
+  }
+
+  lines
+}
+
 pub fn Model.review_lines(self) -> List<Text> {
   var lines = List<Text>()
   for index, filing in @filings {

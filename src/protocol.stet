@@ -16,6 +16,7 @@ pub type Request =
   | watch(parcel: Id, description: Text)
   | unwatch(parcel: Id)
   | parcels
+  | pending
   | acknowledge(notice: Int)
 
 // A client is sent the case's name, after ERR.
@@ -40,8 +41,9 @@ pub fn parse(line: Str) -> Request {
     "WATCH" => :watch(parse_id(id), description)
     "UNWATCH" => :unwatch(parse_id(arguments))
     "PARCELS" if arguments.is_empty() => :parcels
+    "PENDING" if arguments.is_empty() => :pending
     "REVIEWS" if arguments.is_empty() => :follow_reviews
-    "PARCELS" | "REVIEWS" => fail Refusal.bad_arguments
+    "PARCELS" | "PENDING" | "REVIEWS" => fail Refusal.bad_arguments
     "ACK" => :acknowledge(arguments.to_int() else fail Refusal.bad_arguments)
     else => fail Refusal.unknown_command
   }
@@ -59,4 +61,5 @@ expect parse(" publish  2027-1  N1/2 SEC 1 ") == :publish("2027-1", "N1/2 SEC 1"
 expect parse("PUBLISH") fails :bad_id
 expect parse("PUBLISH a\rb N1/2") fails :bad_id
 expect parse("PUBLISH {"x".repeat(129)} N1/2") fails :bad_id
+expect parse("PENDING farm") fails :bad_arguments
 expect parse("") fails :unknown_command

@@ -133,6 +133,9 @@ test "reviewers get just the notices that the model says" (steps: List<Step>) {
     expect state.review_lines() == model.review_lines()
     for at, reviewer in Reviewer.all {
       expect state.notice_lines(reviewer, counts[at]) == model.notice_lines(reviewer, counts[at])
+      expect state.alerts_of(reviewer.name)
+          .map(((_, document, parcel)) => "OPEN {document} {parcel}")
+        == model.pending_lines(reviewer)
     }
   }
 

@@ -37,6 +37,6 @@ pub fn User.may_send(self, request: Request) -> Bool {
   match request {
     :check(_) | :follow_reviews => true
     :publish(_, _) | :correct(_, _) | :locate(_, _) | :dismiss(_) => @role is :clerk
-    :watch(_, _) | :unwatch(_) | :parcels | :acknowledge(_) => @role is :reviewer
+    :watch(_, _) | :unwatch(_) | :parcels | :pending | :acknowledge(_) => @role is :reviewer
   }
 }
