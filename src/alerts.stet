@@ -37,7 +37,7 @@ fn State.reviews_pointing_into(self, parcel: Land) -> List<(Int, Id)> {
     for id in @documents.all_with_key(it => it.scope, scope).keys() {
       (number, points) = @documents.read(
         id,
-        document => (document.number, document.named().points_into(parcel)),
+        document => (document.number, document.points_into(parcel)),
       ) else panic("the index only lists documents that exist")
       if points { found.add((number, id)) }
     }

@@ -45,6 +45,11 @@ pub data Document {
 
 fn Document.named(self) -> Mentions { @mentions else Mentions.of_text(@description) }
 
+// A long text's mentions are too large to copy for every watch.
+fn Document.points_into(self, parcel: Land) -> Bool {
+  if @mentions is some(saved) { saved.points_into(parcel) } else { @named().points_into(parcel) }
+}
+
 // The first index is the review channel, and the second has the same documents by where they point.
 data DocumentIndexes { in_review: store.Index<Int>, scope: store.Index<Scope> }
 

@@ -222,19 +222,24 @@ def many_full_quotas(clerk):
     clerk.expect(f"PUBLISH small NE4 Sec 1 T{FAR}N R{FAR}E", "OK published")
 
 
-with broker():
-    for check in [crowd, longest_lines, longest_deeds, finest_overlap, backlog,
-                  intricate_over_many, polling, polling_any_backlog, slowest_to_describe,
-                  many_full_quotas]:
+def run_checks(checks):
+    for check in checks:
         started = time.monotonic()
         check(Client("clerk", "cy"))
         print(f"{check.__name__}: {time.monotonic() - started:.2f} s", flush=True)
 
-# That broker was killed, and the next one still has the notices that weren't acknowledged.
-with broker() as restarted:
-    notice = Client("reviewer", "r0").receive()
-    same(notice, "NOTICE 1 deed farm 1/16 NE1/4 SE1/4 Sec 12 T3N R4W")
-    notice = Client("reviewer", "r40").receive()
-    same(notice, f"NOTICE 2 small p0 1/4 NE1/4 Sec 1 T{FAR}N R{FAR}E")
-    restarted.terminate()
-    assert restarted.wait(10) == 0
+
+if __name__ == "__main__":
+    with broker():
+        run_checks([crowd, longest_lines, longest_deeds, finest_overlap, backlog,
+                    intricate_over_many, polling, polling_any_backlog, slowest_to_describe,
+                    many_full_quotas])
+
+    # That broker was killed, and the next one still has the notices that weren't acknowledged.
+    with broker() as restarted:
+        notice = Client("reviewer", "r0").receive()
+        same(notice, "NOTICE 1 deed farm 1/16 NE1/4 SE1/4 Sec 12 T3N R4W")
+        notice = Client("reviewer", "r40").receive()
+        same(notice, f"NOTICE 2 small p0 1/4 NE1/4 Sec 1 T{FAR}N R{FAR}E")
+        restarted.terminate()
+        assert restarted.wait(10) == 0
