@@ -4,25 +4,53 @@ part of state
 // A reviewer's name, and the notice's number.
 type NoticeKey = (Text, Int)
 
-// Whether the notices went from `before` to `after` by announcing what became of a document.
-spec fn is_announced(before: State, after: State, document: Id, event: Event) -> Bool {
+// What there is to announce.
+spec type Cause = document(Id, Event) | new_watch(ParcelKey, Land)
+
+// Whether the notices and the open alerts went from `before` to `after` by announcing this.
+spec fn is_announced(before: State, after: State, cause: Cause) -> Bool {
   only_adds_notices(before, after)
-    and new_notices_are_due(before, after, document, event)
-    and new_notices_are_in_order(before, after)
-    and every key: ParcelKey {
-      if before.topic_due(key, document, event) is not none { has_new_notice(before, after, key) }
+    and new_notices_are_due(before, after, cause)
+    and new_notices_are_in_order(before, after, cause)
+    and every key: AlertKey {
+      if before.topic_due(key, cause) is not none { has_new_notice(before, after, key) }
+    }
+    and every key: AlertKey {
+      after.alerts.row(key) == alert_left(before, after, key, cause)
     }
 }
 
-// What a parcel's reviewer has to be told, if anything.
-spec fn State.topic_due(self, key: ParcelKey, document: Id, event: Event) -> Topic? {
-  watched = try @parcels.row(key)
-  match event {
-    :review(problem, named) => if named.points_into(watched) { :alert(problem) } else { none }
-    :land(claimed) if watched.shares_ground(claimed) => :overlap(watched)
-    :land(_) => if @alerts.row((key.0, key.1, document)) is none { none } else { :cleared }
+// What a reviewer has to be told about one parcel and one document, if anything.
+spec fn State.topic_due(self, key: AlertKey, cause: Cause) -> Topic? {
+  match cause {
+    :document(id, event)
+      if id == key.2 and @parcels.row((key.0, key.1)) is some(watched) => match event {
+        :review(problem, named) => if named.points_into(watched) { :alert(problem) } else { none }
+        :land(claimed) if watched.shares_ground(claimed) => :overlap(watched)
+        :land(_) => if @alerts.row(key) is none { none } else { :cleared }
+      }
+    :new_watch(parcel, watched)
+      if parcel == (key.0, key.1)
+        and @calls_for_alert(key.2, watched)
+        and @status_of(key.2) is some(:in_review(problem)) => :alert(problem)
+    else => none
   }
 }
+
+spec fn State.calls_for_alert(self, id: Id, watched: Land) -> Bool {
+  @documents.row(id) is some(document) and document.alert_for(watched) is not none
+}
+
+// An ALERT line opens an alert, and any other line ends it.
+spec fn alert_left(before: State, after: State, key: AlertKey, cause: Cause) -> Int? {
+  match before.topic_due(key, cause) {
+    none => before.alerts.row(key)
+    some(:alert(_)) => after.number_of(key.2)
+    some(_) => none
+  }
+}
+
+spec fn State.number_of(self, id: Id) -> Int { @documents.row(id)?.number else 0 }
 
 spec fn State.last_number(self, reviewer: Text) -> Int { @notice_counts.row(reviewer) else 0 }
 
@@ -43,19 +71,19 @@ spec fn only_adds_notices(before: State, after: State) -> Bool {
     }
 }
 
-// Each names the document, and says what's due for a parcel of its own reviewer's.
-spec fn new_notices_are_due(before: State, after: State, document: Id, event: Event) -> Bool {
+spec fn new_notices_are_due(before: State, after: State, cause: Cause) -> Bool {
   every key: NoticeKey {
     if is_new(before, after, key) and after.notices.row(key) is some(notice) {
-      notice.document == document
-        and identical(before.topic_due((key.0, notice.parcel), document, event), some(notice.topic))
+      identical(
+        before.topic_due((key.0, notice.parcel, notice.document), cause),
+        some(notice.topic),
+      )
     }
   }
 }
 
-// They go by the parcels' names, so no parcel has two, and other reviewers have no say in the
-// order.
-spec fn new_notices_are_in_order(before: State, after: State) -> Bool {
+// So no parcel has two about one document, and other reviewers have no say in the order.
+spec fn new_notices_are_in_order(before: State, after: State, cause: Cause) -> Bool {
   every one: NoticeKey {
     every other: NoticeKey {
       if is_new(before, after, one)
@@ -64,17 +92,27 @@ spec fn new_notices_are_in_order(before: State, after: State) -> Bool {
           and one.1 < other.1
           and after.notices.row(one) is some(earlier)
           and after.notices.row(other) is some(later) {
-        earlier.parcel < later.parcel
+        before.comes_first(earlier, later, cause)
       }
     }
   }
 }
 
-spec fn has_new_notice(before: State, after: State, parcel: ParcelKey) -> Bool {
+// A document's lines go by parcel name, and a new watch's go by their documents' ages.
+spec fn State.comes_first(self, one: SavedNotice, other: SavedNotice, cause: Cause) -> Bool {
+  match cause {
+    :document(_, _) => one.parcel < other.parcel
+    :new_watch(_, _) =>
+      (@number_of(one.document), one.document) < (@number_of(other.document), other.document)
+  }
+}
+
+spec fn has_new_notice(before: State, after: State, about: AlertKey) -> Bool {
   any key: NoticeKey {
-    key.0 == parcel.0
+    key.0 == about.0
       and is_new(before, after, key)
       and after.notices.row(key) is some(notice)
-      and notice.parcel == parcel.1
+      and notice.parcel == about.1
+      and notice.document == about.2
   }
 }

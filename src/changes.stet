@@ -34,7 +34,30 @@ pub fn State.apply(edit self, sender: Str, change: Change) -> Status? {
         and document == id)
   }
 
+  claim if not change.is_to_document() {
+    if (old self).refusal_due(sender, change) is some(refusal) {
+      fails refusal
+    } else {
+      succeeds and result is none
+    }
+  }
+
+  claim if succeeds and (old self).cause_of(sender, change) is some(:document(id, event)) {
+    result is some(status) and @records(id, event, status, old self)
+  } else {
+    identical(@documents, old @documents)
+  }
+
+  claim if succeeds and (old self).cause_of(sender, change) is some(cause) {
+    is_announced(old self, self, cause)
+  } else {
+    identical(@notice_counts, old @notice_counts)
+  }
+
   claim is_announced_once(old self, self)
+  claim is_alerted_once(old self, self)
+  claim if (old self).is_consistent() { alerts_end_rightly(old self, self) }
+  claim says_nothing_twice(old self, self)
   claim numbers_only_rise(old self, self)
   claim if (old self).is_consistent() { @is_consistent() }
 
@@ -58,6 +81,50 @@ pub fn State.apply(edit self, sender: Str, change: Change) -> Status? {
   }
 
   none
+}
+
+// Why a reviewer's change has to be refused, if it does.
+spec fn State.refusal_due(self, sender: Str, change: Change) -> Refusal? {
+  match change {
+    :watch(id, watched) if @parcels.row((sender, id)) is some(earlier) => if earlier == watched {
+      none
+    } else {
+      :conflict
+    }
+    :watch(_, watched) if @squares_used(sender) + watched.squares() > 100_000 => :over_quota
+    :unwatch(id) if @parcels.row((sender, id)) is none => :not_found
+    :acknowledge(number) if not 1 <= number <= @last_number(sender) => :not_found
+    else => none
+  }
+}
+
+// What a change has to announce, which is nothing if it's a repeat.
+spec fn State.cause_of(self, sender: Str, change: Change) -> Cause? {
+  match change {
+    :publish(id, _, _) if @documents.row(id) is not none => none
+    :publish(id, _, :readable(claimed)) => :document(id, :land(claimed))
+    :publish(id, words, :unreadable(problem)) =>
+      :document(id, :review(problem, Mentions.of_text(words)))
+    :correct(id, claimed) | :locate(id, claimed) if @is_in_review(id) =>
+      :document(id, :land(claimed))
+    :dismiss(id) if @is_in_review(id) => :document(id, :land(Land()))
+    :watch(id, watched) if @parcels.row((sender, id)) is none => :new_watch((sender, id), watched)
+    else => none
+  }
+}
+
+// Whether a document now has this status, and either is the newest or has kept all else.
+spec fn State.records(self, id: Id, event: Event, status: Status, before: State) -> Bool {
+  saved = @documents.row(id) else return false
+  count = before.documents.count_in(:all)
+  if before.documents.row(id) is some(earlier) {
+    identical(saved, Document { ..earlier, status }) and @documents.count_in(:all) == count
+  } else {
+    identical(saved.status, status)
+      and saved.number == count + 1
+      and @documents.count_in(:all) == count + 1
+      and identical(saved.mentions, if event is :review(_, named) { some(named) } else { none })
+  }
 }
 
 // Whether the state is now as the change asked.

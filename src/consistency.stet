@@ -1,7 +1,9 @@
 // What every change keeps true of the saved state. None of this is compiled.
 part of state
 
-spec fn State.is_consistent(self) -> Bool { @notices_are_sound() and @documents_are_numbered() }
+spec fn State.is_consistent(self) -> Bool {
+  @notices_are_sound() and @documents_are_numbered() and @alerts_are_sound()
+}
 
 pub proof fn new_state_is_consistent() { claim State {}.is_consistent() }
 
@@ -29,6 +31,18 @@ spec fn State.documents_are_numbered(self) -> Bool {
   }
 }
 
+// So an open alert can always be ended.
+spec fn State.alerts_are_sound(self) -> Bool {
+  every key: AlertKey {
+    if @alerts.row(key) is some(number) { @is_undecided(key) and number == @number_of(key.2) }
+  }
+}
+
+// Whether the parcel is watched and the document is in review.
+spec fn State.is_undecided(self, key: AlertKey) -> Bool {
+  @parcels.row((key.0, key.1)) is not none and @is_in_review(key.2)
+}
+
 spec fn State.land_of(self, id: Id) -> Land? {
   if @status_of(id) is some(:published(claimed))
       | some(:corrected(claimed))
@@ -43,7 +57,7 @@ spec fn State.land_of(self, id: Id) -> Land? {
 spec fn is_announced_once(before: State, after: State) -> Bool {
   every id: Id {
     if before.land_of(id) is none and after.land_of(id) is some(claimed) {
-      is_announced(before, after, id, :land(claimed))
+      is_announced(before, after, :document(id, :land(claimed)))
     }
   }
     and every key: NoticeKey {
@@ -53,6 +67,71 @@ spec fn is_announced_once(before: State, after: State) -> Bool {
         before.land_of(notice.document) is none and after.land_of(notice.document) is not none
       }
     }
+}
+
+// A parcel is alerted in the change that first has it watched while a document in review points at
+// it, and at no other time.
+spec fn is_alerted_once(before: State, after: State) -> Bool {
+  every key: AlertKey {
+    if is_newly_pointed_at(before, after, key) {
+      after.alerts.row(key) is not none and has_new_notice(before, after, key)
+    } else {
+      after.alerts.row(key) is none or before.alerts.row(key) is not none
+    }
+  }
+    and every key: NoticeKey {
+      if is_new(before, after, key) and after.notices.row(key) is some(notice) {
+        (notice.topic is :alert(_))
+          == is_newly_pointed_at(before, after, (key.0, notice.parcel, notice.document))
+      }
+    }
+}
+
+spec fn is_newly_pointed_at(before: State, after: State, key: AlertKey) -> Bool {
+  not before.is_undecided(key)
+    and after.parcels.row((key.0, key.1)) is some(watched)
+    and after.calls_for_alert(key.2, watched)
+}
+
+// An alert stays open until its parcel is unwatched, or until its document leaves review, which
+// gives it a line. CLEARED is only ever such a line, for a parcel that the clerk's land misses.
+spec fn alerts_end_rightly(before: State, after: State) -> Bool {
+  every key: AlertKey {
+    if before.alerts.row(key) is not none and after.parcels.row((key.0, key.1)) is not none {
+      if after.is_in_review(key.2) {
+        after.alerts.row(key) is not none
+      } else {
+        after.alerts.row(key) is none and has_new_notice(before, after, key)
+      }
+    }
+  }
+    and every key: NoticeKey {
+      if is_new(before, after, key)
+          and after.notices.row(key) is some(notice)
+          and notice.topic is :cleared {
+        before.alerts.row((key.0, notice.parcel, notice.document)) is not none
+          and not after.is_in_review(notice.document)
+          and after.parcels.row((key.0, notice.parcel)) is some(watched)
+          and not (after.land_of(notice.document) is some(claimed)
+            and watched.shares_ground(claimed))
+      }
+    }
+}
+
+// No change gives a parcel two lines about one document.
+spec fn says_nothing_twice(before: State, after: State) -> Bool {
+  every one: NoticeKey {
+    every other: NoticeKey {
+      if is_new(before, after, one)
+          and is_new(before, after, other)
+          and one.0 == other.0
+          and one.1 < other.1
+          and after.notices.row(one) is some(earlier)
+          and after.notices.row(other) is some(later) {
+        earlier.parcel != later.parcel or earlier.document != later.document
+      }
+    }
+  }
 }
 
 // A number is never used again, so a late ACK can't remove a newer notice.

@@ -20,11 +20,20 @@ pub fn Mentions.points_at(self, section: Section) -> Bool {
 }
 
 pub fn Mentions.points_into(self, parcel: Land) -> Bool {
+  claim result == any section: Section { parcel.shapes.has(section) and @points_at(section) }
+  claim if result { @scope() is some(scope) and scope.meets(parcel) }
+
   parcel.shapes.any((section, _) => @points_at(section))
 }
 
 // Returns a scope that holds every section that the text points at, or none if it points nowhere.
 pub fn Mentions.scope(self) -> Scope? {
+  claim every section: Section {
+    if @points_at(section) {
+      result is some(scope) and Scope.all_around(section).has(scope)
+    }
+  }
+
   if @names_nothing() { return none }
   Scope { tier: only(@tiers), range: only(@ranges), number: only(@numbers) }.widened()
 }

@@ -1,11 +1,14 @@
-// Proves that what the state gives a reviewer doesn't depend on anyone else's parcels or notices.
-// Two states that look alike to them give the same answers, and go on looking alike whatever is
-// changed. Nothing calls this code.
+// Proves that what the state gives a reviewer doesn't depend on anyone else's parcels, notices or
+// alerts. Two states that look alike to them give the same answers, and go on looking alike
+// whatever is changed. Nothing calls this code.
 part of state
 
 spec fn look_alike(one: State, other: State, reviewer: Text) -> Bool {
-  have_same_own_rows(one, other, reviewer)
-    and one.documents.count_in(:all) == other.documents.count_in(:all)
+  have_same_own_rows(one, other, reviewer) and have_same_documents(one, other)
+}
+
+spec fn have_same_documents(one: State, other: State) -> Bool {
+  one.documents.count_in(:all) == other.documents.count_in(:all)
     and every id: Id { identical(one.documents.row(id), other.documents.row(id)) }
 }
 
@@ -17,12 +20,22 @@ spec fn have_same_own_rows(one: State, other: State, reviewer: Text) -> Bool {
     and every key: NoticeKey {
       if key.0 == reviewer { identical(one.notices.row(key), other.notices.row(key)) }
     }
+    and every key: AlertKey {
+      if key.0 == reviewer { one.alerts.row(key) == other.alerts.row(key) }
+    }
 }
 
 pub proof fn listings_are_alike(one: State, other: State, reviewer: Text) {
   require look_alike(one, other, reviewer)
   claim identical(one.parcels_of(reviewer), other.parcels_of(reviewer)) by {
     same_members_sorted(one.parcels_of(reviewer), other.parcels_of(reviewer), (a, b) => a.0 < b.0)
+  }
+}
+
+pub proof fn alerts_are_alike(one: State, other: State, reviewer: Text) {
+  require look_alike(one, other, reviewer)
+  claim identical(one.alerts_of(reviewer), other.alerts_of(reviewer)) by {
+    same_members_sorted(one.alerts_of(reviewer), other.alerts_of(reviewer), (a, b) => a < b)
   }
 }
 
@@ -94,6 +107,22 @@ pub fn own_change_ends_alike(
   spec were_alike = look_alike(one, other, reviewer)
   first = outcome_of(edit one, reviewer, change)
   second = outcome_of(edit other, reviewer, change)
+  prove if were_alike { have_same_own_rows(one, other, reviewer) } by {
+    if (old one).cause_of(reviewer, change) is some(cause) {
+      announcements_are_alike(
+        Runs { one: old one, one_after: one, other: old other, other_after: other },
+        reviewer,
+        cause,
+      )
+    }
+  }
+
+  prove if were_alike {
+    (old one).refusal_due(reviewer, change) == (old other).refusal_due(reviewer, change)
+  }
+
+  prove if were_alike { identical(first, second) } by { cases change }
+  prove if were_alike { have_same_documents(one, other) }
   proof_only(not were_alike or (identical(first, second) and look_alike(one, other, reviewer)))
 }
 
@@ -112,29 +141,36 @@ pub fn clerks_change_ends_alike(
   first = outcome_of(edit one, clerk, change)
   second = outcome_of(edit other, clerk, change)
   prove if were_alike { have_same_own_rows(one, other, reviewer) } by {
-    if change is :publish(id, _, :readable(claimed))
-        | :correct(id, claimed)
-        | :locate(id, claimed) {
+    if (old one).cause_of(clerk, change) is some(cause) {
       announcements_are_alike(
         Runs { one: old one, one_after: one, other: old other, other_after: other },
         reviewer,
-        id,
-        :land(claimed),
+        cause,
       )
     }
   }
 
+  prove if were_alike { identical(first, second) } by { cases change }
+  prove if were_alike {
+    identical((old one).cause_of(clerk, change), (old other).cause_of(clerk, change))
+  }
+
+  prove if were_alike {
+    one.documents.count_in(:all) == other.documents.count_in(:all)
+  }
+
+  prove if were_alike { have_same_documents(one, other) } by { cases change }
   proof_only(not were_alike or (identical(first, second) and look_alike(one, other, reviewer)))
 }
 
-// ## A document gives a reviewer the same notices in both states, under the same numbers
+// ## An announcement gives a reviewer the same notices in both states, under the same numbers
 
 spec data Runs { one: State, one_after: State, other: State, other_after: State }
 
-spec fn Runs.both_announce(self, reviewer: Text, id: Id, event: Event) -> Bool {
-  have_same_own_rows(@one, @other, reviewer)
-    and is_announced(@one, @one_after, id, event)
-    and is_announced(@other, @other_after, id, event)
+spec fn Runs.both_announce(self, reviewer: Text, cause: Cause) -> Bool {
+  look_alike(@one, @other, reviewer)
+    and is_announced(@one, @one_after, cause)
+    and is_announced(@other, @other_after, cause)
 }
 
 spec fn Runs.agree_below(self, reviewer: Text, number: Int) -> Bool {
@@ -149,47 +185,47 @@ spec fn Runs.swapped(self) -> Runs {
   Runs { one: @other, one_after: @other_after, other: @one, other_after: @one_after }
 }
 
-proof fn announcements_are_alike(runs: Runs, reviewer: Text, id: Id, event: Event) {
-  claim if runs.both_announce(reviewer, id, event) {
+proof fn announcements_are_alike(runs: Runs, reviewer: Text, cause: Cause) {
+  claim if runs.both_announce(reviewer, cause) {
     runs.agree_below(reviewer, 1 << 63)
       and runs.one_after.last_number(reviewer) == runs.other_after.last_number(reviewer)
   }
 
-  if not runs.both_announce(reviewer, id, event) { return }
-  agree_by_induction(runs, reviewer, id, event, 1 << 63)
+  if not runs.both_announce(reviewer, cause) { return }
+  agree_by_induction(runs, reviewer, cause, 1 << 63)
   ours: NoticeKey = (reviewer, runs.one_after.last_number(reviewer))
   theirs: NoticeKey = (reviewer, runs.other_after.last_number(reviewer))
   prove identical(runs.one_after.notices.row(ours), runs.other_after.notices.row(ours))
   prove identical(runs.one_after.notices.row(theirs), runs.other_after.notices.row(theirs))
 }
 
-proof fn agree_by_induction(runs: Runs, reviewer: Text, id: Id, event: Event, number: Int) {
-  require runs.both_announce(reviewer, id, event)
+proof fn agree_by_induction(runs: Runs, reviewer: Text, cause: Cause, number: Int) {
+  require runs.both_announce(reviewer, cause)
   claim runs.agree_below(reviewer, number)
   decreases number
 
   if number <= 0 { return }
-  agree_by_induction(runs, reviewer, id, event, number - 1)
+  agree_by_induction(runs, reviewer, cause, number - 1)
   prove every key: NoticeKey {
     if key.0 == reviewer and key.1 == number - 1 {
       identical(runs.one_after.notices.row(key), runs.other_after.notices.row(key))
     }
   } by {
-    next_comes_no_later(runs, key, id, event)
-    next_comes_no_later(runs.swapped(), key, id, event)
+    next_comes_no_later(runs, key, cause)
+    next_comes_no_later(runs.swapped(), key, cause)
   }
 }
 
-// The other run has to announce the same parcel, and hasn't yet, so its next can't be a later one.
-proof fn next_comes_no_later(runs: Runs, key: NoticeKey, id: Id, event: Event) {
-  require runs.both_announce(key.0, id, event) and runs.agree_below(key.0, key.1)
+// The other run has to announce the same thing, and hasn't yet, so its next can't be a later one.
+proof fn next_comes_no_later(runs: Runs, key: NoticeKey, cause: Cause) {
+  require runs.both_announce(key.0, cause) and runs.agree_below(key.0, key.1)
   claim if is_new(runs.one, runs.one_after, key) and runs.one_after.notices.row(key) is some(ours) {
     is_new(runs.other, runs.other_after, key)
       and runs.other_after.notices.row(key) is some(theirs)
-      and theirs.parcel <= ours.parcel
+      and not runs.one.comes_first(ours, theirs, cause)
   }
 
   if is_new(runs.one, runs.one_after, key) and runs.one_after.notices.row(key) is some(ours) {
-    prove runs.other.topic_due((key.0, ours.parcel), id, event) is not none
+    prove runs.other.topic_due((key.0, ours.parcel, ours.document), cause) is not none
   }
 }

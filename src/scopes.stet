@@ -30,7 +30,17 @@ pub fn Scope.widened(self) -> Scope {
   if @tier != 0 or @range != 0 { Scope { ..self, number: 0 } } else { self }
 }
 
+pub spec fn Scope.meets(self, parcel: Land) -> Bool {
+  any section: Section {
+    parcel.shapes.has(section) and Scope.all_around(section).has(self)
+  }
+}
+
 pub fn scopes_around(parcel: Land) -> Set<Scope> {
+  claim every scope: Scope {
+    if scope.meets(parcel) { result.has(scope) }
+  }
+
   var found = Set<Scope>()
   for section, _ in parcel.shapes { found.extend(Scope.all_around(section)) }
   found

@@ -22,8 +22,8 @@ data ParcelIndexes { scope: store.Index<Scope>, squares: store.Index<Text> }
 
 ParcelIndexes is store.Indexes<ParcelKey, Land> {
   fn add_keys(edit self, key: ParcelKey, parcel: Land) {
-    claim every section, _ in parcel.shapes {
-      every scope in Scope.all_around(section) { @scope.has(scope) }
+    claim every scope: Scope {
+      if scope.meets(parcel) { @scope.has(scope) }
     }
 
     for scope in scopes_around(parcel) { @scope.add(scope) }
@@ -45,9 +45,20 @@ pub data Document {
 
 fn Document.named(self) -> Mentions { @mentions else Mentions.of_text(@description) }
 
-// A long text's mentions are too large to copy for every watch.
-fn Document.points_into(self, parcel: Land) -> Bool {
-  if @mentions is some(saved) { saved.points_into(parcel) } else { @named().points_into(parcel) }
+// Returns the document's problem, if it's in review and points at a section that the parcel is in.
+fn Document.alert_for(self, parcel: Land) -> Problem? {
+  claim (result is not none) == (@status is :in_review(_) and @named().points_into(parcel))
+
+  :in_review(problem) = @status else return none
+
+  // A long text's mentions are too large to copy for every watch.
+  points = if @mentions is some(saved) {
+    saved.points_into(parcel)
+  } else {
+    @named().points_into(parcel)
+  }
+
+  if points { problem } else { none }
 }
 
 // The first index is the review channel, and the second has the same documents by where they point.
@@ -126,10 +137,13 @@ fn is_kept(before: Document?, after: Document?) -> Bool {
 // A name can't be given to other land while it's in use, so a slip can't end a watch unnoticed.
 fn State.watch(edit self, reviewer: Str, id: Id, parcel: Land) {
   claim @parcels.differs_only_at(old @parcels, (reviewer, id))
+  claim @notice_counts.differs_only_at(old @notice_counts, reviewer)
   claim if (old @parcels).row((reviewer, id)) is some(earlier) {
     succeeds == (earlier == parcel) and identical(self, old self)
   } else if (old self).squares_used(reviewer) + parcel.squares() <= 100_000 {
-    succeeds and identical(@parcels.row((reviewer, id)), some(parcel))
+    succeeds
+      and identical(@parcels.row((reviewer, id)), some(parcel))
+      and is_announced(old self, self, :new_watch((reviewer, id), parcel))
   } else {
     fails Refusal.over_quota and identical(self, old self)
   }
@@ -152,6 +166,10 @@ fn State.squares_used(self, reviewer: Str) -> Size { @parcels.sum_by(it => it.sq
 fn State.unwatch(edit self, reviewer: Str, id: Id) {
   claim @parcels.differs_only_at(old @parcels, (reviewer, id))
   claim succeeds == (old @parcels).has((reviewer, id)) and not @parcels.has((reviewer, id))
+  claim every key: AlertKey {
+    @alerts.row(key)
+      == if succeeds and key.0 == reviewer and key.1 == id { none } else { (old @alerts).row(key) }
+  }
 
   if not @parcels.has((reviewer, id)) { fail Refusal.not_found }
   @parcels.remove((reviewer, id))
@@ -183,13 +201,18 @@ fn State.publish(edit self, id: Id, description: Str, outcome: Reading) -> Statu
     succeeds
       and @documents.row(id) is some(saved)
       and saved.status == :in_review(problem)
-      and is_announced(old self, self, id, :review(problem, Mentions.of_text(description)))
+      and identical(saved.mentions, some(Mentions.of_text(description)))
+      and is_announced(
+        old self,
+        self,
+        :document(id, :review(problem, Mentions.of_text(description))),
+      )
   }
 
   claim if not (old @documents).has(id) and outcome is :readable(claimed) {
     succeeds
       and identical(result, :published(claimed))
-      and is_announced(old self, self, id, :land(claimed))
+      and is_announced(old self, self, :document(id, :land(claimed)))
   }
 
   claim if succeeds {
@@ -220,7 +243,7 @@ fn State.correct(edit self, id: Id, claimed: Land) {
   claim if (old self).is_in_review(id) {
     succeeds
       and identical(@status_of(id), some(:corrected(claimed)))
-      and is_announced(old self, self, id, :land(claimed))
+      and is_announced(old self, self, :document(id, :land(claimed)))
   } else {
     identical(self, old self)
       and succeeds == (@status_of(id) is some(:corrected(saved)) and saved == claimed)
@@ -236,7 +259,7 @@ fn State.locate(edit self, id: Id, within: Land) {
   claim if (old self).is_in_review(id) {
     succeeds
       and identical(@status_of(id), some(:located(within)))
-      and is_announced(old self, self, id, :land(within))
+      and is_announced(old self, self, :document(id, :land(within)))
   } else {
     identical(self, old self)
       and succeeds == (@status_of(id) is some(:located(saved)) and saved == within)
@@ -250,7 +273,7 @@ fn State.dismiss(edit self, id: Id) {
   claim if (old self).is_in_review(id) {
     succeeds
       and @status_of(id) is some(:dismissed)
-      and is_announced(old self, self, id, :land(Land()))
+      and is_announced(old self, self, :document(id, :land(Land())))
   } else {
     identical(self, old self) and succeeds == (@status_of(id) is some(:dismissed))
   }
@@ -296,11 +319,38 @@ type Event = review(Problem, Mentions) | land(Land)
 
 // Adds a notice for each parcel that the event affects, and opens or ends its alert.
 fn State.announce(edit self, document: Id, event: Event) {
-  claim is_announced(old self, self, document, event)
+  claim is_announced(old self, self, :document(document, event))
 
   number = @documents.read(document, saved => saved.number) else panic("the caller saved it")
   near = @parcels_near(document, event)
-  for key in near {
+  spec cause = Cause.document(document, event)
+  for done, key in near {
+    invariant only_adds_notices(old self, self)
+    invariant new_notices_are_due(old self, self, cause)
+    invariant every added: NoticeKey {
+      if is_new(old self, self, added) and @notices.row(added) is some(notice) {
+        every at in done..near.size {
+          if near[at].0 == added.0 { notice.parcel < near[at].1 }
+        }
+      }
+    }
+
+    invariant new_notices_are_in_order(old self, self, cause)
+    invariant every at in 0..done {
+      if (old self).topic_due((near[at].0, near[at].1, document), cause) is not none {
+        has_new_notice(old self, self, (near[at].0, near[at].1, document))
+      }
+    }
+
+    invariant every each: AlertKey {
+      @alerts.row(each)
+        == if near[..done].has((each.0, each.1)) {
+          alert_left(old self, self, each, cause)
+        } else {
+          (old @alerts).row(each)
+        }
+    }
+
     alert = (key.0, key.1, document)
     found = @parcels.read(key, watched => event.topic_for(watched, @alerts.has(alert)))
     topic = (found else panic("the indexes only list parcels that exist")) else continue
@@ -321,7 +371,9 @@ fn Event.topic_for(self, watched: Land, is_alerted: Bool) -> Topic? {
 // Returns the parcels that an event could affect, each of them once.
 fn State.parcels_near(self, document: Id, event: Event) -> List<ParcelKey> {
   claim every key: ParcelKey {
-    if @topic_due(key, document, event) is not none { result.has(key) }
+    if @topic_due((key.0, key.1, document), :document(document, event)) is not none {
+      result.has(key)
+    }
   }
 
   claim every later in 0..result.size {
@@ -329,8 +381,19 @@ fn State.parcels_near(self, document: Id, event: Event) -> List<ParcelKey> {
   }
 
   var keys = Set<ParcelKey>()
-  for alert in @alerts_to(document) { keys.add((alert.0, alert.1)) }
-  for scope in event.scopes() {
+  keys.extend(@alerts_to(document).map(alert => (alert.0, alert.1)))
+  scopes = event.scopes()
+  for done, scope in scopes {
+    invariant every key: ParcelKey {
+      if @alerts.row((key.0, key.1, document)) is not none { keys.has(key) }
+    }
+
+    invariant every key: ParcelKey {
+      every at in 0..done {
+        if @parcels.row(key) is some(watched) and scopes[at].meets(watched) { keys.has(key) }
+      }
+    }
+
     keys.extend(@parcels.all_with_key(it => it.scope, scope).keys())
   }
 
@@ -338,6 +401,13 @@ fn State.parcels_near(self, document: Id, event: Event) -> List<ParcelKey> {
 }
 
 fn Event.scopes(self) -> List<Scope> {
+  claim every watched: Land {
+    if (self is :review(_, named) and named.points_into(watched))
+        or (self is :land(claimed) and watched.shares_ground(claimed)) {
+      any scope in result { scope.meets(watched) }
+    }
+  }
+
   match self {
     :review(_, named) => if named.scope() is some(scope) { [scope] } else { [] }
     :land(claimed) => claimed.shapes.keys().map(section => Scope.of(section))
