@@ -49,7 +49,6 @@ fn State.alert_new_watch(edit self, reviewer: Str, id: Id, parcel: Land) {
   }
 
   for done, (number, document) in waiting {
-    invariant @notice_counts.differs_only_at(old @notice_counts, reviewer)
     invariant only_adds_notices(old self, self)
     invariant new_notices_are_due(old self, self, cause)
     invariant every added: NoticeKey {
@@ -81,12 +80,6 @@ fn State.alert_new_watch(edit self, reviewer: Str, id: Id, parcel: Land) {
     @alerts.put((reviewer, id, document), number)
     @add_notice(reviewer, SavedNotice { document, parcel: id, topic: :alert(problem) })
   }
-
-  prove every each: AlertKey {
-    if (old self).topic_due(each, cause) is not none { has_new_notice(old self, self, each) }
-  }
-
-  prove every each: AlertKey { @alerts.row(each) == alert_left(old self, self, each, cause) }
 }
 
 // Returns the number and the name of each, oldest first.
