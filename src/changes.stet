@@ -51,7 +51,9 @@ pub fn State.apply(edit self, sender: Str, change: Change) -> Status? {
   claim if succeeds and (old self).cause_of(sender, change) is some(cause) {
     is_announced(old self, self, cause)
   } else {
-    identical(@notice_counts, old @notice_counts)
+    identical(@notice_counts, old @notice_counts) and every key: NoticeKey {
+      @notices.row(key) is none or (old @notices).row(key) is not none
+    }
   }
 
   claim is_announced_once(old self, self)
