@@ -34,6 +34,7 @@
 - A corrected or located document reaches those who are watching when it leaves review. A located one can't be corrected later.
 - An unacknowledged `ALERT` is sent again in the same words after its document has left review, and its ending follows it.
 - Publishing a document again, in exactly the same words, replies with its status today. A document that was read can't be corrected or withdrawn, so a mistake needs a new document.
+- A run of townships or ranges, as in "Townships 3 through 5 North", counts as a run of sections does. A run that goes backward has the same numbers as one that goes forward.
 - Those who follow the review channel aren't told when a document leaves it.
 - Quotas count the squares that a section has to be cut into, which is 7 for a quarter-quarter. A description's parts may add up to 20,000, and a reviewer's parcels to 100,000. A notice's description is never cut short, so it can be over the limits on what a client sends.
 - Documents, open alerts and unacknowledged lines are never dropped. They're held in memory as well as on disk, and when either is full, new ones get `ERR try_again`. If memory runs out partway through a change's lines, nothing is saved and its sender's connection is reset.

@@ -1,6 +1,6 @@
 # Land Description Watch
 
-A TCP broker that reads the land descriptions in newly recorded documents, and notifies the title reviewers whose parcels they overlap. Each notice has the shared land, as an exact fraction of a section and as a short description.
+A TCP broker that reads the land descriptions in newly recorded documents, and notifies the title reviewers whose parcels they overlap. Each notice has the shared land, as an exact fraction of a section and as a short description. A document that can't be read goes to a clerk for review, and meanwhile alerts the reviewers whose sections it names.
 
 ## Running it
 
@@ -11,7 +11,9 @@ A TCP broker that reads the land descriptions in newly recorded documents, and n
 
 For real use, make each token from 16 random bytes. There's no TLS, so keep the broker on a trusted network or behind a tunnel.
 
-**Unacknowledged notices can fill the broker's memory.** They have no quota, since none may be dropped. Each holds a copy of its parcel, so a reviewer who watches the most that's allowed and never acknowledges can use 8 MB for every document. Once memory is full, no document can be published until notices are acknowledged, so watch the broker's memory, and see that every reviewer's client sends `ACK`.
+**Unacknowledged notices can fill the broker's memory.** They have no quota, since none may be dropped. Each holds a copy of its parcel, so a reviewer who watches the most that's allowed and never acknowledges can use 8 MB for every document. Once memory is full, no document can be published until notices are acknowledged, so watch the broker's memory, and see that every reviewer's client sends `ACK`. Alerts have no quota either. Each is small, but a text that only says `Sec 12` alerts every parcel in any section 12, and its alerts stay open until a clerk deals with it.
+
+Data from before there were alerts still loads. Its documents in review alert only new watches, so `PENDING` doesn't list them for a parcel that was already watched. Back the folder up first, since an older broker won't start on data that this one has written.
 
 One broker covers one principal meridian. A meridian's name is read and ignored, so townships with the same numbers always match. Run a separate broker for each meridian.
 
@@ -36,6 +38,15 @@ Connect with a tool such as `nc`. Here `>` is what a client sends, and `<` is wh
     cy > CORRECT 2027-102 W2SE4 Sec 12 T3N R4W
     cy < OK corrected
     ann< NOTICE 2 2027-102 farm 1/16 NW1/4 SE1/4 Sec 12 T3N R4W
+    cy > PUBLISH 2027-103 Lot 1 of Sec 12
+    cy < OK in_review unknown_word
+    ann< ALERT 3 2027-103 farm unknown_word Lot 1 of Sec 12
+    ann> PENDING
+    ann< OPEN 2027-103 farm
+    ann< OK 1
+    cy > LOCATE 2027-103 NE1/4 Sec 12 T3N R4W
+    cy < OK located
+    ann< CLEARED 4 2027-103 farm located
 
 ## The protocol
 
@@ -214,18 +225,22 @@ The proofs cover the calls that return. They don't rule out a panic, which ends 
 These stop at the parser. What a bracket, an exception or a "thereof" applies to, which sections it's in, and which descriptions are accepted, are only tested.
 
 **Proved, of what's saved:**
-- Publishing a new, readable document, or correcting one in review, adds one notice for each watched parcel that it overlaps, and no other. Nothing else adds a notice.
-- A new document that was found unreadable is saved as in review, and stays there until a clerk corrects or dismisses it.
+- Publishing a new, readable document, or correcting or locating one in review, adds one `NOTICE` or `POSSIBLE` for each watched parcel that it overlaps, and no other. Nothing else adds one.
+- A new document that was found unreadable is saved as in review, and stays there until a clerk corrects, locates or dismisses it.
+- A parcel gets one alert for each document in review that points at one of its sections, in the same change that saves the later of the two, and at no other time. Which sections a text points at is only tested.
+- An alert stays open until its parcel is unwatched or its document leaves review, and in that case it gets exactly one ending. `CLEARED` only ever ends an open alert, on a parcel that shares no ground with the clerk's land. That needs each open alert to have a watched parcel and a document in review, which every change keeps true, but which isn't checked when the data is loaded.
+- One document's lines go by parcel name, and a new watch's alerts go oldest first.
 - Publishing a document's name again changes nothing. A document is never forgotten or reworded, and its review ends only once, which is also checked on every change.
-- Only a clerk's request changes a document. Only its own reviewer's `WATCH` or `UNWATCH` changes a parcel, and only its own reviewer's `ACK` of its number removes a notice.
+- Only a clerk's request changes a document. Only its own reviewer's `WATCH` or `UNWATCH` changes a parcel, and only its own reviewer's `ACK` of its number removes a numbered line.
 - A command that succeeds has saved what it was asked to.
 
 These begin with a request that has been parsed, from a user who has signed in. That a command gets as far as saving, and that the store then accepts it, is only tested.
 
 **Proved, of what's read back:**
-- A reviewer's next notice is their own, passes over none that's waiting, and has exactly the ground that the document shares with the parcel as it was watched then.
+- A reviewer's next numbered line is their own, and passes over none that's waiting. A `NOTICE` or `POSSIBLE` has exactly the ground that the document's land shares with the parcel as it was watched then. An `ALERT` has the document's words, and `CLEARED` its status.
+- A reviewer's list of open alerts has each of theirs once, in order, and no other.
 - The next document in review passes over none either. That needs documents to have different numbers, which every change keeps true, but which isn't checked when the data is loaded.
-- A reviewer's parcels, their notices and those notices' numbers, the review channel, and whether a change is refused don't depend on any other reviewer's parcels or notices.
+- A reviewer's parcels, their open alerts, their lines and those lines' numbers, the review channel, and whether a change is refused don't depend on any other reviewer's parcels, alerts or lines.
 
 These stop before the lines are worded and sent, and say nothing of timing. That a connection starts from the oldest line and goes on to the last is only tested. That a quota counts only its own reviewer's parcels is only tested. Memory and disk are shared, so anyone can get `ERR try_again` once others have filled them.
 
@@ -235,8 +250,9 @@ These stop before the lines are worded and sent, and say nothing of timing. That
 |-|-|
 | Parsing descriptions | Examples, jumbles of words, and drafted descriptions whose exceptions, brackets and "thereof" are worked out apart from the reader |
 | Which wordings are `ambiguous` | Combinations of each wording and its surroundings, which have to go to review or give the same land as a plainer wording |
+| Which sections a text points at | Examples, lists of names, names amid jumbles of words, and drafted descriptions, which have to point at all of their own land |
 | Writing them | What's written reads back as the same land |
 | The replies, and which clients are sent each line | A plain model, with every kind of change, three townships and all eight halvings, before and after a power failure |
 | That those lines leak nothing | The same requests with and without another reviewer's, and quotas that are filled to the last square |
 | Signing in, crashes and races | Examples, and simulated faults |
-| The largest requests, many full quotas, and clients that stop sending | A script that drives the built program |
+| The largest requests, many full quotas, 10,000 parcels with 10,000 documents in review, and clients that stop sending | Scripts that drive the built program |
