@@ -376,6 +376,10 @@ fn State.parcels_near(self, document: Id, event: Event) -> List<ParcelKey> {
     }
   }
 
+  claim every key in result {
+    @parcels.row(key) is not none or @alerts.row((key.0, key.1, document)) is not none
+  }
+
   claim every later in 0..result.size {
     every earlier in 0..later { result[earlier] < result[later] }
   }
@@ -384,6 +388,10 @@ fn State.parcels_near(self, document: Id, event: Event) -> List<ParcelKey> {
   keys.extend(@alerts_to(document).map(alert => (alert.0, alert.1)))
   scopes = event.scopes()
   for done, scope in scopes {
+    invariant every key in keys {
+      @parcels.row(key) is not none or @alerts.row((key.0, key.1, document)) is not none
+    }
+
     invariant every key: ParcelKey {
       if @alerts.row((key.0, key.1, document)) is not none { keys.has(key) }
     }
