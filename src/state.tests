@@ -36,6 +36,7 @@ test "a saved document keeps its land and status, though its words are read anot
     ("Sec 12 T3N R4W except NE4 less SW4 thereof", Reading.of_text("NW4 and SE4 Sec 12 T3N R4W")),
     ("Sec 12 T3N R4W. And except the NE1/4", Reading.unreadable(:ambiguous)),
     ("NE1/4 Sec 12 T3N R4W. Sec 13 T3N R4W", Reading.unreadable(:bad_grammar)),
+    ("NE1/4 Sec 12 T3N R4W, Adams County", Reading.unreadable(:unknown_word)),
   )
   expect Reading.of_text(text) != saved
 

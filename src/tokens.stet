@@ -1,5 +1,6 @@
 // The second stage of reading a description, which groups its words into fractions, sections,
 // townships and the words that connect them. No word is passed over for being unknown.
+import ./counties { skip_county }
 import ./land { Section, SectionNumber, Township }
 import ./parts { Part }
 import ./problems { Problem }
@@ -120,13 +121,14 @@ fn read_section_numbers(edit input: Words) -> List<SectionNumber>? {
   }
 }
 
-// Reads what follows the T of "T3N, R4W, 6th P.M.".
+// Reads what follows the T of "T3N, R4W, 6th P.M., Adams County".
 fn read_township(edit input: Words) -> Township? {
   tier = try read_offset(edit input, "N", "S")
   _ = input.eat(",")
   if not input.eat("R") { return none }
   range = try read_offset(edit input, "E", "W")
   skip_meridian(edit input)
+  skip_county(edit input)
   Township { tier, range }
 }
 

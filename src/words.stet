@@ -163,6 +163,8 @@ pub fn Words.count_leading(self, optional: [Str]) -> Int {
 
 pub fn Words.peek(self) -> Str? { (try @rest.first()).text[..] }
 
+pub fn Words.word_at(self, offset: Int) -> Str? { (try @rest.get(offset)).text[..] }
+
 pub fn Words.number_at(self, offset: Int) -> Int? { (try @rest.get(offset)).text.to_int() }
 
 pub fn Words.skip(edit self, count: Int) {

@@ -1,0 +1,94 @@
+import ./reading { read_description, Reading }
+
+// Each has an @ where a county can go.
+const settings: List<Text> = [
+  "NE1/4 Sec 12 T3N R4W@",
+  "NE1/4 Sec 12, T. 3 N., R. 4 W.@.",
+  "NE1/4 Sec 12, Township 3 North, Range 4 West of the 6th P.M.@, except the N1/2 thereof",
+  "NE1/4 Sec 12 T3N R4W, Montana Meridian@ less the N1/2 thereof",
+  "NE1/4 Sec 12 T3N R4W@ save and except the N1/2 thereof",
+  "NE1/4 Sec 12 T3N R4W@ and the north half of Sec 13 T4N R4W@",
+  "NE1/4 Sec 12 T3N R4W@, north half of Sec 13 T4N R4W@",
+  "Sec 12 T3N R4W (except the NE1/4 Sec 12 T3N R4W@)",
+  "Sec 12 T3N R4W@: W1/2",
+  "T3N R4W@ Sec 1: N1/2; T4N R4W@ all of Sec 2",
+  "T3N R4W@ west half of Sec 1",
+]
+
+fn expect_ignored(county: Str) {
+  for setting in settings {
+    text = setting.replace("@", county)
+    expected = Reading.readable(read_description(setting.replace("@", "")))
+    expect (text, Reading.of_text(text)) == (text, expected)
+  }
+}
+
+fn expect_refused(county: Str) {
+  for setting in settings {
+    text = setting.replace("@", county)
+    expect (text, Reading.of_text(text) is :unreadable(_)) == (text, true)
+  }
+}
+
+fn each_form(name: Str) -> Text {
+  title = each("County", "parish")
+  each("{name} {title}", "{title} of {name}", "THE {title} OF {name}")
+}
+
+test "a county is passed over, however it's introduced and written" {
+  // Some of these are also the names of meridians.
+  name = each("Adams", "WELD", "rapides", "Washington", "Boise")
+  expect_ignored("{each(",", " in", ", In")} {each_form(name)}")
+}
+
+test "a county has to be whole, and follow a township after a comma or \"in\"" {
+  expect_refused(
+    each(
+      " Adams County",
+      " of Adams County",
+      "; Adams County",
+      " in, Adams County",
+      ", all in Adams County",
+      ", the Adams County",
+      ", Adams",
+      ", Adams Co.",
+      ", County",
+      ", County of",
+      ", County Weld",
+      ", Adams County, Clay County",
+      ", Adams County, 6th P.M.",
+    )
+  )
+}
+
+expect read_description("NE1/4 Sec 12, Adams County, T3N R4W") fails :unknown_word
+
+// ## Words that mustn't be taken for a name
+
+test "no word of a description is a county's name" {
+  words = """
+    all and except excepting excluding less save thereof therefrom of in the half quarter qtr Sec
+    sections Twp Range north SE southwest 12 ; County
+    """
+  expect_refused(", {each_form(each(words.words().list()))}")
+}
+
+test "no other words can hide beside a county's name" {
+  words = each(
+    "except",
+    "outside",
+    "minus",
+    "partly",
+    "not in",
+    "north of",
+    "and all of",
+    "Lot A",
+    "and Outlot B",
+    "less the road",
+    "reserving minerals",
+    "Clay and",
+  )
+  name = "Adams"
+  expect_refused(each(", {words} {name} County", ", {words} the County of {name}"))
+  if words is not "except" | "and all of" { expect_refused(", County of {name} {words}") }
+}
