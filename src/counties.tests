@@ -63,6 +63,47 @@ test "a county has to be whole, and follow a township after a comma or \"in\"" {
 
 expect read_description("NE1/4 Sec 12, Adams County, T3N R4W") fails :unknown_word
 
+// ## States
+
+const fifty_states: List<Text> = phrases_in("""
+  Delaware, Pennsylvania, New Jersey, Georgia, Connecticut, Massachusetts, Maryland, South Carolina,
+  New Hampshire, Virginia, New York, North Carolina, Rhode Island, Vermont, Kentucky, Tennessee,
+  Ohio, Louisiana, Indiana, Mississippi, Illinois, Alabama, Maine, Missouri, Arkansas, Michigan,
+  Florida, Texas, Iowa, Wisconsin, California, Minnesota, Oregon, Kansas, West Virginia, Nevada,
+  Nebraska, Colorado, North Dakota, South Dakota, Montana, Washington, Idaho, Wyoming, Utah,
+  Oklahoma, New Mexico, Arizona, Alaska, Hawaii
+  """)
+
+expect Set.of(fifty_states).size == 50 and states.size == 50
+
+test "any state may follow a county" {
+  expect_ignored(", {each_form("Adams")}, {each("", "State of ")}{each(fifty_states)}")
+}
+
+test "a state has to be spelled out, and follow its county after a comma" {
+  state = each(
+    " Nebraska",
+    " in Nebraska",
+    "; Nebraska",
+    ", the State of Nebraska",
+    ", State of",
+    ", Nebr.",
+    ", NE",
+    ", IN",
+    ", N. Dakota",
+    ", State of W Virginia",
+    ", Dakota",
+    ", Ontario",
+    ", Nebraska, Iowa",
+    ", Washington Meridian",
+  )
+  expect_refused(", {each_form("Adams")}{state}")
+}
+
+test "a state with no county isn't read" {
+  expect_refused("{each(",", " in")} {each("", "State of ")}{each(fifty_states)}")
+}
+
 // ## Words that mustn't be taken for a name
 
 test "no word of a description is a county's name" {

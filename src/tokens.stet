@@ -4,7 +4,7 @@ import ./counties { skip_county }
 import ./land { Section, SectionNumber, Township }
 import ./parts { Part }
 import ./problems { Problem }
-import ./words { Words }
+import ./words { phrases_in, Words }
 
 pub type Token =
   | fraction(Part)
@@ -154,19 +154,17 @@ fn read_offset(edit input: Words, positive: Str, negative: Str) -> Int? {
 }
 
 // Only known names are accepted, so that no other words can hide in front of "Meridian".
-const meridians: List<Text> = """
+const meridians: List<Text> = phrases_in("""
   1 ST, 2 ND, 3 RD, 4 TH, 5 TH, 6 TH, FIRST, SECOND, THIRD, FOURTH, FIFTH, SIXTH, BLACK HILLS,
   BOISE, CHICKASAW, CHOCTAW, CIMARRON, COPPER RIVER, FAIRBANKS, GILA AND SALT RIVER, HUMBOLDT,
   HUNTSVILLE, INDIAN, KATEEL RIVER, LOUISIANA, MICHIGAN, MONTANA, MOUNT DIABLO, MT DIABLO, NAVAJO,
   NEW MEXICO, SALT LAKE, SAN BERNARDINO, SEWARD, ST HELENA, ST STEPHENS, TALLAHASSEE, UINTAH,
   UMIAT, UTE, WASHINGTON, WILLAMETTE, WIND RIVER
-  """.split(',')
-  .map(name => copy name.trim())
+  """)
 
 fn skip_meridian(edit input: Words) {
   start = input.count_leading([",", "OF", "THE"])
-  name = meridians.first_where(each => input.has_at(start, each)) else return
-  end = start + name.words().count()
+  end = input.end_of_any(start, meridians) else return
   titles = ["P M", "PRINCIPAL MERIDIAN", "BASE AND MERIDIAN", "MERIDIAN"]
   title = titles.first_where(each => input.has_at(end, each)) else return
   input.skip(end + title.words().count())

@@ -32,7 +32,14 @@ fn usual_spelling(word: Str) -> Str {
 }
 
 // An abbreviation's period is kept with its word, and any other is a word of its own.
-data Word { text: Text, has_period: Bool = false }
+data Word {
+  text: Text,
+  has_period: Bool = false,
+  is_initial: Bool = false,  // It was written as one character, as "N" is and "North" isn't.
+}
+
+// Splits a list that's separated by commas.
+pub fn phrases_in(list: Str) -> List<Text> { list.split(',').map(phrase => copy phrase.trim()) }
 
 pub type Words {
   rest: Deque<Word>,  // The words that haven't been read yet.
@@ -47,7 +54,9 @@ pub fn Words.new(description: Str) -> Words {
     word = text.slice(at, end) else fail Problem.unknown_word
 
     if is_alphanumeric(text[at]) or punctuation.has(text[at]) {
-      for spelled in usual_spelling(word).words() { found.push_back(Word { text: spelled }) }
+      for spelled in usual_spelling(word).words() {
+        found.push_back(Word { text: spelled, is_initial: word.size == 1 })
+      }
     } else if word == "." {
       if abbreviations.has(previous) and edit found.last() is some(abbreviation) {
         abbreviation.has_period = true
@@ -135,7 +144,7 @@ fn is_hyphen(text: Str, at: Int) -> Bool {
 pub fn Words.is_empty(self) -> Bool { @rest.is_empty() }
 
 pub fn Words.next(edit self) -> Text? {
-  Word { text, has_period } = try @rest.pop_front()
+  Word { text, has_period, is_initial: _ } = try @rest.pop_front()
   @last_had_period = has_period
   text
 }
@@ -151,6 +160,11 @@ pub fn Words.has_at(self, offset: Int, phrase: Str) -> Bool {
   true
 }
 
+// Returns the offset after the first of these phrases that's at `offset`.
+pub fn Words.end_of_any(self, offset: Int, phrases: [Text]) -> Int? {
+  offset + (try phrases.first_where(phrase => @has_at(offset, phrase))).words().count()
+}
+
 // Returns how many of these words come next, in this order. Any of them may be left out.
 pub fn Words.count_leading(self, optional: [Str]) -> Int {
   var count = 0
@@ -164,6 +178,10 @@ pub fn Words.count_leading(self, optional: [Str]) -> Int {
 pub fn Words.peek(self) -> Str? { (try @rest.first()).text[..] }
 
 pub fn Words.word_at(self, offset: Int) -> Str? { (try @rest.get(offset)).text[..] }
+
+pub fn Words.is_initial_at(self, offset: Int) -> Bool {
+  @rest.get(offset) is some(word) and word.is_initial
+}
 
 pub fn Words.number_at(self, offset: Int) -> Int? { (try @rest.get(offset)).text.to_int() }
 
