@@ -24,9 +24,34 @@ fn is_title(input: Words, at: Int) -> Bool { input.word_at(at) is some("COUNTY" 
 
 // ## Names
 
+// A name has at most one unknown word, or "outside Adams County" and "County of Weld and Outlot B"
+// would be names too.
 fn end_of_name(input: Words, start: Int) -> Int? {
+  if input.end_of_any(start, whole_names) is some(end) { return end }
+  if input.end_of_any(start, first_words) is some(last) and can_be_name(input, last) {
+    return last + 1
+  }
+
   if can_be_name(input, start) { start + 1 } else { none }
 }
+
+// Any word may follow one of these. So none can be a county's whole name, as "Grand" is, or the
+// "minus" of "County of Grand minus Sec 16" would be lost. README.md gives both lists.
+const first_words: List<Text> = phrases_in("""
+  ANNE, BEAR, BEN, BIG, BLACK, BLUE, BON, BOX, BUENA, CAPE, CERRO, CLEAR, CONTRA, CROW, DE, DEAF,
+  DEER, DEL, DES, DONA, DU, EAU, EL, FALL, FORT, GOLDEN, GRAYS, HOT, INDIAN, JEFF, JIM, JO, JUDITH,
+  KEYA, KIT, LA, LAS, LE, LITTLE, LIVE, LOS, MC, MILLE, NEW, NEZ, OGLALA, OTTER, PALM, PALO, PEARL,
+  PEND, POINTE, POWDER, PRESQUE, PRINCE, QUEEN, RED, RIO, ROGER, SAINT, SAINTE, SALT, SAN, SANTA,
+  SCOTTS, SILVER, ST, STE, SWEET, TOM, TWIN, VAL, VAN, WALLA, YELLOW
+  """)
+
+const whole_names: List<Text> = phrases_in("""
+  CHARLES CITY, CHARLES MIX, E BATON ROUGE, E CARROLL, E FELICIANA, FOND DU LAC, GRAND FORKS,
+  GRAND ISLE, GRAND TRAVERSE, GREEN LAKE, HOOD RIVER, ISLE OF WIGHT, JAMES CITY, JEFFERSON DAVIS,
+  KING AND QUEEN, KING GEORGE, KING WILLIAM, LAC QUI PARLE, LAKE OF THE WOODS, LEWIS AND CLARK,
+  MIAMI DADE, ROCK ISLAND, SAINT JOHN THE BAPTIST, SAN LUIS OBISPO, ST JOHN THE BAPTIST,
+  W BATON ROUGE, W CARROLL, W FELICIANA, WHITE PINE
+  """)
 
 // These are in their usual spellings, so directions, "Township" and "Range" are single letters.
 const keywords: [Str] = [

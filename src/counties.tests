@@ -63,6 +63,22 @@ test "a county has to be whole, and follow a township after a comma or \"in\"" {
 
 expect read_description("NE1/4 Sec 12, Adams County, T3N R4W") fails :unknown_word
 
+test "a name may have several words" {
+  names = phrases_in("""
+    Red Willow, St. Louis, St Louis, Saint Louis, Ste. Genevieve, Lewis and Clark, Lewis & Clark,
+    Box Butte, Scotts Bluff, Jo Daviess, Fond du Lac, Lake of the Woods, St. John the Baptist,
+    East Baton Rouge, West Carroll, Miami-Dade, Grand Forks, San Luis Obispo, San Bernardino,
+    Salt Lake, Indian River, New York, Blue Heron
+    """)
+  expect_ignored(", {each_form(each(names))}{each("", ", Montana")}")
+}
+
+test "every listed name is read, and so is a name that only begins as one does" {
+  names = whole_names + first_words.map(word => "{word} Heron") + first_words
+  shorter: List<Text> = ["Lewis", "Lake", "Grand", "King", "St. John", "San Luis"]
+  expect_ignored(" in {each_form(each(names + shorter))}, Ohio")
+}
+
 // ## States
 
 const fifty_states: List<Text> = phrases_in("""
@@ -111,7 +127,8 @@ test "no word of a description is a county's name" {
     all and except excepting excluding less save thereof therefrom of in the half quarter qtr Sec
     sections Twp Range north SE southwest 12 ; County
     """
-  expect_refused(", {each_form(each(words.words().list()))}")
+  word = each(words.words().list())
+  expect_refused(each(", {each_form(word)}", ", Red {word} County"))
 }
 
 test "no other words can hide beside a county's name" {
@@ -128,8 +145,9 @@ test "no other words can hide beside a county's name" {
     "less the road",
     "reserving minerals",
     "Clay and",
+    "Clay",
   )
-  name = "Adams"
+  name = each("Adams", "Red Willow", "Lewis", "Lewis and Clark", "Grand", "Lake", "St. Louis")
   expect_refused(each(", {words} {name} County", ", {words} the County of {name}"))
   if words is not "except" | "and all of" { expect_refused(", County of {name} {words}") }
 }

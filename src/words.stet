@@ -8,7 +8,7 @@ const punctuation = ascii_set(",;:()/&")
 
 // A period after any other word ends a sentence.
 const abbreviations: List<Text> =
-  "N S E W NE NW SE SW QTR SEC SECS T TWP R RNG RGE P M PM MT ST".words().map(word => copy word)
+  "N S E W NE NW SE SW QTR SEC SECS T TWP R RNG RGE P M PM MT ST STE".words().map(word => copy word)
 
 fn usual_spelling(word: Str) -> Str {
   match word {
