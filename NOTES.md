@@ -25,6 +25,7 @@ None.
 - A part never takes its section from beyond the township that follows it, so the SW1/4 in "Sec 12 and the SW1/4, T3N R4W, and the NW1/4 of Sec 5" has none.
 - An abbreviation's period can end a tract only where it closes a township, so the one in "qtr." never does.
 - An abbreviation's period ends nothing before a county, so in "R4W. In Adams County, the N1/2 of Sec 1", the county belongs to R4W and the tract goes on.
+- An apostrophe that isn't in a county's name makes a text's problem `unknown_word`, whatever else is wrong with it.
 - In README.md's rule for a list that ends in "of the", "all of the N1/2" counts as "the N1/2", on either side, and "thereof" counts as an "of". The earlier part may be a group in brackets, and its ground is what its own exceptions leave.
 - In README.md's rule for "thereof" after another exception, a break before a township counts, as in "; all in T3N R4W, except", but an abbreviation's period doesn't, as in "R4W. Except". A "thereof" that's in a later exception's own exception, as in "less the SW1/4 (less the N1/2 thereof)", doesn't make it ambiguous.
 - In README.md's rule for a comma after a whole section, "all" only counts for the "Sec" or "Secs" just after it, so "all of Sec 11, Sec 12, NE1/4 and SE1/4, Sec 13" is ambiguous.

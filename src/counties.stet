@@ -64,6 +64,22 @@ fn can_be_name(input: Words, at: Int) -> Bool {
   word.size > 1 and word[0].is_letter() and not keywords.has(word)
 }
 
+// Only a county's name may have an apostrophe.
+pub fn has_stray_apostrophe(input: Words) -> Bool {
+  var at = 0
+  while input.word_at(at) is some(word) {
+    if word.contains("'") and not is_in_county(input, at) { return true }
+    at += 1
+  }
+
+  false
+}
+
+// A name's unknown word has at most three before it, as in "County of Prince George's".
+fn is_in_county(input: Words, at: Int) -> Bool {
+  any start in max(at - 3, 0)..=at { end_of_county(input, start) is some(end) and end > at }
+}
+
 // ## States
 
 const states: List<Text> = phrases_in("""

@@ -79,6 +79,25 @@ test "every listed name is read, and so is a name that only begins as one does" 
   expect_ignored(" in {each_form(each(names + shorter))}, Ohio")
 }
 
+test "a name may have an apostrophe, straight or curly" {
+  name = each("O'Brien", "O’BRIEN", "St. Mary's", "Prince George’s")
+  expect_ignored(", {each_form(name)}{each("", ", Iowa")}")
+  expect read_description("NE1/2 Sec 12 T3N R4W, {each_form(name)}") fails :bad_fraction
+}
+
+test "any other apostrophe is an unknown word, whatever else is wrong" {
+  text = each(
+    "The north 100' of Sec 12 T3N R4W, Adams County",
+    "The north 100 feet of O'Brien's farm",
+    "The north 100 feet of the Miller’s farm, Sec 12 T3N R4W, O'Brien County",
+    "NE1/2 Sec 12 T3N R4W, County of Weld Miller's",
+    "NE1/2 Sec 12 T3N R4W, 'Adams' County",
+    "N'W1/4 Sec 12 T3N R4W",
+    "Sec 12, O'Brien County, T3N R4W",
+  )
+  expect read_description(text) fails :unknown_word
+}
+
 // ## States
 
 const fifty_states: List<Text> = phrases_in("""

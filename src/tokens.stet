@@ -1,6 +1,6 @@
 // The second stage of reading a description, which groups its words into fractions, sections,
 // townships and the words that connect them. No word is passed over for being unknown.
-import ./counties { skip_county }
+import ./counties { has_stray_apostrophe, skip_county }
 import ./land { Section, SectionNumber, Township }
 import ./parts { Part }
 import ./problems { Problem }
@@ -31,6 +31,10 @@ pub const phrases_for_quarter: [Str] = ["1 / 4", "/ 4", "4", "QUARTER", "ONE QUA
 
 pub fn tokenize(description: Str) -> List<Token> {
   var input = Words(description), found = List<Token>()
+
+  // Like any unknown symbol, this is reported ahead of the text's other problems.
+  if has_stray_apostrophe(input) { fail Problem.unknown_word }
+
   while not input.is_empty() {
     token = read_token(edit input, found)
 

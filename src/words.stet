@@ -47,10 +47,11 @@ pub type Words {
 }
 
 pub fn Words.new(description: Str) -> Words {
-  text = in_capitals(description)
+  text = in_capitals(description).replace("’", "'")
   var found = Deque<Word>(), previous = "", at = 0
   while at < text.size {
-    end = end_of_word(text, at)
+    var end = end_of_word(text, at)
+    if is_apostrophe(text, end) { end = end_of_word(text, end + 1) }
     word = text.slice(at, end) else fail Problem.unknown_word
 
     if is_alphanumeric(text[at]) or punctuation.has(text[at]) {
@@ -139,6 +140,14 @@ fn is_hyphen(text: Str, at: Int) -> Bool {
     and text[at] == '-'
     and is_alphanumeric(text[at - 1])
     and is_alphanumeric(text[at + 1])
+}
+
+// An apostrophe is inside a word, as in "O'Brien". After a number, the same mark means feet.
+fn is_apostrophe(text: Str, at: Int) -> Bool {
+  0 < at < text.size - 1
+    and text[at] == '\''
+    and letters.has(text[at - 1])
+    and letters.has(text[at + 1])
 }
 
 pub fn Words.is_empty(self) -> Bool { @rest.is_empty() }
