@@ -1,3 +1,5 @@
+import random
+import ./deeds { Drafter }
 import ./reading { read_description, Reading }
 
 // Each has an @ where a county can go.
@@ -169,4 +171,81 @@ test "no other words can hide beside a county's name" {
   name = each("Adams", "Red Willow", "Lewis", "Lewis and Clark", "Grand", "Lake", "St. Louis")
   expect_refused(each(", {words} {name} County", ", {words} the County of {name}"))
   if words is not "except" | "and all of" { expect_refused(", County of {name} {words}") }
+}
+
+// ## Adding a county to any description
+
+// Some of these end in a name that the next words might seem to continue.
+const counties: List<Text> = [
+  ", Adams County",
+  " in O'Brien County, Iowa",
+  ", in the County of Lewis",
+  ", County of Lewis and Clark, State of West Virginia",
+  ", County of Lake",
+  ", County of Red",
+  " in Parish of St. John",
+]
+
+test "a drafted description is read the same with a county after each township" (seed: u32) {
+  var drafter = Drafter(seed)
+  plain = drafter.description().text
+  for county in counties {
+    text = plain.replace("R4W", "R4W{county}").replace("R4E", "R4E{county}")
+    expect (text, Reading.of_text(text)) == (text, Reading.of_text(plain))
+  }
+}
+
+// Each @ is the end of a township.
+fn jumble_of_tracts(edit rng: random.Rng) -> Text {
+  terms = phrases_in("""
+    N2 Sec 1, the E2 Sec 1, north half Sec 1, Sec 1, Sec 2, all of Sec 2, NE4, all, Sec 1: N2,
+    NE4 NE4 Sec 1, the SW4 thereof, (W2 Sec 1), (except NE4)
+    """)
+  links = "@|@,|@:|@;|@.|@ and|@. And|@., and|@ of|@ less|@, save and except|@. Except|except|and|;".split(
+    '|'
+  ).map(link => link.replace("@", "T{3 + rng.below(2)}N R4W@"))
+
+  var text = if rng.below(4) == 0 { "{links[rng.below(5)]} " } else { "" }
+  for _ in 0..rng.below(4) {
+    text.add("{terms[rng.below(terms.size)]} {links[rng.below(links.size)]} ")
+  }
+
+  "{text}{terms[rng.below(terms.size)]}{if rng.below(4) == 0 { "" } else { " T3N R4W@." }}"
+}
+
+test "any jumble of tracts goes on after a county as it does after a spelled-out meridian" {
+  var rng = random.new(1), accepted = 0
+  for _ in 0..10_000 {
+    jumble = jumble_of_tracts(edit rng)
+    text = jumble.replace("@", counties[rng.below(counties.size)])
+    expected = Reading.of_text(jumble.replace("@", ", Boise Meridian"))
+    expect (text, Reading.of_text(text)) == (text, expected)
+    if expected is :readable(_) { accepted += 1 }
+  }
+
+  expect accepted > 1_000
+}
+
+test "adding counties never gives different land, in any jumble of tracts" {
+  var rng = random.new(2), compared = 0
+  for _ in 0..20_000 {
+    jumble = jumble_of_tracts(edit rng)
+    :readable(expected) = Reading.of_text(jumble.replace("@", "")) else continue
+
+    // A county goes after just some of the townships, and the township may get a period of its own.
+    var text = ""
+    pieces = jumble.split('@').list()
+    for piece in pieces[..pieces.size - 1] {
+      county = counties[rng.below(counties.size)]
+      text.add("{piece}{["", county, ".{county}"][rng.below(3)]}")
+    }
+
+    text.add(pieces[pieces.size - 1])
+    if Reading.of_text(text) is :readable(found) {
+      expect (text, found) == (text, expected)
+      compared += 1
+    }
+  }
+
+  expect compared > 2_000
 }
