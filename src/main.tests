@@ -625,6 +625,63 @@ test "documents in review are alerted, corrected, located and dismissed, across 
   })
 }
 
+// ## Counties and states
+
+test "every request reads a description that gives its county and state" {
+  with_server(() => {
+    connect_clerk("cy")
+    for name in ["ann", "bo"] { expect connect_reviewer(name, name) == "" }
+    farm = "N1/2 SE1/4 Sec 12 T3N R4W"
+    expect send("ann", "WATCH farm {farm}, Adams County, Nebraska") == "OK 1/8 {farm}"
+    expect send("ann", "WATCH farm {farm}") == "OK 1/8 {farm}"
+    mill = "NE1/4 Sec 13 T3N R4W"
+    expect send("bo", "WATCH mill {mill} in the County of Weld, State of Colorado")
+      == "OK 1/4 {mill}"
+
+    d1 = "The East Half of Section 12, Township 3 North, Range 4 West of the 6th P.M."
+    expect_clerk("PUBLISH d1 {d1}, in Red Willow County, Nebraska.", "OK published", ann: [
+      "NOTICE 1 d1 farm 1/8 N1/2 SE1/4 Sec 12 T3N R4W",
+    ])
+    expect_clerk(
+      "PUBLISH d2 SE1/4 SEC 12 T3N R4W, LEWIS AND CLARK COUNTY, MONTANA, EXCEPT THE W1/2 THEREOF",
+      "OK published",
+      ann: ["NOTICE 2 d2 farm 1/16 NE1/4 SE1/4 Sec 12 T3N R4W"],
+    )
+    d3 = "NW1/4 SE1/4 Sec 12 T3N R4W, O'Brien County, Iowa."
+    expect_clerk(
+      "PUBLISH d3 {d3} The N1/2 of Sec 13 T3N R4W, St. Louis County.",
+      "OK published",
+      ann: ["NOTICE 3 d3 farm 1/16 NW1/4 SE1/4 Sec 12 T3N R4W"],
+      bo: ["NOTICE 1 d3 mill 1/4 NE1/4 Sec 13 T3N R4W"],
+    )
+
+    expect_clerk(
+      "CHECK T3N R4W, Stark County, State of North Dakota, Sec 1: N1/2; Sec 2: all",
+      "OK 3/2 N1/2 Sec 1 T3N R4W; Sec 2 T3N R4W",
+    )
+    expect_clerk(
+      "CHECK NE1/4 Sec 12 T3N R4W, Rapides Parish, Louisiana",
+      "OK 1/4 NE1/4 Sec 12 T3N R4W",
+    )
+    expect_clerk("CHECK NE1/4, SW1/4 Sec 13 T3N R4W, Adams County, Nebraska", ambiguous)
+    expect_clerk("CHECK NE1/4 Sec 12 T3N R4W, Nebraska", "ERR unreadable unknown_word")
+
+    lot = "Lot 1 of Sec 13 T3N R4W, Adams County, Nebraska"
+    expect_clerk("PUBLISH d4 {lot}", "OK in_review unknown_word", bo: [
+      "ALERT 2 d4 mill unknown_word {lot}",
+    ])
+    expect_clerk("LOCATE d4 N1/2 N1/2 Sec 13 T3N R4W, County of Adams", "OK located", bo: [
+      "POSSIBLE 3 d4 mill 1/8 N1/2 NE1/4 Sec 13 T3N R4W",
+    ])
+    expect_clerk("PUBLISH d5 {lot}", "OK in_review unknown_word", bo: [
+      "ALERT 4 d5 mill unknown_word {lot}",
+    ])
+    expect_clerk("CORRECT d5 E1/2 Sec 13 T3N R4W in Adams County, Nebraska", "OK corrected", bo: [
+      "NOTICE 5 d5 mill 1/4 NE1/4 Sec 13 T3N R4W",
+    ])
+  })
+}
+
 // ## Wording that could hide a claim
 
 const ambiguous = "ERR unreadable ambiguous"

@@ -125,6 +125,27 @@ def longest_deeds(clerk):
     check(excepted, "Sec 4 except the N2 of the NE4 and the NW4 T1N R1E", ambiguous)
 
 
+def longest_counties(clerk):
+    """Fills the line of each request that has a description with counties."""
+    def filled(request, repeated):
+        return f"{request} {repeated * ((MAX_LINE - len(request) - 1) // len(repeated))}"
+
+    tract = "Sec 6 T1N R1E in the County of Prince George's, State of Wyoming. "
+    section = "1/1 Sec 6 T1N R1E"
+    reviewer = Client("reviewer", "r199")
+    assert reviewer.receive().startswith("NOTICE 1 ")
+    reviewer.expect(filled("CHECK", tract), f"OK {section}")
+    reviewer.expect(filled("WATCH ranch", tract), f"OK {section}")
+    clerk.expect(filled("PUBLISH counties", tract), "OK published")
+    same(reviewer.receive(), f"NOTICE 2 counties ranch {section}")
+
+    for request, status in [("CORRECT", "corrected"), ("LOCATE", "located")]:
+        clerk.expect(filled(f"PUBLISH {status}", "O'B County "), "OK in_review unknown_word")
+        clerk.expect(filled(f"{request} {status}", tract), f"OK {status}")
+    same(reviewer.receive(), f"NOTICE 3 corrected ranch {section}")
+    same(reviewer.receive(), f"POSSIBLE 4 located ranch {section}")
+
+
 def finest_overlap(clerk):
     """Crosses as many of the thinnest strips as a description can have."""
     def strips(directions):
@@ -231,9 +252,9 @@ def run_checks(checks):
 
 if __name__ == "__main__":
     with broker():
-        run_checks([crowd, longest_lines, longest_deeds, finest_overlap, backlog,
-                    intricate_over_many, polling, polling_any_backlog, slowest_to_describe,
-                    many_full_quotas])
+        run_checks([crowd, longest_lines, longest_deeds, longest_counties, finest_overlap,
+                    backlog, intricate_over_many, polling, polling_any_backlog,
+                    slowest_to_describe, many_full_quotas])
 
     # That broker was killed, and the next one still has the notices that weren't acknowledged.
     with broker() as restarted:
