@@ -11,6 +11,9 @@ pub fn skip_county(edit input: Words) {
 
 // Returns where a county ends, if one begins at `start`.
 fn end_of_county(input: Words, start: Int) -> Int? {
+  // This spares most townships a search through the names.
+  if not any at in start..=start + max_name_words { is_title(input, at) } { return none }
+
   title = if input.has_at(start, "THE") { start + 1 } else { start }
   if is_title(input, title) and input.has_at(title + 1, "OF") {
     return end_of_name(input, title + 2)
@@ -23,6 +26,8 @@ fn end_of_county(input: Words, start: Int) -> Int? {
 fn is_title(input: Words, at: Int) -> Bool { input.word_at(at) is some("COUNTY" | "PARISH") }
 
 // ## Names
+
+const max_name_words = 4
 
 // A name has at most one unknown word, or "outside Adams County" and "County of Weld and Outlot B"
 // would be names too.
