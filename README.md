@@ -15,7 +15,7 @@ For real use, make each token from 16 random bytes. There's no TLS, so keep the 
 
 Data from before there were alerts still loads. Its documents in review alert only new watches, so `PENDING` doesn't list them for a parcel that was already watched. Back the folder up first, since an older broker won't start on data that this one has written.
 
-One broker covers one principal meridian. A meridian's name is read and ignored, so townships with the same numbers always match. Run a separate broker for each meridian.
+One broker covers one principal meridian. A meridian's name is read and ignored, as a county's is, so townships with the same numbers always match. Run a separate broker for each meridian.
 
 Connect with a tool such as `nc`. Here `>` is what a client sends, and `<` is what it receives.
 
@@ -98,9 +98,10 @@ A client that closes just its sending side, as `nc -N` does, is sent all of thes
 | several parts | `NE1/4, NW1/4 and SW1/4` |
 | an exception | `SE1/4 except NE1/4 SE1/4`, `SE1/4 less and except the NE1/4 thereof`, `SE1/4 except (N1/2 SE1/4 except the W1/2 thereof)` |
 | where it is | `N1/2 of Secs 1 and 2, T3N R4W`, `T3N R4W, Sec 1: N1/2; Sec 2: all` |
+| its county and state | `Sec 12 T3N R4W, Adams County, Nebraska`, `Sec 12 T3N R4W, 6th P.M., in the County of Weld, State of Colorado` |
 | several tracts | `N1/2 Sec 1; Sec 2; all in T3N R4W, 6th P.M.`, `N1/2 Sec 1, T3N R4W. All of Sec 2, T4N R4W.` |
 
-A period that closes a township, after its range or its meridian, ends the tract when another follows at once, beginning with "the", "all", a fraction or a section. An abbreviation's period doesn't end it before a meridian, "except" or punctuation. A township that heads its sections may end in a period, however it's spelled, as in `T3N R4W. Sec 1: N1/2. Sec 2: all.`
+A period that closes a township, after its range, meridian, county or state, ends the tract when another follows at once, beginning with "the", "all", a fraction or a section. An abbreviation's period doesn't end it before a meridian, a county, "except" or punctuation. A township that heads its sections may end in a period, however it's spelled, as in `T3N R4W. Sec 1: N1/2. Sec 2: all.`
 
 A description is read in full or not at all. If not, its problem is one of these.
 
@@ -114,6 +115,20 @@ A description is read in full or not at all. If not, its problem is one of these
 | `bad_exception` | `SE1/4 except the N1/2`, since the section's north half isn't in the SE1/4 |
 | `too_fine` | A side that's halved more than eight times, to under 20 feet |
 | `too_complex` | Thousands of parts, or brackets 32 deep |
+
+### Counties and states
+
+A county may follow any township, or its meridian, after a comma, "in" or both. It's written `Adams County`, `County of Weld` or `the County of Weld`, and "Parish" means the same. Its state may follow after a comma, as `Nebraska` or `State of North Dakota`. That's any of the fifty, spelled out, and a state with no county isn't read. The description may then go on as it may after a spelled-out meridian.
+
+Both are ignored. The broker doesn't check that a county exists or lies in its state, never compares counties, and never writes one in the land that it sends. A document that went to review before counties were read stays there until a clerk deals with it.
+
+These names are read, in any case:
+
+- **Any one word** of two or more letters from A to Z, which may have an apostrophe inside it, as `O'Brien` does. It can't be "County", "Parish" or a word that describes land, such as "all", "except", "north" or "Section". A hyphen separates words.
+- **Such a word after one of these,** as in `Red Willow` or `St. Louis`: Anne, Bear, Ben, Big, Black, Blue, Bon, Box, Buena, Cape, Cerro, Clear, Contra, Crow, De, Deaf, Deer, Del, Des, Dona, Du, Eau, El, Fall, Fort, Golden, Grays, Hot, Indian, Jeff, Jim, Jo, Judith, Keya, Kit, La, Las, Le, Little, Live, Los, Mc, Mille, New, Nez, Oglala, Otter, Palm, Palo, Pearl, Pend, Pointe, Powder, Presque, Prince, Queen, Red, Rio, Roger, Saint, Sainte, Salt, San, Santa, Scotts, Silver, St., Ste., Sweet, Tom, Twin, Val, Van, Walla or Yellow.
+- **One of these names:** Charles City, Charles Mix, East Baton Rouge, East Carroll, East Feliciana, Fond du Lac, Grand Forks, Grand Isle, Grand Traverse, Green Lake, Hood River, Isle of Wight, James City, Jefferson Davis, King and Queen, King George, King William, Lac qui Parle, Lake of the Woods, Lewis and Clark, Miami-Dade, Rock Island, Saint John the Baptist, San Luis Obispo, St. John the Baptist, West Baton Rouge, West Carroll, West Feliciana or White Pine.
+
+Any other name goes to review. If any words at all could be a name, the broker would drop the ones that matter in `outside Adams County` or `County of Weld and Outlot B`. To have another name read, add it to src/counties.stet.
 
 ### Wording that the broker won't guess at
 
@@ -250,6 +265,7 @@ These stop before the lines are worded and sent, and say nothing of timing. That
 |-|-|
 | Parsing descriptions | Examples, jumbles of words, and drafted descriptions whose exceptions, brackets and "thereof" are worked out apart from the reader |
 | Which wordings are `ambiguous` | Combinations of each wording and its surroundings, which have to go to review or give the same land as a plainer wording |
+| Ignoring counties and states | Every listed name and state, words that mustn't pass for a name, and drafted and jumbled descriptions, whose land mustn't change when counties are added |
 | Which sections a text points at | Examples, lists of names, names amid jumbles of words, and drafted descriptions, which have to point at all of their own land |
 | Writing them | What's written reads back as the same land |
 | The replies, and which clients are sent each line | A plain model, with every kind of change, three townships and all eight halvings, before and after a power failure |
