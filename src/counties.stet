@@ -27,7 +27,7 @@ fn is_title(input: Words, at: Int) -> Bool { input.word_at(at) is some("COUNTY" 
 
 // ## Names
 
-const max_name_words = 4
+const max_name_words = 4  // This is the size of the longest of `whole_names`.
 
 // A name has at most one unknown word, or "outside Adams County" and "County of Weld and Outlot B"
 // would be names too.
