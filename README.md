@@ -228,7 +228,9 @@ Section numbers outside 1 to 36 don't count, and nor does a township or range 0.
 
 ## How sure it is
 
-The proofs cover the calls that return. They don't rule out a panic, which ends that connection, and they take the library's store on trust.
+The proofs cover the calls that return. They don't rule out a panic, which ends that connection, and they take the library's store on trust. Writing land to disk and loading it again is only tested.
+
+It's proved that every change leaves documents with different numbers, and each open alert with a watched parcel and a document in review. The rules on how alerts end and on the review channel rely on that, and it isn't checked when the data is loaded.
 
 **Proved, of land:**
 - A parcel and a document match exactly when some ground is inside both, so an edge or a corner isn't enough. Their overlap is all of the ground that they share, and no other.
@@ -242,8 +244,8 @@ These stop at the parser. What a bracket, an exception or a "thereof" applies to
 **Proved, of what's saved:**
 - Publishing a new, readable document, or correcting or locating one in review, adds one `NOTICE` or `POSSIBLE` for each watched parcel that it overlaps, and no other. Nothing else adds one.
 - A new document that was found unreadable is saved as in review, and stays there until a clerk corrects, locates or dismisses it.
-- A parcel gets one alert for each document in review that points at one of its sections, in the same change that saves the later of the two, and at no other time. Which sections a text points at is only tested.
-- An alert stays open until its parcel is unwatched or its document leaves review, and in that case it gets exactly one ending. `CLEARED` only ever ends an open alert, on a parcel that shares no ground with the clerk's land. That needs each open alert to have a watched parcel and a document in review, which every change keeps true, but which isn't checked when the data is loaded.
+- A parcel gets one alert for each document in review that points at one of its sections, in the same change that saves the later of the two, and at no other time. So there's none if both were saved before the broker had alerts. Which sections a text points at is only tested.
+- An alert stays open until its parcel is unwatched or its document leaves review. When the document leaves, the alert gets exactly one ending. `CLEARED` only ever ends an open alert, on a parcel that shares no ground with the clerk's land.
 - One document's lines go by parcel name, and a new watch's alerts go oldest first.
 - Publishing a document's name again changes nothing. A document is never forgotten or reworded, and its review ends only once, which is also checked on every change.
 - Only a clerk's request changes a document. Only its own reviewer's `WATCH` or `UNWATCH` changes a parcel, and only its own reviewer's `ACK` of its number removes a numbered line.
@@ -254,10 +256,13 @@ These begin with a request that has been parsed, from a user who has signed in. 
 **Proved, of what's read back:**
 - A reviewer's next numbered line is their own, and passes over none that's waiting. A `NOTICE` or `POSSIBLE` has exactly the ground that the document's land shares with the parcel as it was watched then. An `ALERT` has the document's words, and `CLEARED` its status.
 - A reviewer's list of open alerts has each of theirs once, in order, and no other.
-- The next document in review passes over none either. That needs documents to have different numbers, which every change keeps true, but which isn't checked when the data is loaded.
+- Going from one document on the review channel to the next passes over none that's in review.
 - A reviewer's parcels, their open alerts, their lines and those lines' numbers, the review channel, and whether a change is refused don't depend on any other reviewer's parcels, alerts or lines.
 
-These stop before the lines are worded and sent, and say nothing of timing. That a connection starts from the oldest line and goes on to the last is only tested. That a quota counts only its own reviewer's parcels is only tested. Memory and disk are shared, so anyone can get `ERR try_again` once others have filled them.
+These stop before the lines are worded and sent, and say nothing of timing. Memory and disk are shared, so anyone can get `ERR try_again` once others have filled them. Three things that these rules rely on are only tested:
+- `PARCELS` and `PENDING` ask for the list of the reviewer who signed in.
+- A connection starts from its oldest line and the oldest document in review, keeps its place, and goes on to the last.
+- A quota counts only its own reviewer's parcels.
 
 **Only tested:**
 
