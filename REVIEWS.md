@@ -55,3 +55,65 @@ These follow README.md or NOTES.md, or could fairly be meant, but each can hurt 
 | `The old Miller place` | It points nowhere. |
 
 **Should a reviewer who never acknowledges be limited?** With one who watched a full quota, 20 one-section documents took the broker from 29 MB to 180 MB. README.md warns that this can stop all publishing.
+
+## 2027-01-08, second review, of commit b290818
+
+The code hasn't changed since the review above, so its bugs and questions still stand.
+
+### What I tried
+I read the code, and drove the built broker over TCP where that review hadn't. The findings all came from the last two of these.
+
+- Data that was saved by a build from before alerts (7bea577). Its notices and numbers were kept, and its documents in review alerted new watches and could be corrected, located and dismissed. The old build then refused the folder, and did it no harm.
+- Full memory, under `STET_MEMORY`, and failing writes, under a limit on file size, which stood in for a full disk. Nothing that was confirmed was lost, `ACK` still worked, and publishing resumed once there was room.
+- Eight stops, by `kill -9` and SIGTERM in turn, while four clerk connections published and corrected 140,000 documents, one reviewer acknowledged and another never read. The first reviewer had no line lost, repeated under a new number, or sent again after its `ACK`. The data folder was reached through a link.
+- A data folder that was deleted or replaced while in use, which gave `ERR try_again`, and a request that was split in mid-character around a notice.
+- 60,000 drafted descriptions, each with its township spelled five ways. Among the 13,296 that were read, the land never differed.
+- New watches against 10,000 documents in review that each name two townships and two ranges. A small one took 6 ms, and one of 14,400 sections took under a second.
+- `PENDING` from a reviewer who has a backlog.
+- About 140 more texts, mostly runs, short forms, and townships in unusual places.
+
+### Bugs
+In each, ann has sent `WATCH farm SE1/4 Sec 12 T3N R4W`. None of the wordings is common.
+
+**1. "All of" or "the N1/2 of" a township is published as that part of one section, if an exception names the section.** Reviewers get wrong notices or none, and the document can't be corrected.
+
+- Input: `PUBLISH d1 Sec 36; the N1/2 of T3N R4W, except the NE1/4 of Sec 12`.
+- Right answer: `OK in_review no_section`, as it is without the exception, and an `ALERT` for farm. The north half of a township is sections 1 to 18, so all of farm is claimed. NOTES.md says that "a part never takes its section from beyond the township that follows it".
+- What it did: `OK published`, with no line for ann. `CHECK` gives `5/4 NW1/4 Sec 12 T3N R4W; Sec 36 T3N R4W`. `Sec 36 and the N1/2 of T3N R4W (except the NE1/4 of Sec 12)` does the same.
+- It can also give a notice for excepted land, against rule 2. `Sec 11; Sec 12; all of T3N R4W, except the SE1/4 of Sec 12` is read as the whole of sections 11 and 12, and ann gets a notice. With "all in", she gets none.
+- It can move a part to another township. In `Sec 11; the SE1/4, T3N R4W, except the N1/2 SE1/4 of Sec 12, T4N R4W`, the SE1/4 is put in section 12 of T4N.
+
+**2. A run with a hyphen loses the townships or ranges between its ends, unless the ends have the same direction.**
+
+- Input: `PUBLISH d2 Oil and gas in Section 12, Townships 2S-4N, Range 4 West`.
+- Right answer: an `ALERT` for farm. README.md counts a run with a hyphen the same as one with "through" or "to", and NOTES.md says that runs of townships and ranges count as runs of sections do.
+- What it did: `OK in_review unknown_word`, with no line for ann. `2S to 4N` and `1N-4N` both alert her.
+- `Oil and gas in T3N, R2E-R6W` and `Oil and gas in T3N, R3W-5` miss farm too. With "through" or "to", they alert it.
+
+**3. A range with no direction takes one from a street address after it.**
+
+- Input: `PUBLISH d3 Lot 1, Section 12, Township 3, Range 4 (210 East Main Street)`.
+- Right answer: an `ALERT` for farm. README.md says that a range with no direction counts both ways, whatever surrounds it.
+- What it did: `OK in_review unknown_word`, with no line for ann. It's the same with a comma, a semicolon or a sentence's period before the address. With `210 Main Street` or `at 210 East Main Street`, she's alerted.
+
+### For the owner to decide
+I saw each of these, with the same parcel.
+
+**Should `PENDING` wait for the lines that are still to be sent?** README.md says to ask it before insuring, but its `OK 0` can come ahead of a notice. While ann was offline, cy sent `PUBLISH d1 Lot 1 of Sec 12 T3N R4W` and `CORRECT d1 SE1/4 Sec 12 T3N R4W`. She then sent `AUTH` and `PENDING` together, and got `ALERT 1`, `OK 0` and only then `NOTICE 2`, for all of farm. A client that stops at the reply would take the alert to have ended with no claim. Nothing marks the end of a backlog on a connection that stays open.
+
+**Should these go to review?** Each gets `OK published` and sends ann nothing, though it may claim her land.
+
+| Description | How it's read |
+|-|-|
+| `All of Sec 12 T3N R4W except the S1/2, and the SE1/4 of Sec 12 T3N R4W` | The SE1/4 is excepted again, though it's more likely being added back. With "and except the SE1/4", it's a `bad_exception`. |
+| `All of Sec 12 T3N R4W except the NE1/4, excepting therefrom the SE1/4` | The section's own SE1/4 is excepted, and not the NE1/4's. With "thereof" for "therefrom", it's `ambiguous`. |
+| `Sec 11 T3N R4W, and Sec 12, and Sec 1 T4N R4W` | Section 12 is in T4N. With a semicolon for the second "and", it's `no_township`. |
+
+**Should these alert more widely?** Each goes to review, and doesn't alert farm.
+
+| Text | Why |
+|-|-|
+| `SE1/4 of 12 and 13-3-4`, or `13-3-4W` | A list before a short form only counts if the township has its direction. |
+| `SE1/4 of 12-3N and 4N-4W` | A short form may list its ranges, but not its townships. |
+| `Sec 10, T3N R4W, through Sec 14, T3N R4W` | It isn't taken for a run, since a township comes between its ends. |
+| `Lot 1 of Section 12, which isn't 40 acres` | The "t" of "isn't" names township 40, which rules out the others. |
