@@ -822,6 +822,54 @@ test "a few wordings that are close to the ambiguous ones are read one way" {
   expect_checked([text], reply)
 }
 
+// ## Claims that a reviewer could miss
+
+// Signs in the clerk and both reviewers. Only Ann watches anything.
+fn with_farm(scenario: fn()) {
+  with_server(() => {
+    connect_clerk("cy")
+    for name in ["ann", "bo"] { expect connect_reviewer(name, name) == "" }
+    expect send("ann", "WATCH farm SE1/4 Sec 12 T3N R4W") == "OK 1/4 SE1/4 Sec 12 T3N R4W"
+    scenario()
+  })
+}
+
+// Publishes a text that can't be read. It gives Ann an alert with this number, or none at all.
+fn expect_in_review(id: Str, text: Str, problem: Str, alert: Int?) {
+  line = if alert is some(number) { "ALERT {number} {id} farm {problem} {text}" } else { "" }
+  expect_clerk("PUBLISH {id} {text}", "OK in_review {problem}", ann: [line])
+}
+
+test "part of a township isn't published as part of the section that its exception names" {
+  with_farm(() => {
+    text = each(
+      "Sec 36; the N1/2 of T3N R4W, except the NE1/4 of Sec 12",
+      "Sec 36 and the N1/2 of T3N R4W (except the NE1/4 of Sec 12)",
+      "Sec 11; Sec 12; all of T3N R4W, except the SE1/4 of Sec 12",
+      "Sec 11; the SE1/4, T3N R4W, except the N1/2 SE1/4 of Sec 12, T4N R4W",
+    )
+    expect send("cy", "CHECK {text}") == "ERR unreadable no_section"
+    expect_in_review("d1", text, "no_section", 1)
+  })
+}
+
+test "a part takes its exception's section, if no township comes between them" {
+  expect_checked(
+    [
+      "SE1/4 except the NE1/4 SE1/4 of Sec 12, T3N R4W",
+      "T3N R4W: the SE1/4, except the NE1/4 SE1/4 of Sec 12",
+    ],
+    "OK 3/16 NW1/4 SE1/4 and S1/2 SE1/4 Sec 12 T3N R4W",
+  )
+}
+
+test "\"all in\" a township isn't a part of it" {
+  expect_checked(
+    ["Sec 11; Sec 12; all in T3N R4W, except the SE1/4 of Sec 12"],
+    "OK 7/4 Sec 11 T3N R4W; N1/2 and SW1/4 Sec 12 T3N R4W",
+  )
+}
+
 // ## The plain model
 
 type Steps = List<Step> where it.size <= 24
