@@ -671,8 +671,38 @@ test "a part never reaches past its township for a section" {
   expect read_description(text) fails :no_section
 }
 
+test "no words after a township give a section to a part before it, in any jumble" {
+  parts =
+    "N2|all of|the S2 of|(N2 and SE4)|N2 and SE4|N2 except NW4|N2 (less NW4)|N2; all in".split('|')
+      .list()
+  links = "except|, less|; except|. Except|and|,|of|:|except SW4 NW4 except".split('|').list()
+  terms =
+    "NE4 Sec 12|Sec 12|NE4 NE4 of Secs 12 and 13|NE4|E2 thereof|(NE4 Sec 12)".split('|').list()
+  var rng = random.new(1)
+  for _ in 0..10_000 {
+    earlier = ["Sec 36;", "Sec 12 and", "Sec 11; Sec 12;"][rng.below(3)]
+    part = "{parts[rng.below(parts.size)]} T3N R4W"
+    if Reading.of_text("{earlier} {part}") is :readable(_) { continue }
+
+    var later = ""
+    for _ in 0..=rng.below(2) {
+      later.add(" {links[rng.below(links.size)]} {terms[rng.below(terms.size)]}")
+      later.add(["", "", " T4N R4W"][rng.below(3)])
+    }
+
+    for rest in ["{part}{later}", "({part}{later})", "({part}){later}", "{part} ({later})"] {
+      text = "{earlier} {rest}"
+      expect (text, Reading.of_text(text) is :unreadable(_)) == (text, true)
+    }
+  }
+}
+
 test "a township may follow a part that already has its section" {
-  text = each("Sec 12 except E2, @, and SW4", "Sec 12: N2 NW4, @, and S2 NW4")
+  text = each(
+    "Sec 12 except E2, @, and SW4",
+    "Sec 12: N2 NW4, @, and S2 NW4",
+    "Sec 12 except E2 and S2, @ (less SE4 Sec 12)",
+  )
   expect picture(text.replace("@", "T3N R4W")) == "##.. ##.. .... ...."
 }
 
