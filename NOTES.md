@@ -22,7 +22,7 @@ None.
 ## Other rules
 - An exception without "thereof" is a part of the section, and not of the parcel. It has to lie inside what's left of the land, and leave some of it.
 - An exception applies to all that comes before it in its tract, unless brackets narrow it. A semicolon or a sentence's period ends a tract, unless "except" follows.
-- A part never takes its section from beyond the township that follows it, so the SW1/4 in "Sec 12 and the SW1/4, T3N R4W, and the NW1/4 of Sec 5" has none.
+- A part never takes its section from beyond the township that follows it, so the SW1/4 in "Sec 12 and the SW1/4, T3N R4W, and the NW1/4 of Sec 5" has none. Nor does the N1/2 in "Sec 36; the N1/2 of T3N R4W, except the NE1/4 of Sec 12".
 - An abbreviation's period can end a tract only where it closes a township, so the one in "qtr." never does.
 - An abbreviation's period ends nothing before a county, so in "R4W. In Adams County, the N1/2 of Sec 1", the county belongs to R4W and the tract goes on.
 - An apostrophe that isn't in a county's name makes a text's problem `unknown_word`, whatever else is wrong with it.

@@ -153,7 +153,7 @@ Any other name goes to review. If any words at all could be a name, the broker w
 | an exception from one part | `N1/2 Sec 12 T3N R4W; E1/2 Sec 12 T3N R4W, except the NE1/4 NE1/4` |
 | an exception from both | `N1/2 Sec 12 T3N R4W and E1/2 Sec 12 T3N R4W, except the NE1/4 NE1/4` |
 
-**A section that only an exception names.** A part with no section of its own takes its exception's. But `N1/2 (except the NE1/4 of Sec 1) and SW1/4 of Secs 1 and 2` is `ambiguous`, since the tract also names that section along with others.
+**A section that only an exception names.** A part with no section of its own takes its exception's, unless a township comes between them, so `Sec 36; the N1/2 of T3N R4W, except the NE1/4 of Sec 12` is `no_section`. And `N1/2 (except the NE1/4 of Sec 1) and SW1/4 of Secs 1 and 2` is `ambiguous`, since the tract also names that section along with others.
 
 | To mean | Write |
 |-|-|

@@ -141,11 +141,13 @@ fn is_wider(place: [Section], other: [Section]) -> Bool {
 }
 
 fn Parser.list_with_exceptions(edit self) -> Tree {
+  start = @rest
   base = @list()
-  @exceptions(base)
+  @exceptions(base, start)
 }
 
-fn Parser.exceptions(edit self, take base: Tree) -> Tree {
+// `start` is what `@rest` was when the base began.
+fn Parser.exceptions(edit self, take base: Tree, start: [Token]) -> Tree {
   var exceptions = List<Tree>()
   while @rest is [:except(is_set_apart), ..] {
     @skip(1)
@@ -168,16 +170,22 @@ fn Parser.exceptions(edit self, take base: Tree) -> Tree {
   // In "SE1/4 except the N1/2 thereof, Sec 12", the place at the end is the base's too.
   if not base.names_place() and Tree.several(exceptions).only_place() is some(sections) {
     @borrowed.push(sections)
-    return :except(:placed(base, sections), exceptions)
+    if reaches_place(start) { return :except(:placed(base, sections), exceptions) }
   }
 
   :except(base, exceptions)
 }
 
-fn Parser.bracketed_exceptions(edit self, take base: Tree) -> Tree {
+// A part never takes its section from beyond the township that follows it. So the N1/2 has none in
+// "the N1/2 of T3N R4W, except the NE1/4 of Sec 12", or in "N1/2, T3N R4W, and the NW1/4 of Sec 5".
+fn reaches_place(from: [Token]) -> Bool {
+  from.first_where(token => token is :place(_) | :township(_)) is some(:place(_))
+}
+
+fn Parser.bracketed_exceptions(edit self, take base: Tree, start: [Token]) -> Tree {
   if @rest is not [:open, :except(_), ..] { return base }
   @skip(1)
-  tree = @exceptions(base)
+  tree = @exceptions(base, start)
   if not @eat(:close) { fail Problem.bad_grammar }
   tree
 }
@@ -195,7 +203,7 @@ fn Parser.list(edit self) -> Tree {
     is_bare = is_bare_term(@read_since(start))
     is_of_another = has_outer_part(@read_since(start))
     names_own_place = base.names_place()
-    term = @bracketed_exceptions(base)
+    term = @bracketed_exceptions(base, start)
 
     // The "thereof" in "NE1/4 and NW1/4 thereof" may or may not cover both.
     if term is :thereof(_) and waiting.last() is not none | some(:thereof(_)) {
@@ -209,15 +217,10 @@ fn Parser.list(edit self) -> Tree {
       waiting.push(term)
     }
 
-    place = if waiting.is_empty() { none } else { @place() }
+    place = if waiting.is_empty() { none } else { @place(start_of_waiting) }
     if place is some(sections) {
-      // In "Sec 12 and the SW1/4, T3N R4W, and the NW1/4 of Sec 5", the SW1/4 isn't in section 5.
-      if @read_since(start_of_waiting).any(token => token is :township(_)) {
-        fail Problem.no_section
-      }
-
       placed = Tree.placed(as_one(replace(edit waiting, [])), sections)
-      done.push(@bracketed_exceptions(placed))
+      done.push(@bracketed_exceptions(placed, start_of_waiting))
     }
 
     // Deeds use "NE1/4, SW1/4" for both "and" and "of", so such a list has to end with an "and".
@@ -263,8 +266,9 @@ fn as_one(take trees: List<Tree>) -> Tree {
 }
 
 fn Parser.term(edit self) -> Tree {
+  start = @rest
   if @rest is [:place(_), ..] or @eat(:all) {
-    if @place() is some(sections) { return :placed(:part(Part {}), sections) }
+    if @place(start) is some(sections) { return :placed(:part(Part {}), sections) }
     if not @eat(:of) { return :part(Part {}) }
   }
 
@@ -281,12 +285,14 @@ fn Parser.term(edit self) -> Tree {
   :inside(group, @chain())
 }
 
-// Reads a place if one comes next, along with the ", of" that may lead up to it.
-fn Parser.place(edit self) -> List<Section>? {
+// Reads a place if one comes next, along with the ", of" that may lead up to it. It's for the parts
+// that begin at `start`.
+fn Parser.place(edit self, start: [Token]) -> List<Section>? {
   var ahead = Parser { rest: @rest }
   _ = ahead.eat(:comma)
   _ = ahead.eat(:of)
   [:place(sections), ..] = ahead.rest else return none
+  if not reaches_place(start) { fail Problem.no_section }
   @rest = ahead.rest[1..]
   sections
 }

@@ -847,6 +847,7 @@ test "part of a township isn't published as part of the section that its excepti
       "Sec 36 and the N1/2 of T3N R4W (except the NE1/4 of Sec 12)",
       "Sec 11; Sec 12; all of T3N R4W, except the SE1/4 of Sec 12",
       "Sec 11; the SE1/4, T3N R4W, except the N1/2 SE1/4 of Sec 12, T4N R4W",
+      "Sec 11; all of T3N R4W, Sec 12, T4N R4W",
     )
     expect send("cy", "CHECK {text}") == "ERR unreadable no_section"
     expect_in_review("d1", text, "no_section", 1)
