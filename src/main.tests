@@ -871,6 +871,35 @@ test "\"all in\" a township isn't a part of it" {
   )
 }
 
+test "an exception doesn't reach across a county that may begin a sentence" {
+  with_farm(() => {
+    text = each(
+      "S1/2 Sec 12 T3N R4W. In Adams County, the E1/2 of Sec 12 T3N R4W, except the SE1/4",
+      "S1/2 Sec 12 T3N R4W, 6th P.M. In Adams County, Nebraska, the E1/2 of Sec 12 T3N R4W, except the SE1/4",
+      "Sec 12 T3N R4W except the NE1/4 of Sec 12 T3N R4W. In Adams County, the SE1/4 of Sec 12 T3N R4W",
+    )
+    expect send("cy", "CHECK {text}") == ambiguous
+    expect_in_review("d2", text, "ambiguous", 1)
+  })
+}
+
+test "a county raises no doubt before \"except\"" {
+  expect_checked(
+    ["S1/2 Sec 12, T. 3 N., R. 4 W. in Adams County, Nebraska, except the SW1/4"],
+    "OK 1/4 SE1/4 Sec 12 T3N R4W",
+  )
+}
+
+test "a county raises no doubt at the end of its tract, or in a tract with no exception" {
+  expect_checked(
+    [
+      "S1/2 Sec 12 T3N R4W. In Adams County, the E1/2 of Sec 12 T3N R4W",
+      "S1/2 Sec 12, T. 3 N., R. 4 W. in Adams County. The E1/2 of Sec 12 T3N R4W, except the SE1/4",
+    ],
+    "OK 3/4 NE1/4 and S1/2 Sec 12 T3N R4W",
+  )
+}
+
 // ## The plain model
 
 type Steps = List<Step> where it.size <= 24
