@@ -249,3 +249,43 @@ test "adding counties never gives different land, in any jumble of tracts" {
 
   expect compared > 2_000
 }
+
+test "beginning a sentence with its county never gives different land, in any jumble of tracts" {
+  var rng = random.new(3), compared = 0
+  for _ in 0..30_000 {
+    first = jumble_of_tracts(edit rng).replace("@", ["", ", 6th P.M"][rng.below(2)])
+    second = jumble_of_tracts(edit rng).replace("@", "")
+    :readable(expected) = Reading.of_text("{first} {second}") else continue
+
+    county = counties[rng.below(counties.size)].trim_prefix(",").trim().trim_prefix("in ")
+    text = "{first} In {county}{["", ",", ":", ", and"][rng.below(4)]} {second}"
+    if Reading.of_text(text) is :readable(found) {
+      expect (text, found) == (text, expected)
+      compared += 1
+    }
+  }
+
+  expect compared > 200
+}
+
+test "a county that can't begin a sentence, or that heads its sections, raises no doubt" {
+  setting = each(
+    "N2 Sec 12 T3N R4W.@ except the NE4",
+    "N2 Sec 12 T3N R4W.@, and except the NE4",
+    "N2 Sec 12 T3N R4W.@ (less the NE4) and Sec 13",
+    "N2 Sec 12 T3N R4W.@; except the NE4",
+    "N2 Sec 12 (except NE4 Sec 12 T3N R4W.@) and Sec 13",
+    "N2 Sec 12 except NE4 Sec 12 T3N R4W.@; Sec 13",
+    "N2 Sec 12 except NE4 Sec 12 T3N R4W.@",
+    "N2 Sec 12 T3N R4W.,@, and the E2 Sec 12 except the NE4",
+    "N2 Sec 12 T3N R4W. Boise Meridian@, and the E2 Sec 12 except the NE4",
+    "T3N R4W.@, Sec 12: N2 except the NE4",
+  )
+  text = setting.replace("@", each(" in Adams County", " in the Parish of Rapides, Louisiana"))
+  expect read_description(text) == read_description(setting.replace(",@", "").replace("@", ""))
+}
+
+test "a county doesn't join a part to what follows its township" {
+  later = each("SE4", "of the SE4", "Sec 2")
+  expect read_description("Sec 1: N2 T3N R4W. in Adams County {later}") fails :bad_grammar
+}

@@ -470,7 +470,15 @@ table Wording   | words: Str                                    | has_exception:
   brackets      | "S1/2 (except the SE1/4) Sec 12 @"            | true
 }
 
-data Sentence { wording: Wording, spelling: Spelling, follows_and: Bool }
+// A sentence can only begin with its county after an abbreviation's period.
+table Opening | words: Str                              | has_county: Bool {
+  plain       | ""                                      | false
+  conjunction | "And "                                  | false
+  county      | "In Adams County, and "                 | true
+  state       | "In the County of Weld, Colorado, and " | true
+}
+
+data Sentence { wording: Wording, spelling: Spelling, opening: Opening }
 
 test "a deed is the land of its sentences, each read alone" (
   first: Sentence,
@@ -480,13 +488,13 @@ test "a deed is the land of its sentences, each read alone" (
 
   // These are of the latest run of sentences that could all be one.
   var has_exception = false, ends_in_abbreviation = false
-  for Sentence { wording, spelling, follows_and } in [first] + others.filter_map(other => other) {
-    runs_on = follows_and and ends_in_abbreviation
+  for Sentence { wording, spelling, opening } in [first] + others.filter_map(other => other) {
+    runs_on = opening is not :plain and ends_in_abbreviation
     has_exception = wording.has_exception or (runs_on and has_exception)
     if runs_on and has_exception { is_ambiguous = true }
     ends_in_abbreviation = spelling.is_abbreviated and wording.words.ends_with("@")
 
-    if follows_and and not text.is_empty() { text.add("And ") }
+    if runs_on or (not opening.has_county and not text.is_empty()) { text.add(opening.words) }
     text.add("{wording.words.replace("@", spelling.words)}. ")
     total.add_all(read_description(wording.words.replace("@", "T3N R4W")))
   }
