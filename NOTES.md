@@ -1,7 +1,7 @@
 # Notes
 
 ## Open questions
-None.
+- Is a county in doubt when a comma follows the township's period, as in "R. 4 W., Adams County, and the E1/2 of Sec 1, except …"? No sentence ends in a comma, so it's read as one tract, as "R4W., and" is.
 
 ## Rules that must always hold
 1. I hear about every new document that claims any of the land I'm watching, even if I was offline or the broker crashed.
@@ -17,14 +17,14 @@ None.
 11. If a document in review points at a section where I watch land, I'm alerted once for each such parcel, even if I was offline or the broker crashed. The exception is a document and a parcel that were both saved before the broker had alerts.
 12. Each alert on a parcel that I still watch gets exactly one ending when its document leaves review, and that's never `CLEARED` if the clerk's land overlaps my parcel.
 13. Nobody else can see my alerts, or tell from any reply that I have them.
-14. Adding its county and state to a description never gives me different land.
+14. Adding its county and state to a description never gives me different land, wherever the sentences end.
 
 ## Other rules
 - An exception without "thereof" is a part of the section, and not of the parcel. It has to lie inside what's left of the land, and leave some of it.
 - An exception applies to all that comes before it in its tract, unless brackets narrow it. A semicolon or a sentence's period ends a tract, unless "except" follows.
 - A part never takes its section from beyond the township that follows it, so the SW1/4 in "Sec 12 and the SW1/4, T3N R4W, and the NW1/4 of Sec 5" has none. Nor does the N1/2 in "Sec 36; the N1/2 of T3N R4W, except the NE1/4 of Sec 12".
 - An abbreviation's period can end a tract only where it closes a township, so the one in "qtr." never does.
-- An abbreviation's period ends nothing before a county, so in "R4W. In Adams County, the N1/2 of Sec 1", the county belongs to R4W and the tract goes on.
+- In README.md's rule for a county after an abbreviation's period, a county raises no doubt before a closing bracket or an exception in brackets, or where its township heads the sections.
 - An apostrophe that isn't in a county's name makes a text's problem `unknown_word`, whatever else is wrong with it.
 - In README.md's rule for a list that ends in "of the", "all of the N1/2" counts as "the N1/2", on either side, and "thereof" counts as an "of". The earlier part may be a group in brackets, and its ground is what its own exceptions leave.
 - In README.md's rule for "thereof" after another exception, a break before a township counts, as in "; all in T3N R4W, except", but an abbreviation's period doesn't, as in "R4W. Except". A "thereof" that's in a later exception's own exception, as in "less the SW1/4 (less the N1/2 thereof)", doesn't make it ambiguous.

@@ -101,7 +101,7 @@ A client that closes just its sending side, as `nc -N` does, is sent all of thes
 | its county and state | `Sec 12 T3N R4W, Adams County, Nebraska`, `Sec 12 T3N R4W, 6th P.M., in the County of Weld, State of Colorado` |
 | several tracts | `N1/2 Sec 1; Sec 2; all in T3N R4W, 6th P.M.`, `N1/2 Sec 1, T3N R4W. All of Sec 2, T4N R4W.` |
 
-A period that closes a township, after its range, meridian, county or state, ends the tract when another follows at once, beginning with "the", "all", a fraction or a section. An abbreviation's period doesn't end it before a meridian, a county, "except" or punctuation. A township that heads its sections may end in a period, however it's spelled, as in `T3N R4W. Sec 1: N1/2. Sec 2: all.`
+A period that closes a township, after its range, meridian, county or state, ends the tract when another follows at once, beginning with "the", "all", a fraction or a section. An abbreviation's period doesn't end it before a meridian, "except" or punctuation. Before "and" or a county, it's in doubt, as explained below. A township that heads its sections may end in a period, however it's spelled, as in `T3N R4W. Sec 1: N1/2. Sec 2: all.`
 
 A description is read in full or not at all. If not, its problem is one of these.
 
@@ -152,6 +152,8 @@ Any other name goes to review. If any words at all could be a name, the broker w
 |-|-|
 | an exception from one part | `N1/2 Sec 12 T3N R4W; E1/2 Sec 12 T3N R4W, except the NE1/4 NE1/4` |
 | an exception from both | `N1/2 Sec 12 T3N R4W and E1/2 Sec 12 T3N R4W, except the NE1/4 NE1/4` |
+
+**A county after an abbreviated township's period.** `R4W. In Adams County, the E1/2 of Sec 12` is treated as `R4W. And the E1/2 of Sec 12` is, after a meridian's period too, and with or without the state. There's no such doubt if "except" or the end of the tract follows the county, or if a comma comes before it, as in `R. 4 W., Adams County`.
 
 **A section that only an exception names.** A part with no section of its own takes its exception's, unless a township comes between them, so `Sec 36; the N1/2 of T3N R4W, except the NE1/4 of Sec 12` is `no_section`. And `N1/2 (except the NE1/4 of Sec 1) and SW1/4 of Secs 1 and 2` is `ambiguous`, since the tract also names that section along with others.
 

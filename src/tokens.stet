@@ -20,7 +20,7 @@ pub type Token =
   | comma
   | semicolon
   | period  // This closes a township. Any other period that ends a sentence is a semicolon.
-  | doubtful_period  // This closes an abbreviated township before "and", and may end a sentence.
+  | doubtful_period  // An abbreviated township's, before "and" or a county. It may end a sentence.
   | colon
   | open
   | close
@@ -45,7 +45,7 @@ pub fn tokenize(description: Str) -> List<Token> {
     }
 
     found.push(token)
-    if token is :township(_) and read_closing_period(edit input) is some(ending) {
+    if token is :township(_) and read_county_and_period(edit input) is some(ending) {
       found.push(ending)
     }
   }
@@ -125,15 +125,27 @@ fn read_section_numbers(edit input: Words) -> List<SectionNumber>? {
   }
 }
 
-// Reads what follows the T of "T3N, R4W, 6th P.M., Adams County".
+// Reads what follows the T of "T3N, R4W, 6th P.M.".
 fn read_township(edit input: Words) -> Township? {
   tier = try read_offset(edit input, "N", "S")
   _ = input.eat(",")
   if not input.eat("R") { return none }
   range = try read_offset(edit input, "E", "W")
   skip_meridian(edit input)
-  skip_county(edit input)
   Township { tier, range }
+}
+
+// Passes over a township's county, and returns the period on either side of it that may end a
+// tract.
+fn read_county_and_period(edit input: Words) -> Token? {
+  may_begin_sentence = input.last_had_period and input.has_at(0, "IN")
+  skip_county(edit input)
+  if read_closing_period(edit input) is some(ending) { return ending }
+
+  // In "R4W. In Adams County, the E1/2", the county may be this tract's or the next one's.
+  var next = 0
+  while input.word_at(next) is some("," | ":" | "AND" | "(") { next += 1 }
+  if may_begin_sentence and has_land_at(input, next) { :doubtful_period } else { none }
 }
 
 // An abbreviation's period may end a sentence as well, and only the words after it can tell.
@@ -146,9 +158,11 @@ fn read_closing_period(edit input: Words) -> Token? {
     return if is_exception { none } else { :doubtful_period }
   }
 
-  begins_tract =
-    ["THE", "ALL", "SEC"].any(word => input.has_at(0, word)) or has_fraction_at(input, 0)
-  if begins_tract { :period } else { none }
+  if has_land_at(input, 0) { :period } else { none }
+}
+
+fn has_land_at(input: Words, offset: Int) -> Bool {
+  input.word_at(offset) is some("THE" | "ALL" | "SEC") or has_fraction_at(input, offset)
 }
 
 fn read_offset(edit input: Words, positive: Str, negative: Str) -> Int? {

@@ -8,7 +8,7 @@ import ./tokens { Token }
 // semicolon does.
 pub fn locate_sections(input: [Token]) -> List<Token> {
   if input.first() is some(:township(first)) {
-    under_headings(input, first)
+    under_headings(input.filter(token => token is not :doubtful_period), first)
   } else {
     before_townships(input)
   }
@@ -29,7 +29,7 @@ fn under_headings(input: [Token], first: Township) -> List<Token> {
         has_section = false
       }
       (_, :township(_)) => fail Problem.bad_grammar
-      (:township(_), :comma | :colon | :period | :doubtful_period) => {}
+      (:township(_), :comma | :colon | :period) => {}
       (_, token) => {
         output.push(located(token, current))
         if token is :sections(_) { has_section = true }
@@ -48,8 +48,8 @@ fn before_townships(input: [Token]) -> List<Token> {
   for at, token in input {
     match token {
       :township(township) => {
-        if waiting.is_empty()
-            or input.get(at + 1) is some(:fraction(_) | :of | :thereof | :sections(_)) {
+        next = input[at + 1..].first_where(later => later is not :doubtful_period)
+        if waiting.is_empty() or next is some(:fraction(_) | :of | :thereof | :sections(_)) {
           fail Problem.bad_grammar
         }
 
