@@ -900,6 +900,22 @@ test "a county raises no doubt at the end of its tract, or in a tract with no ex
   )
 }
 
+const sign_in_and_ask = "AUTH reviewer the-test-token-of-ann\nPENDING"
+
+test "PENDING doesn't reply ahead of the notice that ended an alert" {
+  with_farm(() => {
+    close("ann")
+    expect send("cy", "PUBLISH d1 Lot 1 of Sec 12 T3N R4W") == "OK in_review unknown_word"
+    expect send("cy", "CORRECT d1 SE1/4 Sec 12 T3N R4W") == "OK corrected"
+    expect send("ann", sign_in_and_ask).lines() == [
+      "OK ann",
+      "ALERT 1 d1 farm unknown_word Lot 1 of Sec 12 T3N R4W",
+      "NOTICE 2 d1 farm 1/4 SE1/4 Sec 12 T3N R4W",
+      "OK 0",
+    ]
+  })
+}
+
 // ## The plain model
 
 type Steps = List<Step> where it.size <= 24
