@@ -2,6 +2,7 @@
 import tasks
 import server/scenarios {
   checkpoint, close, power_loss, send_sigterm, set_disk_fault, start, wait, write_bytes,
+  write_bytes_until,
 }
 import ./models { Exchange, Model, Parcel, Reviewer, Step }
 
@@ -916,6 +917,72 @@ test "PENDING doesn't reply ahead of the notice that ended an alert" {
   })
 }
 
+// Ann's backlog is more than a connection holds, so the broker has to wait for her partway through.
+fn with_long_backlog(scenario: fn()) {
+  with_farm(() => {
+    close("ann")
+    for number in 1..=6 {
+      expect send("cy", "PUBLISH d{number} Lot 1, Sec 12 {"x".repeat(40_000)}")
+        .starts_with("OK in_")
+    }
+
+    scenario()
+  })
+}
+
+// Leaves out all but the first three words of each line.
+fn in_brief(received: Str) -> List<Text> {
+  received.lines().map(line => line.words().list().first_items(3).join(" "))
+}
+
+test "whatever clerks do meanwhile, PENDING lists just the alerts that its lines have left open" {
+  with_long_backlog(() => {
+    connect_clerk("other")
+    (received, _, _) = simulate(
+      only: [],
+      () => tasks.all(
+        () => send("ann", sign_in_and_ask),
+        () => send("cy", "CORRECT d1 Sec 12 T3N R4W\nPUBLISH e1 Lot 1, Sec 12\nDISMISS d2"),
+        () => send("other", "PUBLISH e2 Lot 2, Sec 12\nLOCATE d3 Sec 12 T3N R4W\nDISMISS e2"),
+      ),
+    )
+
+    var open = List<Text>(), listed = List<Text>(), count = 0
+    for line in in_brief(received)[1..] {
+      match line.words().list() {
+        ["OPEN", document, _] => listed.push(document)
+        [verb, number, document] => {
+          count += 1
+          expect number == "{count}"
+          if verb == "ALERT" { open.push(document) } else { open.retain(each => each != document) }
+        }
+        else => break
+      }
+    }
+
+    expect count >= 6 and listed == open
+  })
+}
+
+test "lines that are saved after PENDING has made its list come after the reply" {
+  with_long_backlog(() => {
+    var received = write_bytes_until("ann", "{sign_in_and_ask}\n", 1s, _ => true).bytes()
+    expect send("cy", "DISMISS d1\nPUBLISH e1 Lot 1, Sec 12")
+      == "OK dismissed\nOK in_review unknown_word"
+
+    // Her other connection takes the last line, and nothing later may be sent in its place.
+    expect in_brief(connect_reviewer("elsewhere", "ann")).size == 8
+    expect send("elsewhere", "ACK 6") == "OK"
+
+    received.extend(receive("ann"))
+    expect in_brief(received.utf8_lossy())
+      == ["OK ann"]
+        + List.filled_by(5, at => "ALERT {at + 1} d{at + 1}")
+        + List.filled_by(6, at => "OPEN d{at + 1} farm")
+        + ["OK 6", "CLEARED 7 d1", "ALERT 8 e1"]
+  })
+}
+
 // ## The plain model
 
 type Steps = List<Step> where it.size <= 24
@@ -927,7 +994,14 @@ fn connect_all(model: Model, session: Str) {
   for reviewer in Reviewer.all {
     connection = "{reviewer.name} {session}"
     (parcels, pending) = (model.parcel_lines(reviewer), model.pending_lines(reviewer))
-    expect connect_reviewer(connection, reviewer.name) == model.notice_lines(reviewer).join("\n")
+    waiting = model.notice_lines(reviewer)
+    expect connect_reviewer(connection, reviewer.name) == waiting.join("\n")
+
+    // A client that asks at once is still sent all that's waiting before the reply.
+    expect send("hasty", "AUTH reviewer the-test-token-of-{reviewer.name}\nPENDING")
+      == (["OK {reviewer.name}"] + waiting + pending + ["OK {pending.size}"]).join("\n")
+    close("hasty")
+
     expect send(connection, "PARCELS") == (parcels + ["OK {parcels.size}"]).join("\n")
     expect send(connection, "PENDING") == (pending + ["OK {pending.size}"]).join("\n")
     expect send(connection, "REVIEWS") == "OK\n{model.review_lines().join("\n")}".trim()
