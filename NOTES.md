@@ -18,6 +18,7 @@
 12. Each alert on a parcel that I still watch gets exactly one ending when its document leaves review, and that's never `CLEARED` if the clerk's land overlaps my parcel.
 13. Nobody else can see my alerts, or tell from any reply that I have them.
 14. Adding its county and state to a description never gives me different land, wherever the sentences end.
+15. When `PENDING` replies, each document that has alerted a parcel that I still watch is either in its list, or its ending has already been sent to me.
 
 ## Other rules
 - An exception without "thereof" is a part of the section, and not of the parcel. It has to lie inside what's left of the land, and leave some of it.
@@ -34,6 +35,7 @@
 - Saved parcels, documents and notices keep their land and status, even if their words would be read another way today.
 - A corrected or located document reaches those who are watching when it leaves review. A located one can't be corrected later.
 - An unacknowledged `ALERT` is sent again in the same words after its document has left review, and its ending follows it.
+- A line that's acknowledged on another connection while `PENDING` is sending those before it is left out, like any acknowledged line.
 - Publishing a document again, in exactly the same words, replies with its status today. A document that was read can't be corrected or withdrawn, so a mistake needs a new document.
 - A run of townships or ranges, as in "Townships 3 through 5 North", counts as a run of sections does. A run that goes backward has the same numbers as one that goes forward.
 - Those who follow the review channel aren't told when a document leaves it.

@@ -60,7 +60,7 @@ Each request is one line of UTF-8, of up to 64 KB, and gets one `OK` or `ERR` li
 | reviewer | `WATCH parcel description` | Starts watching a parcel, and alerts it to documents that are still in review, oldest first. |
 | reviewer | `UNWATCH parcel` | Stops watching it, and ends its alerts with no line. Its unacknowledged lines stay. |
 | reviewer | `PARCELS` | Sends `PARCEL parcel area description` for each, and then `OK count`. |
-| reviewer | `PENDING` | Sends `OPEN document parcel` for each alert that hasn't ended, acknowledged or not, and then `OK count`. They go by the document's age, oldest first, and then by parcel name. Ask this before insuring. |
+| reviewer | `PENDING` | Sends `OPEN document parcel` for each alert that hasn't ended, acknowledged or not, and then `OK count`. They go by the document's age, oldest first, and then by parcel name. Any numbered lines that are waiting come first. Ask this before insuring. |
 | reviewer | `ACK number` | Acknowledges that one numbered line. |
 | clerk | `PUBLISH document description` | Notifies reviewers, or puts the document on the review channel and alerts them. |
 | clerk | `CORRECT document description` | Takes a document off the channel, and notifies reviewers of this land. |
@@ -76,6 +76,8 @@ These lines can arrive at any time between replies:
 - `REVIEW document problem description` goes to those who follow the review channel.
 
 The numbered lines share one series of numbers for each reviewer, and one document's lines go by parcel name. Each is saved, and is sent again on every new connection until it's acknowledged.
+
+`PENDING` makes its list at once, but replies only after every numbered line that was waiting then has been sent on that connection. None has to be acknowledged first, and none is sent twice. Lines that are saved after the list was made come after the reply. So an alert that isn't in the list has already had its ending, and **`OK 0` has to be read together with the lines before it.**
 
 A client that closes just its sending side, as `nc -N` does, is sent all of these that are waiting before the broker closes the connection.
 

@@ -44,7 +44,7 @@ pub fn run(user: User, edit feed: Feed, request: Request) -> Text {
     }
     :unwatch(id) => save(user, :unwatch(id))
     :parcels => list_parcels(user)
-    :pending => list_alerts(user)
+    :pending => list_alerts(user, edit feed)
     :acknowledge(number) => save(user, :acknowledge(number))
   }
 }
@@ -84,8 +84,11 @@ fn list_parcels(user: User) -> Text {
   "{listing}OK {parcels.size}"
 }
 
-fn list_alerts(user: User) -> Text {
-  alerts = database.state().alerts_of(user.name)
+// An alert that has ended isn't listed, so the line that ended it has to be sent first.
+fn list_alerts(user: User, edit feed: Feed) -> Text {
+  state = database.state()
+  feed.catch_up_with(state)
+  alerts = state.alerts_of(user.name)
   var listing = ""
   for (_, document, parcel) in alerts { listing.add("OPEN {document} {parcel}\n") }
   "{listing}OK {alerts.size}"

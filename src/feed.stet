@@ -5,13 +5,37 @@ import ./protocol { Id }
 import ./state { Document, Notice, State }
 import ./users { User }
 
-// `last_review` is none unless the client follows the review channel.
-pub type Feed { user: User, last_notice: Int = 0, last_review: Int? = none }
+pub type Feed {
+  user: User,
+  last_notice: Int = 0,
+  pub readonly notices_sent: Int = 0,
+  last_due: Int = 0,         // The notices up to this number have to be sent before the next reply.
+  last_review: Int? = none,  // This is none unless the client follows the review channel.
+}
 
 pub fn Feed.new(user: User) -> Feed { Feed { user } }
 
 // Starts from the oldest document that's still in review.
 pub fn Feed.follow_reviews(edit self) { @last_review = 0 }
+
+// Puts every notice that's waiting in this state ahead of the next reply, and no later one.
+pub fn Feed.catch_up_with(edit self, state: State) { @last_due = state.notice_count(@user.name) }
+
+// Returns the next line that has to come before the reply, and moves past it.
+pub fn Feed.next_due_line(edit self, state: State) -> Text? {
+  claim if succeeds and @user.role is :reviewer {
+    if state.notice_after(@user.name, old @last_notice) is some((number, _))
+        and number <= @last_due {
+      result is not none and @last_notice == number
+    } else {
+      result is none and @last_notice == old @last_notice
+    }
+  }
+
+  if @last_notice >= @last_due { return none }
+  (number, _) = try @next_notice(state)
+  if number <= @last_due { @next_line(state) } else { none }
+}
 
 pub fn Feed.has_next(self, state: State) -> Bool {
   @next_notice(state) is not none or @next_review(state) is not none
@@ -33,6 +57,7 @@ pub fn Feed.next_line(edit self, state: State) -> Text? {
 
   if @next_notice(state) is some((number, notice)) {
     @last_notice = number
+    @notices_sent += 1
     return messages.notice_line(number, notice)
   }
 

@@ -966,7 +966,9 @@ test "whatever clerks do meanwhile, PENDING lists just the alerts that its lines
 
 test "lines that are saved after PENDING has made its list come after the reply" {
   with_long_backlog(() => {
-    var received = write_bytes_until("ann", "{sign_in_and_ask}\n", 1s, _ => true).bytes()
+    // She asks, but doesn't stay to read.
+    var received = write_bytes_until("ann", "{sign_in_and_ask}\n", 0s, _ => true).bytes()
+    wait(1s)
     expect send("cy", "DISMISS d1\nPUBLISH e1 Lot 1, Sec 12")
       == "OK dismissed\nOK in_review unknown_word"
 

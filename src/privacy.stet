@@ -39,6 +39,11 @@ pub proof fn alerts_are_alike(one: State, other: State, reviewer: Text) {
   }
 }
 
+pub proof fn notice_counts_are_alike(one: State, other: State, reviewer: Text) {
+  require look_alike(one, other, reviewer)
+  claim one.notice_count(reviewer) == other.notice_count(reviewer)
+}
+
 pub fn notices_are_alike(one: State, other: State, reviewer: Text, number: Int) -> ProofOnly<Bool>
     fails nothing {
   claim result

@@ -428,7 +428,7 @@ fn State.add_notice(edit self, reviewer: Str, take found: SavedNotice) {
   @notices.insert((reviewer, number), found)
 }
 
-fn State.notice_count(self, reviewer: Str) -> Size { @notice_counts.get(reviewer) else 0 }
+pub fn State.notice_count(self, reviewer: Str) -> Size { @notice_counts.get(reviewer) else 0 }
 
 // Returns the reviewer's first unacknowledged notice with a higher number.
 pub fn State.notice_after(self, reviewer: Str, number: Int) -> (Int, Notice)? {

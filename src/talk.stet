@@ -10,6 +10,7 @@ import ./state { database }
 import ./users { Directory, User }
 
 const max_greeting_size = 1_024
+const max_ack_size = "ACK {Int.max_value()}\r\n".size
 
 pub const options: listener.Options = listener.Options {
   request_read_timeout: 30s,
@@ -32,14 +33,20 @@ pub fn handle_connection(edit connection: listener.Connection, directory: Direct
 
     // The client may be speaking another protocol, so its later lines mustn't run as commands.
     reply = respond(user, edit feed, line) else return connection.send("ERR unknown_command\n")
-    send_line(edit connection, reply)
+
+    // The state is read again for each line, or a slow client would keep an old one in memory.
+    while feed.next_due_line(database.state()) is some(due) {
+      send_line(edit connection, feed, due)
+    }
+
+    send_line(edit connection, feed, reply)
   }
 }
 
 // Sends the feed's next line, and then waits for a request. Returns none if the feed has more
 // first.
 fn push_and_read(edit connection: listener.Connection, edit feed: Feed) -> Text? {
-  if feed.next_line(database.state()) is some(line) { send_line(edit connection, line) }
+  if feed.next_line(database.state()) is some(line) { send_line(edit connection, feed, line) }
 
   news = database.watch(state => feed.has_next(state)) catch e {
     Log.line("can't watch for notices: {e}")
@@ -50,7 +57,7 @@ fn push_and_read(edit connection: listener.Connection, edit feed: Feed) -> Text?
   request = connection.read_line_or(max_line_size, news.key, () => news.is_due()) catch :closed {
     // A client that has stopped sending may still be reading, and would take the close to mean that
     // nothing more is waiting.
-    while feed.next_line(database.state()) is some(line) { send_line(edit connection, line) }
+    while feed.next_line(database.state()) is some(line) { send_line(edit connection, feed, line) }
     connection.mark_idle()
     fail listener.EndReason.closed
   }
@@ -59,9 +66,9 @@ fn push_and_read(edit connection: listener.Connection, edit feed: Feed) -> Text?
 }
 
 // A client may be writing ACKs while it's sent a backlog, and neither side should wait for the
-// other.
-fn send_line(edit connection: listener.Connection, line: Str) {
-  connection.send_while_reading("{line}\n", max_line_size)
+// other. None is answered until PENDING has replied, so there has to be room for them all.
+fn send_line(edit connection: listener.Connection, feed: Feed, line: Str) {
+  connection.send_while_reading("{line}\n", max_line_size + feed.notices_sent * max_ack_size)
 }
 
 // Returns none if the line isn't a command at all.

@@ -1,8 +1,9 @@
 #!/usr/bin/env python3
 """Drives the built broker with 10,000 parcels and 10,000 documents in review."""
+import socket
 from itertools import product
 
-from run import MAX_LINE, Client, broker, run_checks, same
+from run import MAX_LINE, PORT, Client, broker, run_checks, same, token
 
 
 def place(number):
@@ -68,8 +69,36 @@ def everywhere_in_review(clerk, count=10_000):
     clerk.expect("LOCATE all Sec 1 T1N R1W", "OK located")
 
 
+def pending_behind_backlog(clerk, parcels=500, documents=400):
+    """A client with small buffers acknowledges lines as it reads them, while PENDING's reply waits."""
+    place = "Sec 1 T50N R50E"
+    watcher = Client("reviewer", "r2")
+    for number in range(parcels):
+        watcher.expect(f"WATCH p{number:03} {place}", f"OK 1/1 {place}")
+    watcher.socket.shutdown(socket.SHUT_RDWR)
+    for number in range(documents):
+        clerk.expect(f"PUBLISH lot{number} Lot 1 of {place}, {'x' * 100}", "OK in_review unknown_word")
+
+    with socket.socket() as connection:
+        connection.setsockopt(socket.SOL_SOCKET, socket.SO_SNDBUF, 4_096)
+        connection.settimeout(30)
+        connection.connect(("127.0.0.1", PORT))
+        connection.sendall(f"AUTH reviewer {token('r2')}\nPENDING\n".encode())
+        lines = connection.makefile(encoding="utf-8")
+        same(next(lines), "OK r2\n")
+        alerts = [f"lot{document} p{parcel:03}" for document in range(documents) for parcel in range(parcels)]
+        for number, alert in enumerate(alerts, 1):
+            assert next(lines).startswith(f"ALERT {number} {alert} ")
+            if number % 100 == 0:
+                connection.sendall("".join(f"ACK {number - back}\n" for back in range(100)).encode())
+        for alert in alerts:
+            same(next(lines), f"OPEN {alert}\n")
+        same(next(lines), f"OK {len(alerts)}\n")
+        same(next(lines), "OK\n")
+
+
 with broker():
-    run_checks([many_in_review, longest_in_review, everywhere_in_review])
+    run_checks([many_in_review, longest_in_review, everywhere_in_review, pending_behind_backlog])
 
 # That broker was killed. The next one has the open alerts, and alerts a new watch to what's left.
 with broker():
