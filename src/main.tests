@@ -985,6 +985,19 @@ test "lines that are saved after PENDING has made its list come after the reply"
   })
 }
 
+test "a remark in a list doesn't hide the rest of it" {
+  with_farm(() => {
+    text = each(
+      "Sections 11 (S1/2) and 12 (SE1/4), T3N R4W",
+      "Sections 11 (40 acres) and 12 (160 acres), T3N R4W",
+      "Sections 1 through 6, both inclusive, and 12, T3N R4W",
+      "Lot 1 of Sec 12, Township 3 North, Ranges 3 (part) and 4 West",
+    )
+    expect_in_review("d3", text, "unknown_word", 1)
+    expect_in_review("d6", "Sections 11 (S1/2) and 13 (SE1/4), T3N R4W", "unknown_word", none)
+  })
+}
+
 // ## The plain model
 
 type Steps = List<Step> where it.size <= 24
