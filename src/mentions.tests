@@ -181,3 +181,92 @@ test "no words around a section's name can hide it" (before: List<Scrap>, after:
   text = (before.map(scrap => scrap.text) + [place] + after.map(scrap => scrap.text)).join(" ")
   expect (text, Mentions.of_text(text).points_at(section_at(12, 3, -4))) == (text, true)
 }
+
+// ## Remarks
+
+// Each has an @ wherever a remark can go.
+const lists_with_gaps: List<Text> = [
+  "Sections 11@, 12@ and@ 13@, T3N R4W",
+  "Sections@ 1@ through@ 15@ and 20@",
+  "Sec 1@ to Sec 15@, T3N",
+  "Secs Ten (10)@-Fifteen (15)@",
+  "Sections (10)@ through (15)@",
+  "Townships 2@ and 3@ North@, Range 4 West",
+  "Townships 2 South@ through@ 3 North@",
+  "Township 3 North@ and South@",
+  "Sec 12, Ranges 3@,@ 4@ or 5@ West@",
+  "11@ and 12@-3N@-4W@ and 5W@",
+  "Lot 1 (Sections 11@ and 12@), T3N",
+]
+
+// Returns the sections that the text points at, in the townships that these tests name.
+fn pointed_at(text: Str) -> List<Section> {
+  var sections = List<Section>()
+  found = Mentions.of_text(text)
+  for number in [2, 11, 12, 13, 20] {
+    for tier in [-3, -1, 2, 3] {
+      for range in [-5, -4, -3, 4] {
+        sections.push(section_at(SectionNumber(number), tier, range))
+      }
+    }
+  }
+
+  sections.filter(section => found.points_at(section))
+}
+
+fn expect_no_alert_lost(plain: Str, longer: Str) {
+  kept = pointed_at(longer)
+  for section in pointed_at(plain) {
+    expect (longer, section, kept.has(section)) == (longer, section, true)
+  }
+}
+
+test "no remark in brackets costs an alert for the list around it" {
+  list = each(lists_with_gaps)
+  remarks = """
+    (S1/2)|[part]|\{part}|(40 acres)|(39.75)|(1/16)|(20, 21)|(east part)|(South)|(5 East)|(Lot 4)|()
+    (except Section 16)|(zoned R-1)|(part of T9S R9E)|(filed 1-5-2020)|(less a road (2 rods) to 30)
+    (part) (40 acres)|(see Secs 7 (part) and 8)
+    """
+  pieces = list.split('@').list()
+  for remark in remarks.replace("\n", "|").split('|') {
+    expect_no_alert_lost(pieces.join(""), pieces.join(" {remark}"))
+    for gap in 1..pieces.size {
+      text = "{pieces[..gap].join("")} {remark}{pieces[gap..].join("")}"
+      expect_no_alert_lost(pieces.join(""), text)
+    }
+  }
+}
+
+test "no jumble in brackets costs an alert for the list around it" (scraps: List<Scrap>) {
+  words = scraps.map(scrap => if scrap is :bracket { "(Sec)" } else { scrap.text }).join(" ")
+  for list in lists_with_gaps {
+    expect_no_alert_lost(list.replace("@", ""), list.replace("@", " ({words} acres)"))
+  }
+}
+
+test "a remark that has only words adds nothing to a list" {
+  remark = each("(S1/2)", "[in part]", "(less the road, and a ditch (if any))", ", both inclusive,")
+  expect named("Secs 1 to 6 {remark} 11 {remark} and 13, Ranges 4 {remark} and 5 East")
+    == "1..6 11 13 | any | 4 5"
+}
+
+expect named("Townships 1 to 2, all inclusive, and 3 to 4, all-inclusive, and 9 North")
+  == "any | 1..2 3..4 9 | any"
+
+// A remark's own numbers and directions still count, but don't begin a run.
+expect named("Sections 1 (20 acres) through 6") == "1..6 20 | any | any"
+expect named("Sec 11 (and 12, as corrected) and 13") == "11 12 13 | any | any"
+expect named("Sections 1 (through 6, as corrected)") == "1..6 | any | any"
+expect named("Sec 1 (see Secs 11 (40 acres) and 12) and 2") == "1 2 11 12 | any | any"
+expect named("Townships 3 (North) and 1 South") == "any | -3 -1 3 | any"
+
+// Brackets that aren't a remark in a list narrow a text, as any other names do.
+expect named("Secs 11 and 12 (in T4N R4W)") == "11 12 | 4 | -4"
+expect named("Lot 1 (NE1/4 of Sec 13), T3N R4W") == "13 | 3 | -4"
+expect named("Sections (11 and 13) and 14, Range Four (4 East)") == "11 13 14 | any | 4"
+
+// Inside a list, they rule nothing out.
+expect named("Townships 3 (Section 16) and 4 North") == "any | 3 4 | any"
+expect named("Lot 1 of Section 12, Lincoln Township (40 acres)") == "12 | any | any"
+expect named("said section, 11 (zoned R-1) and 12") == "1..36 | any | any"
