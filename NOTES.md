@@ -19,6 +19,7 @@
 13. Nobody else can see my alerts, or tell from any reply that I have them.
 14. Adding its county and state to a description never gives me different land, wherever the sentences end.
 15. When `PENDING` replies, each document that has alerted a parcel that I still watch is either in its list, or its ending has already been sent to me.
+16. A remark in brackets never costs me an alert for a section, township or range in the list around it.
 
 ## Other rules
 - An exception without "thereof" is a part of the section, and not of the parcel. It has to lie inside what's left of the land, and leave some of it.

@@ -218,10 +218,13 @@ A text that can't be read is still searched for section numbers, townships and r
 | numbers in words, up to ninety-nine | `Township Three (3) North`. If the two disagree, both count. |
 | `No.` before a number | `Section No. 12` |
 | lists and runs | `Ranges 4 and 5 West`, `Secs 13 through 15`, and the same with "thru", "to" or a hyphen |
+| lists with remarks | `Sections 11 (S1/2) and 12`, `Sections 1 through 6, both inclusive, and 12`, and the same with "all inclusive" |
 | the short form | `12-3N-4W`, `Sec 12-3N-4W` |
 | a township or range with no direction, both ways | `T3` is T3N and T3S. So is `T3 N1/2`, whose N may be the fraction's. |
 
 Section numbers outside 1 to 36 don't count, and nor does a township or range 0. In doubt, the broker prefers an extra alert, so `Sec 12, 20 acres` names sections 12 and 20. A name that may be something else, such as `1-5-20` or `said section, 20 rods`, adds to what the rest of the text points at, and never rules anything out.
+
+**A remark in brackets never ends a list.** A text that has one is searched with it and without it, and points at all that either search finds. So its own numbers count, and its names rule nothing out: `Townships 3 (except Sec 16) and 4 North` points at every section of both. Brackets in a list are a remark unless they hold just one number. Those at its end are one too, unless they hold only names and numbers, as in `Sec 12 (in T3N R4W)`.
 
 **No alert doesn't mean no claim.** The rule has these limits:
 

@@ -12,27 +12,53 @@ pub type Clue =
   | direction(Kind, sign: Int)
   | conjunction
   | comma
-  | opening  // A bracket or a colon.
+  | colon
+  | open
+  | close
+  | remark  // A pair of brackets that holds only words, as in "(S1/2)".
   | dash
   | through
+  | of
   | lot
   | other
+
+const phrases_for_inclusive: [Str] = [
+  "BOTH INCLUSIVE", "BOTH - INCLUSIVE", "ALL INCLUSIVE", "ALL - INCLUSIVE",
+]
 
 pub fn find_clues(text: Str) -> List<Clue> {
   var input = Words.of_any_text(text), found = List<Clue>()
   while not input.is_empty() {
     clue = read_clue(edit input) else continue
     if clue is :direction(_, _) and found.last() is some(:dash) { _ = found.pop() }
-
-    if clue is :number(again) and found.last_items(2) is [:number(_), :opening] {
-      _ = found.pop()
-      if edit found.last() is some(:number(values)) { values.extend(again) }
-    } else {
-      found.push(clue)
-    }
+    if clue is :close { close_bracket(edit found) } else { found.push(clue) }
   }
 
   found
+}
+
+// Brackets that only give a number are dropped, and those that hold only words become one clue.
+fn close_bracket(edit found: List<Clue>) {
+  start = found.find_last_where(clue => clue is :open | :close) else return found.push(:close)
+  match found[max(start - 1, 0)..] {
+    [:number(_), :open, :number(again)] => {
+      if edit found[start - 1] is :number(values) { values.extend(again) }
+      found.truncate(start)
+    }
+    [:number(first), :open, :number(again), :direction(_, _)]
+      if first == again and found[..start - 1].last() is some(:heading(_)) =>
+        found.remove_range(start, start + 2)
+    [before, :open, :number(_)] if before is not :direction(_, _) => _ = found.remove(start)
+    _ if found[start] is :open and found[start + 1..].all(clue => is_plain_word(clue)) => {
+      found.truncate(start)
+      found.push(:remark)
+    }
+    else => found.push(:close)
+  }
+}
+
+fn is_plain_word(clue: Clue) -> Bool {
+  clue is :of | :lot | :other | :comma | :conjunction | :remark
 }
 
 // Returns none for a word that makes no difference.
@@ -40,6 +66,10 @@ fn read_clue(edit input: Words) -> Clue? {
   if is_at_meridian(input) {
     input.skip(2)
     return :other
+  }
+
+  if input.peek() is some("BOTH" | "ALL") and input.eat_any(phrases_for_inclusive) {
+    return :conjunction
   }
 
   if read_number(edit input) is some(values) { return :number(values) }
@@ -53,11 +83,14 @@ fn read_clue(edit input: Words) -> Clue? {
     "W" => read_direction(edit input, :range, -1)
     "AND" | "OR" | "/" | "ALSO" | "INCLUDING" | "INCLUSIVE" => :conjunction
     "," | ";" | "." => :comma
-    "(" | ":" => :opening
+    ":" => :colon
+    "(" => :open
+    ")" => :close
     "-" => :dash
     "THROUGH" | "THRU" | "TO" => :through
+    "OF" | "IN" => :of
     "LOT" | "BLOCK" | "TRACT" => :lot
-    ")" | "NO" | "NOS" | "NUMBER" | "NUMBERS" | "NUMBERED" => none
+    "NO" | "NOS" | "NUMBER" | "NUMBERS" | "NUMBERED" => none
     else => :other
   }
 }

@@ -3,6 +3,7 @@
 import server/store
 import ./clues { Clue, find_clues, Kind }
 import ./land { Land, Section }
+import ./remarks { set_remarks_aside }
 import ./scopes { Scope }
 
 // This includes both ends.
@@ -52,11 +53,40 @@ fn allows(named: [Span], value: Int) -> Bool {
   named.get(named.partition_point(span => span.high < value)) is some(found) and found.low <= value
 }
 
+// A remark may add to its list, as in "Sec 11 (and 12, as corrected)", or only get in its way. So a
+// text is searched with its remarks and without them, and points at all that either search finds.
 pub fn Mentions.of_text(text: Str) -> Mentions {
   clues = find_clues(text)
+  (plain, remarks) = set_remarks_aside(clues)
+  as_written = clues.filter(clue => clue is not :close)
+  if plain == as_written { return search([plain]) }
+  search([plain]).along_with(search([as_written] + remarks))
+}
+
+fn Mentions.along_with(self, other: Mentions) -> Mentions {
+  if @names_nothing() { return other }
+  if other.names_nothing() { return self }
+
+  both = Mentions {
+    numbers: either(@numbers, other.numbers),
+    tiers: either(@tiers, other.tiers),
+    ranges: either(@ranges, other.ranges),
+  }
+
+  // Between them they may allow anything, which mustn't be taken for naming nothing.
+  if both.names_nothing() { Mentions { numbers: [Span { low: 1, high: 36 }] } } else { both }
+}
+
+fn either(one: [Span], other: [Span]) -> List<Span> {
+  if one.is_empty() or other.is_empty() { [] } else { merged(one + other) }
+}
+
+fn search(passages: [List<Clue>]) -> Mentions {
   var found = Findings {}
-  for kind in Kind.all { found.add_headed_lists(kind, clues) }
-  for at in 0..clues.size { found.add_short_form(clues, at) }
+  for clues in passages {
+    for kind in Kind.all { found.add_headed_lists(kind, clues) }
+    for at in 0..clues.size { found.add_short_form(clues, at) }
+  }
 
   Findings { sure, doubtful } = take found
   Mentions {
@@ -69,18 +99,20 @@ pub fn Mentions.of_text(text: Str) -> Mentions {
 // The first name of a kind rules out all the others, so a doubtful one, such as the date in "Sec
 // 12, filed 1-5-2020", is only allowed to add to what the rest of the text points at.
 fn settled(sure: [Span], doubtful: [Span], nothing_is_sure: Bool) -> List<Span> {
-  if sure.is_empty() and not nothing_is_sure { return [] }
+  if sure.is_empty() and not nothing_is_sure { [] } else { merged(sure + doubtful) }
+}
 
-  var merged = List<Span>()
-  for span in (sure + doubtful).sorted_by(each => each.low) {
-    if edit merged.last() is some(last) and span.low <= last.high {
+fn merged(spans: [Span]) -> List<Span> {
+  var found = List<Span>()
+  for span in spans.sorted_by(each => each.low) {
+    if edit found.last() is some(last) and span.low <= last.high {
       last.high = max(last.high, span.high)
     } else {
-      merged.push(span)
+      found.push(span)
     }
   }
 
-  merged
+  found
 }
 
 // ## Finding the names
@@ -100,7 +132,7 @@ fn Findings.add_headed_lists(edit self, kind: Kind, clues: [Clue]) {
     rest = rest[at + 1..]
 
     // The number in "said section, 20 rods north" may be no section's.
-    is_sure = rest.first_where(clue => clue is not :dash | :opening) is some(:number(_))
+    is_sure = rest.first_where(clue => clue is not :dash | :colon | :open) is some(:number(_))
     (items, size) = read_list(kind, rest)
     @add(kind, items, is_sure)
     rest = rest[size..]
@@ -133,11 +165,12 @@ fn read_list(kind: Kind, clues: [Clue]) -> (List<Item>, Int) {
         first_waiting = items.size
       }
       :direction(axis, _) if axis == kind => first_waiting = items.size
+      :open => first_waiting = items.size  // The East of "Range 4 (5 East)" may be only the 5's.
       :dash if run is none => run = :dash
       :through => run = :through
       :heading(again) if again == kind and run is not none => {}
-      :conjunction | :comma | :opening | :dash => {}
-      :heading(_) | :direction(_, _) | :lot | :other => return (items, at)
+      :conjunction | :comma | :colon | :close | :remark | :dash => {}
+      :heading(_) | :direction(_, _) | :of | :lot | :other => return (items, at)
     }
   }
 
@@ -184,8 +217,9 @@ fn Findings.add_short_form(edit self, clues: [Clue], at: Int) {
 
 // Returns where the list that ends these clues begins. A lot's number is no part of it.
 fn start_of_list(clues: [Clue]) -> Int {
-  before = clues.find_last_where(clue => clue is :heading(_) | :direction(_, _) | :lot | :other)
-    else return 0
+  before = clues.find_last_where(
+    clue => clue is :heading(_) | :direction(_, _) | :of | :lot | :other
+  ) else return 0
   if clues[before..] is [:lot, :number(_), ..] { before + 2 } else { before + 1 }
 }
 

@@ -259,14 +259,15 @@ expect named("Sections 1 (20 acres) through 6") == "1..6 20 | any | any"
 expect named("Sec 11 (and 12, as corrected) and 13") == "11 12 13 | any | any"
 expect named("Sections 1 (through 6, as corrected)") == "1..6 | any | any"
 expect named("Sec 1 (see Secs 11 (40 acres) and 12) and 2") == "1 2 11 12 | any | any"
+expect named("Townships 3 (Section 16) and 4 North") == "any | -3 3 4 | any"
 expect named("Townships 3 (North) and 1 South") == "any | -3 -1 3 | any"
 
 // Brackets that aren't a remark in a list narrow a text, as any other names do.
 expect named("Secs 11 and 12 (in T4N R4W)") == "11 12 | 4 | -4"
 expect named("Lot 1 (NE1/4 of Sec 13), T3N R4W") == "13 | 3 | -4"
-expect named("Sections (11 and 13) and 14, Range Four (4 East)") == "11 13 14 | any | 4"
+expect named("Sections (11 and 13), Range Four (4 East)") == "11 13 | any | 4"
 
 // Inside a list, they rule nothing out.
-expect named("Townships 3 (Section 16) and 4 North") == "any | 3 4 | any"
+expect named("Townships 3 North (Section 16) and 4 North") == "any | 3 4 | any"
 expect named("Lot 1 of Section 12, Lincoln Township (40 acres)") == "12 | any | any"
 expect named("said section, 11 (zoned R-1) and 12") == "1..36 | any | any"

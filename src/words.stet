@@ -103,6 +103,9 @@ const loose_spellings: List<(Text, Text)> = [
   ("§", " SEC "),
   ("(S)", " "),
   ("[", "("),
+  ("]", ")"),
+  ("\{", "("),
+  ("}", ")"),
   ("\u{2010}", "-"),
   ("\u{2011}", "-"),
   ("\u{2012}", "-"),
