@@ -998,6 +998,31 @@ test "a remark in a list doesn't hide the rest of it" {
   })
 }
 
+test "a street address doesn't give a township or a range its direction" {
+  with_farm(() => {
+    text = each(
+      "Lot 1, Section 12, Township 3, Range 4 (210 East Main Street)",
+      "Lot 1, Section 12, Township 3, Range 4, 210 East Main Street",
+      "Lot 1, Section 12, Township 3, Range 4; 210 East Main Street",
+      "Lot 1, Section 12, Township 3, Range 4. 210 East Main Street",
+      "Lot 1, Section 12, Range 4, Township 3, 210 South Main Street",
+    )
+    expect_in_review("d7", text, "unknown_word", 1)
+    expect_in_review(
+      "d9",
+      "Lot 1, Section 12, Township 3, Range Four (4) East",
+      "unknown_word",
+      none,
+    )
+    expect_in_review(
+      "d10",
+      "Lot 1, Section 12, Township 3, Ranges 4 and 5 East",
+      "unknown_word",
+      none,
+    )
+  })
+}
+
 // ## The plain model
 
 type Steps = List<Step> where it.size <= 24
