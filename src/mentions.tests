@@ -271,3 +271,38 @@ expect named("Sections (11 and 13), Range Four (4 East)") == "11 13 | any | 4"
 expect named("Townships 3 North (Section 16) and 4 North") == "any | 3 4 | any"
 expect named("Lot 1 of Section 12, Lincoln Township (40 acres)") == "12 | any | any"
 expect named("said section, 11 (zoned R-1) and 12") == "1..36 | any | any"
+
+// ## Street addresses
+
+test "no street address costs an alert for the township or range before it" {
+  (place, direction) = each(
+    ("Sec 12, Township 3, Range 4", "East"),
+    ("Sec 12, Township 3, Range Four (4)", "W."),
+    ("Sec 12, Township 3, Range Four", "E"),
+    ("Sec 12, T3N, Ranges 3 and 4", "East"),
+    ("Sec 12, T3N, Ranges 3-5", "East"),
+    ("Sec 12, R4W, Township 3", "South"),
+    ("Sec 12, R4W, Townships 1 through 3", "N."),
+    ("12-3N-4", "East"),
+  )
+  streets = "Main Street|5th Avenue|2nd St.|R Street|Range Line Road|North Street|400 South|Street"
+  for link in [" ", ", ", "; ", ". ", ": ", " - ", " and ", ", also ", " (", " (part), ", " No. "] {
+    for house in ["210", "4", "5", "One", "210-212", "210 and 212"] {
+      for street in streets.split('|') {
+        address = "{house} {direction} {street}{if link == " (" { ")" } else { "" }}"
+        expect_no_alert_lost(place, "{place}{link}{address}")
+      }
+    }
+  }
+}
+
+test "numbers share their direction, unless it may begin a street's name" {
+  list = each("Ranges 3, 4 and 5 East", "Ranges 3, 4, 5 E.", "Range Three (3), 4 or 5 East")
+  ending =
+    each("", ".", ", Adams County", " of the 6th P.M.", " in Adams County", " Township 3", ")")
+  expect named("{list}{ending}").ends_with(" | 3 4 5")
+  expect named("{list} Main Street").ends_with(" | -5 -4 -3 3 4 5")
+}
+
+expect named("Range 4 East Adams County") == "any | any | 4"
+expect named("Ranges 3-5 East Adams County") == "any | any | -5..-3 3..5"
