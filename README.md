@@ -226,6 +226,8 @@ Section numbers outside 1 to 36 don't count, and nor does a township or range 0.
 
 **A remark in brackets never ends a list.** A text that has one is searched with it and without it, and points at all that either search finds. So its own numbers count, and its names rule nothing out: `Townships 3 (except Sec 16) and 4 North` points at every section of both. Brackets in a list are a remark unless they hold just one number. Those at its end are one too, unless they hold only names and numbers, as in `Sec 12 (in T3N R4W)`.
 
+**Several numbers share the direction after them only if no other word or number follows it,** since it may begin a street's name. Otherwise they all count both ways, as in `Range 4, 210 East Main Street` or `Ranges 4 and 5 East Adams County`. Punctuation, "of", "in", a word that joins a list or a run, and a name such as `Range 4` aren't other words. A direction's own period is taken for an abbreviation's, unless it's "North" or "South". And a direction in brackets is never shared with a number before them.
+
 **No alert doesn't mean no claim.** The rule has these limits:
 
 - Land that's only named by its lot, its owner or its bounds points nowhere.

@@ -158,7 +158,10 @@ fn read_list(kind: Kind, clues: [Clue]) -> (List<Item>, Int) {
         goes_both_ways = clues[at + 1..] is [:conjunction, :direction(other_axis, other_sign), ..]
           and other_axis == kind
           and other_sign != sign
-        if not goes_both_ways {
+
+        // The 210 of "Range 4, 210 East Main Street" is no range, and the East isn't the 4's.
+        is_shared = items.size - first_waiting > 1
+        if not goes_both_ways and not (is_shared and may_name_street(clues[at + 1..])) {
           for edit item in items[first_waiting..] { item.sign = sign }
         }
 
@@ -175,6 +178,12 @@ fn read_list(kind: Kind, clues: [Clue]) -> (List<Item>, Int) {
   }
 
   (items, clues.size)
+}
+
+// Whether what follows a direction could be the rest of a street's name.
+fn may_name_street(later: [Clue]) -> Bool {
+  later is [:number(_) | :direction(_, _) | :heading(_) | :lot | :other, ..]
+    and later is not [:heading(_), :number(_), ..]
 }
 
 data ShortForm { section: Item, tier: Item, range: Item }
