@@ -1,7 +1,7 @@
 // These tests run the real main on a simulated network, disk and clock.
 import tasks
 import server/scenarios {
-  checkpoint, close, power_loss, send_sigterm, set_disk_fault, start, wait, write_bytes,
+  checkpoint, close, kill, power_loss, send_sigterm, set_disk_fault, start, wait, write_bytes,
   write_bytes_until,
 }
 import ./models { Exchange, Model, Parcel, Reviewer, Step }
@@ -1020,6 +1020,54 @@ test "a street address doesn't give a township or a range its direction" {
       "unknown_word",
       none,
     )
+  })
+}
+
+test "alerts from all of these stay listed behind their backlog, across a crash" {
+  with_farm(() => {
+    texts = [
+      ("Sec 36; the N1/2 of T3N R4W, except the NE1/4 of Sec 12", "no_section", some(1)),
+      (
+        "S1/2 Sec 12 T3N R4W. In Adams County, the E1/2 of Sec 12 T3N R4W, except the SE1/4",
+        "ambiguous",
+        some(2),
+      ),
+      ("Sections 11 (S1/2) and 12 (SE1/4), T3N R4W", "unknown_word", some(3)),
+      ("Sections 1 through 6, both inclusive, and 12, T3N R4W", "unknown_word", some(4)),
+      ("Lot 1 of Sec 12, Township 3 North, Ranges 3 (part) and 4 West", "unknown_word", some(5)),
+      ("Sections 11 (S1/2) and 13 (SE1/4), T3N R4W", "unknown_word", none),
+      ("Lot 1, Section 12, Township 3, Range 4 (210 East Main Street)", "unknown_word", some(6)),
+      ("Lot 1, Section 12, Range 4, Township 3, 210 South Main Street", "unknown_word", some(7)),
+      ("Lot 1, Section 12, Township 3, Range Four (4) East", "unknown_word", none),
+      ("Lot 1, Section 12, Township 3, Ranges 4 and 5 East", "unknown_word", none),
+    ]
+    for at, (text, problem, alert) in texts { expect_in_review("d{at + 1}", text, problem, alert) }
+    for number in 1..=7 { expect send("ann", "ACK {number}") == "OK" }
+    close("ann")
+
+    expect send("cy", "CORRECT d3 S1/2 Sec 11 and SE1/4 Sec 12, T3N R4W") == "OK corrected"
+    expect send("cy", "DISMISS d4") == "OK dismissed"
+    farm = "SE1/4 Sec 12 T3N R4W"
+    var waiting = "NOTICE 8 d3 farm 1/4 {farm}\nCLEARED 9 d4 farm dismissed\n"
+    reply = "{[1, 2, 5, 7, 8].map(number => "OPEN d{number} farm\n").join("")}OK 5"
+    expect send("ann", sign_in_and_ask) == "OK ann\n{waiting}{reply}"
+    close("ann")
+
+    for number in 1..=200 {
+      expect send("cy", "PUBLISH e{number} {farm}") == "OK published"
+      waiting.add("NOTICE {number + 9} e{number} farm 1/4 {farm}\n")
+    }
+
+    kill()
+    start([])
+    signed_in = write_bytes_until(
+      "again",
+      "AUTH reviewer the-test-token-of-ann\n",
+      1s,
+      so_far => so_far.bytes().starts_with("OK ann\n"),
+    )
+    expect signed_in.bytes().utf8_lossy() + send("again", "PENDING") == "OK ann\n{waiting}{reply}"
+    expect send("again", "PENDING") == reply
   })
 }
 

@@ -34,6 +34,7 @@ test "a saved document keeps its land and status, though its words are read anot
   (text, saved) = each(
     ("The N1/2 and the SW1/4 of the NE1/4 of Sec 12 T3N R4W", Reading.of_text("N2 Sec 12 T3N R4W")),
     ("Sec 12 T3N R4W except NE4 less SW4 thereof", Reading.of_text("NW4 and SE4 Sec 12 T3N R4W")),
+    ("Sec 1; N2 of T3N R4W, except NE4 Sec 12", Reading.of_text("Sec 1; NW4 Sec 12 T3N R4W")),
     ("Sec 12 T3N R4W. And except the NE1/4", Reading.unreadable(:ambiguous)),
     ("NE1/4 Sec 12 T3N R4W. Sec 13 T3N R4W", Reading.unreadable(:bad_grammar)),
     ("NE1/4 Sec 12 T3N R4W, Adams County", Reading.unreadable(:unknown_word)),
@@ -43,6 +44,20 @@ test "a saved document keeps its land and status, though its words are read anot
   var state = State {}
   status = state.publish("d1", text, saved)
   expect state.publish("d1", text, Reading.of_text(text)) == status
+}
+
+test "a saved document points at the same sections, though its words are searched another way now" {
+  var state = State {}
+  state.documents.insert("d1", Document {
+    number: 1,
+    description: "Secs 11 (S1/2) and 12",
+    status: :in_review(:unknown_word),
+    mentions: Mentions.of_text("Sec 11"),
+  })
+
+  state.watch("ann", "farm", read_description("Sec 12 T3N R4W"))
+  state.watch("ann", "field", read_description("Sec 11 T3N R4W"))
+  expect state.alerts_of("ann") == [(1, "d1", "field")]
 }
 
 test "a notice that was saved before there were alerts is still an overlap" {

@@ -40,11 +40,18 @@ def many_in_review(clerk, count=10_000):
 def longest_in_review(clerk):
     """Fills a line with each kind of list and run. None points at what `many_in_review` watches."""
     fillers = [", 1", " to 2", " to Sec 3", "-44", " (5", "(", "-", " T", " R 99 W", " ninety-", "½",
-               " 1-99S-99E,", ", 1 and 2-99S-99E", " \u2014", " No."]
+               " 1-99S-99E,", ", 1 and 2-99S-99E", " \u2014", " No.",
+               ")", ",1)", " (x) 2", " (2 x)", "(2)", " (Sec 2 x) to Sec 3", ", both inclusive, 2",
+               " R 98, 99 W x"]
     for number, filler in enumerate(fillers):
         start = f"PUBLISH long{number} Lot 1, T99S, Sec 1"
         line = start + filler * ((MAX_LINE - len(start)) // len(filler.encode()))
         clerk.expect(line, "OK in_review unknown_word")
+
+    for number, (opening, closing) in enumerate([("(", ")"), ("(Sec 2", ")"), ("(Sec 2", ")3"), ("(2,", "x)")]):
+        start = f"PUBLISH nested{number} Lot 1, T99S, Sec 1"
+        depth = (MAX_LINE - len(start)) // len(opening + closing)
+        clerk.expect(start + opening * depth + closing * depth, "OK in_review unknown_word")
 
     numbers = ",".join(str(number) for number in range(1_000, 7_400))
     clerk.expect(f"PUBLISH far Lot 1, Townships {numbers} Ranges {numbers}", "OK in_review unknown_word")

@@ -114,6 +114,10 @@ def longest_deeds(clerk):
     check("Sec 4 T1N R1E. ", "", section)
     check("Sec 4 T1N R1E. And ", "Sec 4", section)
     check("Sec 4 T1N R1E. And ", "Sec 4 except N2", ambiguous)
+    check("Sec 4 T1N R1E. In Adams County, and ", "Sec 4", section)
+    check("Sec 4 T1N R1E. In Adams County, and ", "Sec 4 except N2", ambiguous)
+    check("all and ", "N2 except NE4 Sec 4 T1N R1E", "OK 3/4 NW1/4 and S1/2 Sec 4 T1N R1E")
+    check("Sec 4; all and ", "N2 T1N R1E except NE4 Sec 4", "ERR unreadable no_section")
     check("N2(less NE4 Sec4)&S2 Secs 5,6&", "Sec 4 and Secs 4, 5 T1N R1E", ambiguous)
     check("Sec 4 T1N R1E. And less N2; ", "Sec 4", section)
     check("Sec 4 less N2; less SW4 thereof; ", "Sec 4 T1N R1E", section)
