@@ -2,6 +2,7 @@
 
 ## Open questions
 - Is a county in doubt when a comma follows the township's period, as in "R. 4 W., Adams County, and the E1/2 of Sec 1, except …"? No sentence ends in a comma, so it's read as one tract, as "R4W., and" is.
+- Must a document that went to review before there were alerts keep exactly the sections that it pointed at? None were saved with it, so a new watch searches it by today's rules, and it gains those that a remark or an address used to hide.
 
 ## Rules that must always hold
 1. I hear about every new document that claims any of the land I'm watching, even if I was offline or the broker crashed.
@@ -33,7 +34,7 @@
 - In README.md's rule for a comma after a whole section, "all" only counts for the "Sec" or "Secs" just after it, so "all of Sec 11, Sec 12, NE1/4 and SE1/4, Sec 13" is ambiguous.
 - In README.md's rule for a shared "of", "in" counts as "of", and a group such as "(N1/2 and SW1/4) of the NE1/4" counts as a fraction of another. An item's own exception in brackets makes no difference, but brackets around the whole of either item leave no "of" to share.
 - A new watch is alerted to documents that are still in review, and hears nothing of other earlier ones. Watching a parcel again after `UNWATCH` is a new watch.
-- Saved parcels, documents and notices keep their land and status, even if their words would be read another way today.
+- Saved parcels, documents and notices keep their land and status, even if their words would be read another way today. A document that was saved with the sections that it points at keeps those too.
 - A corrected or located document reaches those who are watching when it leaves review. A located one can't be corrected later.
 - An unacknowledged `ALERT` is sent again in the same words after its document has left review, and its ending follows it.
 - A line that's acknowledged on another connection while `PENDING` is sending those before it is left out, like any acknowledged line.

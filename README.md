@@ -13,7 +13,7 @@ For real use, make each token from 16 random bytes. There's no TLS, so keep the 
 
 **Unacknowledged notices can fill the broker's memory.** They have no quota, since none may be dropped. Each holds a copy of its parcel, so a reviewer who watches the most that's allowed and never acknowledges can use 8 MB for every document. Once memory is full, no document can be published until notices are acknowledged, so watch the broker's memory, and see that every reviewer's client sends `ACK`. Alerts have no quota either. Each is small, but a text that only says `Sec 12` alerts every parcel in any section 12, and its alerts stay open until a clerk deals with it.
 
-Data from before there were alerts still loads. Its documents in review alert only new watches, so `PENDING` doesn't list them for a parcel that was already watched. Back the folder up first, since an older broker won't start on data that this one has written.
+Data from before there were alerts still loads. Its documents in review alert only new watches, so `PENDING` doesn't list them for a parcel that was already watched. They're searched by today's rules, where a later document keeps the sections that it pointed at when it was published. Back the folder up first, since an older broker won't start on data that this one has written.
 
 One broker covers one principal meridian. A meridian's name is read and ignored, as a county's is, so townships with the same numbers always match. Run a separate broker for each meridian.
 
@@ -205,6 +205,14 @@ These could mean something else, and don't go to review. `CHECK` shows how any d
 | `Sec 1; Sec 2; all in T3N R4W, except the NE1/4` | an exception from the last tract alone | `Secs 1 and 2, T3N R4W, except the NE1/4` |
 | `Sec 12, all of the NE1/4 and SE1/4, Sec 13`, or `Sec 12, (NE1/4) and SE1/4, Sec 13` | all of section 12, and the east half of 13 | `Sec 12: NE1/4 and SE1/4; Sec 13` |
 | `except the N1/2 of the NE1/4 and Sec 13` | an exception of all of section 13 | `except the N1/2 of the NE1/4 of Sec 12 and the N1/2 of Sec 13` |
+| `Secs 12 and 13 except the N1/2 of the NE1/4 and Sec 12` | an exception of all of section 12 | `except the N1/2 of the NE1/4 of Sec 12` |
+| `except the N1/2 NE1/4 and SE1/4` | an exception of the whole SE1/4 | `except N1/2 NE1/4 and N1/2 SE1/4` |
+| `except E1/2, SE1/4 and SW1/4` | an exception of three parts | `except E1/2 SE1/4 and SW1/4` |
+| `except the SE1/4 and the S1/2 of the NE1/4` | an exception of the section's own SE1/4 | `except (SE1/4 and S1/2) of the NE1/4` |
+| `Secs 12 and 13 except the NE1/4 of Sec 13 and the SE1/4 thereof` | an exception of both sections' SE1/4 | `except the NE1/4 and SE1/4 of Sec 13` |
+| `Sec 12 except the S1/2, and the SE1/4 of Sec 12` | the SE1/4 excepted again, and not added back | `Sec 12 except the S1/2; and the SE1/4 of Sec 12` |
+| `Sec 12 except the NE1/4, excepting therefrom the SE1/4` | an exception of the section's own SE1/4 | `Sec 12 except (the NE1/4 less the SE1/4 thereof)` |
+| `Sec 11 T3N R4W, and Sec 12, and Sec 1 T4N R4W` | section 12 of T4N | `Secs 11 and 12 T3N R4W, and Sec 1 T4N R4W` |
 
 With its only "and" inside the brackets, as in `Sec 12, (NE1/4 and SE1/4), Sec 13`, such a list is `ambiguous`.
 
@@ -232,8 +240,12 @@ Section numbers outside 1 to 36 don't count, and nor does a township or range 0.
 
 - Land that's only named by its lot, its owner or its bounds points nowhere.
 - Names aren't paired up, and parts and exceptions are ignored. `Sec 1 T3N R4W and Sec 2 T4N R5W` points at eight sections.
-- A stray name rules out others of its kind. `Lot 1 of Sec 12, zoned R-1` points only at range 1, and `Sec 12 T3N R4W, and all of T4N R4W` only at section 12 of each township.
-- A number has to follow its word, or be in a list that does, or in a short form. So the 13 is missed in `the N1/2 of Sec 12 and the S1/2 of 13`, in `the 13th section`, and after a misspelled word. A hundred or more is only found in digits.
+- A stray name rules out others of its kind. `Lot 1 of Sec 12, zoned R-1` points only at range 1, and `Sec 12 T3N R4W, and all of T4N R4W` only at section 12 of each township. The same goes for `under Section 5 of the lease`, and both `Lincoln Township 40 acres` and `isn't 40 acres` name township 40.
+- A number has to follow its word, or be in a list that does, or in a short form. So the 13 is missed in `the N1/2 of Sec 12 and the S1/2 of 13`, in `the 13th section`, and after a misspelled word. A hundred or more is only found in digits. "Tps.", "Rs.", "Town" and `S12` aren't known.
+- Other words end a list, unless they're in a pair of brackets. So the 12 is missed in `Sections 11, in part, and 12`, and in `Sections 11 (S1/2 and 12`.
+- A run with a hyphen only has its ends if they don't have the same direction, as in `Townships 2S-4N`, `R2E-R6W` or `R3W-5`. And `Sec 10, T3N R4W, through Sec 14` isn't a run, since a township comes between its ends.
+- A short form can't list its townships, so T4N is missed in `12-3N and 4N-4W`. A list before one only counts if its township has a direction, so the 12 is missed in `12 and 13-3-4`.
+- A direction straight after a lone number is always its own, so `Range 4 East Main Street` is only in the east.
 
 ## How sure it is
 
@@ -265,11 +277,13 @@ These begin with a request that has been parsed, from a user who has signed in. 
 **Proved, of what's read back:**
 - A reviewer's next numbered line is their own, and passes over none that's waiting. A `NOTICE` or `POSSIBLE` has exactly the ground that the document's land shares with the parcel as it was watched then. An `ALERT` has the document's words, and `CLEARED` its status.
 - A reviewer's list of open alerts has each of theirs once, in order, and no other.
+- Once a connection has been told the last line that's due before a reply, it takes the waiting lines in order up to that one, and none beyond it.
 - Going from one document on the review channel to the next passes over none that's in review.
 - A reviewer's parcels, their open alerts, their lines and those lines' numbers, the review channel, and whether a change is refused don't depend on any other reviewer's parcels, alerts or lines.
 
-These stop before the lines are worded and sent, and say nothing of timing. Memory and disk are shared, so anyone can get `ERR try_again` once others have filled them. Three things that these rules rely on are only tested:
+These stop before the lines are worded and sent, and say nothing of timing. Memory and disk are shared, so anyone can get `ERR try_again` once others have filled them. Four things that these rules rely on are only tested:
 - `PARCELS` and `PENDING` ask for the list of the reviewer who signed in.
+- `PENDING` tells its connection the last line as of its list, and replies only when none up to that one is left.
 - A connection starts from its oldest line and the oldest document in review, keeps its place, and goes on to the last.
 - A quota counts only its own reviewer's parcels.
 
@@ -280,9 +294,9 @@ These stop before the lines are worded and sent, and say nothing of timing. Memo
 | Parsing descriptions | Examples, jumbles of words, and drafted descriptions whose exceptions, brackets and "thereof" are worked out apart from the reader |
 | Which wordings are `ambiguous` | Combinations of each wording and its surroundings, which have to go to review or give the same land as a plainer wording |
 | Ignoring counties and states | Every listed name and state, words that mustn't pass for a name, and drafted and jumbled descriptions, whose land mustn't change when counties are added |
-| Which sections a text points at | Examples, lists of names, names amid jumbles of words, and drafted descriptions, which have to point at all of their own land |
+| Which sections a text points at | Examples, lists of names, names amid jumbles of words, lists that mustn't lose a name to a remark or an address, and drafted descriptions, which have to point at all of their own land |
 | Writing them | What's written reads back as the same land |
 | The replies, and which clients are sent each line | A plain model, with every kind of change, three townships and all eight halvings, before and after a power failure |
 | That those lines leak nothing | The same requests with and without another reviewer's, and quotas that are filled to the last square |
 | Signing in, crashes and races | Examples, and simulated faults |
-| The largest requests, many full quotas, 10,000 parcels with 10,000 documents in review, and clients that stop sending | Scripts that drive the built program |
+| The largest requests, many full quotas, 10,000 parcels with 10,000 documents in review, `PENDING` behind 200,000 lines, and clients that stop sending | Scripts that drive the built program |
