@@ -917,12 +917,14 @@ test "PENDING doesn't reply ahead of the notice that ended an alert" {
   })
 }
 
-// Ann's backlog is more than a connection holds, so the broker has to wait for her partway through.
-fn with_long_backlog(scenario: fn()) {
+// Six lines this long are more than a connection holds, so the broker has to wait partway through.
+const long_line = 40_000
+
+fn with_backlog(padding: Int, scenario: fn()) {
   with_farm(() => {
     close("ann")
     for number in 1..=6 {
-      expect send("cy", "PUBLISH d{number} Lot 1, Sec 12 {"x".repeat(40_000)}")
+      expect send("cy", "PUBLISH d{number} Lot 1, Sec 12 {"x".repeat(padding)}")
         .starts_with("OK in_")
     }
 
@@ -935,8 +937,8 @@ fn in_brief(received: Str) -> List<Text> {
   received.lines().map(line => line.words().list().first_items(3).join(" "))
 }
 
-test "whatever clerks do meanwhile, PENDING lists just the alerts that its lines have left open" {
-  with_long_backlog(() => {
+fn expect_list_agrees_with_lines(padding: Int) {
+  with_backlog(padding, () => {
     connect_clerk("other")
     (received, _, _) = simulate(
       only: [],
@@ -964,8 +966,16 @@ test "whatever clerks do meanwhile, PENDING lists just the alerts that its lines
   })
 }
 
+test "whatever clerks do meanwhile, PENDING lists just the alerts that its lines have left open" {
+  expect_list_agrees_with_lines(0)
+}
+
+test "PENDING's list agrees with its lines, though the broker has to wait to send them" {
+  expect_list_agrees_with_lines(long_line)
+}
+
 test "lines that are saved after PENDING has made its list come after the reply" {
-  with_long_backlog(() => {
+  with_backlog(long_line, () => {
     // She asks, but doesn't stay to read.
     var received = write_bytes_until("ann", "{sign_in_and_ask}\n", 0s, _ => true).bytes()
     wait(1s)
