@@ -13,7 +13,7 @@ For real use, make each token from 16 random bytes. There's no TLS, so keep the 
 
 **Unacknowledged notices can fill the broker's memory.** They have no quota, since none may be dropped. Each holds a copy of its parcel, so a reviewer who watches the most that's allowed and never acknowledges can use 8 MB for every document. Once memory is full, no document can be published until notices are acknowledged, so watch the broker's memory, and see that every reviewer's client sends `ACK`. Alerts have no quota either. Each is small, but a text that only says `Sec 12` alerts every parcel in any section 12, and its alerts stay open until a clerk deals with it.
 
-Data from before there were alerts still loads. Its documents in review alert only new watches, so `PENDING` doesn't list them for a parcel that was already watched. They're searched by today's rules, where a later document keeps the sections that it pointed at when it was published. Back the folder up first, since an older broker won't start on data that this one has written.
+Saved parcels, documents and notices keep their land and status, even if their words would be read another way today. Data from before there were alerts still loads. Its documents in review alert only new watches, so `PENDING` doesn't list them for a parcel that was already watched. They're searched by today's rules, where a later document keeps the sections that it pointed at when it was published. Back the folder up first, since an older broker won't start on data that this one has written.
 
 One broker covers one principal meridian. A meridian's name is read and ignored, as a county's is, so townships with the same numbers always match. Run a separate broker for each meridian.
 
@@ -103,7 +103,11 @@ A client that closes just its sending side, as `nc -N` does, is sent all of thes
 | its county and state | `Sec 12 T3N R4W, Adams County, Nebraska`, `Sec 12 T3N R4W, 6th P.M., in the County of Weld, State of Colorado` |
 | several tracts | `N1/2 Sec 1; Sec 2; all in T3N R4W, 6th P.M.`, `N1/2 Sec 1, T3N R4W. All of Sec 2, T4N R4W.` |
 
-A period that closes a township, after its range, meridian, county or state, ends the tract when another follows at once, beginning with "the", "all", a fraction or a section. An abbreviation's period doesn't end it before a meridian, "except" or punctuation. Before "and" or a county, it's in doubt, as explained below. A township that heads its sections may end in a period, however it's spelled, as in `T3N R4W. Sec 1: N1/2. Sec 2: all.`
+A semicolon or a sentence's period ends a tract, unless "except" follows. An exception has to lie inside what's left of the land, and leave some of it.
+
+A part with no section of its own takes the next one in its list, or else its exception's. It never takes one from beyond the township that follows it. So the SW1/4 has none in `Sec 12 and the SW1/4, T3N R4W, and the NW1/4 of Sec 5`, and nor has the N1/2 in `Sec 36; the N1/2 of T3N R4W, except the NE1/4 of Sec 12`. Both are `no_section`.
+
+An abbreviation's period can end a tract only where it closes a township, after its range, meridian, county or state, so the one in "qtr." never does. It ends the tract when another follows at once, beginning with "the", "all", a fraction or a section. It doesn't end it before a meridian, "except" or punctuation. Before "and" or a county, it's in doubt, as explained below. A township that heads its sections may end in a period, however it's spelled, as in `T3N R4W. Sec 1: N1/2. Sec 2: all.`
 
 A description is read in full or not at all. If not, its problem is one of these.
 
@@ -130,11 +134,13 @@ These names are read, in any case:
 - **Such a word after one of these,** as in `Red Willow` or `St. Louis`: Anne, Bear, Ben, Big, Black, Blue, Bon, Box, Buena, Cape, Cerro, Clear, Contra, Crow, De, Deaf, Deer, Del, Des, Dona, Du, Eau, El, Fall, Fort, Golden, Grays, Hot, Indian, Jeff, Jim, Jo, Judith, Keya, Kit, La, Las, Le, Little, Live, Los, Mc, Mille, New, Nez, Oglala, Otter, Palm, Palo, Pearl, Pend, Pointe, Powder, Presque, Prince, Queen, Red, Rio, Roger, Saint, Sainte, Salt, San, Santa, Scotts, Silver, St., Ste., Sweet, Tom, Twin, Val, Van, Walla or Yellow.
 - **One of these names:** Charles City, Charles Mix, East Baton Rouge, East Carroll, East Feliciana, Fond du Lac, Grand Forks, Grand Isle, Grand Traverse, Green Lake, Hood River, Isle of Wight, James City, Jefferson Davis, King and Queen, King George, King William, Lac qui Parle, Lake of the Woods, Lewis and Clark, Miami-Dade, Rock Island, Saint John the Baptist, San Luis Obispo, St. John the Baptist, West Baton Rouge, West Carroll, West Feliciana or White Pine.
 
+An apostrophe anywhere but in a county's name makes a text's problem `unknown_word`, whatever else is wrong with it.
+
 Any other name goes to review. If any words at all could be a name, the broker would drop the ones that matter in `outside Adams County` or `County of Weld and Outlot B`. To have another name read, add it to src/counties.stet.
 
 ### Wording that the broker won't guess at
 
-**A list that ends in "of the".** `the N1/2 and the SW1/4 of the SE1/4` may or may not put the N1/2 in the SE1/4. The question comes up whenever "the X of" a part, or "the X in" one, comes just after a part that has no "of" and no section of its own, in an exception too. The broker takes that earlier part and X as parts of one square. If they share no ground, the description is `ambiguous`. If they share some, as in `the NE1/4 and the N1/2 of the SE1/4`, they're read as separate parts, so use brackets if you mean otherwise. Without the second "the", it's always `ambiguous`.
+**A list that ends in "of the".** `the N1/2 and the SW1/4 of the SE1/4` may or may not put the N1/2 in the SE1/4. The question comes up whenever "the X of" a part, or "the X in" one, comes just after a part that has no "of" and no section of its own, in an exception too. The broker takes that earlier part and X as parts of one square. If they share no ground, the description is `ambiguous`. If they share some, as in `the NE1/4 and the N1/2 of the SE1/4`, they're read as separate parts, so use brackets if you mean otherwise. Without the second "the", it's always `ambiguous`. Here "all of the N1/2" counts as "the N1/2", on either side, and "thereof" counts as an "of". The earlier part may be a group in brackets, and its ground is what its own exceptions leave.
 
 | To mean | Write |
 |-|-|
@@ -155,9 +161,9 @@ Any other name goes to review. If any words at all could be a name, the broker w
 | an exception from one part | `N1/2 Sec 12 T3N R4W; E1/2 Sec 12 T3N R4W, except the NE1/4 NE1/4` |
 | an exception from both | `N1/2 Sec 12 T3N R4W and E1/2 Sec 12 T3N R4W, except the NE1/4 NE1/4` |
 
-**A county after an abbreviated township's period.** `R4W. In Adams County, the E1/2 of Sec 12` is treated as `R4W. And the E1/2 of Sec 12` is, after a meridian's period too, and with or without the state. There's no such doubt if "except" or the end of the tract follows the county, or if a comma comes before it, as in `R. 4 W., Adams County`.
+**A county after an abbreviated township's period.** `R4W. In Adams County, the E1/2 of Sec 12` is treated as `R4W. And the E1/2 of Sec 12` is, after a meridian's period too, and with or without the state. There's no such doubt if "except", an exception in brackets, a closing bracket or the end of the tract follows the county, or if its township heads the sections. Nor is there if a comma comes before the county, as in `R. 4 W., Adams County`, since no sentence ends in a comma.
 
-**A section that only an exception names.** A part with no section of its own takes its exception's, unless a township comes between them, so `Sec 36; the N1/2 of T3N R4W, except the NE1/4 of Sec 12` is `no_section`. And `N1/2 (except the NE1/4 of Sec 1) and SW1/4 of Secs 1 and 2` is `ambiguous`, since the tract also names that section along with others.
+**A section that only an exception names.** `N1/2 (except the NE1/4 of Sec 1) and SW1/4 of Secs 1 and 2` is `ambiguous`, since the N1/2 would take its exception's section, and the tract also names that section along with others.
 
 | To mean | Write |
 |-|-|
@@ -166,14 +172,14 @@ Any other name goes to review. If any words at all could be a name, the broker w
 
 **A section that's named again after a comma.** `N1/2 (except the NE1/4 of Sec 12), Sec 12` is `ambiguous`, since the last words may claim the whole section or just say where the part lies. Name the section once, or write `and all of Sec 12`.
 
-**"Thereof" after another exception.** In `Sec 12 except the NE1/4 less the SW1/4 thereof`, "thereof" may mean the section or the NE1/4. An exception that says "thereof" is `ambiguous` when it comes straight after another exception from the same land. It's read if "and", a semicolon or a sentence's period separates them. A comma isn't enough, and nor is the "and" in "less and except" or "save and except".
+**"Thereof" after another exception.** In `Sec 12 except the NE1/4 less the SW1/4 thereof`, "thereof" may mean the section or the NE1/4. An exception that says "thereof" is `ambiguous` when it comes straight after another exception from the same land. It's read if "and", a semicolon or a sentence's period separates them, even before a township, as in `; all in T3N R4W, except`. A comma isn't enough, and nor is an abbreviation's period, as in `R4W. Except`, or the "and" in "less and except" or "save and except". A "thereof" in the later exception's own exception, as in `less the SW1/4 (less the N1/2 thereof)`, doesn't make it ambiguous.
 
 | To mean | Write |
 |-|-|
 | the NE1/4's SW1/4, which is then claimed | `Sec 12 except (the NE1/4 less the SW1/4 thereof)` |
 | the section's SW1/4 | `Sec 12 except the NE1/4, and except the SW1/4 thereof` |
 
-**A comma after a whole section.** In `Sec 12, NE1/4 and SE1/4, Sec 13`, the parts may lie in either section, since tract indexes put the section first. A whole section, or a list of them, is `ambiguous` when just a comma and then a half or a quarter follow it, with or without "the" or its township between. This rule doesn't apply if "all" or "all of" comes before the section, though a comma between parts still needs an "and" later in its list.
+**A comma after a whole section.** In `Sec 12, NE1/4 and SE1/4, Sec 13`, the parts may lie in either section, since tract indexes put the section first. A whole section, or a list of them, is `ambiguous` when just a comma and then a half or a quarter follow it, with or without "the" or its township between. This rule doesn't apply if "all" or "all of" comes before the section, though a comma between parts still needs an "and" later in its list. "All" only counts for the "Sec" or "Secs" just after it, so `all of Sec 11, Sec 12, NE1/4 and SE1/4, Sec 13` is `ambiguous`.
 
 | To mean | Write |
 |-|-|
@@ -184,6 +190,8 @@ Any other name goes to review. If any words at all could be a name, the broker w
 
 - A fraction "of" another, with no section of its own, when the next item in its list is one lone half or quarter, with no "thereof".
 - A part of a section, with or without "of", when the next item in its list is a whole section, as in `except the N1/2 of Sec 12 and Sec 13`.
+
+Here "in" counts as "of", and a group such as `(N1/2 and SW1/4) of the NE1/4` counts as a fraction of another. An item's own exception in brackets makes no difference, but brackets around the whole of either item leave no "of" to share.
 
 That next item is taken whole if "all of" comes before it, or just "all" for a section. Outside an exception it's always taken whole, since that gives the larger land.
 

@@ -1,5 +1,5 @@
-// Drafts descriptions at random, and works out their ground by the rules in NOTES.md as it goes.
-// It seldom drafts a wording that's ambiguous, and says so when it has.
+// Drafts descriptions at random, and works out their ground by the rules in README.md and NOTES.md
+// as it goes. It seldom drafts a wording that's ambiguous, and says so when it has.
 import random
 import ./land { Section, SectionNumber, Township }
 import ./plots { Ground, Plot }
