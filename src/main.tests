@@ -1081,6 +1081,34 @@ test "alerts from all of these stay listed behind their backlog, across a crash"
   })
 }
 
+test "texts alert within README.md's limits, and the review channel can be followed again" {
+  with_farm(() => {
+    texts = [
+      ("Tract 1: 12 and 13-3N-4W", some(1)),
+      ("Oil and gas in Section 12, Townships 2S to 4N, Range 4 West", some(2)),
+      ("Lot 1, T3N R4W (part of Sec 13)", some(3)),
+      ("Oil and gas in Section 12, Townships 2S-4N, Range 4 West", none),
+      ("Sections 11, in part, and 12, T3N R4W", none),
+      ("Sections 11 (S1/2 and 12, T3N R4W", none),
+    ]
+    var reviews = List<Text>()
+    for at, (text, alert) in texts {
+      expect_in_review("d{at + 1}", text, "unknown_word", alert)
+      reviews.push("REVIEW d{at + 1} unknown_word {text}")
+    }
+
+    // A name's case matters, though a command's doesn't, and a line may end in CR LF.
+    expect_clerk("publish D1 SE1/4 Sec 12 T3N R4W\r", "OK published", ann: [
+      "NOTICE 4 D1 farm 1/4 SE1/4 Sec 12 T3N R4W",
+    ])
+    expect send("ann", "pending\r") == "OPEN d1 farm\nOPEN d2 farm\nOPEN d3 farm\nOK 3"
+
+    expect_clerk("REVIEWS", "OK\n{reviews.join("\n")}")
+    expect_clerk("DISMISS d1", "OK dismissed", ann: ["CLEARED 5 d1 farm dismissed"])
+    expect_clerk("REVIEWS", "OK\n{reviews[1..].join("\n")}")
+  })
+}
+
 // ## The plain model
 
 type Steps = List<Step> where it.size <= 24

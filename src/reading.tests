@@ -28,6 +28,18 @@ fn picture(description: Str) -> Text {
   drawn.trim()
 }
 
+// Compares each description's area and land, or else its problem, as CHECK words them.
+fn expect_checked(descriptions: [Str], expected: Str) {
+  for text in descriptions {
+    found = match Reading.of_text(text) {
+      :readable(described) => "{described.area()} {writing.describe(described)}"
+      :unreadable(problem) => "{problem.name}"
+    }
+
+    expect (text, found) == (text, copy expected)
+  }
+}
+
 expect picture("N1/2 SE1/4 Sec 12 T3N R4W") == ".... .... ..## ...."
 expect picture("SE1/4 N1/2 Sec 12 T3N R4W") == ".... ..## .... ...."
 expect picture("W1/2 E1/2 Sec 12 T3N R4W") == "..#. ..#. ..#. ..#."
@@ -255,6 +267,41 @@ test "the wordings that README.md reads one way, and their other meanings, are r
     ("Secs 12 and 13, T3N R4W, except the NE1/4", "##.. ##.. #### ####"),
   )
   expect picture(text) == expected
+}
+
+test "a section with no township of its own takes the next one, even across a semicolon" {
+  expect_checked(
+    ["NE1/4 Sec 11 T3N R4W; SE1/4 Sec 12; SW1/4 Sec 1 T4N R4W"],
+    "3/4 NE1/4 Sec 11 T3N R4W; SW1/4 Sec 1 T4N R4W; SE1/4 Sec 12 T4N R4W",
+  )
+  expect_checked(
+    ["Sec 11 T3N R4W, and Sec 12, and Sec 1 T4N R4W"],
+    "3/1 Sec 11 T3N R4W; Secs 1, 12 T4N R4W",
+  )
+}
+
+test "some exceptions that could mean something else are read one way" {
+  (text, expected) = each(
+    (
+      "Secs 12 and 13 T3N R4W except the NE1/4 of Sec 13 and the SE1/4 thereof",
+      "5/4 N1/2 and SW1/4 Sec 12 T3N R4W; W1/2 Sec 13 T3N R4W",
+    ),
+    ("Sec 12 T3N R4W except the S1/2, and the SE1/4 of Sec 12", "1/2 N1/2 Sec 12 T3N R4W"),
+    (
+      "Sec 12 T3N R4W except the S1/2; and the SE1/4 of Sec 12",
+      "3/4 N1/2 and SE1/4 Sec 12 T3N R4W",
+    ),
+    ("Sec 12 T3N R4W except the NE1/4, excepting therefrom the SE1/4", "1/2 W1/2 Sec 12 T3N R4W"),
+    ("Sec 12 T3N R4W except E1/2, SE1/4 and SW1/4", "1/4 NW1/4 Sec 12 T3N R4W"),
+  )
+  expect_checked([text], expected)
+}
+
+test "a list's parts are joined, and written in the broker's own words" {
+  expect_checked(
+    ["N1/2 NE1/4 and NW1/4 Sec 12 T3N R4W"],
+    "3/8 N1/2 N1/2 and S1/2 NW1/4 Sec 12 T3N R4W",
+  )
 }
 
 // ## Drafted descriptions, whose ground is worked out apart from the reader
@@ -536,6 +583,11 @@ test "\"And except\" after a township's period is read as it is after a comma" {
 test "a township's period is still in doubt if anything comes between \"And\" and \"except\"" {
   between = each(",", "and", "the S2 Sec 12")
   expect read_description("N2 Sec 12 T3N R4W. And {between} except the NE4") fails :ambiguous
+}
+
+test "a county leaves a period in doubt when the land after it is in brackets" {
+  first = "N1/2 Sec 12, T. 3 N., R. 4 W. in Adams County"
+  expect_checked(["{first}, and (the E1/2 of Sec 12), except the NE1/4 NE1/4"], "ambiguous")
 }
 
 test "any heading may end in a period" {
