@@ -1,13 +1,16 @@
-// The fourth stage of reading a description, which builds a tree from its tokens. Wording that
-// could fairly mean two things is refused, since a wrong guess could hide a claim from a reviewer.
+// The fourth stage of reading a description, which builds a tree from its tokens. Along the way, it
+// has ambiguities.stet refuse any wording that could mean two things.
 //
 //     description = tract { ";" ["and"] tract }
 //     tract       = [place ":"] list exceptions
 //     exceptions  = { "except" list }
-//     list        = term [["of"] place] { ("and" | ",") term [["of"] place] }
-//     term        = ("all" | ["all of"] (place | chain ["thereof"] | group)) ["(" exceptions ")"]
+//     list        = item { ("and" | ",") item }
+//     item        = term ["(" exceptions ")"] [["of"] place ["(" exceptions ")"]]
+//     term        = "all" | ["all of"] (place | chain ["thereof"] | group)
 //     group       = "(" list exceptions ")" ["of" chain]
 //     chain       = ["the"] fraction { ["of" ["the"]] fraction }
+part ambiguities
+
 import ./land { Section }
 import ./parts { Part }
 import ./problems { Problem }
@@ -99,16 +102,15 @@ type Parser {
   rest: [Token],
   borrowed: List<List<Section>> = [],  // The places that this tract's parts took from exceptions.
   is_in_exception: Bool = false,
+  ofs_read: Int = 0,  // This counts "thereof" too.
 }
 
 // A township is passed over wherever it stands, since the sections already have theirs.
 fn Parser.skip(edit self, count: Int) {
+  if @rest is [:of | :thereof, ..] { @ofs_read += 1 }
   @rest = @rest[count..]
   if @rest is [:township(_), ..] { @rest = @rest[1..] }
 }
-
-// Returns the tokens that have been read since `@rest` was `start`.
-fn Parser.read_since(self, start: [Token]) -> [Token] { start[..start.size - @rest.size] }
 
 fn Parser.eat(edit self, token: Token) -> Bool {
   if @rest.is_empty() or @rest[0] != token { return false }
@@ -116,28 +118,20 @@ fn Parser.eat(edit self, token: Token) -> Bool {
   true
 }
 
+// ## Tracts and exceptions
+
 fn Parser.tract(edit self) -> Tree {
   [:place(sections), :colon, ..] = @rest else return @tract_without_heading()
   @skip(2)
   tree = @list_with_exceptions()
-  if tree.names_place() { fail Problem.ambiguous }
+  refuse_section_under_heading(tree)
   :placed(tree, sections)
 }
 
 fn Parser.tract_without_heading(edit self) -> Tree {
   tree = @list_with_exceptions()
-
-  // In "N1/2 (except NE1/4 Sec 1) and SW1/4 of Secs 1 and 2", the N1/2 may lie in one or in both.
-  places = tree.places()
-  for borrowed in replace(edit @borrowed, []) {
-    if places.any(place => is_wider(place, borrowed)) { fail Problem.ambiguous }
-  }
-
+  refuse_section_only_exception_names(tree, replace(edit @borrowed, []))
   tree
-}
-
-fn is_wider(place: [Section], other: [Section]) -> Bool {
-  place.size > other.size and other.all(section => place.has(section))
 }
 
 fn Parser.list_with_exceptions(edit self) -> Tree {
@@ -155,11 +149,7 @@ fn Parser.exceptions(edit self, take base: Tree, start: [Token]) -> Tree {
     exception = @list()
     @is_in_exception = was_in_exception
 
-    // In "Sec 12 except the NE1/4 less the SW1/4 thereof", "thereof" may mean the NE1/4.
-    if exception.says_thereof() and not exceptions.is_empty() and not is_set_apart {
-      fail Problem.ambiguous
-    }
-
+    refuse_thereof_after_another_exception(exception, exceptions, is_set_apart)
     exceptions.push(
       if base.only_part() is some(part) { exception.referring_to(part) } else { exception }
     )
@@ -190,99 +180,81 @@ fn Parser.bracketed_exceptions(edit self, take base: Tree, start: [Token]) -> Tr
   tree
 }
 
+// ## Lists
+
+// The latest items wait for a place, since "N1/2 and SW1/4 of Sec 12" puts both in section 12.
+// `start_of_waiting` is what `@rest` was when the first of those began.
+data Items { placed: List<Tree> = [], waiting: List<Tree> = [], start_of_waiting: [Token] }
+
+// What's known of an item once it has been read.
+data Item { form: Form, placing: Placing, has_exceptions: Bool }
+
+// Where an item's sections are named.
+type Placing =
+  | in_its_term       // "all of Sec 12" or "(N1/2 of Sec 12)"
+  | in_its_exception  // "N1/2 (except the NE1/4 of Sec 12)"
+  | after_it          // "N1/2 of Sec 12"
+  | waiting
+
+// What follows an item. A comma with an "and" after it is a conjunction.
+type Link = comma | conjunction | end
+
 fn Parser.list(edit self) -> Tree {
   max_depth 32
 
-  // The latest terms wait for a place, since "N1/2 and SW1/4 of Sec 12" puts both in section 12.
-  var done = List<Tree>(), waiting = List<Tree>(), start_of_waiting = @rest
-  var has_open_comma = false
+  var items = Items { start_of_waiting: @rest }, previous: Gap? = none
   loop {
-    start = @rest
-    if waiting.is_empty() { start_of_waiting = start }
-    base = @term()
-    is_bare = is_bare_term(@read_since(start))
-    is_of_another = has_outer_part(@read_since(start))
-    names_own_place = base.names_place()
-    term = @bracketed_exceptions(base, start)
+    item = @item(edit items)
+    link = @link()
+    gap = Gap { item, link, next: @rest, is_in_exception: @is_in_exception }
+    if previous is some(earlier) { refuse_comma_without_and(earlier, gap) }
+    if link is :end { return as_one(take items.placed + take items.waiting) }
 
-    // The "thereof" in "NE1/4 and NW1/4 thereof" may or may not cover both.
-    if term is :thereof(_) and waiting.last() is not none | some(:thereof(_)) {
-      fail Problem.ambiguous
+    refuse_comma_after_whole_section(gap)
+    refuse_section_named_again(gap, items.placed)
+    refuse_shared_of_in_exception(gap)
+    if refuse_list_ending_in_of_the(gap) is some(part) {
+      latest = items.waiting.pop() else panic("that item is waiting")
+      items.waiting.push(:overlapping(latest, part))
     }
 
-    if term.names_place() {
-      done.append(replace(edit waiting, []))
-      done.push(term)
-    } else {
-      waiting.push(term)
-    }
-
-    place = if waiting.is_empty() { none } else { @place(start_of_waiting) }
-    if place is some(sections) {
-      placed = Tree.placed(as_one(replace(edit waiting, [])), sections)
-      done.push(@bracketed_exceptions(placed, start_of_waiting))
-    }
-
-    // Deeds use "NE1/4, SW1/4" for both "and" and "of", so such a list has to end with an "and".
-    has_comma = @eat(:comma)
-    has_conjunction = @eat(:conjunction)
-    is_last = not has_comma and not has_conjunction
-    if has_open_comma and (is_last or place is not none) { fail Problem.ambiguous }
-    if is_last { return as_one(done + waiting) }
-    has_open_comma = not has_conjunction and place is none and @rest is not [:place(_), ..]
-
-    // In "Sec 12, NE1/4 and SE1/4, Sec 13", the parts may belong to the section before them.
-    if @read_since(start) is [:place(_), :comma] and without_the(@rest) is [:fraction(_), ..] {
-      fail Problem.ambiguous
-    }
-
-    // In "N1/2 (except NE1/4 Sec 12), Sec 12", the last place may only say where the N1/2 lies.
-    if not has_conjunction
-        and @rest is [:place(next), ..]
-        and done.last() is some(earlier)
-        and earlier.names_any_of(next) {
-      fail Problem.ambiguous
-    }
-
-    // The next term may share this one's "of", as in "the N1/2 of the NE1/4 and NW1/4" or "the N1/2
-    // of Sec 12 and Sec 13". Taking it whole can only leave out claimed land in an exception.
-    if @is_in_exception {
-      is_part_of_section = not names_own_place and waiting.is_empty()
-      if is_part_of_section and @rest is [:place(_), ..] { fail Problem.ambiguous }
-      if is_of_another and place is none and is_at_lone_fraction(@rest) { fail Problem.ambiguous }
-    }
-
-    // "NE1/4 and NW1/4 of the SE1/4" may or may not put the first term in the SE1/4 too. That's
-    // only ruled out if there's a second "the", and the two would overlap as pieces of the SE1/4.
-    if is_bare and inner_part(@rest) is some(inner) and waiting.pop() is some(earlier) {
-      if without_all_of(@rest) is not [:the, ..] { fail Problem.ambiguous }
-      waiting.push(:overlapping(earlier, inner))
-    }
+    previous = gap
   }
+}
+
+fn Parser.link(edit self) -> Link {
+  has_comma = @eat(:comma)
+  if @eat(:conjunction) { :conjunction } else if has_comma { :comma } else { :end }
+}
+
+// Reads one more of a list's items, and gives any place after it to all that are waiting.
+fn Parser.item(edit self, edit items: Items) -> Item {
+  start = @rest
+  (term, form) = @term()
+  term_names_place = term.names_place()
+  tree = @bracketed_exceptions(term, start)
+  refuse_thereof_after_another_part(tree, items.waiting)
+
+  has_exceptions = tree is :except(_, _)
+  if tree.names_place() {
+    // Those that are waiting can't share it, so the N1/2 in "N1/2 and all of Sec 12" has none.
+    items.placed.append(replace(edit items.waiting, []))
+    items.placed.push(tree)
+    placing: Placing = if term_names_place { :in_its_term } else { :in_its_exception }
+    return Item { form, placing, has_exceptions }
+  }
+
+  if items.waiting.is_empty() { items.start_of_waiting = start }
+  items.waiting.push(tree)
+  sections = @place(items.start_of_waiting)
+    else return Item { form, placing: :waiting, has_exceptions }
+  together = Tree.placed(as_one(replace(edit items.waiting, [])), sections)
+  items.placed.push(@bracketed_exceptions(together, items.start_of_waiting))
+  Item { form, placing: :after_it, has_exceptions }
 }
 
 fn as_one(take trees: List<Tree>) -> Tree {
   if trees is [only] { only } else { :several(trees) }
-}
-
-fn Parser.term(edit self) -> Tree {
-  start = @rest
-  if @rest is [:place(_), ..] or @eat(:all) {
-    if @place(start) is some(sections) { return :placed(:part(Part {}), sections) }
-    if not @eat(:of) { return :part(Part {}) }
-  }
-
-  if not @eat(:open) {
-    part = @chain()
-    return if @eat(:thereof) { :thereof(part) } else { :part(part) }
-  }
-
-  group = @list_with_exceptions()
-  if not @eat(:close) { fail Problem.bad_grammar }
-  if group.names_place() or not is_at_outer_part(@rest) { return group }
-
-  @skip(1)
-  :inside(group, @chain())
 }
 
 // Reads a place if one comes next, along with the ", of" that may lead up to it. It's for the parts
@@ -295,6 +267,53 @@ fn Parser.place(edit self, start: [Token]) -> List<Section>? {
   if not reaches_place(start) { fail Problem.no_section }
   @rest = ahead.rest[1..]
   sections
+}
+
+// ## Terms
+
+// How a term is worded. An "all of" before a part or a group makes no difference.
+type Form =
+  | section              // "Sec 12", with no "all" before it
+  | fraction_of_another  // "the N1/2 of the NE1/4" or "(N1/2 and SW1/4) of the NE1/4"
+  | bare                 // "all", "N1/2 NE1/4" or "(N1/2 and SW1/4)", with no "of" or "thereof"
+  | other                // "all of Sec 12", "the N1/2 thereof" or "(the N1/2 of the NE1/4)"
+
+fn Parser.term(edit self) -> (Tree, Form) {
+  start = @rest
+  has_all = @eat(:all)
+  if has_all or @rest is [:place(_), ..] {
+    if @place(start) is some(sections) {
+      return (:placed(:part(Part {}), sections), if has_all { :other } else { :section })
+    }
+
+    if not @eat(:of) { return (:part(Part {}), :bare) }
+  }
+
+  if @eat(:open) { @group() } else { @part() }
+}
+
+fn Parser.group(edit self) -> (Tree, Form) {
+  ofs_before = @ofs_read
+  group = @list_with_exceptions()
+  if not @eat(:close) { fail Problem.bad_grammar }
+  if group.names_place() { return (group, :other) }
+  if not is_at_outer_part(@rest) {
+    return (group, if @ofs_read == ofs_before { :bare } else { :other })
+  }
+
+  @skip(1)
+  (:inside(group, @chain()), :fraction_of_another)
+}
+
+fn Parser.part(edit self) -> (Tree, Form) {
+  ofs_before = @ofs_read
+  part = @chain()
+  has_of = @ofs_read > ofs_before
+  if @eat(:thereof) {
+    (:thereof(part), if has_of { :fraction_of_another } else { :other })
+  } else {
+    (:part(part), if has_of { :fraction_of_another } else { :bare })
+  }
 }
 
 fn Parser.chain(edit self) -> Part {
@@ -311,39 +330,3 @@ fn Parser.chain(edit self) -> Part {
 }
 
 fn is_at_outer_part(rest: [Token]) -> Bool { rest is [:of, :the | :fraction(_), ..] }
-
-// Returns whether a term ends as "the N1/2 of the NE1/4" does, outside any brackets.
-fn has_outer_part(term: [Token]) -> Bool {
-  without_all_of(term).last_where(token => token is :of | :close | :place(_)) is some(:of)
-}
-
-// Returns whether the next term is one half or quarter, which doesn't say what it's a part of.
-fn is_at_lone_fraction(rest: [Token]) -> Bool {
-  term = without_the(rest)
-  term is [:fraction(_), ..]
-    and term[1..] is not [:fraction(_) | :thereof, ..]
-    and not is_at_outer_part(term[1..])
-}
-
-// Returns the N1/2 of a term that begins "the N1/2 of the SE1/4".
-fn inner_part(rest: [Token]) -> Part? {
-  term = without_all_of(rest)
-  end = try term.find_where(token => token is not :the | :fraction(_))
-  if not is_at_outer_part(term[end..]) { return none }
-
-  var ahead = Parser { rest: term[..end] }
-  ahead.chain()
-}
-
-// Returns whether a term leaves unsaid what it's a part of.
-fn is_bare_term(term: [Token]) -> Bool {
-  not without_all_of(term).any(token => token is :of | :thereof)
-}
-
-fn without_all_of(term: [Token]) -> [Token] {
-  if term is [:all, :of, ..] { term[2..] } else { term }
-}
-
-fn without_the(term: [Token]) -> [Token] {
-  if term is [:the, ..] { term[1..] } else { term }
-}

@@ -56,8 +56,7 @@ pub fn tokenize(description: Str) -> List<Token> {
 fn read_token(edit input: Words, earlier: [Token]) -> Token {
   if read_fraction(edit input) is some(part) { return :fraction(part) }
   if input.eat("ALL IN") {
-    // Deeds use "all in the SE1/4" both to nest parts in it, and just to say where they lie.
-    if has_fraction_at(input, input.count_leading([",", "THE"])) { fail Problem.ambiguous }
+    refuse_all_in_a_part(input)
     return :of
   }
 
@@ -81,6 +80,12 @@ fn read_token(edit input: Words, earlier: [Token]) -> Token {
     ")" => :close
     else => fail Problem.unknown_word
   }
+}
+
+// Deeds use "all in the SE1/4" both to nest parts in it, and just to say where they lie.
+fn refuse_all_in_a_part(after_all_in: Words) {
+  start = after_all_in.count_leading([",", "THE"])
+  if has_fraction_at(after_all_in, start) { fail Problem.ambiguous }
 }
 
 // The break may come before a township, as in "; all in T3N R4W,".
