@@ -1,5 +1,6 @@
 // The first stage of searching a text that can't be read, which sorts its words by what they could
 // add to the name of a section, a township or a range. Unlike tokens.stet, it refuses nothing.
+// remarks.stet comes next.
 import ./tokens { phrases_for_half, phrases_for_quarter }
 import ./words { Words }
 
@@ -15,7 +16,6 @@ pub type Clue =
   | colon
   | open
   | close
-  | remark  // A pair of brackets that holds only words, as in "(S1/2)".
   | dash
   | through
   | of
@@ -31,34 +31,30 @@ pub fn find_clues(text: Str) -> List<Clue> {
   while not input.is_empty() {
     clue = read_clue(edit input) else continue
     if clue is :direction(_, _) and found.last() is some(:dash) { _ = found.pop() }
-    if clue is :close { close_bracket(edit found) } else { found.push(clue) }
+    if clue is :close and unwrap_number(edit found) { continue }
+    found.push(clue)
   }
 
   found
 }
 
-// Brackets that only give a number are dropped, and those that hold only words become one clue.
-fn close_bracket(edit found: List<Clue>) {
-  start = found.find_last_where(clue => clue is :open | :close) else return found.push(:close)
-  match found[max(start - 1, 0)..] {
-    [:number(_), :open, :number(again)] => {
-      if edit found[start - 1] is :number(values) { values.extend(again) }
-      found.truncate(start)
+// Brackets that only give a number are a way to spell it, as in "Three (3)", "Range Four (4 West)"
+// and "Section (12)". Drops the latest opening bracket if it's one of those, and says whether it
+// was.
+fn unwrap_number(edit found: List<Clue>) -> Bool {
+  size = found.size
+  match found {
+    [.., :number(_), :open, :number(again)] => {
+      if edit found[size - 3] is :number(values) { values.extend(again) }
+      found.truncate(size - 2)
     }
-    [:number(first), :open, :number(again), :direction(_, _)]
-      if first == again and found[..start - 1].last() is some(:heading(_)) =>
-        found.remove_range(start, start + 2)
-    [before, :open, :number(_)] if before is not :direction(_, _) => _ = found.remove(start)
-    _ if found[start] is :open and found[start + 1..].all(clue => is_plain_word(clue)) => {
-      found.truncate(start)
-      found.push(:remark)
-    }
-    else => found.push(:close)
+    [.., :heading(_), :number(first), :open, :number(again), :direction(_, _)] if first == again =>
+      found.remove_range(size - 3, size - 1)
+    [.., before, :open, :number(_)] if before is not :direction(_, _) => _ = found.remove(size - 2)
+    else => return false
   }
-}
 
-fn is_plain_word(clue: Clue) -> Bool {
-  clue is :of | :lot | :other | :comma | :conjunction | :remark
+  true
 }
 
 // Returns none for a word that makes no difference.

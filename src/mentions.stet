@@ -1,9 +1,9 @@
-// The second stage of searching a text that can't be read, which works out the section numbers,
+// The third stage of searching a text that can't be read, which works out the section numbers,
 // townships and ranges that it names, and so the sections that it points at.
 import server/store
 import ./clues { Clue, find_clues, Kind }
 import ./land { Land, Section }
-import ./remarks { set_remarks_aside }
+import ./remarks { Passages, set_remarks_aside }
 import ./scopes { Scope }
 
 // This includes both ends.
@@ -56,11 +56,11 @@ fn allows(named: [Span], value: Int) -> Bool {
 // A remark may add to its list, as in "Sec 11 (and 12, as corrected)", or only get in its way. So a
 // text is searched with its remarks and without them, and points at all that either search finds.
 pub fn Mentions.of_text(text: Str) -> Mentions {
-  clues = find_clues(text)
-  (plain, remarks) = set_remarks_aside(clues)
-  as_written = clues.filter(clue => clue is not :close)
-  if plain == as_written { return search([plain]) }
-  search([plain]).along_with(search([as_written] + remarks))
+  passages = set_remarks_aside(find_clues(text))
+  has_remarks = passages.has_remarks()
+  Passages { with_remarks, without_remarks, remarks } = take passages
+  plain = search([without_remarks])
+  if has_remarks { plain.along_with(search([with_remarks] + remarks)) } else { plain }
 }
 
 fn Mentions.along_with(self, other: Mentions) -> Mentions {
@@ -172,8 +172,8 @@ fn read_list(kind: Kind, clues: [Clue]) -> (List<Item>, Int) {
       :dash if run is none => run = :dash
       :through => run = :through
       :heading(again) if again == kind and run is not none => {}
-      :conjunction | :comma | :colon | :close | :remark | :dash => {}
-      :heading(_) | :direction(_, _) | :of | :lot | :other => return (items, at)
+      :conjunction | :comma | :colon | :dash => {}
+      else => return (items, at)
     }
   }
 

@@ -272,6 +272,11 @@ expect named("Townships 3 North (Section 16) and 4 North") == "any | 3 4 | any"
 expect named("Lot 1 of Section 12, Lincoln Township (40 acres)") == "12 | any | any"
 expect named("said section, 11 (zoned R-1) and 12") == "1..36 | any | any"
 
+// Brackets that name nothing make no difference to whether others are a remark.
+expect named("Sec 12 (T3N (part) R4W)") == "12 | 3 | -4"
+expect named("Sec 11 (T3N) (part)") == "11 | 3 | any"
+expect named("Sec 11 (T3N) (part) and 12") == "11 12 | any | any"
+
 // ## Street addresses
 
 test "no street address costs an alert for the township or range before it" {
