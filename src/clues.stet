@@ -1,6 +1,6 @@
 // The first stage of searching a text that can't be read, which sorts its words by what they could
 // add to the name of a section, a township or a range. Unlike tokens.stet, it refuses nothing.
-// remarks.stet comes next.
+// The later stages are remarks.stet, names.stet and mentions.stet.
 import ./tokens { phrases_for_half, phrases_for_quarter }
 import ./words { Words }
 

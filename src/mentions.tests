@@ -12,7 +12,7 @@ fn spans_text(spans: [Span]) -> Text {
 // Returns the section numbers, the tiers and the ranges that a text names.
 fn named(text: Str) -> Text {
   found = Mentions.of_text(text)
-  if found.names_nothing() { return "nothing" }
+  if found.points_nowhere() { return "nothing" }
   "{spans_text(found.numbers)} | {spans_text(found.tiers)} | {spans_text(found.ranges)}"
 }
 
