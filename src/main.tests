@@ -8,6 +8,8 @@ import ./models { Exchange, Model, Parcel, Reviewer, Step }
 
 with scenarios
 
+// ## Helpers
+
 fn with_server(scenario: fn()) {
   settings = [
     "--listen",
@@ -39,6 +41,48 @@ fn connect_reviewer(connection: Str, name: Str) -> Text {
   pushed else ""
 }
 
+// Signs in the clerk Cy and the reviewers Ann and Bo, each on a connection with their own name.
+fn with_users(scenario: fn()) {
+  with_server(() => {
+    connect_clerk("cy")
+    for name in ["ann", "bo"] { expect connect_reviewer(name, name) == "" }
+    scenario()
+  })
+}
+
+// Ann watches "farm", and Bo watches nothing.
+fn with_farm(scenario: fn()) {
+  with_users(() => {
+    expect send("ann", "WATCH farm SE1/4 Sec 12 T3N R4W") == "OK 1/4 SE1/4 Sec 12 T3N R4W"
+    scenario()
+  })
+}
+
+// Ann watches "field", and Bo watches "woods", which shares an edge with it.
+fn with_neighbors(scenario: fn()) {
+  with_users(() => {
+    expect send("ann", "WATCH field N1/2 SE1/4 Sec 12 T3N R4W").starts_with("OK 1/8 ")
+    expect send("bo", "WATCH woods NE1/4 Sec 12 T3N R4W except NE1/4 thereof")
+      .starts_with("OK 3/16 ")
+    scenario()
+  })
+}
+
+// Sends a line from Cy, and checks the reply and all that each reviewer then receives.
+fn expect_clerk(line: Str, reply: Str, ann: [Str] = [], bo: [Str] = []) {
+  expect (line, send("cy", line)) == (line, copy reply)
+  expect (line, receive("ann"), receive("bo")) == (line, ann.join("\n"), bo.join("\n"))
+}
+
+// Publishes a text that can't be read. It gives Ann's farm an alert with this number, or none at
+// all.
+fn expect_in_review(id: Str, text: Str, problem: Str, alert: Int?) {
+  line = if alert is some(number) { "ALERT {number} {id} farm {problem} {text}" } else { "" }
+  expect_clerk("PUBLISH {id} {text}", "OK in_review {problem}", ann: [line])
+}
+
+// ## Signing in and requests
+
 test "a client that doesn't sign in is turned away" {
   with_server(() => {
     greeting = each(
@@ -56,8 +100,7 @@ test "a client that doesn't sign in is turned away" {
 }
 
 test "a reviewer can't do a clerk's work" {
-  with_server(() => {
-    expect connect_reviewer("ann", "ann") == ""
+  with_users(() => {
     for line in [
       "PUBLISH d1 Sec 1 T3N R4W",
       "CORRECT d1 Sec 1 T3N R4W",
@@ -70,27 +113,24 @@ test "a reviewer can't do a clerk's work" {
 }
 
 test "a clerk can't do a reviewer's work" {
-  with_server(() => {
-    connect_clerk("clerk")
-    for line in ["WATCH farm Sec 1 T3N R4W", "UNWATCH farm", "PARCELS", "PENDING", "ACK 1"] {
-      expect send("clerk", line) == "ERR forbidden"
+  with_users(() => {
+    for line in ["WATCH farm SE1/4 Sec 12 T3N R4W", "UNWATCH farm", "PARCELS", "PENDING", "ACK 1"] {
+      expect send("cy", line) == "ERR forbidden"
     }
   })
 }
 
 test "a description can be checked without saving anything" {
-  with_server(() => {
-    connect_clerk("clerk")
-    expect send("clerk", "CHECK E/2 N/2 Sec 1 T3N R4W") == "OK 1/4 NE1/4 Sec 1 T3N R4W"
-    expect send("clerk", "CHECK Lot 4") == "ERR unreadable unknown_word"
+  with_users(() => {
+    expect send("cy", "CHECK E/2 N/2 Sec 1 T3N R4W") == "OK 1/4 NE1/4 Sec 1 T3N R4W"
+    expect send("cy", "CHECK Lot 4") == "ERR unreadable unknown_word"
   })
 }
 
 test "each reviewer has their own parcels" {
-  with_server(() => {
-    for name in ["ann", "bo"] { expect connect_reviewer(name, name) == "" }
-    expect send("ann", "WATCH farm E/2 N/2 Sec 1 T3N R4W") == "OK 1/4 NE1/4 Sec 1 T3N R4W"
-    expect send("ann", "WATCH farm NE/4 Sec 1 T3N R4W") == "OK 1/4 NE1/4 Sec 1 T3N R4W"
+  with_users(() => {
+    expect send("ann", "WATCH farm E/2 S/2 Sec 12 T3N R4W") == "OK 1/4 SE1/4 Sec 12 T3N R4W"
+    expect send("ann", "WATCH farm SE/4 Sec 12 T3N R4W") == "OK 1/4 SE1/4 Sec 12 T3N R4W"
     expect send("ann", "WATCH farm Sec 2 T3N R4W") == "ERR conflict"
     expect send("ann", "WATCH field N/2 Sec 2") == "ERR unreadable no_township"
 
@@ -98,14 +138,13 @@ test "each reviewer has their own parcels" {
     expect send("bo", "WATCH farm Sec 2 T3N R4W") == "OK 1/1 Sec 2 T3N R4W"
     expect send("bo", "UNWATCH farm") == "OK"
     expect send("bo", "PARCELS") == "OK 0"
-    expect send("ann", "PARCELS") == "PARCEL farm 1/4 NE1/4 Sec 1 T3N R4W\nOK 1"
+    expect send("ann", "PARCELS") == "PARCEL farm 1/4 SE1/4 Sec 12 T3N R4W\nOK 1"
   })
 }
 
 test "a document's id can't be given to other land, even after a power failure" {
-  with_server(() => {
-    connect_clerk("before")
-    expect send("before", "PUBLISH d1 N1/2 Sec 1 T3N R4W") == "OK published"
+  with_users(() => {
+    expect send("cy", "PUBLISH d1 N1/2 Sec 1 T3N R4W") == "OK published"
     power_loss()
     start([])
     connect_clerk("after")
@@ -115,9 +154,8 @@ test "a document's id can't be given to other land, even after a power failure" 
 }
 
 test "a line that isn't a command closes the connection, and later lines aren't run" {
-  with_server(() => {
-    connect_clerk("clerk")
-    reply = write_bytes("clerk", "HELLO\nPUBLISH d1 Sec 1 T3N R4W\n", 1s)
+  with_users(() => {
+    reply = write_bytes("cy", "HELLO\nPUBLISH d1 Sec 1 T3N R4W\n", 1s)
     expect reply.bytes() == "ERR unknown_command\n"
     expect reply.is_closed()
   })
@@ -125,64 +163,52 @@ test "a line that isn't a command closes the connection, and later lines aren't 
 
 // ## Notices
 
-// Signs in a clerk and two reviewers, whose parcels are neighbors in section 12.
-fn with_parcels(scenario: fn()) {
-  with_server(() => {
-    connect_clerk("clerk")
-    for name in ["ann", "bo"] { expect connect_reviewer(name, name) == "" }
-    expect send("ann", "WATCH farm N1/2 SE1/4 Sec 12 T3N R4W").starts_with("OK 1/8 ")
-    expect send("bo", "WATCH woods NE1/4 Sec 12 T3N R4W except NE1/4 thereof")
-      .starts_with("OK 3/16 ")
-    scenario()
-  })
-}
-
 const publish_east_half = "PUBLISH d1 E1/2 Sec 12 T3N R4W"
-const farm_notice = "NOTICE 1 d1 farm 1/8 N1/2 SE1/4 Sec 12 T3N R4W"
+const field_notice = "NOTICE 1 d1 field 1/8 N1/2 SE1/4 Sec 12 T3N R4W"
 
 test "each reviewer is sent the land that they share with a document, however it's worded" {
-  with_parcels(() => {
+  with_neighbors(() => {
     wording = each(
       "E1/2 E1/2 Sec 12 T3N R4W",
       "the east half of the northeast quarter and the E/2 of the SE/4 of Section 12, T3N, R4W",
       "T3N R4W Sec 12: all except W2 and W2E2",
     )
-    expect send("clerk", "PUBLISH d1 {wording}") == "OK published"
-    expect receive("ann") == "NOTICE 1 d1 farm 1/16 NE1/4 SE1/4 Sec 12 T3N R4W"
+    expect send("cy", "PUBLISH d1 {wording}") == "OK published"
+    expect receive("ann") == "NOTICE 1 d1 field 1/16 NE1/4 SE1/4 Sec 12 T3N R4W"
     expect receive("bo") == "NOTICE 1 d1 woods 1/16 SE1/4 NE1/4 Sec 12 T3N R4W"
   })
 }
 
 test "an edge, a corner, excepted land and another township don't match" {
-  with_parcels(() => {
+  with_neighbors(() => {
     line = "PUBLISH d1 W1/2, S1/2 SE1/4 and NE1/4 NE1/4 Sec 12 T3N R4W; Secs 7, 12 T3N R3W"
-    expect send("clerk", line) == "OK published"
+    expect send("cy", line) == "OK published"
     expect receive("ann") == "" and receive("bo") == ""
   })
 }
 
 test "a notice is sent on each new connection until its own reviewer acknowledges it" {
-  with_parcels(() => {
+  with_neighbors(() => {
     close("ann")
-    expect send("clerk", "PUBLISH d1 SE1/4 Sec 12 T3N R4W") == "OK published"
+    expect send("cy", "PUBLISH d1 SE1/4 Sec 12 T3N R4W") == "OK published"
     expect send("bo", "ACK 1") == "ERR not_found"
     expect send("namesake", "AUTH clerk the-test-token-of-clerk-ann") == "OK ann"
 
-    expect connect_reviewer("first", "ann") == farm_notice
-    expect send("first", "UNWATCH farm") == "OK"
-    expect connect_reviewer("second", "ann") == farm_notice
+    expect connect_reviewer("first", "ann") == field_notice
+    expect send("first", "UNWATCH field") == "OK"
+    expect connect_reviewer("second", "ann") == field_notice
     expect send("second", "ACK 1\nACK 1\nACK 2\nACK") == "OK\nOK\nERR not_found\nERR bad_arguments"
 
-    expect send("clerk", "PUBLISH d2 SE1/4 Sec 12 T3N R4W") == "OK published"
+    expect send("cy", "PUBLISH d2 SE1/4 Sec 12 T3N R4W") == "OK published"
     expect connect_reviewer("third", "ann") == ""
   })
 }
 
 test "a reviewer who only listens stays connected, and doesn't hold up a shutdown" {
-  with_parcels(() => {
+  with_neighbors(() => {
     wait(3h)
-    expect send("clerk", publish_east_half) == "OK published"
-    expect receive("ann") == farm_notice
+    expect send("cy", publish_east_half) == "OK published"
+    expect receive("ann") == field_notice
 
     since = checkpoint()
     send_sigterm()
@@ -192,80 +218,77 @@ test "a reviewer who only listens stays connected, and doesn't hold up a shutdow
 }
 
 test "a document that several clerks publish at once is announced once" {
-  with_parcels(() => {
-    for number in 0..3 { connect_clerk("clerk-{number}") }
-    replies = simulate(
-      only: [],
-      () => tasks.map_index(3, number => send("clerk-{number}", publish_east_half)),
-    )
+  with_neighbors(() => {
+    for number in 0..3 { connect_clerk("cy {number}") }
+    replies =
+      simulate(only: [], () => tasks.map_index(3, number => send("cy {number}", publish_east_half)))
     expect replies.all(reply => reply == "OK published")
-    expect receive("ann") == farm_notice
+    expect receive("ann") == field_notice
   })
 }
 
 test "a notice that arrives as another is acknowledged isn't lost" {
-  with_parcels(() => {
-    expect send("clerk", publish_east_half) == "OK published"
-    expect receive("ann") == farm_notice
+  with_neighbors(() => {
+    expect send("cy", publish_east_half) == "OK published"
+    expect receive("ann") == field_notice
     (reply, _) = simulate(
       only: [],
-      () => tasks.all(() => send("ann", "ACK 1"), () => send("clerk", "PUBLISH d2 Sec 12 T3N R4W")),
+      () => tasks.all(() => send("ann", "ACK 1"), () => send("cy", "PUBLISH d2 Sec 12 T3N R4W")),
     )
 
-    second = "NOTICE 2 d2 farm 1/8 N1/2 SE1/4 Sec 12 T3N R4W"
+    second = "NOTICE 2 d2 field 1/8 N1/2 SE1/4 Sec 12 T3N R4W"
     expect (reply.lines() + receive("ann").lines()).sorted() == [second[..], "OK"]
     expect connect_reviewer("again", "ann") == second
   })
 }
 
 test "a description that's cut off by a dropped connection isn't published" {
-  with_parcels(() => {
-    expect write_bytes("clerk", "PUBLISH d1 W1/2 Sec 12 T3N R4W", 1s).bytes() == ""
-    close("clerk")
+  with_neighbors(() => {
+    expect write_bytes("cy", "PUBLISH d1 W1/2 Sec 12 T3N R4W", 1s).bytes() == ""
+    close("cy")
     wait(1s)
 
     connect_clerk("retry")
     expect send("retry", "PUBLISH d1 W1/2 Sec 12 T3N R4W and SE1/4 Sec 12") == "OK published"
-    expect receive("ann") == farm_notice
+    expect receive("ann") == field_notice
   })
 }
 
 test "a client that stops reading holds up nobody else" {
-  with_parcels(() => {
+  with_neighbors(() => {
     expect send("bo", "REVIEWS") == "OK"
     for number in 0..4 {
-      expect send("clerk", "PUBLISH long{number} {"x".repeat(60_000)}")
-        == "OK in_review unknown_word"
+      expect send("cy", "PUBLISH long{number} {"x".repeat(60_000)}") == "OK in_review unknown_word"
     }
 
-    expect send("clerk", publish_east_half) == "OK published"
-    expect receive("ann") == farm_notice
+    expect send("cy", publish_east_half) == "OK published"
+    expect receive("ann") == field_notice
   })
 }
 
 test "a document that can't be saved is neither confirmed nor announced" {
-  with_parcels(() => {
+  with_neighbors(() => {
     set_disk_fault(:full)
-    expect send("clerk", publish_east_half) == "ERR try_again"
+    expect send("cy", publish_east_half) == "ERR try_again"
     expect receive("ann") == ""
 
     set_disk_fault(:ok)
-    expect send("clerk", publish_east_half) == "OK published"
-    expect receive("ann") == farm_notice
+    expect send("cy", publish_east_half) == "OK published"
+    expect receive("ann") == field_notice
   })
 }
 
 test "whatever fails, a confirmed document's notice arrives, and a retry doesn't double it" {
-  with_parcels(() => {
-    reply = simulate(() => send("clerk", publish_east_half))
+  with_neighbors(() => {
+    reply = simulate(() => send("cy", publish_east_half))
     waiting = connect_reviewer("before retry", "ann")
-    expect waiting == farm_notice or (waiting == "" and reply != "OK published")
+    expect waiting == field_notice or (waiting == "" and reply != "OK published")
 
     connect_clerk("retry")
     expect send("retry", publish_east_half) == "OK published"
     power_loss()
     start([])
-    expect connect_reviewer("after retry", "ann") == farm_notice
+    expect connect_reviewer("after retry", "ann") == field_notice
   })
 }
 
@@ -273,84 +296,82 @@ test "whatever fails, a confirmed document's notice arrives, and a retry doesn't
 
 const publish_lot = "PUBLISH d1 Lot 4 and the SE1/4 of Sec 12 T3N R4W"
 const lot_review = "REVIEW d1 unknown_word Lot 4 and the SE1/4 of Sec 12 T3N R4W"
-const farm_alert = "ALERT 1 d1 farm unknown_word Lot 4 and the SE1/4 of Sec 12 T3N R4W"
+const field_alert = "ALERT 1 d1 field unknown_word Lot 4 and the SE1/4 of Sec 12 T3N R4W"
 const woods_alert = "ALERT 1 d1 woods unknown_word Lot 4 and the SE1/4 of Sec 12 T3N R4W"
-const farm_alert_and_notice = "{farm_alert}\nNOTICE 2 d1 farm 1/8 N1/2 SE1/4 Sec 12 T3N R4W"
+const field_alert_and_notice = "{field_alert}\nNOTICE 2 d1 field 1/8 N1/2 SE1/4 Sec 12 T3N R4W"
 
 test "a description that's only partly readable goes to those who follow the review channel" {
-  with_parcels(() => {
+  with_neighbors(() => {
     expect send("bo", "REVIEWS") == "OK"
     for _ in 0..2 {
-      expect send("clerk", publish_lot) == "OK in_review unknown_word"
+      expect send("cy", publish_lot) == "OK in_review unknown_word"
     }
 
-    expect send("clerk", "PUBLISH a2 N1/2") == "OK in_review no_section"
+    expect send("cy", "PUBLISH a2 N1/2") == "OK in_review no_section"
 
     expect receive("bo") == "{woods_alert}\n{lot_review}\nREVIEW a2 no_section N1/2"
-    expect receive("ann") == farm_alert
+    expect receive("ann") == field_alert
   })
 }
 
 test "two sentences are announced, and an ambiguous list only once it's corrected" {
-  with_server(() => {
-    connect_clerk("clerk")
-    expect connect_reviewer("ann", "ann") == ""
+  with_users(() => {
     expect send("ann", "WATCH woods NW1/4 Sec 13 T3N R4W") == "OK 1/4 NW1/4 Sec 13 T3N R4W"
     sentences = "The NE1/4 of Section 12, T3N, R4W. The NW1/4 of Section 13, T3N, R4W."
-    expect send("clerk", "PUBLISH d1 {sentences}") == "OK published"
+    expect send("cy", "PUBLISH d1 {sentences}") == "OK published"
     expect receive("ann") == "NOTICE 1 d1 woods 1/4 NW1/4 Sec 13 T3N R4W"
 
-    expect send("ann", "WATCH farm N1/2 SE1/4 Sec 12 T3N R4W").starts_with("OK 1/8 ")
+    expect send("ann", "WATCH field N1/2 SE1/4 Sec 12 T3N R4W").starts_with("OK 1/8 ")
     wording = each(
       "The N1/2 and the SW1/4 of the SE1/4 of Sec 12 T3N R4W",
       "The N1/2 of the NE1/4 and the SW1/4 all in the SE1/4 of Sec 12 T3N R4W",
       "The N1/2 of Section 12, T3N, R4W. And the E1/2 of Section 12, T3N, R4W, except the NE1/4 NE1/4.",
     )
-    expect send("clerk", "CHECK {wording}") == "ERR unreadable ambiguous"
-    expect send("clerk", "PUBLISH d2 {wording}") == "OK in_review ambiguous"
-    expect send("clerk", "REVIEWS") == "OK\nREVIEW d2 ambiguous {wording}"
-    expect receive("ann") == "ALERT 2 d2 farm ambiguous {wording}"
+    expect send("cy", "CHECK {wording}") == "ERR unreadable ambiguous"
+    expect send("cy", "PUBLISH d2 {wording}") == "OK in_review ambiguous"
+    expect send("cy", "REVIEWS") == "OK\nREVIEW d2 ambiguous {wording}"
+    expect receive("ann") == "ALERT 2 d2 field ambiguous {wording}"
 
     correction = "CORRECT d2 (N1/2 and SW1/4) of the SE1/4 of Sec 12 T3N R4W"
-    expect send("clerk", correction) == "OK corrected"
-    expect receive("ann") == "NOTICE 3 d2 farm 1/8 N1/2 SE1/4 Sec 12 T3N R4W"
+    expect send("cy", correction) == "OK corrected"
+    expect receive("ann") == "NOTICE 3 d2 field 1/8 N1/2 SE1/4 Sec 12 T3N R4W"
   })
 }
 
 test "a correction announces a document once, and takes it off the review channel" {
-  with_parcels(() => {
-    expect send("clerk", "CORRECT d1 Sec 12 T3N R4W") == "ERR not_found"
-    expect send("clerk", publish_lot) == "OK in_review unknown_word"
-    expect send("clerk", "CORRECT d1 SE1/4") == "ERR unreadable no_section"
-    expect send("clerk", "REVIEWS") == "OK\n{lot_review}"
+  with_neighbors(() => {
+    expect send("cy", "CORRECT d1 Sec 12 T3N R4W") == "ERR not_found"
+    expect send("cy", publish_lot) == "OK in_review unknown_word"
+    expect send("cy", "CORRECT d1 SE1/4") == "ERR unreadable no_section"
+    expect send("cy", "REVIEWS") == "OK\n{lot_review}"
 
     for _ in 0..2 {
-      expect send("clerk", "CORRECT d1 S1/2 Sec 12 T3N R4W") == "OK corrected"
+      expect send("cy", "CORRECT d1 S1/2 Sec 12 T3N R4W") == "OK corrected"
     }
 
-    expect send("clerk", publish_lot) == "OK corrected"
-    expect send("clerk", "CORRECT d1 Sec 12 T3N R4W") == "ERR conflict"
-    expect receive("ann") == farm_alert_and_notice
+    expect send("cy", publish_lot) == "OK corrected"
+    expect send("cy", "CORRECT d1 Sec 12 T3N R4W") == "ERR conflict"
+    expect receive("ann") == field_alert_and_notice
     expect receive("bo") == "{woods_alert}\nCLEARED 2 d1 woods corrected"
     expect send("bo", "REVIEWS") == "OK"
   })
 }
 
 test "when one clerk corrects a document as another dismisses it, only one succeeds" {
-  with_parcels(() => {
+  with_neighbors(() => {
     connect_clerk("other")
-    expect send("clerk", publish_lot) == "OK in_review unknown_word"
+    expect send("cy", publish_lot) == "OK in_review unknown_word"
     replies = simulate(
       only: [],
       () => tasks.all(
-        () => send("clerk", "CORRECT d1 SE1/4 Sec 12 T3N R4W"),
+        () => send("cy", "CORRECT d1 SE1/4 Sec 12 T3N R4W"),
         () => send("other", "DISMISS d1"),
       ),
     )
 
     outcome = (replies.0, replies.1, receive("ann"))
-    expect outcome == ("OK corrected", "ERR conflict", farm_alert_and_notice)
-      or outcome == ("ERR conflict", "OK dismissed", "{farm_alert}\nCLEARED 2 d1 farm dismissed")
+    expect outcome == ("OK corrected", "ERR conflict", field_alert_and_notice)
+      or outcome == ("ERR conflict", "OK dismissed", "{field_alert}\nCLEARED 2 d1 field dismissed")
     expect receive("bo")
       == "{woods_alert}\nCLEARED 2 d1 woods {if replies.0 == "OK corrected" { "corrected" } else { "dismissed" }}"
     expect send("bo", "REVIEWS") == "OK"
@@ -358,19 +379,18 @@ test "when one clerk corrects a document as another dismisses it, only one succe
 }
 
 test "empty and damaged descriptions go to review, where they can't pass for other messages" {
-  with_parcels(() => {
-    expect send("clerk", "PUBLISH d1") == "OK in_review bad_grammar"
+  with_neighbors(() => {
+    expect send("cy", "PUBLISH d1") == "OK in_review bad_grammar"
     damaged = concat(["PUBLISH d2 N", [0xbd], "\rNOTICE\u{2028}9\n"])
-    expect write_bytes("clerk", damaged, 1s).bytes() == "OK in_review unknown_word\n"
+    expect write_bytes("cy", damaged, 1s).bytes() == "OK in_review unknown_word\n"
     expect send("bo", "REVIEWS")
       == "OK\nREVIEW d1 bad_grammar \nREVIEW d2 unknown_word N\u{fffd} NOTICE 9"
   })
 }
 
 test "whatever fails, a confirmed document stays on the review channel" {
-  with_server(() => {
-    connect_clerk("clerk")
-    reply = simulate(() => send("clerk", publish_lot))
+  with_users(() => {
+    reply = simulate(() => send("cy", publish_lot))
 
     connect_clerk("later")
     listing = send("later", "REVIEWS")
@@ -382,67 +402,67 @@ const correct_lot = "CORRECT d1 SE1/4 Sec 12 T3N R4W"
 
 // Whatever came of the first try, the document is either announced or in review, and never both.
 fn expect_corrected_once(first_try: fn() -> Text) {
-  with_parcels(() => {
-    expect send("clerk", publish_lot) == "OK in_review unknown_word"
+  with_neighbors(() => {
+    expect send("cy", publish_lot) == "OK in_review unknown_word"
     reply = first_try()
 
     wait(30s)  // A save can outlast its connection, and mustn't end between these two looks.
     seen = (connect_reviewer("before retry", "ann"), send("before retry", "REVIEWS"))
-    expect seen == (farm_alert_and_notice, "OK")
-      or (seen == (farm_alert, "OK\n{lot_review}") and reply != "OK corrected")
+    expect seen == (field_alert_and_notice, "OK")
+      or (seen == (field_alert, "OK\n{lot_review}") and reply != "OK corrected")
 
     connect_clerk("retry")
     expect send("retry", correct_lot) == "OK corrected"
-    expect connect_reviewer("after retry", "ann") == farm_alert_and_notice
+    expect connect_reviewer("after retry", "ann") == field_alert_and_notice
     expect connect_reviewer("neighbor", "bo") == "{woods_alert}\nCLEARED 2 d1 woods corrected"
   })
 }
 
 test "whatever fails, a document that leaves review by a correction is announced once" {
-  expect_corrected_once(() => simulate(() => send("clerk", correct_lot)))
+  expect_corrected_once(() => simulate(() => send("cy", correct_lot)))
 }
 
 test "a correction is announced once, though its clerk is cut off during a slow flush" {
   expect_corrected_once(
     () => simulate(
       replay: "random_fault(step, 1), random_fault(step, 2), random_fault(step, 4), order(3801260000), dice(950315)",
-      () => send("clerk", correct_lot),
+      () => send("cy", correct_lot),
     )
   )
 }
 
 test "locating a document tells those whose land it may claim, and takes it off the channel" {
-  with_parcels(() => {
-    expect send("clerk", "LOCATE d1 Sec 12 T3N R4W") == "ERR not_found"
-    expect send("clerk", "PUBLISH d1 The old Miller place") == "OK in_review unknown_word"
-    expect send("clerk", "LOCATE d1 SE1/4") == "ERR unreadable no_section"
-    expect send("clerk", "LOCATE") == "ERR bad_id"
+  with_neighbors(() => {
+    expect send("cy", "LOCATE d1 Sec 12 T3N R4W") == "ERR not_found"
+    expect send("cy", "PUBLISH d1 The old Miller place") == "OK in_review unknown_word"
+    expect send("cy", "LOCATE d1 SE1/4") == "ERR unreadable no_section"
+    expect send("cy", "LOCATE") == "ERR bad_id"
 
     for wording in ["E1/2 SE1/4", "NE1/4 SE1/4 and SE1/4 SE1/4"] {
-      expect send("clerk", "LOCATE d1 {wording} Sec 12 T3N R4W") == "OK located"
+      expect send("cy", "LOCATE d1 {wording} Sec 12 T3N R4W") == "OK located"
     }
 
-    expect receive("ann") == "POSSIBLE 1 d1 farm 1/16 NE1/4 SE1/4 Sec 12 T3N R4W"
+    expect receive("ann") == "POSSIBLE 1 d1 field 1/16 NE1/4 SE1/4 Sec 12 T3N R4W"
     expect send("bo", "REVIEWS") == "OK"
 
-    expect send("clerk", "PUBLISH d2 Sec 1 T3N R4W") == "OK published"
-    expect send("clerk", "LOCATE d2 Sec 1 T3N R4W") == "ERR conflict"
+    expect send("cy", "PUBLISH d2 Sec 1 T3N R4W") == "OK published"
+    expect send("cy", "LOCATE d2 Sec 1 T3N R4W") == "ERR conflict"
   })
 }
 
 // ## Alerts
 
 test "whatever fails, a confirmed document's alert arrives, and a retry doesn't double it" {
-  with_parcels(() => {
-    reply = simulate(() => send("clerk", publish_lot))
+  with_neighbors(() => {
+    reply = simulate(() => send("cy", publish_lot))
     waiting = connect_reviewer("before retry", "ann")
-    expect waiting == farm_alert or (waiting == "" and not reply.starts_with("OK"))
+    expect waiting == field_alert or (waiting == "" and not reply.starts_with("OK"))
 
     connect_clerk("retry")
     expect send("retry", publish_lot) == "OK in_review unknown_word"
     power_loss()
     start([])
-    expect connect_reviewer("after retry", "ann") == farm_alert
+    expect connect_reviewer("after retry", "ann") == field_alert
     expect send("namesake", "AUTH clerk the-test-token-of-clerk-ann") == "OK ann"
   })
 }
@@ -452,10 +472,8 @@ const knoll_reply = "OK 1/4 NW1/4 Sec 12 T3N R4W"
 const knoll_alert = "ALERT 1 d1 knoll unknown_word Lot 4 and the SE1/4 of Sec 12 T3N R4W"
 
 test "whatever fails, a confirmed watch's alert arrives, and a retry doesn't double it" {
-  with_server(() => {
-    connect_clerk("clerk")
-    expect connect_reviewer("ann", "ann") == ""
-    expect send("clerk", publish_lot) == "OK in_review unknown_word"
+  with_users(() => {
+    expect send("cy", publish_lot) == "OK in_review unknown_word"
     reply = simulate(() => send("ann", watch_knoll))
 
     // A save can outlast its connection, and its alert mustn't come before the next reply.
@@ -471,14 +489,13 @@ test "whatever fails, a confirmed watch's alert arrives, and a retry doesn't dou
 }
 
 test "a watch that's made twice as a document goes to review is alerted once" {
-  with_server(() => {
-    connect_clerk("clerk")
-    for connection in ["one", "other"] { expect connect_reviewer(connection, "ann") == "" }
+  with_users(() => {
+    expect connect_reviewer("other", "ann") == ""
     _ = simulate(
       only: [],
       () => tasks.all(
-        () => send("one", watch_knoll),
-        () => send("clerk", publish_lot),
+        () => send("ann", watch_knoll),
+        () => send("cy", publish_lot),
         () => send("other", watch_knoll),
       ),
     )
@@ -487,13 +504,11 @@ test "a watch that's made twice as a document goes to review is alerted once" {
 }
 
 test "a watch that's made as a document leaves review gets an alert and its ending, or neither" {
-  with_server(() => {
-    connect_clerk("clerk")
-    expect connect_reviewer("ann", "ann") == ""
-    expect send("clerk", publish_lot) == "OK in_review unknown_word"
+  with_users(() => {
+    expect send("cy", publish_lot) == "OK in_review unknown_word"
     _ = simulate(
       only: [],
-      () => tasks.all(() => send("ann", watch_knoll), () => send("clerk", "DISMISS d1")),
+      () => tasks.all(() => send("ann", watch_knoll), () => send("cy", "DISMISS d1")),
     )
     waiting = connect_reviewer("again", "ann")
     expect waiting == "{knoll_alert}\nCLEARED 2 d1 knoll dismissed" or waiting == ""
@@ -501,68 +516,59 @@ test "a watch that's made as a document leaves review gets an alert and its endi
 }
 
 test "an alert's words can't pass for other messages" {
-  with_parcels(() => {
-    expect send("clerk", "PUBLISH d1 Lot 1, Sec 12\rCLEARED\u{2028}9")
-      == "OK in_review unknown_word"
-    expect receive("ann") == "ALERT 1 d1 farm unknown_word Lot 1, Sec 12 CLEARED 9"
+  with_neighbors(() => {
+    expect send("cy", "PUBLISH d1 Lot 1, Sec 12\rCLEARED\u{2028}9") == "OK in_review unknown_word"
+    expect receive("ann") == "ALERT 1 d1 field unknown_word Lot 1, Sec 12 CLEARED 9"
   })
 }
 
 test "one document's endings go by parcel name, whatever their kinds" {
-  with_parcels(() => {
+  with_neighbors(() => {
     for line in ["WATCH acre NW4 Sec 12", "WATCH barn NW4 Sec 13", "WATCH glen SW4 Sec 12"] {
       expect send("ann", "{line} T3N R4W").starts_with("OK 1/4 ")
     }
 
-    expect send("clerk", publish_lot) == "OK in_review unknown_word"
+    expect send("cy", publish_lot) == "OK in_review unknown_word"
     expect receive("ann").lines().size == 3
-    expect send("clerk", "LOCATE d1 E1/2 Sec 12 and all of Sec 13, T3N R4W") == "OK located"
+    expect send("cy", "LOCATE d1 E1/2 Sec 12 and all of Sec 13, T3N R4W") == "OK located"
     expect receive("ann").lines() == [
       "CLEARED 4 d1 acre located",
       "POSSIBLE 5 d1 barn 1/4 NW1/4 Sec 13 T3N R4W",
-      "POSSIBLE 6 d1 farm 1/8 N1/2 SE1/4 Sec 12 T3N R4W",
+      "POSSIBLE 6 d1 field 1/8 N1/2 SE1/4 Sec 12 T3N R4W",
       "CLEARED 7 d1 glen located",
     ]
   })
 }
 
-// Sends a clerk's line, and checks the reply and all that each reviewer then receives.
-fn expect_clerk(line: Str, reply: Str, ann: [Str] = [], bo: [Str] = []) {
-  expect (line, send("cy", line)) == (line, copy reply)
-  expect (line, receive("ann"), receive("bo")) == (line, ann.join("\n"), bo.join("\n"))
-}
-
 test "documents in review are alerted, corrected, located and dismissed, across a crash" {
-  with_server(() => {
-    connect_clerk("clerk")
-    for name in ["ann", "bo"] { expect connect_reviewer("first {name}", name) == "" }
-    expect send("first ann", "WATCH farm N1/2 SE1/4 Sec 12 T3N R4W")
+  with_users(() => {
+    expect send("ann", "WATCH field N1/2 SE1/4 Sec 12 T3N R4W")
       == "OK 1/8 N1/2 SE1/4 Sec 12 T3N R4W"
-    expect send("first ann", watch_knoll) == knoll_reply
-    expect send("first bo", "WATCH mill NE1/4 Sec 13 T3N R4W") == "OK 1/4 NE1/4 Sec 13 T3N R4W"
-    expect send("first bo", "WATCH pond Sec 12 T4N R4W") == "OK 1/1 Sec 12 T4N R4W"
+    expect send("ann", watch_knoll) == knoll_reply
+    expect send("bo", "WATCH mill NE1/4 Sec 13 T3N R4W") == "OK 1/4 NE1/4 Sec 13 T3N R4W"
+    expect send("bo", "WATCH pond Sec 12 T4N R4W") == "OK 1/1 Sec 12 T4N R4W"
 
     d1 = "SE1/4 of Section Twelve (12), Township Three (3) North, Range Four (4) West, Adams County"
     for _ in 0..2 {
-      expect send("clerk", "PUBLISH d1 {d1}") == "OK in_review bad_section"
+      expect send("cy", "PUBLISH d1 {d1}") == "OK in_review bad_section"
     }
 
-    expect receive("first ann")
-      == "ALERT 1 d1 farm bad_section {d1}\nALERT 2 d1 knoll bad_section {d1}"
-    expect receive("first bo") == ""
+    expect receive("ann") == "ALERT 1 d1 field bad_section {d1}\nALERT 2 d1 knoll bad_section {d1}"
+    expect receive("bo") == ""
 
-    expect send("first ann", "ACK 1") == "OK"
+    expect send("ann", "ACK 1") == "OK"
     power_loss()
     start([])
+    for connection in ["cy", "ann", "bo"] { close(connection) }
     connect_clerk("cy")
     expect connect_reviewer("ann", "ann") == "ALERT 2 d1 knoll bad_section {d1}"
     expect connect_reviewer("bo", "bo") == ""
-    expect send("ann", "PENDING") == "OPEN d1 farm\nOPEN d1 knoll\nOK 2"
+    expect send("ann", "PENDING") == "OPEN d1 field\nOPEN d1 knoll\nOK 2"
     expect send("bo", "PENDING") == "OK 0"
     expect_clerk("PENDING", "ERR forbidden")
 
     expect_clerk("CORRECT d1 SE1/4 Sec 12 T3N R4W", "OK corrected", ann: [
-      "NOTICE 3 d1 farm 1/8 N1/2 SE1/4 Sec 12 T3N R4W",
+      "NOTICE 3 d1 field 1/8 N1/2 SE1/4 Sec 12 T3N R4W",
       "CLEARED 4 d1 knoll corrected",
     ])
     expect send("ann", "PENDING") == "OK 0"
@@ -586,11 +592,11 @@ test "documents in review are alerted, corrected, located and dismissed, across 
     expect_clerk(
       "PUBLISH d3 {d3}",
       "OK in_review unknown_word",
-      ann: ["ALERT 5 d3 farm unknown_word {d3}", "ALERT 6 d3 knoll unknown_word {d3}"],
+      ann: ["ALERT 5 d3 field unknown_word {d3}", "ALERT 6 d3 knoll unknown_word {d3}"],
       bo: ["ALERT 3 d3 pond unknown_word {d3}"],
     )
     expect send("ann", "UNWATCH knoll") == "OK"
-    expect_clerk("DISMISS d3", "OK dismissed", ann: ["CLEARED 7 d3 farm dismissed"], bo: [
+    expect_clerk("DISMISS d3", "OK dismissed", ann: ["CLEARED 7 d3 field dismissed"], bo: [
       "CLEARED 4 d3 pond dismissed",
     ])
 
@@ -629,30 +635,28 @@ test "documents in review are alerted, corrected, located and dismissed, across 
 // ## Counties and states
 
 test "every request reads a description that gives its county and state" {
-  with_server(() => {
-    connect_clerk("cy")
-    for name in ["ann", "bo"] { expect connect_reviewer(name, name) == "" }
-    farm = "N1/2 SE1/4 Sec 12 T3N R4W"
-    expect send("ann", "WATCH farm {farm}, Adams County, Nebraska") == "OK 1/8 {farm}"
-    expect send("ann", "WATCH farm {farm}") == "OK 1/8 {farm}"
+  with_users(() => {
+    field = "N1/2 SE1/4 Sec 12 T3N R4W"
+    expect send("ann", "WATCH field {field}, Adams County, Nebraska") == "OK 1/8 {field}"
+    expect send("ann", "WATCH field {field}") == "OK 1/8 {field}"
     mill = "NE1/4 Sec 13 T3N R4W"
     expect send("bo", "WATCH mill {mill} in the County of Weld, State of Colorado")
       == "OK 1/4 {mill}"
 
     d1 = "The East Half of Section 12, Township 3 North, Range 4 West of the 6th P.M."
     expect_clerk("PUBLISH d1 {d1}, in Red Willow County, Nebraska.", "OK published", ann: [
-      "NOTICE 1 d1 farm 1/8 N1/2 SE1/4 Sec 12 T3N R4W",
+      "NOTICE 1 d1 field 1/8 N1/2 SE1/4 Sec 12 T3N R4W",
     ])
     expect_clerk(
       "PUBLISH d2 SE1/4 SEC 12 T3N R4W, LEWIS AND CLARK COUNTY, MONTANA, EXCEPT THE W1/2 THEREOF",
       "OK published",
-      ann: ["NOTICE 2 d2 farm 1/16 NE1/4 SE1/4 Sec 12 T3N R4W"],
+      ann: ["NOTICE 2 d2 field 1/16 NE1/4 SE1/4 Sec 12 T3N R4W"],
     )
     d3 = "NW1/4 SE1/4 Sec 12 T3N R4W, O'Brien County, Iowa."
     expect_clerk(
       "PUBLISH d3 {d3} The N1/2 of Sec 13 T3N R4W, St. Louis County.",
       "OK published",
-      ann: ["NOTICE 3 d3 farm 1/16 NW1/4 SE1/4 Sec 12 T3N R4W"],
+      ann: ["NOTICE 3 d3 field 1/16 NW1/4 SE1/4 Sec 12 T3N R4W"],
       bo: ["NOTICE 1 d3 mill 1/4 NE1/4 Sec 13 T3N R4W"],
     )
 
@@ -688,27 +692,21 @@ test "every request reads a description that gives its county and state" {
 const ambiguous = "ERR unreadable ambiguous"
 
 fn expect_checked(descriptions: [Str], reply: Str) {
-  with_server(() => {
-    connect_clerk("clerk")
-    for text in descriptions {
-      expect (text, send("clerk", "CHECK {text}")) == (text, reply)
-    }
+  with_users(() => {
+    for text in descriptions { expect (text, send("cy", "CHECK {text}")) == (text, reply) }
   })
 }
 
 test "a \"thereof\" that may mean the last exception gives no notice until it's corrected" {
-  with_server(() => {
-    connect_clerk("clerk")
-    expect connect_reviewer("ann", "ann") == ""
-    knoll = "1/16 SW1/4 NE1/4 Sec 12 T3N R4W"
-    expect send("ann", "WATCH knoll SW1/4 NE1/4 Sec 12 T3N R4W") == "OK {knoll}"
+  with_users(() => {
+    grove = "1/16 SW1/4 NE1/4 Sec 12 T3N R4W"
+    expect send("ann", "WATCH grove SW1/4 NE1/4 Sec 12 T3N R4W") == "OK {grove}"
 
     exceptions = "the NE1/4 less the SW1/4 thereof"
-    expect send("clerk", "PUBLISH d1 Sec 12 T3N R4W except {exceptions}")
-      == "OK in_review ambiguous"
-    expect receive("ann") == "ALERT 1 d1 knoll ambiguous Sec 12 T3N R4W except {exceptions}"
-    expect send("clerk", "CORRECT d1 Sec 12 T3N R4W except ({exceptions})") == "OK corrected"
-    expect receive("ann") == "NOTICE 2 d1 knoll {knoll}"
+    expect send("cy", "PUBLISH d1 Sec 12 T3N R4W except {exceptions}") == "OK in_review ambiguous"
+    expect receive("ann") == "ALERT 1 d1 grove ambiguous Sec 12 T3N R4W except {exceptions}"
+    expect send("cy", "CORRECT d1 Sec 12 T3N R4W except ({exceptions})") == "OK corrected"
+    expect receive("ann") == "NOTICE 2 d1 grove {grove}"
   })
 }
 
@@ -824,22 +822,6 @@ test "a few wordings that are close to the ambiguous ones are read one way" {
 }
 
 // ## Claims that a reviewer could miss
-
-// Signs in the clerk and both reviewers. Only Ann watches anything.
-fn with_farm(scenario: fn()) {
-  with_server(() => {
-    connect_clerk("cy")
-    for name in ["ann", "bo"] { expect connect_reviewer(name, name) == "" }
-    expect send("ann", "WATCH farm SE1/4 Sec 12 T3N R4W") == "OK 1/4 SE1/4 Sec 12 T3N R4W"
-    scenario()
-  })
-}
-
-// Publishes a text that can't be read. It gives Ann an alert with this number, or none at all.
-fn expect_in_review(id: Str, text: Str, problem: Str, alert: Int?) {
-  line = if alert is some(number) { "ALERT {number} {id} farm {problem} {text}" } else { "" }
-  expect_clerk("PUBLISH {id} {text}", "OK in_review {problem}", ann: [line])
-}
 
 test "part of a township isn't published as part of the section that its exception names" {
   with_farm(() => {
@@ -1116,7 +1098,7 @@ type Steps = List<Step> where it.size <= 24
 // Signs in the clerk and both reviewers, and checks all that each reviewer can be shown. The
 // connections' names end with `session`.
 fn connect_all(model: Model, session: Str) {
-  connect_clerk("clerk {session}")
+  connect_clerk("cy {session}")
   for reviewer in Reviewer.all {
     connection = "{reviewer.name} {session}"
     (parcels, pending) = (model.parcel_lines(reviewer), model.pending_lines(reviewer))
@@ -1138,7 +1120,7 @@ fn connect_all(model: Model, session: Str) {
 fn take_step(edit model: Model, step: Step, session: Str) {
   (counts, earlier_reviews) = (model.notice_counts(), model.review_lines())
   Exchange { sender, request, reply } = model.take_step(step)
-  received = send("{sender?.name else "clerk"} {session}", request)
+  received = send("{sender?.name else "cy"} {session}", request)
   (first_line, pushed) = received.cut('\n')
   expect (request, first_line) == (request, reply[..])
   if sender is none { expect pushed is none }
@@ -1174,12 +1156,10 @@ test "clients are sent just what the model says, before and after a power failur
 // could have used.
 fn seen_by_ann_and_clerk(exchanges: [Exchange], highest_number: Int) -> List<Text> {
   var seen = List<Text>()
-  with_server(() => {
-    connect_clerk("clerk")
-    for name in ["ann", "bo"] { expect connect_reviewer(name, name) == "" }
+  with_users(() => {
     seen.push(send("ann", "REVIEWS"))
     for Exchange { sender, request, .. } in exchanges {
-      reply = send(sender?.name else "clerk", request)
+      reply = send(sender?.name else "cy", request)
       if sender is not some(:bo) { seen.append([reply, receive("ann"), send("ann", "PENDING")]) }
     }
 
@@ -1220,8 +1200,7 @@ fn fill_quota(connection: Str) {
 }
 
 test "a reviewer has the whole quota, whether or not another has filled theirs" {
-  with_server(() => {
-    for name in ["ann", "bo"] { expect connect_reviewer(name, name) == "" }
+  with_users(() => {
     fill_quota("bo")
     fill_quota("ann")
 
