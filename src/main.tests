@@ -691,12 +691,6 @@ test "every request reads a description that gives its county and state" {
 
 const ambiguous = "ERR unreadable ambiguous"
 
-fn expect_checked(descriptions: [Str], reply: Str) {
-  with_users(() => {
-    for text in descriptions { expect (text, send("cy", "CHECK {text}")) == (text, reply) }
-  })
-}
-
 test "a \"thereof\" that may mean the last exception gives no notice until it's corrected" {
   with_users(() => {
     grove = "1/16 SW1/4 NE1/4 Sec 12 T3N R4W"
@@ -708,117 +702,6 @@ test "a \"thereof\" that may mean the last exception gives no notice until it's 
     expect send("cy", "CORRECT d1 Sec 12 T3N R4W except ({exceptions})") == "OK corrected"
     expect receive("ann") == "NOTICE 2 d1 grove {grove}"
   })
-}
-
-test "neither a comma nor \"less and except\" sets a \"thereof\" apart from the last exception" {
-  expect_checked(
-    [
-      "Sec 12 T3N R4W, except the NE1/4, except the SW1/4 thereof",
-      "SE1/4 Sec 12 T3N R4W except the NE1/4 thereof less and except the SW1/4 thereof",
-    ],
-    ambiguous,
-  )
-}
-
-test "a \"thereof\" is read if it's in the first exception, or is set apart from the last" {
-  expect_checked(
-    [
-      "Sec 12 T3N R4W except the NE1/4, and except the SW1/4 thereof",
-      "Sec 12 T3N R4W except the NE1/4; except the SW1/4 thereof",
-      "Sec 12 T3N R4W except the SW1/4 thereof, except the NE1/4",
-      "Sec 12 T3N R4W except the NE1/4 thereof and the SW1/4 thereof",
-    ],
-    "OK 1/2 NW1/4 and SE1/4 Sec 12 T3N R4W",
-  )
-}
-
-test "a section isn't claimed whole when its own parts may follow the comma" {
-  expect_checked(
-    [
-      "T3N R4W, Sec 12, NE1/4 and SE1/4, Sec 13",
-      "Secs 11 and 12, T3N R4W, the NE1/4 and SE1/4 of Sec 13, T3N R4W",
-    ],
-    ambiguous,
-  )
-}
-
-test "a section is claimed whole if it says \"all\", or if more than a comma follows it" {
-  expect_checked(
-    [
-      "All of Sec 12, NE1/4 and SE1/4, Sec 13, T3N R4W",
-      "Sec 12, and the NE1/4 and SE1/4, Sec 13, T3N R4W",
-      "N1/2 and S1/2 Sec 12, NE1/4 and SE1/4, Sec 13, T3N R4W",
-      "The E1/2 of Sec 13 and Sec 12, T3N R4W",
-    ],
-    "OK 3/2 Sec 12 T3N R4W; E1/2 Sec 13 T3N R4W",
-  )
-}
-
-test "an item isn't excepted whole when it may share the last one's \"of\"" {
-  expect_checked(
-    [
-      "Sec 12 T3N R4W except the N1/2 of the NE1/4 and NW1/4",
-      "Sec 12 T3N R4W except the N1/2 of the NE1/4, the SE1/4 and the NW1/4",
-      "Secs 12, 13 and 14 T3N R4W except the N1/2 of Sec 12 and Sec 13",
-    ],
-    ambiguous,
-  )
-}
-
-test "a quarter is whole if it has no \"of\" to share, says \"all\", or isn't excepted" {
-  expect_checked(
-    [
-      "Sec 12 T3N R4W except N1/2 NE1/4 and NW1/4",
-      "Sec 12 T3N R4W except the N1/2 of the NE1/4 and all of the NW1/4",
-      "Sec 12 T3N R4W except the N1/2 of the NE1/4, and except the NW1/4",
-      "The S1/2 of the NE1/4 and S1/2 of Sec 12 T3N R4W",
-    ],
-    "OK 5/8 S1/2 NE1/4 and S1/2 Sec 12 T3N R4W",
-  )
-}
-
-test "a section is excepted whole if it says \"all\"" {
-  expect_checked(
-    ["Secs 12, 13 and 14 T3N R4W except the N1/2 of Sec 12 and all of Sec 13"],
-    "OK 3/2 S1/2 Sec 12 T3N R4W; Sec 14 T3N R4W",
-  )
-}
-
-test "\"And except\" is read after an abbreviated township's period" {
-  expect_checked(
-    ["Sec 12 T3N R4W. And except the NE1/4", "Sec 12, T3N R4W, 6th P.M. And less the NE1/4"],
-    "OK 3/4 NW1/4 and S1/2 Sec 12 T3N R4W",
-  )
-}
-
-test "\"And except\" doesn't settle an earlier \"And\"" {
-  expect_checked(
-    ["N1/2 Sec 12 T3N R4W. And the E1/2 Sec 12 T3N R4W. And except the NE1/4 NE1/4"],
-    ambiguous,
-  )
-}
-
-test "a third exception has to lie inside what's left, as the first two do" {
-  expect_checked(
-    ["SE1/4 Sec 12 T3N R4W except the NE1/4 SE1/4, except the SW1/4 SE1/4, except the E1/2"],
-    "ERR unreadable bad_exception",
-  )
-}
-
-test "a few wordings that are close to the ambiguous ones are read one way" {
-  (text, reply) = each(
-    (
-      "Sec 12, all of the NE1/4 and SE1/4, Sec 13 T3N R4W",
-      "OK 3/2 Sec 12 T3N R4W; E1/2 Sec 13 T3N R4W",
-    ),
-    ("Sec 12, (NE1/4) and SE1/4, Sec 13 T3N R4W", "OK 3/2 Sec 12 T3N R4W; E1/2 Sec 13 T3N R4W"),
-    ("Sec 12, (NE1/4 and SE1/4), Sec 13 T3N R4W", "ERR unreadable ambiguous"),
-    (
-      "Secs 12 and 13 T3N R4W except the N1/2 of the NE1/4 and Sec 13",
-      "OK 7/8 Sec 12 T3N R4W except N1/2 NE1/4",
-    ),
-  )
-  expect_checked([text], reply)
 }
 
 // ## Claims that a reviewer could miss
@@ -837,23 +720,6 @@ test "part of a township isn't published as part of the section that its excepti
   })
 }
 
-test "a part takes its exception's section, if no township comes between them" {
-  expect_checked(
-    [
-      "SE1/4 except the NE1/4 SE1/4 of Sec 12, T3N R4W",
-      "T3N R4W: the SE1/4, except the NE1/4 SE1/4 of Sec 12",
-    ],
-    "OK 3/16 NW1/4 SE1/4 and S1/2 SE1/4 Sec 12 T3N R4W",
-  )
-}
-
-test "\"all in\" a township isn't a part of it" {
-  expect_checked(
-    ["Sec 11; Sec 12; all in T3N R4W, except the SE1/4 of Sec 12"],
-    "OK 7/4 Sec 11 T3N R4W; N1/2 and SW1/4 Sec 12 T3N R4W",
-  )
-}
-
 test "an exception doesn't reach across a county that may begin a sentence" {
   with_farm(() => {
     text = each(
@@ -864,23 +730,6 @@ test "an exception doesn't reach across a county that may begin a sentence" {
     expect send("cy", "CHECK {text}") == ambiguous
     expect_in_review("d2", text, "ambiguous", 1)
   })
-}
-
-test "a county raises no doubt before \"except\"" {
-  expect_checked(
-    ["S1/2 Sec 12, T. 3 N., R. 4 W. in Adams County, Nebraska, except the SW1/4"],
-    "OK 1/4 SE1/4 Sec 12 T3N R4W",
-  )
-}
-
-test "a county raises no doubt at the end of its tract, or in a tract with no exception" {
-  expect_checked(
-    [
-      "S1/2 Sec 12 T3N R4W. In Adams County, the E1/2 of Sec 12 T3N R4W",
-      "S1/2 Sec 12, T. 3 N., R. 4 W. in Adams County. The E1/2 of Sec 12 T3N R4W, except the SE1/4",
-    ],
-    "OK 3/4 NE1/4 and S1/2 Sec 12 T3N R4W",
-  )
 }
 
 const sign_in_and_ask = "AUTH reviewer the-test-token-of-ann\nPENDING"

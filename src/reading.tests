@@ -163,6 +163,13 @@ test "an exception has to take some of what's left, and nothing else" {
   expect read_description("{text} T3N R4W") fails :bad_exception
 }
 
+test "a third exception has to lie inside what's left, as the first two do" {
+  expect_checked(
+    ["SE1/4 Sec 12 T3N R4W except the NE1/4 SE1/4, except the SW1/4 SE1/4, except the E1/2"],
+    "bad_exception",
+  )
+}
+
 test "every exception is checked, however many there are and wherever they stand" {
   setting = each(
     "S2 Sec 12 T3N R4W @",
@@ -278,6 +285,22 @@ test "a section with no township of its own takes the next one, even across a se
     ["Sec 11 T3N R4W, and Sec 12, and Sec 1 T4N R4W"],
     "3/1 Sec 11 T3N R4W; Secs 1, 12 T4N R4W",
   )
+}
+
+test "a few wordings that are close to the ambiguous ones are read one way" {
+  (text, expected) = each(
+    (
+      "Sec 12, all of the NE1/4 and SE1/4, Sec 13 T3N R4W",
+      "3/2 Sec 12 T3N R4W; E1/2 Sec 13 T3N R4W",
+    ),
+    ("Sec 12, (NE1/4) and SE1/4, Sec 13 T3N R4W", "3/2 Sec 12 T3N R4W; E1/2 Sec 13 T3N R4W"),
+    ("Sec 12, (NE1/4 and SE1/4), Sec 13 T3N R4W", "ambiguous"),
+    (
+      "Secs 12 and 13 T3N R4W except the N1/2 of the NE1/4 and Sec 13",
+      "7/8 Sec 12 T3N R4W except N1/2 NE1/4",
+    ),
+  )
+  expect_checked([text], expected)
 }
 
 test "some exceptions that could mean something else are read one way" {
@@ -463,6 +486,13 @@ test "no list is read as \"all in\" a half or a quarter" {
   }
 }
 
+test "\"all in\" a township isn't a part of it" {
+  expect_checked(
+    ["Sec 11; Sec 12; all in T3N R4W, except the SE1/4 of Sec 12"],
+    "7/4 Sec 11 T3N R4W; N1/2 and SW1/4 Sec 12 T3N R4W",
+  )
+}
+
 test "\"all in\" a section or a township only says where a list is" {
   list = each_short_list()
   ending = each(" all in Sec 12 T3N R4W", ", all in Sec 12 T3N R4W", " Sec 12, all in T3N R4W")
@@ -562,6 +592,20 @@ test "an abbreviation's period ends nothing before a meridian, an exception or p
 
 expect picture("N2 Sec 12 T3N R4W. And except the NE4") == "##.. ##.. .... ...."
 
+test "\"And except\" is read after an abbreviated township's period" {
+  expect_checked(
+    ["Sec 12 T3N R4W. And except the NE1/4", "Sec 12, T3N R4W, 6th P.M. And less the NE1/4"],
+    "3/4 NW1/4 and S1/2 Sec 12 T3N R4W",
+  )
+}
+
+test "\"And except\" doesn't settle an earlier \"And\"" {
+  expect_checked(
+    ["N1/2 Sec 12 T3N R4W. And the E1/2 Sec 12 T3N R4W. And except the NE1/4 NE1/4"],
+    "ambiguous",
+  )
+}
+
 test "\"And except\" after a township's period is read as it is after a comma" {
   (spelling, except) = (each(Spelling.all), each(words_for_except))
   for setting in [
@@ -583,6 +627,23 @@ test "\"And except\" after a township's period is read as it is after a comma" {
 test "a township's period is still in doubt if anything comes between \"And\" and \"except\"" {
   between = each(",", "and", "the S2 Sec 12")
   expect read_description("N2 Sec 12 T3N R4W. And {between} except the NE4") fails :ambiguous
+}
+
+test "a county raises no doubt before \"except\"" {
+  expect_checked(
+    ["S1/2 Sec 12, T. 3 N., R. 4 W. in Adams County, Nebraska, except the SW1/4"],
+    "1/4 SE1/4 Sec 12 T3N R4W",
+  )
+}
+
+test "a county raises no doubt at the end of its tract, or in a tract with no exception" {
+  expect_checked(
+    [
+      "S1/2 Sec 12 T3N R4W. In Adams County, the E1/2 of Sec 12 T3N R4W",
+      "S1/2 Sec 12, T. 3 N., R. 4 W. in Adams County. The E1/2 of Sec 12 T3N R4W, except the SE1/4",
+    ],
+    "3/4 NE1/4 and S1/2 Sec 12 T3N R4W",
+  )
 }
 
 test "a county leaves a period in doubt when the land after it is in brackets" {
@@ -621,6 +682,16 @@ test "how a township is spelled never changes the land, in any jumble of tracts"
 }
 
 // ## A section that only an exception names
+
+test "a part takes its exception's section, if no township comes between them" {
+  expect_checked(
+    [
+      "SE1/4 except the NE1/4 SE1/4 of Sec 12, T3N R4W",
+      "T3N R4W: the SE1/4, except the NE1/4 SE1/4 of Sec 12",
+    ],
+    "3/16 NW1/4 SE1/4 and S1/2 SE1/4 Sec 12 T3N R4W",
+  )
+}
 
 test "a part isn't confined to its exception's section, when the list names more" {
   text = each(
@@ -768,6 +839,28 @@ test "a township may follow a part that already has its section" {
 
 // ## A "thereof" after another exception
 
+test "neither a comma nor \"less and except\" sets a \"thereof\" apart from the last exception" {
+  expect_checked(
+    [
+      "Sec 12 T3N R4W, except the NE1/4, except the SW1/4 thereof",
+      "SE1/4 Sec 12 T3N R4W except the NE1/4 thereof less and except the SW1/4 thereof",
+    ],
+    "ambiguous",
+  )
+}
+
+test "a \"thereof\" is read if it's in the first exception, or is set apart from the last" {
+  expect_checked(
+    [
+      "Sec 12 T3N R4W except the NE1/4, and except the SW1/4 thereof",
+      "Sec 12 T3N R4W except the NE1/4; except the SW1/4 thereof",
+      "Sec 12 T3N R4W except the SW1/4 thereof, except the NE1/4",
+      "Sec 12 T3N R4W except the NE1/4 thereof and the SW1/4 thereof",
+    ],
+    "1/2 NW1/4 and SE1/4 Sec 12 T3N R4W",
+  )
+}
+
 // The text may go to review. But if it's read, none of the land that was meant is left out.
 fn expect_no_claim_hidden(text: Str, meant: Str) {
   claimed = read_description(meant)
@@ -846,6 +939,28 @@ test "a \"thereof\" in the first exception from a later exception is read" {
 
 // ## A comma after a whole section
 
+test "a section isn't claimed whole when its own parts may follow the comma" {
+  expect_checked(
+    [
+      "T3N R4W, Sec 12, NE1/4 and SE1/4, Sec 13",
+      "Secs 11 and 12, T3N R4W, the NE1/4 and SE1/4 of Sec 13, T3N R4W",
+    ],
+    "ambiguous",
+  )
+}
+
+test "a section is claimed whole if it says \"all\", or if more than a comma follows it" {
+  expect_checked(
+    [
+      "All of Sec 12, NE1/4 and SE1/4, Sec 13, T3N R4W",
+      "Sec 12, and the NE1/4 and SE1/4, Sec 13, T3N R4W",
+      "N1/2 and S1/2 Sec 12, NE1/4 and SE1/4, Sec 13, T3N R4W",
+      "The E1/2 of Sec 13 and Sec 12, T3N R4W",
+    ],
+    "3/2 Sec 12 T3N R4W; E1/2 Sec 13 T3N R4W",
+  )
+}
+
 test "no land is left out of a tract index, which puts each section before its parts" {
   entries = ["", "NE4", "the N2 of the SW4", "NE4 and SE4", "N2 NE4, W2, and the SE4"]
   var listed = List<Text>(), meant = List<Text>()
@@ -897,6 +1012,36 @@ test "a part may follow a section that has its own part, brackets or a break" {
 }
 
 // ## A shared "of" in an exception
+
+test "an item isn't excepted whole when it may share the last one's \"of\"" {
+  expect_checked(
+    [
+      "Sec 12 T3N R4W except the N1/2 of the NE1/4 and NW1/4",
+      "Sec 12 T3N R4W except the N1/2 of the NE1/4, the SE1/4 and the NW1/4",
+      "Secs 12, 13 and 14 T3N R4W except the N1/2 of Sec 12 and Sec 13",
+    ],
+    "ambiguous",
+  )
+}
+
+test "a quarter is whole if it has no \"of\" to share, says \"all\", or isn't excepted" {
+  expect_checked(
+    [
+      "Sec 12 T3N R4W except N1/2 NE1/4 and NW1/4",
+      "Sec 12 T3N R4W except the N1/2 of the NE1/4 and all of the NW1/4",
+      "Sec 12 T3N R4W except the N1/2 of the NE1/4, and except the NW1/4",
+      "The S1/2 of the NE1/4 and S1/2 of Sec 12 T3N R4W",
+    ],
+    "5/8 S1/2 NE1/4 and S1/2 Sec 12 T3N R4W",
+  )
+}
+
+test "a section is excepted whole if it says \"all\"" {
+  expect_checked(
+    ["Secs 12, 13 and 14 T3N R4W except the N1/2 of Sec 12 and all of Sec 13"],
+    "3/2 S1/2 Sec 12 T3N R4W; Sec 14 T3N R4W",
+  )
+}
 
 test "an exception never takes the whole of an item that shares the first one's \"of\"" {
   (setting, of) =
