@@ -81,6 +81,15 @@ fn expect_in_review(id: Str, text: Str, problem: Str, alert: Int?) {
   expect_clerk("PUBLISH {id} {text}", "OK in_review {problem}", ann: [line])
 }
 
+const publish_east_half = "PUBLISH d1 E1/2 Sec 12 T3N R4W"
+const field_notice = "NOTICE 1 d1 field 1/8 N1/2 SE1/4 Sec 12 T3N R4W"
+
+const publish_lot = "PUBLISH d1 Lot 4 and the SE1/4 of Sec 12 T3N R4W"
+const lot_review = "REVIEW d1 unknown_word Lot 4 and the SE1/4 of Sec 12 T3N R4W"
+const field_alert = "ALERT 1 d1 field unknown_word Lot 4 and the SE1/4 of Sec 12 T3N R4W"
+const woods_alert = "ALERT 1 d1 woods unknown_word Lot 4 and the SE1/4 of Sec 12 T3N R4W"
+const field_alert_and_notice = "{field_alert}\nNOTICE 2 d1 field 1/8 N1/2 SE1/4 Sec 12 T3N R4W"
+
 // ## Signing in and requests
 
 test "a client that doesn't sign in is turned away" {
@@ -127,6 +136,53 @@ test "a description can be checked without saving anything" {
   })
 }
 
+test "a line that isn't a command closes the connection, and later lines aren't run" {
+  with_users(() => {
+    reply = write_bytes("cy", "HELLO\nPUBLISH d1 Sec 1 T3N R4W\n", 1s)
+    expect reply.bytes() == "ERR unknown_command\n"
+    expect reply.is_closed()
+  })
+}
+
+test "a description that's cut off by a dropped connection isn't published" {
+  with_neighbors(() => {
+    expect write_bytes("cy", "PUBLISH d1 W1/2 Sec 12 T3N R4W", 1s).bytes() == ""
+    close("cy")
+    wait(1s)
+
+    connect_clerk("retry")
+    expect send("retry", "PUBLISH d1 W1/2 Sec 12 T3N R4W and SE1/4 Sec 12") == "OK published"
+    expect receive("ann") == field_notice
+  })
+}
+
+test "a reviewer who only listens stays connected, and doesn't hold up a shutdown" {
+  with_neighbors(() => {
+    wait(3h)
+    expect send("cy", publish_east_half) == "OK published"
+    expect receive("ann") == field_notice
+
+    since = checkpoint()
+    send_sigterm()
+    expect since.exit_codes() == [0]
+    expect checkpoint().at - since.at < 1000
+  })
+}
+
+test "a client that stops reading holds up nobody else" {
+  with_neighbors(() => {
+    expect send("bo", "REVIEWS") == "OK"
+    for number in 0..4 {
+      expect send("cy", "PUBLISH long{number} {"x".repeat(60_000)}") == "OK in_review unknown_word"
+    }
+
+    expect send("cy", publish_east_half) == "OK published"
+    expect receive("ann") == field_notice
+  })
+}
+
+// ## Parcels
+
 test "each reviewer has their own parcels" {
   with_users(() => {
     expect send("ann", "WATCH farm E/2 S/2 Sec 12 T3N R4W") == "OK 1/4 SE1/4 Sec 12 T3N R4W"
@@ -142,29 +198,34 @@ test "each reviewer has their own parcels" {
   })
 }
 
-test "a document's id can't be given to other land, even after a power failure" {
+// Watches parcels of exactly 100,000 squares, and sees that one more square is refused.
+fn fill_quota(connection: Str) {
+  strips = "{"N2 ".repeat(8)} Secs 1, 2, 3, 4, 5, 6, 7, 8, 9, 10"  // 7,660 squares
+
+  // 420
+  rest: List<Text> = ["{"N2 ".repeat(7)} Sec 1", "N2 N2 N2 Sec 1", "{"NE4 ".repeat(5)} Sec 1"]
+  for number, parcel in List.filled(13, strips) + rest {
+    expect send(connection, "WATCH p{number} {parcel} T3N R4W").starts_with("OK ")
+  }
+
+  expect send(connection, "WATCH more Sec 1 T3N R4W") == "ERR over_quota"
+}
+
+test "a reviewer has the whole quota, whether or not another has filled theirs" {
   with_users(() => {
-    expect send("cy", "PUBLISH d1 N1/2 Sec 1 T3N R4W") == "OK published"
+    fill_quota("bo")
+    fill_quota("ann")
+
     power_loss()
     start([])
-    connect_clerk("after")
-    expect send("after", "PUBLISH d1 S1/2 Sec 1 T3N R4W") == "ERR conflict"
-    expect send("after", "PUBLISH d1 N1/2 Sec 1 T3N R4W") == "OK published"
+    expect connect_reviewer("again", "ann") == ""
+    expect send("again", "WATCH more Sec 1 T3N R4W") == "ERR over_quota"
+    expect send("again", "WATCH p14 N2 N2 N2 Sec 1 T3N R4W")
+      == "OK 1/8 N1/2 N1/2 N1/2 Sec 1 T3N R4W"
   })
 }
 
-test "a line that isn't a command closes the connection, and later lines aren't run" {
-  with_users(() => {
-    reply = write_bytes("cy", "HELLO\nPUBLISH d1 Sec 1 T3N R4W\n", 1s)
-    expect reply.bytes() == "ERR unknown_command\n"
-    expect reply.is_closed()
-  })
-}
-
-// ## Notices
-
-const publish_east_half = "PUBLISH d1 E1/2 Sec 12 T3N R4W"
-const field_notice = "NOTICE 1 d1 field 1/8 N1/2 SE1/4 Sec 12 T3N R4W"
+// ## Publishing, and its notices
 
 test "each reviewer is sent the land that they share with a document, however it's worded" {
   with_neighbors(() => {
@@ -204,16 +265,14 @@ test "a notice is sent on each new connection until its own reviewer acknowledge
   })
 }
 
-test "a reviewer who only listens stays connected, and doesn't hold up a shutdown" {
-  with_neighbors(() => {
-    wait(3h)
-    expect send("cy", publish_east_half) == "OK published"
-    expect receive("ann") == field_notice
-
-    since = checkpoint()
-    send_sigterm()
-    expect since.exit_codes() == [0]
-    expect checkpoint().at - since.at < 1000
+test "a document's id can't be given to other land, even after a power failure" {
+  with_users(() => {
+    expect send("cy", "PUBLISH d1 N1/2 Sec 1 T3N R4W") == "OK published"
+    power_loss()
+    start([])
+    connect_clerk("after")
+    expect send("after", "PUBLISH d1 S1/2 Sec 1 T3N R4W") == "ERR conflict"
+    expect send("after", "PUBLISH d1 N1/2 Sec 1 T3N R4W") == "OK published"
   })
 }
 
@@ -239,30 +298,6 @@ test "a notice that arrives as another is acknowledged isn't lost" {
     second = "NOTICE 2 d2 field 1/8 N1/2 SE1/4 Sec 12 T3N R4W"
     expect (reply.lines() + receive("ann").lines()).sorted() == [second[..], "OK"]
     expect connect_reviewer("again", "ann") == second
-  })
-}
-
-test "a description that's cut off by a dropped connection isn't published" {
-  with_neighbors(() => {
-    expect write_bytes("cy", "PUBLISH d1 W1/2 Sec 12 T3N R4W", 1s).bytes() == ""
-    close("cy")
-    wait(1s)
-
-    connect_clerk("retry")
-    expect send("retry", "PUBLISH d1 W1/2 Sec 12 T3N R4W and SE1/4 Sec 12") == "OK published"
-    expect receive("ann") == field_notice
-  })
-}
-
-test "a client that stops reading holds up nobody else" {
-  with_neighbors(() => {
-    expect send("bo", "REVIEWS") == "OK"
-    for number in 0..4 {
-      expect send("cy", "PUBLISH long{number} {"x".repeat(60_000)}") == "OK in_review unknown_word"
-    }
-
-    expect send("cy", publish_east_half) == "OK published"
-    expect receive("ann") == field_notice
   })
 }
 
@@ -294,12 +329,6 @@ test "whatever fails, a confirmed document's notice arrives, and a retry doesn't
 
 // ## The review channel
 
-const publish_lot = "PUBLISH d1 Lot 4 and the SE1/4 of Sec 12 T3N R4W"
-const lot_review = "REVIEW d1 unknown_word Lot 4 and the SE1/4 of Sec 12 T3N R4W"
-const field_alert = "ALERT 1 d1 field unknown_word Lot 4 and the SE1/4 of Sec 12 T3N R4W"
-const woods_alert = "ALERT 1 d1 woods unknown_word Lot 4 and the SE1/4 of Sec 12 T3N R4W"
-const field_alert_and_notice = "{field_alert}\nNOTICE 2 d1 field 1/8 N1/2 SE1/4 Sec 12 T3N R4W"
-
 test "a description that's only partly readable goes to those who follow the review channel" {
   with_neighbors(() => {
     expect send("bo", "REVIEWS") == "OK"
@@ -311,30 +340,6 @@ test "a description that's only partly readable goes to those who follow the rev
 
     expect receive("bo") == "{woods_alert}\n{lot_review}\nREVIEW a2 no_section N1/2"
     expect receive("ann") == field_alert
-  })
-}
-
-test "two sentences are announced, and an ambiguous list only once it's corrected" {
-  with_users(() => {
-    expect send("ann", "WATCH woods NW1/4 Sec 13 T3N R4W") == "OK 1/4 NW1/4 Sec 13 T3N R4W"
-    sentences = "The NE1/4 of Section 12, T3N, R4W. The NW1/4 of Section 13, T3N, R4W."
-    expect send("cy", "PUBLISH d1 {sentences}") == "OK published"
-    expect receive("ann") == "NOTICE 1 d1 woods 1/4 NW1/4 Sec 13 T3N R4W"
-
-    expect send("ann", "WATCH field N1/2 SE1/4 Sec 12 T3N R4W").starts_with("OK 1/8 ")
-    wording = each(
-      "The N1/2 and the SW1/4 of the SE1/4 of Sec 12 T3N R4W",
-      "The N1/2 of the NE1/4 and the SW1/4 all in the SE1/4 of Sec 12 T3N R4W",
-      "The N1/2 of Section 12, T3N, R4W. And the E1/2 of Section 12, T3N, R4W, except the NE1/4 NE1/4.",
-    )
-    expect send("cy", "CHECK {wording}") == "ERR unreadable ambiguous"
-    expect send("cy", "PUBLISH d2 {wording}") == "OK in_review ambiguous"
-    expect send("cy", "REVIEWS") == "OK\nREVIEW d2 ambiguous {wording}"
-    expect receive("ann") == "ALERT 2 d2 field ambiguous {wording}"
-
-    correction = "CORRECT d2 (N1/2 and SW1/4) of the SE1/4 of Sec 12 T3N R4W"
-    expect send("cy", correction) == "OK corrected"
-    expect receive("ann") == "NOTICE 3 d2 field 1/8 N1/2 SE1/4 Sec 12 T3N R4W"
   })
 }
 
@@ -632,7 +637,10 @@ test "documents in review are alerted, corrected, located and dismissed, across 
   })
 }
 
-// ## Counties and states
+// ## How a wording is announced, or sent to review
+// reading.tests and counties.tests have the wordings themselves.
+
+const ambiguous = "ERR unreadable ambiguous"
 
 test "every request reads a description that gives its county and state" {
   with_users(() => {
@@ -687,9 +695,29 @@ test "every request reads a description that gives its county and state" {
   })
 }
 
-// ## Wording that could hide a claim
+test "two sentences are announced, and an ambiguous list only once it's corrected" {
+  with_users(() => {
+    expect send("ann", "WATCH woods NW1/4 Sec 13 T3N R4W") == "OK 1/4 NW1/4 Sec 13 T3N R4W"
+    sentences = "The NE1/4 of Section 12, T3N, R4W. The NW1/4 of Section 13, T3N, R4W."
+    expect send("cy", "PUBLISH d1 {sentences}") == "OK published"
+    expect receive("ann") == "NOTICE 1 d1 woods 1/4 NW1/4 Sec 13 T3N R4W"
 
-const ambiguous = "ERR unreadable ambiguous"
+    expect send("ann", "WATCH field N1/2 SE1/4 Sec 12 T3N R4W").starts_with("OK 1/8 ")
+    wording = each(
+      "The N1/2 and the SW1/4 of the SE1/4 of Sec 12 T3N R4W",
+      "The N1/2 of the NE1/4 and the SW1/4 all in the SE1/4 of Sec 12 T3N R4W",
+      "The N1/2 of Section 12, T3N, R4W. And the E1/2 of Section 12, T3N, R4W, except the NE1/4 NE1/4.",
+    )
+    expect send("cy", "CHECK {wording}") == ambiguous
+    expect send("cy", "PUBLISH d2 {wording}") == "OK in_review ambiguous"
+    expect send("cy", "REVIEWS") == "OK\nREVIEW d2 ambiguous {wording}"
+    expect receive("ann") == "ALERT 2 d2 field ambiguous {wording}"
+
+    correction = "CORRECT d2 (N1/2 and SW1/4) of the SE1/4 of Sec 12 T3N R4W"
+    expect send("cy", correction) == "OK corrected"
+    expect receive("ann") == "NOTICE 3 d2 field 1/8 N1/2 SE1/4 Sec 12 T3N R4W"
+  })
+}
 
 test "a \"thereof\" that may mean the last exception gives no notice until it's corrected" {
   with_users(() => {
@@ -703,8 +731,6 @@ test "a \"thereof\" that may mean the last exception gives no notice until it's 
     expect receive("ann") == "NOTICE 2 d1 grove {grove}"
   })
 }
-
-// ## Claims that a reviewer could miss
 
 test "part of a township isn't published as part of the section that its exception names" {
   with_farm(() => {
@@ -731,6 +757,76 @@ test "an exception doesn't reach across a county that may begin a sentence" {
     expect_in_review("d2", text, "ambiguous", 1)
   })
 }
+
+// ## What a text in review points at
+
+test "a remark in a list doesn't hide the rest of it" {
+  with_farm(() => {
+    text = each(
+      "Sections 11 (S1/2) and 12 (SE1/4), T3N R4W",
+      "Sections 11 (40 acres) and 12 (160 acres), T3N R4W",
+      "Sections 1 through 6, both inclusive, and 12, T3N R4W",
+      "Lot 1 of Sec 12, Township 3 North, Ranges 3 (part) and 4 West",
+    )
+    expect_in_review("d3", text, "unknown_word", 1)
+    expect_in_review("d6", "Sections 11 (S1/2) and 13 (SE1/4), T3N R4W", "unknown_word", none)
+  })
+}
+
+test "a street address doesn't give a township or a range its direction" {
+  with_farm(() => {
+    text = each(
+      "Lot 1, Section 12, Township 3, Range 4 (210 East Main Street)",
+      "Lot 1, Section 12, Township 3, Range 4, 210 East Main Street",
+      "Lot 1, Section 12, Township 3, Range 4; 210 East Main Street",
+      "Lot 1, Section 12, Township 3, Range 4. 210 East Main Street",
+      "Lot 1, Section 12, Range 4, Township 3, 210 South Main Street",
+    )
+    expect_in_review("d7", text, "unknown_word", 1)
+    expect_in_review(
+      "d9",
+      "Lot 1, Section 12, Township 3, Range Four (4) East",
+      "unknown_word",
+      none,
+    )
+    expect_in_review(
+      "d10",
+      "Lot 1, Section 12, Township 3, Ranges 4 and 5 East",
+      "unknown_word",
+      none,
+    )
+  })
+}
+
+test "texts alert within README.md's limits, and the review channel can be followed again" {
+  with_farm(() => {
+    texts = [
+      ("Tract 1: 12 and 13-3N-4W", some(1)),
+      ("Oil and gas in Section 12, Townships 2S to 4N, Range 4 West", some(2)),
+      ("Lot 1, T3N R4W (part of Sec 13)", some(3)),
+      ("Oil and gas in Section 12, Townships 2S-4N, Range 4 West", none),
+      ("Sections 11, in part, and 12, T3N R4W", none),
+      ("Sections 11 (S1/2 and 12, T3N R4W", none),
+    ]
+    var reviews = List<Text>()
+    for at, (text, alert) in texts {
+      expect_in_review("d{at + 1}", text, "unknown_word", alert)
+      reviews.push("REVIEW d{at + 1} unknown_word {text}")
+    }
+
+    // A name's case matters, though a command's doesn't, and a line may end in CR LF.
+    expect_clerk("publish D1 SE1/4 Sec 12 T3N R4W\r", "OK published", ann: [
+      "NOTICE 4 D1 farm 1/4 SE1/4 Sec 12 T3N R4W",
+    ])
+    expect send("ann", "pending\r") == "OPEN d1 farm\nOPEN d2 farm\nOPEN d3 farm\nOK 3"
+
+    expect_clerk("REVIEWS", "OK\n{reviews.join("\n")}")
+    expect_clerk("DISMISS d1", "OK dismissed", ann: ["CLEARED 5 d1 farm dismissed"])
+    expect_clerk("REVIEWS", "OK\n{reviews[1..].join("\n")}")
+  })
+}
+
+// ## PENDING
 
 const sign_in_and_ask = "AUTH reviewer the-test-token-of-ann\nPENDING"
 
@@ -826,45 +922,7 @@ test "lines that are saved after PENDING has made its list come after the reply"
   })
 }
 
-test "a remark in a list doesn't hide the rest of it" {
-  with_farm(() => {
-    text = each(
-      "Sections 11 (S1/2) and 12 (SE1/4), T3N R4W",
-      "Sections 11 (40 acres) and 12 (160 acres), T3N R4W",
-      "Sections 1 through 6, both inclusive, and 12, T3N R4W",
-      "Lot 1 of Sec 12, Township 3 North, Ranges 3 (part) and 4 West",
-    )
-    expect_in_review("d3", text, "unknown_word", 1)
-    expect_in_review("d6", "Sections 11 (S1/2) and 13 (SE1/4), T3N R4W", "unknown_word", none)
-  })
-}
-
-test "a street address doesn't give a township or a range its direction" {
-  with_farm(() => {
-    text = each(
-      "Lot 1, Section 12, Township 3, Range 4 (210 East Main Street)",
-      "Lot 1, Section 12, Township 3, Range 4, 210 East Main Street",
-      "Lot 1, Section 12, Township 3, Range 4; 210 East Main Street",
-      "Lot 1, Section 12, Township 3, Range 4. 210 East Main Street",
-      "Lot 1, Section 12, Range 4, Township 3, 210 South Main Street",
-    )
-    expect_in_review("d7", text, "unknown_word", 1)
-    expect_in_review(
-      "d9",
-      "Lot 1, Section 12, Township 3, Range Four (4) East",
-      "unknown_word",
-      none,
-    )
-    expect_in_review(
-      "d10",
-      "Lot 1, Section 12, Township 3, Ranges 4 and 5 East",
-      "unknown_word",
-      none,
-    )
-  })
-}
-
-test "alerts from all of these stay listed behind their backlog, across a crash" {
+test "PENDING lists acknowledged alerts behind a long backlog, across a crash" {
   with_farm(() => {
     texts = [
       ("Sec 36; the N1/2 of T3N R4W, except the NE1/4 of Sec 12", "no_section", some(1)),
@@ -909,34 +967,6 @@ test "alerts from all of these stay listed behind their backlog, across a crash"
     )
     expect signed_in.bytes().utf8_lossy() + send("again", "PENDING") == "OK ann\n{waiting}{reply}"
     expect send("again", "PENDING") == reply
-  })
-}
-
-test "texts alert within README.md's limits, and the review channel can be followed again" {
-  with_farm(() => {
-    texts = [
-      ("Tract 1: 12 and 13-3N-4W", some(1)),
-      ("Oil and gas in Section 12, Townships 2S to 4N, Range 4 West", some(2)),
-      ("Lot 1, T3N R4W (part of Sec 13)", some(3)),
-      ("Oil and gas in Section 12, Townships 2S-4N, Range 4 West", none),
-      ("Sections 11, in part, and 12, T3N R4W", none),
-      ("Sections 11 (S1/2 and 12, T3N R4W", none),
-    ]
-    var reviews = List<Text>()
-    for at, (text, alert) in texts {
-      expect_in_review("d{at + 1}", text, "unknown_word", alert)
-      reviews.push("REVIEW d{at + 1} unknown_word {text}")
-    }
-
-    // A name's case matters, though a command's doesn't, and a line may end in CR LF.
-    expect_clerk("publish D1 SE1/4 Sec 12 T3N R4W\r", "OK published", ann: [
-      "NOTICE 4 D1 farm 1/4 SE1/4 Sec 12 T3N R4W",
-    ])
-    expect send("ann", "pending\r") == "OPEN d1 farm\nOPEN d2 farm\nOPEN d3 farm\nOK 3"
-
-    expect_clerk("REVIEWS", "OK\n{reviews.join("\n")}")
-    expect_clerk("DISMISS d1", "OK dismissed", ann: ["CLEARED 5 d1 farm dismissed"])
-    expect_clerk("REVIEWS", "OK\n{reviews[1..].join("\n")}")
   })
 }
 
@@ -1033,31 +1063,4 @@ test "Ann and the clerk are sent the same lines, whether or not Bo does anything
   highest_number = model.notice_counts().sum()
   expect seen_by_ann_and_clerk(exchanges, highest_number)
     == seen_by_ann_and_clerk(others, highest_number)
-}
-
-// Watches parcels of exactly 100,000 squares, and sees that one more square is refused.
-fn fill_quota(connection: Str) {
-  strips = "{"N2 ".repeat(8)} Secs 1, 2, 3, 4, 5, 6, 7, 8, 9, 10"  // 7,660 squares
-
-  // 420
-  rest: List<Text> = ["{"N2 ".repeat(7)} Sec 1", "N2 N2 N2 Sec 1", "{"NE4 ".repeat(5)} Sec 1"]
-  for number, parcel in List.filled(13, strips) + rest {
-    expect send(connection, "WATCH p{number} {parcel} T3N R4W").starts_with("OK ")
-  }
-
-  expect send(connection, "WATCH more Sec 1 T3N R4W") == "ERR over_quota"
-}
-
-test "a reviewer has the whole quota, whether or not another has filled theirs" {
-  with_users(() => {
-    fill_quota("bo")
-    fill_quota("ann")
-
-    power_loss()
-    start([])
-    expect connect_reviewer("again", "ann") == ""
-    expect send("again", "WATCH more Sec 1 T3N R4W") == "ERR over_quota"
-    expect send("again", "WATCH p14 N2 N2 N2 Sec 1 T3N R4W")
-      == "OK 1/8 N1/2 N1/2 N1/2 Sec 1 T3N R4W"
-  })
 }
