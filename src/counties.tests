@@ -1,5 +1,6 @@
 import random
 import ./deeds { Drafter }
+import ./jumbles { pick }
 import ./reading { read_description, Reading }
 
 // Each has an @ where a county can go.
@@ -205,19 +206,17 @@ fn jumble_of_tracts(edit rng: random.Rng) -> Text {
     '|'
   ).map(link => link.replace("@", "T{3 + rng.below(2)}N R4W@"))
 
-  var text = if rng.below(4) == 0 { "{links[rng.below(5)]} " } else { "" }
-  for _ in 0..rng.below(4) {
-    text.add("{terms[rng.below(terms.size)]} {links[rng.below(links.size)]} ")
-  }
+  var text = if rng.below(4) == 0 { "{pick(edit rng, links[..5])} " } else { "" }
+  for _ in 0..rng.below(4) { text.add("{pick(edit rng, terms)} {pick(edit rng, links)} ") }
 
-  "{text}{terms[rng.below(terms.size)]}{if rng.below(4) == 0 { "" } else { " T3N R4W@." }}"
+  "{text}{pick(edit rng, terms)}{if rng.below(4) == 0 { "" } else { " T3N R4W@." }}"
 }
 
 test "any jumble of tracts goes on after a county as it does after a spelled-out meridian" {
   var rng = random.new(1), accepted = 0
   for _ in 0..10_000 {
     jumble = jumble_of_tracts(edit rng)
-    text = jumble.replace("@", counties[rng.below(counties.size)])
+    text = jumble.replace("@", pick(edit rng, counties))
     expected = Reading.of_text(jumble.replace("@", ", Boise Meridian"))
     expect (text, Reading.of_text(text)) == (text, expected)
     if expected is :readable(_) { accepted += 1 }
@@ -236,8 +235,8 @@ test "adding counties never gives different land, in any jumble of tracts" {
     var text = ""
     pieces = jumble.split('@').list()
     for piece in pieces[..pieces.size - 1] {
-      county = counties[rng.below(counties.size)]
-      text.add("{piece}{["", county, ".{county}"][rng.below(3)]}")
+      county = pick(edit rng, counties)
+      text.add("{piece}{pick(edit rng, ["", county, ".{county}"])}")
     }
 
     text.add(pieces[pieces.size - 1])
@@ -253,12 +252,12 @@ test "adding counties never gives different land, in any jumble of tracts" {
 test "beginning a sentence with its county never gives different land, in any jumble of tracts" {
   var rng = random.new(3), compared = 0
   for _ in 0..30_000 {
-    first = jumble_of_tracts(edit rng).replace("@", ["", ", 6th P.M"][rng.below(2)])
+    first = jumble_of_tracts(edit rng).replace("@", pick(edit rng, ["", ", 6th P.M"]))
     second = jumble_of_tracts(edit rng).replace("@", "")
     :readable(expected) = Reading.of_text("{first} {second}") else continue
 
-    county = counties[rng.below(counties.size)].trim_prefix(",").trim().trim_prefix("in ")
-    text = "{first} In {county}{["", ",", ":", ", and"][rng.below(4)]} {second}"
+    county = pick(edit rng, counties).trim_prefix(",").trim().trim_prefix("in ")
+    text = "{first} In {county}{pick(edit rng, ["", ",", ":", ", and"])} {second}"
     if Reading.of_text(text) is :readable(found) {
       expect (text, found) == (text, expected)
       compared += 1

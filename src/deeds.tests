@@ -1,6 +1,7 @@
 // Drafts descriptions at random, and works out their ground by the rules in README.md and NOTES.md
 // as it goes. It seldom drafts a wording that's ambiguous, and says so when it has.
 import random
+import ./jumbles
 import ./land { Section, SectionNumber, Township }
 import ./plots { Ground, Plot }
 
@@ -22,7 +23,7 @@ data Scope { frame: Plot, room: Plot, depth: Int, is_excepted: Bool = false }
 
 fn Drafter.one_in(edit self, odds: Int) -> Bool { @rng.below(odds) == 0 }
 
-fn Drafter.pick<T: Copy>(edit self, choices: [T]) -> T { choices[@rng.below(choices.size)] }
+fn Drafter.pick<T: Copy>(edit self, choices: [T]) -> T { jumbles.pick(edit @rng, choices) }
 
 // ## Tracts
 

@@ -1,5 +1,6 @@
 import random
 import ./deeds { Drafter }
+import ./jumbles { pick }
 import ./land { Township }
 import ./parts { Column, Row }
 import ./writing
@@ -231,7 +232,7 @@ test "any jumble of the right words is either read or refused" {
   var rng = random.new(1), accepted = 0
   for _ in 0..20_000 {
     var text = ""
-    for _ in 0..rng.below(8) { text.add("{vocabulary[rng.below(vocabulary.size)]} ") }
+    for _ in 0..rng.below(8) { text.add("{pick(edit rng, vocabulary)} ") }
     if expect_sound("{text} Sec 1 T3N R4W") { accepted += 1 }
   }
 
@@ -666,11 +667,9 @@ test "how a township is spelled never changes the land, in any jumble of tracts"
   var rng = random.new(1), compared = 0
   for _ in 0..10_000 {
     var text = ""
-    for _ in 0..=rng.below(3) {
-      text.add("{terms[rng.below(terms.size)]} {links[rng.below(links.size)]} ")
-    }
+    for _ in 0..=rng.below(3) { text.add("{pick(edit rng, terms)} {pick(edit rng, links)} ") }
 
-    text.add("{terms[rng.below(terms.size)]} @.")
+    text.add("{pick(edit rng, terms)} @.")
     if Reading.of_text(text.replace("@", Spelling.letters.words)) is :readable(short)
         and Reading.of_text(text.replace("@", Spelling.in_full.words)) is :readable(long) {
       expect (text, short) == (text, long)
@@ -811,14 +810,14 @@ test "no words after a township give a section to a part before it, in any jumbl
     "NE4 Sec 12|Sec 12|NE4 NE4 of Secs 12 and 13|NE4|E2 thereof|(NE4 Sec 12)".split('|').list()
   var rng = random.new(1)
   for _ in 0..10_000 {
-    earlier = ["Sec 36;", "Sec 12 and", "Sec 11; Sec 12;"][rng.below(3)]
-    part = "{parts[rng.below(parts.size)]} T3N R4W"
+    earlier = pick(edit rng, ["Sec 36;", "Sec 12 and", "Sec 11; Sec 12;"])
+    part = "{pick(edit rng, parts)} T3N R4W"
     if Reading.of_text("{earlier} {part}") is :readable(_) { continue }
 
     var later = ""
     for _ in 0..=rng.below(2) {
-      later.add(" {links[rng.below(links.size)]} {terms[rng.below(terms.size)]}")
-      later.add(["", "", " T4N R4W"][rng.below(3)])
+      later.add(" {pick(edit rng, links)} {pick(edit rng, terms)}")
+      later.add(pick(edit rng, ["", "", " T4N R4W"]))
     }
 
     for rest in ["{part}{later}", "({part}{later})", "({part}){later}", "{part} ({later})"] {
