@@ -1,6 +1,6 @@
 // The wordings that could fairly mean two things. Each is refused, since a wrong guess could hide a
 // claim from a reviewer, by a function that's named as README.md names the wording. The rest are
-// found earlier, by `refuse_all_in_a_part` in tokens.stet and `without_doubtful_periods`.
+// found earlier, by `refuse_all_in_a_part` in tokens.stet and by periods.stet.
 part of grammar
 
 // ## Between two items of a list

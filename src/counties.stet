@@ -2,11 +2,13 @@
 // they're passed over. The danger is that a word which does say something is passed over with them.
 import ./words { phrases_in, Words }
 
-pub fn skip_county(edit input: Words) {
+// Returns how many of the next words give a county and its state, with the comma or "in" before
+// them.
+pub fn county_size(input: Words) -> Int {
   start = input.count_leading([",", "IN"])
-  if start == 0 { return }
-  input.skip(end_of_county(input, start) else return)
-  skip_state(edit input)
+  if start == 0 { return 0 }
+  end = end_of_county(input, start) else return 0
+  end_of_state(input, end) else end
 }
 
 // Returns where a county ends, if one begins at `start`.
@@ -96,9 +98,10 @@ const states: List<Text> = phrases_in("""
   WASHINGTON, W VIRGINIA, WISCONSIN, WYOMING
   """)
 
-fn skip_state(edit input: Words) {
-  if not input.has_at(0, ",") { return }
-  start = if input.has_at(1, "STATE OF") { 3 } else { 1 }
-  if input.is_initial_at(start) { return }
-  input.skip(input.end_of_any(start, states) else return)
+// Returns where a state ends, if the comma before one is at `comma`.
+fn end_of_state(input: Words, comma: Int) -> Int? {
+  if not input.has_at(comma, ",") { return none }
+  start = if input.has_at(comma + 1, "STATE OF") { comma + 3 } else { comma + 1 }
+  if input.is_initial_at(start) { return none }
+  input.end_of_any(start, states)
 }

@@ -77,25 +77,13 @@ fn Tree.referring_to(self, outer: Part) -> Tree {
 }
 
 pub fn parse(input: [Token]) -> Tree {
-  settled = without_doubtful_periods(input)
-  var parser = Parser { rest: settled }, tracts = List<Tree>()
+  var parser = Parser { rest: input }, tracts = List<Tree>()
   loop {
     tracts.push(parser.tract() catch TooDeep {} { fail Problem.too_complex })
     if parser.rest is [] | [:semicolon] { return :several(tracts) }
     if not parser.eat(:semicolon) { fail Problem.bad_grammar }
     _ = parser.eat(:conjunction)
   }
-}
-
-// Whether a sentence ended only matters to an exception, which doesn't reach into another tract.
-fn without_doubtful_periods(input: [Token]) -> List<Token> {
-  for tract in input.split_where(token => token is :semicolon) {
-    if tract.has(:doubtful_period) and tract.any(token => token is :except(_)) {
-      fail Problem.ambiguous
-    }
-  }
-
-  input.filter(token => token is not :doubtful_period)
 }
 
 type Parser {
@@ -106,26 +94,35 @@ type Parser {
 }
 
 // A township is passed over wherever it stands, since the sections already have theirs.
-fn Parser.skip(edit self, count: Int) {
+fn Parser.skip(edit self) {
   if @rest is [:of | :thereof, ..] { @ofs_read += 1 }
-  @rest = @rest[count..]
-  if @rest is [:township(_), ..] { @rest = @rest[1..] }
+  @rest = @rest[1..]
+  if @rest is [:township(_, _), ..] { @rest = @rest[1..] }
 }
 
 fn Parser.eat(edit self, token: Token) -> Bool {
   if @rest.is_empty() or @rest[0] != token { return false }
-  @skip(1)
+  @skip()
   true
 }
 
 // ## Tracts and exceptions
 
 fn Parser.tract(edit self) -> Tree {
-  [:place(sections), :colon, ..] = @rest else return @tract_without_heading()
-  @skip(2)
+  sections = @heading() else return @tract_without_heading()
   tree = @list_with_exceptions()
   refuse_section_under_heading(tree)
   :placed(tree, sections)
+}
+
+// Reads a place and its colon, if they come next.
+fn Parser.heading(edit self) -> List<Section>? {
+  [:place(sections), ..] = @rest else return none
+  var ahead = Parser { rest: @rest }
+  ahead.skip()
+  if not ahead.eat(:colon) { return none }
+  @rest = ahead.rest
+  sections
 }
 
 fn Parser.tract_without_heading(edit self) -> Tree {
@@ -144,7 +141,7 @@ fn Parser.list_with_exceptions(edit self) -> Tree {
 fn Parser.exceptions(edit self, take base: Tree, start: [Token]) -> Tree {
   var exceptions = List<Tree>()
   while @rest is [:except(is_set_apart), ..] {
-    @skip(1)
+    @skip()
     was_in_exception = replace(edit @is_in_exception, true)
     exception = @list()
     @is_in_exception = was_in_exception
@@ -169,12 +166,12 @@ fn Parser.exceptions(edit self, take base: Tree, start: [Token]) -> Tree {
 // A part never takes its section from beyond the township that follows it. So the N1/2 has none in
 // "the N1/2 of T3N R4W, except the NE1/4 of Sec 12", or in "N1/2, T3N R4W, and the NW1/4 of Sec 5".
 fn reaches_place(from: [Token]) -> Bool {
-  from.first_where(token => token is :place(_) | :township(_)) is some(:place(_))
+  from.first_where(token => token is :place(_) | :township(_, _)) is some(:place(_))
 }
 
 fn Parser.bracketed_exceptions(edit self, take base: Tree, start: [Token]) -> Tree {
   if @rest is not [:open, :except(_), ..] { return base }
-  @skip(1)
+  @skip()
   tree = @exceptions(base, start)
   if not @eat(:close) { fail Problem.bad_grammar }
   tree
@@ -265,7 +262,8 @@ fn Parser.place(edit self, start: [Token]) -> List<Section>? {
   _ = ahead.eat(:of)
   [:place(sections), ..] = ahead.rest else return none
   if not reaches_place(start) { fail Problem.no_section }
-  @rest = ahead.rest[1..]
+  ahead.skip()
+  @rest = ahead.rest
   sections
 }
 
@@ -301,7 +299,7 @@ fn Parser.group(edit self) -> (Tree, Form) {
     return (group, if @ofs_read == ofs_before { :bare } else { :other })
   }
 
-  @skip(1)
+  @skip()
   (:inside(group, @chain()), :fraction_of_another)
 }
 
@@ -324,8 +322,8 @@ fn Parser.chain(edit self) -> Part {
     part = part.within(outer)
     if part.is_too_fine() { fail Problem.too_fine }
 
-    @skip(1)
-    if is_at_outer_part(@rest) { @skip(1) } else if @rest is not [:fraction(_), ..] { return part }
+    @skip()
+    if is_at_outer_part(@rest) { @skip() } else if @rest is not [:fraction(_), ..] { return part }
   }
 }
 

@@ -4,6 +4,7 @@ part meaning
 import ./grammar { Tree }
 import ./land { Land, Section }
 import ./parts { Part }
+import ./periods
 import ./problems { Problem }
 import ./shapes { Shape, Spot }
 import ./tokens
@@ -13,7 +14,9 @@ import ./townships
 const max_squares = 20_000
 
 pub fn read_description(description: Str) -> Land {
-  tree = grammar.parse(townships.locate_sections(tokens.tokenize(description)))
+  located = townships.locate_sections(tokens.tokenize(description))
+  periods.refuse_exception_across_doubtful_period(located)
+  tree = grammar.parse(located)
   var squares_left = max_squares
   evaluate(tree, Part {}, [], edit squares_left)
 }

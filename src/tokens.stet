@@ -1,15 +1,16 @@
 // The second stage of reading a description, which groups its words into fractions, sections,
 // townships and the words that connect them. No word is passed over for being unknown.
-import ./counties { has_stray_apostrophe, skip_county }
+import ./counties { has_stray_apostrophe }
 import ./land { Section, SectionNumber, Township }
 import ./parts { Part }
+import ./periods { Period, read_period }
 import ./problems { Problem }
 import ./words { phrases_in, Words }
 
 pub type Token =
   | fraction(Part)
   | sections(List<SectionNumber>)
-  | township(Township)
+  | township(Township, Period?)
   | place(List<Section>)  // The next stage makes this out of the two above.
   | all
   | the
@@ -18,14 +19,12 @@ pub type Token =
   | except(is_set_apart: Bool)  // That is, by "and", a semicolon or a sentence's period.
   | thereof
   | comma
-  | semicolon
-  | period  // This closes a township. Any other period that ends a sentence is a semicolon.
-  | doubtful_period  // An abbreviated township's, before "and" or a county. It may end a sentence.
+  | semicolon  // A period that ends a sentence is one too.
   | colon
   | open
   | close
 
-const phrases_for_except: [Str] = ["LESS AND EXCEPT", "SAVE AND EXCEPT", "LESS", "EXCEPT"]
+pub const phrases_for_except: [Str] = ["LESS AND EXCEPT", "SAVE AND EXCEPT", "LESS", "EXCEPT"]
 pub const phrases_for_half: [Str] = ["1 / 2", "/ 2", "2", "HALF", "ONE HALF"]
 pub const phrases_for_quarter: [Str] = ["1 / 4", "/ 4", "4", "QUARTER", "ONE QUARTER", "ONE FOURTH"]
 
@@ -39,14 +38,13 @@ pub fn tokenize(description: Str) -> List<Token> {
     token = read_token(edit input, found)
 
     // What leads up to "except", as in "; and except", is summed up in its token.
-    while token is :except(_)
-        and found.last() is some(:comma | :semicolon | :period | :conjunction) {
+    while token is :except(_) and found.last() is some(:comma | :semicolon | :conjunction) {
       _ = found.pop()
     }
 
     found.push(token)
-    if token is :township(_) and read_county_and_period(edit input) is some(ending) {
-      found.push(ending)
+    if token is :township(_, some(period)) and period.read_as(found) is some(punctuation) {
+      found.push(punctuation)
     }
   }
 
@@ -67,7 +65,10 @@ fn read_token(edit input: Words, earlier: [Token]) -> Token {
 
   match input.next() else panic("the caller saw another word") {
     "SEC" => :sections(read_section_numbers(edit input) else fail Problem.bad_section)
-    "T" => :township(read_township(edit input) else fail Problem.bad_township)
+    "T" => {
+      township = read_township(edit input) else fail Problem.bad_township
+      :township(township, read_period(edit input))
+    }
     "ALL" => :all
     "THE" => :the
     "OF" | "IN" => :of
@@ -90,11 +91,11 @@ fn refuse_all_in_a_part(after_all_in: Words) {
 
 // The break may come before a township, as in "; all in T3N R4W,".
 fn ends_in_break(tokens: [Token]) -> Bool {
-  tokens.last_where(token => token is not :comma | :of | :township(_))
-    is some(:conjunction | :semicolon | :period)
+  tokens.last_where(token => token is not :comma | :of | :township(_, _))
+    is some(:conjunction | :semicolon)
 }
 
-fn has_fraction_at(input: Words, offset: Int) -> Bool {
+pub fn has_fraction_at(input: Words, offset: Int) -> Bool {
   ["N", "S", "E", "W"].any(direction => input.has_at(offset, direction))
 }
 
@@ -138,36 +139,6 @@ fn read_township(edit input: Words) -> Township? {
   range = try read_offset(edit input, "E", "W")
   skip_meridian(edit input)
   Township { tier, range }
-}
-
-// Passes over a township's county, and returns the period on either side of it that may end a
-// tract.
-fn read_county_and_period(edit input: Words) -> Token? {
-  may_begin_sentence = input.last_had_period and input.has_at(0, "IN")
-  skip_county(edit input)
-  if read_closing_period(edit input) is some(ending) { return ending }
-
-  // In "R4W. In Adams County, the E1/2", the county may be this tract's or the next one's.
-  var next = 0
-  while input.word_at(next) is some("," | ":" | "AND" | "(") { next += 1 }
-  if may_begin_sentence and has_land_at(input, next) { :doubtful_period } else { none }
-}
-
-// An abbreviation's period may end a sentence as well, and only the words after it can tell.
-fn read_closing_period(edit input: Words) -> Token? {
-  if input.eat(".") { return :period }
-  if not input.last_had_period { return none }
-  if input.has_at(0, "AND") {
-    // "And except" belongs to the tract before it, whether or not a sentence ended.
-    is_exception = phrases_for_except.any(phrase => input.has_at(1, phrase))
-    return if is_exception { none } else { :doubtful_period }
-  }
-
-  if has_land_at(input, 0) { :period } else { none }
-}
-
-fn has_land_at(input: Words, offset: Int) -> Bool {
-  input.word_at(offset) is some("THE" | "ALL" | "SEC") or has_fraction_at(input, offset)
 }
 
 fn read_offset(edit input: Words, positive: Str, negative: Str) -> Int? {

@@ -24,7 +24,7 @@ test "a township has many spellings, and its meridian is passed over" {
     "Twp 3 N Rge 4 W, Gila and Salt River Base and Meridian",
     "Township 3 North, Range 4 West of the 6th P.M.",
   )
-  expect tokenize(text) == [:township(Township { tier: 3, range: -4 })]
+  expect tokenize(text) == [:township(Township { tier: 3, range: -4 }, none)]
 }
 
 test "an exception has many spellings" {
@@ -32,7 +32,7 @@ test "an exception has many spellings" {
   expect tokenize(text) == [:except(false)]
 }
 
-expect tokenize("T12S R1E") == [:township(Township { tier: -12, range: 1 })]
+expect tokenize("T12S R1E") == [:township(Township { tier: -12, range: 1 }, none)]
 expect tokenize("Secs. 1, 2, and 36 and all") == [:sections([1, 2, 36]), :conjunction, :all]
 expect tokenize("Sec. 1. All") == [:sections([1]), :semicolon, :all]
 

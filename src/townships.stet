@@ -3,12 +3,12 @@ import ./land { Section, Township }
 import ./problems { Problem }
 import ./tokens { Token }
 
-// Turns each list of section numbers into a place, and drops the townships that head or follow one.
-// The period that closes a township is dropped from a heading, and otherwise ends a tract as a
-// semicolon does.
+// Turns each list of section numbers into a place. A township that heads its sections is dropped.
+// Any other is kept, without the words that lead up to it, so that no part can reach past it for a
+// section.
 pub fn locate_sections(input: [Token]) -> List<Token> {
-  if input.first() is some(:township(first)) {
-    under_headings(input.filter(token => token is not :doubtful_period), first)
+  if input is [:township(first, _), ..] {
+    under_headings(input, first)
   } else {
     before_townships(input)
   }
@@ -24,12 +24,12 @@ fn under_headings(input: [Token], first: Township) -> List<Token> {
   var output = List<Token>(), current = first, has_section = false
   for at in 1..input.size {
     match (input[at - 1], input[at]) {
-      (:semicolon, :township(next)) if has_section => {
+      (:semicolon, :township(next, _)) if has_section => {
         current = next
         has_section = false
       }
-      (_, :township(_)) => fail Problem.bad_grammar
-      (:township(_), :comma | :colon | :period) => {}
+      (_, :township(_, _)) => fail Problem.bad_grammar
+      (:township(_, _), :comma | :colon) => {}
       (_, token) => {
         output.push(located(token, current))
         if token is :sections(_) { has_section = true }
@@ -47,8 +47,8 @@ fn before_townships(input: [Token]) -> List<Token> {
   var output = List<Token>(), waiting = List<Int>(), tract_has_township = false
   for at, token in input {
     match token {
-      :township(township) => {
-        next = input[at + 1..].first_where(later => later is not :doubtful_period)
+      :township(township, _) => {
+        next = input.get(at + 1)
         if waiting.is_empty() or next is some(:fraction(_) | :of | :thereof | :sections(_)) {
           fail Problem.bad_grammar
         }
@@ -57,12 +57,9 @@ fn before_townships(input: [Token]) -> List<Token> {
         waiting.clear()
         tract_has_township = true
         while output.last() is some(:of | :comma | :semicolon) { _ = output.pop() }
-
-        // One that follows a part is kept, so that the part can't take a later section.
-        if output.last() is some(:place(_)) { continue }
       }
       :sections(_) => waiting.push(output.size)
-      :semicolon | :period => {
+      :semicolon => {
         // These sections could be in this tract's township, or in the next tract's.
         if tract_has_township and not waiting.is_empty() and only is none {
           fail Problem.no_township
@@ -73,7 +70,7 @@ fn before_townships(input: [Token]) -> List<Token> {
       else => {}
     }
 
-    output.push(if token is :period { :semicolon } else { token })
+    output.push(token)
   }
 
   for index in waiting {
@@ -85,7 +82,7 @@ fn before_townships(input: [Token]) -> List<Token> {
 
 fn only_township(input: [Token]) -> Township? {
   named =
-    input.filter_map(token => if token is :township(township) { some(township) } else { none })
+    input.filter_map(token => if token is :township(township, _) { some(township) } else { none })
   first = try named.first()
   if named.all(township => township == first) { first } else { none }
 }
