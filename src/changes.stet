@@ -11,6 +11,11 @@ pub type Change =
   | unwatch(parcel: Id)
   | acknowledge(notice: Int)
 
+// Only claims and proofs ask this.
+fn Change.is_to_document(self) -> Bool {
+  self is :publish(_, _, _) | :correct(_, _) | :locate(_, _) | :dismiss(_)
+}
+
 // If the change is to a document, returns its status.
 pub fn State.apply(edit self, sender: Str, change: Change) -> Status? {
   claim if succeeds { @shows(sender, change, old self) }

@@ -79,10 +79,6 @@ fn outcome_of(edit state: State, sender: Str, change: Change) -> Outcome {
   :saved(state.apply(sender, change) catch refusal { return :refused(refusal) })
 }
 
-fn Change.is_to_document(self) -> Bool {
-  self is :publish(_, _, _) | :correct(_, _) | :locate(_, _) | :dismiss(_)
-}
-
 pub fn other_reviewers_change_is_unseen(
   edit state: State,
   reviewer: Text,

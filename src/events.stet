@@ -1,0 +1,111 @@
+// Works out whom to tell when something becomes of a document, and saves what they're to be told.
+part of state
+
+// What has just become of a document. It went to review, or it was given its land, which is empty
+// if it was dismissed.
+type Event = review(Problem, Mentions) | land(Land)
+
+// Adds a notice for each parcel that the event affects, and opens or ends its alert.
+fn State.announce(edit self, document: Id, event: Event) {
+  claim is_announced(old self, self, :document(document, event))
+
+  number = @documents.read(document, saved => saved.number) else panic("the caller saved it")
+  near = @parcels_near(document, event)
+  spec cause = Cause.document(document, event)
+  for done, key in near {
+    invariant only_adds_notices(old self, self)
+    invariant new_notices_are_due(old self, self, cause)
+    invariant every added: NoticeKey {
+      if is_new(old self, self, added) and @notices.row(added) is some(notice) {
+        every at in done..near.size {
+          if near[at].0 == added.0 { notice.parcel < near[at].1 }
+        }
+      }
+    }
+
+    invariant new_notices_are_in_order(old self, self, cause)
+    invariant every at in 0..done {
+      if (old self).topic_due((near[at].0, near[at].1, document), cause) is not none {
+        has_new_notice(old self, self, (near[at].0, near[at].1, document))
+      }
+    }
+
+    invariant every each: AlertKey {
+      @alerts.row(each)
+        == if near[..done].has((each.0, each.1)) {
+          alert_left(old self, self, each, cause)
+        } else {
+          (old @alerts).row(each)
+        }
+    }
+
+    alert = (key.0, key.1, document)
+    found = @parcels.read(key, watched => event.topic_for(watched, @alerts.has(alert)))
+    topic = (found else panic("the indexes only list parcels that exist")) else continue
+    if topic is :alert(_) { @alerts.put(alert, number) } else { @alerts.remove(alert) }
+    @add_notice(key.0, SavedNotice { document, parcel: key.1, topic })
+  }
+}
+
+fn Event.topic_for(self, watched: Land, is_alerted: Bool) -> Topic? {
+  match self {
+    :review(problem, named) if named.points_into(watched) => :alert(problem)
+    :land(claimed) if watched.overlaps(claimed) => :overlap(watched)
+    :land(_) if is_alerted => :cleared
+    else => none
+  }
+}
+
+// Returns the parcels that an event could affect, each of them once.
+fn State.parcels_near(self, document: Id, event: Event) -> List<ParcelKey> {
+  claim every key: ParcelKey {
+    if @topic_due((key.0, key.1, document), :document(document, event)) is not none {
+      result.has(key)
+    }
+  }
+
+  claim every key in result {
+    @parcels.row(key) is not none or @alerts.row((key.0, key.1, document)) is not none
+  }
+
+  claim every later in 0..result.size {
+    every earlier in 0..later { result[earlier] < result[later] }
+  }
+
+  var keys = Set<ParcelKey>()
+  keys.extend(@alerts_to(document).map(alert => (alert.0, alert.1)))
+  scopes = event.scopes()
+  for done, scope in scopes {
+    invariant every key in keys {
+      @parcels.row(key) is not none or @alerts.row((key.0, key.1, document)) is not none
+    }
+
+    invariant every key: ParcelKey {
+      if @alerts.row((key.0, key.1, document)) is not none { keys.has(key) }
+    }
+
+    invariant every key: ParcelKey {
+      every at in 0..done {
+        if @parcels.row(key) is some(watched) and scopes[at].meets(watched) { keys.has(key) }
+      }
+    }
+
+    keys.extend(@parcels.all_with_key(it => it.scope, scope).keys())
+  }
+
+  keys.keys().sorted()
+}
+
+fn Event.scopes(self) -> List<Scope> {
+  claim every watched: Land {
+    if (self is :review(_, named) and named.points_into(watched))
+        or (self is :land(claimed) and watched.shares_ground(claimed)) {
+      any scope in result { scope.meets(watched) }
+    }
+  }
+
+  match self {
+    :review(_, named) => if named.scope() is some(scope) { [scope] } else { [] }
+    :land(claimed) => claimed.shapes.keys().map(section => Scope.of(section))
+  }
+}
