@@ -70,18 +70,9 @@ pub fn State.apply(edit self, sender: Str, change: Change) -> Status? {
 
   match change {
     :publish(id, description, outcome) => return @publish(id, description, outcome)
-    :correct(id, claimed) => {
-      @correct(id, claimed)
-      return :corrected(claimed)
-    }
-    :locate(id, within) => {
-      @locate(id, within)
-      return :located(within)
-    }
-    :dismiss(id) => {
-      @dismiss(id)
-      return :dismissed
-    }
+    :correct(id, claimed) => return @settle(id, :corrected(claimed))
+    :locate(id, within) => return @settle(id, :located(within))
+    :dismiss(id) => return @settle(id, :dismissed)
     :watch(id, watched) => @watch(sender, id, watched)
     :unwatch(id) => @unwatch(sender, id)
     :acknowledge(number) => @acknowledge(sender, number)

@@ -10,12 +10,7 @@ import ./state { Change, database, State }
 import ./users { User }
 
 pub fn run(user: User, edit feed: Feed, request: Request) -> Text {
-  claim if user.role is not :clerk {
-    State.publish never called
-      and State.correct never called
-      and State.locate never called
-      and State.dismiss never called
-  }
+  claim if user.role is not :clerk { State.publish never called and State.settle never called }
 
   claim before save(sender, change) {
     identical(sender, user) and is_asked_for(change, user, request)

@@ -45,63 +45,34 @@ fn State.publish(edit self, id: Id, description: Str, outcome: Reading) -> Statu
   status
 }
 
-// Takes a document off the review channel, and announces it as claiming the land that a clerk gave.
-fn State.correct(edit self, id: Id, claimed: Land) {
+// What a clerk makes of a document in review.
+type Verdict = Status where it is :corrected(_) | :located(_) | :dismissed
+
+// Takes a document off the review channel, announces any land that the clerk gave it, and returns
+// its status. Giving the same verdict again changes nothing, so a clerk can safely retry.
+fn State.settle(edit self, id: Id, take verdict: Verdict) -> Status {
   claim if (old self).documents_are_numbered() { @documents_are_numbered() }
+  claim if succeeds { identical(result, verdict) }
   claim if (old self).is_in_review(id) {
     succeeds
-      and identical(@status_of(id), some(:corrected(claimed)))
-      and is_announced(old self, self, :document(id, :land(claimed)))
+      and identical(@status_of(id), some(verdict))
+      and is_announced(old self, self, :document(id, :land(@land_of(id) else Land())))
   } else {
-    identical(self, old self)
-      and succeeds == (@status_of(id) is some(:corrected(saved)) and saved == claimed)
+    identical(self, old self) and succeeds == (@status_of(id) is some(saved) and saved == verdict)
   }
 
-  if @end_review(id, :corrected(claimed)) { @announce(id, :land(claimed)) }
-}
+  document = @documents.get(id) else fail Refusal.not_found
+  if document.status == verdict { return verdict }
+  if document.status is not :in_review(_) { fail Refusal.conflict }
 
-// Takes a document off the review channel, and announces that its claim lies somewhere in this
-// land.
-fn State.locate(edit self, id: Id, within: Land) {
-  claim if (old self).documents_are_numbered() { @documents_are_numbered() }
-  claim if (old self).is_in_review(id) {
-    succeeds
-      and identical(@status_of(id), some(:located(within)))
-      and is_announced(old self, self, :document(id, :land(within)))
-  } else {
-    identical(self, old self)
-      and succeeds == (@status_of(id) is some(:located(saved)) and saved == within)
-  }
-
-  if @end_review(id, :located(within)) { @announce(id, :land(within)) }
-}
-
-fn State.dismiss(edit self, id: Id) {
-  claim if (old self).documents_are_numbered() { @documents_are_numbered() }
-  claim if (old self).is_in_review(id) {
-    succeeds
-      and @status_of(id) is some(:dismissed)
-      and is_announced(old self, self, :document(id, :land(Land())))
-  } else {
-    identical(self, old self) and succeeds == (@status_of(id) is some(:dismissed))
-  }
-
-  if @end_review(id, :dismissed) { @announce(id, :land(Land())) }
+  @documents.put(id, Document { ..document, status: verdict })
+  @announce(id, :land(if verdict is :corrected(given) | :located(given) { given } else { Land() }))
+  verdict
 }
 
 spec fn State.status_of(self, id: Id) -> Status? { @documents.row(id)?.status }
 
 spec fn State.is_in_review(self, id: Id) -> Bool { @status_of(id) is some(:in_review(_)) }
-
-// Returns false if the review had already ended in just this way, as it has when a clerk retries.
-fn State.end_review(edit self, id: Id, status: Status) -> Bool {
-  document = @documents.get(id) else fail Refusal.not_found
-  if document.status == status { return false }
-  if document.status is not :in_review(_) { fail Refusal.conflict }
-
-  @documents.put(id, Document { ..document, status })
-  true
-}
 
 // Returns the first document on the review channel with a higher number.
 pub fn State.review_after(self, number: Int) -> (Id, Document)? {

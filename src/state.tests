@@ -17,7 +17,7 @@ test "a reviewer's quota is their own, and is freed when they stop watching" {
 test "the store refuses a change that loses a document or settles it twice" {
   var before = State {}
   _ = before.publish("d1", "Lot 4", Reading.of_text("Lot 4"))
-  before.dismiss("d1")
+  _ = before.settle("d1", :dismissed)
 
   var after = copy before, tx = saved_state.fake_tx("", Moment.epoch())
   match each(0..3) {
@@ -79,7 +79,7 @@ test "a document that went to review before there were alerts only alerts new wa
   _ = state.publish("d1", "Lot 4, Sec 12", Reading.of_text("Lot 4, Sec 12"))
   state.watch("ann", "farm", parcel)
   state.watch("ann", "field", parcel)
-  state.dismiss("d1")
+  _ = state.settle("d1", :dismissed)
   expect state.notice_lines(:ann)
     == ["ALERT 1 d1 field unknown_word Lot 4, Sec 12", "CLEARED 2 d1 field dismissed"]
 }
@@ -93,7 +93,7 @@ test "a new watch is alerted oldest first, and again if it's watched again" {
 
   state.watch("ann", "farm", parcel)
   state.unwatch("ann", "farm")
-  state.dismiss("a")
+  _ = state.settle("a", :dismissed)
   state.watch("ann", "farm", parcel)
   expect state.notice_lines(:ann).map(line => copy line.cut_text(" farm").0)
     == ["ALERT 1 c", "ALERT 2 a", "ALERT 3 b", "ALERT 4 c", "ALERT 5 b"]
