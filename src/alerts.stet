@@ -31,7 +31,7 @@ pub fn State.alerts_of(self, reviewer: Str) -> List<(Int, Id, Id)> {
 fn State.alert_new_watch(edit self, reviewer: Str, id: Id, parcel: Land) {
   spec cause = Cause.new_watch((reviewer, id), parcel)
   claim is_announced(old self, self, cause)
-  claim @notice_counts.differs_only_at(old @notice_counts, reviewer)
+  claim @line_counts.differs_only_at(old @line_counts, reviewer)
 
   waiting = @reviews_pointing_into(parcel)
   prove every each: AlertKey {
@@ -40,20 +40,16 @@ fn State.alert_new_watch(edit self, reviewer: Str, id: Id, parcel: Land) {
   }
 
   for done, (number, document) in waiting {
-    invariant only_adds_notices(old self, self)
-    invariant new_notices_are_due(old self, self, cause)
-    invariant every added: NoticeKey {
-      if is_new(old self, self, added) and @notices.row(added) is some(notice) {
-        every at in done..waiting.size {
-          (@number_of(notice.document), notice.document) < waiting[at]
-        }
+    invariant only_adds_lines(old self, self)
+    invariant new_lines_are_due(old self, self, cause)
+    invariant every added: LineKey {
+      if is_new(old self, self, added) and @lines.row(added) is some(line) {
+        every at in done..waiting.size { (@number_of(line.document), line.document) < waiting[at] }
       }
     }
 
-    invariant new_notices_are_in_order(old self, self, cause)
-    invariant every at in 0..done {
-      has_new_notice(old self, self, (reviewer, id, waiting[at].1))
-    }
+    invariant new_lines_are_in_order(old self, self, cause)
+    invariant every at in 0..done { has_new_line(old self, self, (reviewer, id, waiting[at].1)) }
 
     invariant every each: AlertKey {
       @alerts.row(each)
@@ -69,7 +65,7 @@ fn State.alert_new_watch(edit self, reviewer: Str, id: Id, parcel: Land) {
     some(:in_review(problem)) =
       @documents.read(document, saved => saved.status) else panic("these are in review")
     @alerts.put((reviewer, id, document), number)
-    @add_notice(reviewer, SavedNotice { document, parcel: id, topic: :alert(problem) })
+    @add_line(reviewer, SavedLine { document, parcel: id, topic: :alert(problem) })
   }
 }
 

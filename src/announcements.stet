@@ -1,19 +1,19 @@
 // What it means to announce a document, in the terms that the claims use. None of this is compiled.
 part of state
 
-// A reviewer's name, and the notice's number.
-type NoticeKey = (Text, Int)
+// A reviewer's name, and the line's number.
+type LineKey = (Text, Int)
 
 // What there is to announce.
 spec type Cause = document(Id, Event) | new_watch(ParcelKey, Land)
 
-// Whether the notices and the open alerts went from `before` to `after` by announcing this.
+// Whether the lines and the open alerts went from `before` to `after` by announcing this.
 spec fn is_announced(before: State, after: State, cause: Cause) -> Bool {
-  only_adds_notices(before, after)
-    and new_notices_are_due(before, after, cause)
-    and new_notices_are_in_order(before, after, cause)
+  only_adds_lines(before, after)
+    and new_lines_are_due(before, after, cause)
+    and new_lines_are_in_order(before, after, cause)
     and every key: AlertKey {
-      if before.topic_due(key, cause) is not none { has_new_notice(before, after, key) }
+      if before.topic_due(key, cause) is not none { has_new_line(before, after, key) }
     }
     and every key: AlertKey {
       after.alerts.row(key) == alert_left(before, after, key, cause)
@@ -52,46 +52,43 @@ spec fn alert_left(before: State, after: State, key: AlertKey, cause: Cause) -> 
 
 spec fn State.number_of(self, id: Id) -> Int { @documents.row(id)?.number else 0 }
 
-spec fn State.last_number(self, reviewer: Text) -> Int { @notice_counts.row(reviewer) else 0 }
+spec fn State.last_number(self, reviewer: Text) -> Int { @line_counts.row(reviewer) else 0 }
 
-spec fn is_new(before: State, after: State, key: NoticeKey) -> Bool {
+spec fn is_new(before: State, after: State, key: LineKey) -> Bool {
   before.last_number(key.0) < key.1 <= after.last_number(key.0)
 }
 
-// A reviewer's new notices take their next numbers, and no other notice is added, edited or
+// A reviewer's new lines take their next numbers, and no other line is added, edited or
 // removed.
-spec fn only_adds_notices(before: State, after: State) -> Bool {
+spec fn only_adds_lines(before: State, after: State) -> Bool {
   every reviewer: Text { before.last_number(reviewer) <= after.last_number(reviewer) }
-    and every key: NoticeKey {
+    and every key: LineKey {
       if is_new(before, after, key) {
-        before.notices.row(key) is none and after.notices.row(key) is not none
+        before.lines.row(key) is none and after.lines.row(key) is not none
       } else {
-        identical(after.notices.row(key), before.notices.row(key))
+        identical(after.lines.row(key), before.lines.row(key))
       }
     }
 }
 
-spec fn new_notices_are_due(before: State, after: State, cause: Cause) -> Bool {
-  every key: NoticeKey {
-    if is_new(before, after, key) and after.notices.row(key) is some(notice) {
-      identical(
-        before.topic_due((key.0, notice.parcel, notice.document), cause),
-        some(notice.topic),
-      )
+spec fn new_lines_are_due(before: State, after: State, cause: Cause) -> Bool {
+  every key: LineKey {
+    if is_new(before, after, key) and after.lines.row(key) is some(line) {
+      identical(before.topic_due((key.0, line.parcel, line.document), cause), some(line.topic))
     }
   }
 }
 
 // So no parcel has two about one document, and other reviewers have no say in the order.
-spec fn new_notices_are_in_order(before: State, after: State, cause: Cause) -> Bool {
-  every one: NoticeKey {
-    every other: NoticeKey {
+spec fn new_lines_are_in_order(before: State, after: State, cause: Cause) -> Bool {
+  every one: LineKey {
+    every other: LineKey {
       if is_new(before, after, one)
           and is_new(before, after, other)
           and one.0 == other.0
           and one.1 < other.1
-          and after.notices.row(one) is some(earlier)
-          and after.notices.row(other) is some(later) {
+          and after.lines.row(one) is some(earlier)
+          and after.lines.row(other) is some(later) {
         before.comes_first(earlier, later, cause)
       }
     }
@@ -99,7 +96,7 @@ spec fn new_notices_are_in_order(before: State, after: State, cause: Cause) -> B
 }
 
 // A document's lines go by parcel name, and a new watch's go by their documents' ages.
-spec fn State.comes_first(self, one: SavedNotice, other: SavedNotice, cause: Cause) -> Bool {
+spec fn State.comes_first(self, one: SavedLine, other: SavedLine, cause: Cause) -> Bool {
   match cause {
     :document(_, _) => one.parcel < other.parcel
     :new_watch(_, _) =>
@@ -107,12 +104,12 @@ spec fn State.comes_first(self, one: SavedNotice, other: SavedNotice, cause: Cau
   }
 }
 
-spec fn has_new_notice(before: State, after: State, about: AlertKey) -> Bool {
-  any key: NoticeKey {
+spec fn has_new_line(before: State, after: State, about: AlertKey) -> Bool {
+  any key: LineKey {
     key.0 == about.0
       and is_new(before, after, key)
-      and after.notices.row(key) is some(notice)
-      and notice.parcel == about.1
-      and notice.document == about.2
+      and after.lines.row(key) is some(line)
+      and line.parcel == about.1
+      and line.document == about.2
   }
 }

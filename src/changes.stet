@@ -9,7 +9,7 @@ pub type Change =
   | dismiss(document: Id)
   | watch(parcel: Id, watched: Land)
   | unwatch(parcel: Id)
-  | acknowledge(notice: Int)
+  | acknowledge(number: Int)
 
 // Only claims and proofs ask this.
 fn Change.is_to_document(self) -> Bool {
@@ -21,10 +21,10 @@ pub fn State.apply(edit self, sender: Str, change: Change) -> Status? {
   claim if succeeds { @shows(sender, change, old self) }
   claim if change is :publish(id, _, _) and not (old @documents).has(id) { succeeds }
 
-  // A notice stays as it is until its own reviewer acknowledges that very one.
-  claim every key: NoticeKey {
-    (old @notices).row(key) is none
-      or identical(@notices.row(key), (old @notices).row(key))
+  // A line stays as it is until its own reviewer acknowledges that very one.
+  claim every key: LineKey {
+    (old @lines).row(key) is none
+      or identical(@lines.row(key), (old @lines).row(key))
       or (change is :acknowledge(number) and key.0 == sender and key.1 == number)
   }
 
@@ -56,9 +56,8 @@ pub fn State.apply(edit self, sender: Str, change: Change) -> Status? {
   claim if succeeds and (old self).cause_of(sender, change) is some(cause) {
     is_announced(old self, self, cause)
   } else {
-    identical(@notice_counts, old @notice_counts) and every key: NoticeKey {
-      @notices.row(key) is none or (old @notices).row(key) is not none
-    }
+    identical(@line_counts, old @line_counts)
+      and every key: LineKey { @lines.row(key) is none or (old @lines).row(key) is not none }
   }
 
   claim is_announced_once(old self, self)
@@ -136,6 +135,6 @@ spec fn State.shows(self, sender: Str, change: Change, before: State) -> Bool {
     :dismiss(id) => @status_of(id) is some(:dismissed)
     :watch(id, watched) => @parcels.row((sender, id)) is some(saved) and saved == watched
     :unwatch(id) => @parcels.row((sender, id)) is none
-    :acknowledge(number) => @notices.row((sender, number)) is none
+    :acknowledge(number) => @lines.row((sender, number)) is none
   }
 }

@@ -2,19 +2,19 @@
 part of state
 
 spec fn State.is_consistent(self) -> Bool {
-  @notices_are_sound() and @documents_are_numbered() and @alerts_are_sound()
+  @lines_are_sound() and @documents_are_numbered() and @alerts_are_sound()
 }
 
 pub proof fn new_state_is_consistent() { claim State {}.is_consistent() }
 
-// So a new notice's number is always free, and every notice has some land to describe.
-spec fn State.notices_are_sound(self) -> Bool {
-  every key: NoticeKey {
-    if @notices.row(key) is some(notice) {
+// So a new line's number is always free, and every overlap has some land to describe.
+spec fn State.lines_are_sound(self) -> Bool {
+  every key: LineKey {
+    if @lines.row(key) is some(line) {
       1 <= key.1 <= @last_number(key.0)
-        and (notice.topic is not :overlap(_)
-          or (notice.topic is :overlap(watched)
-            and @land_of(notice.document) is some(claimed)
+        and (line.topic is not :overlap(_)
+          or (line.topic is :overlap(watched)
+            and @land_of(line.document) is some(claimed)
             and watched.shares_ground(claimed)))
     }
   }
@@ -60,11 +60,11 @@ spec fn is_announced_once(before: State, after: State) -> Bool {
       is_announced(before, after, :document(id, :land(claimed)))
     }
   }
-    and every key: NoticeKey {
-      if before.notices.row(key) is none
-          and after.notices.row(key) is some(notice)
-          and notice.topic is :overlap(_) {
-        before.land_of(notice.document) is none and after.land_of(notice.document) is not none
+    and every key: LineKey {
+      if before.lines.row(key) is none
+          and after.lines.row(key) is some(line)
+          and line.topic is :overlap(_) {
+        before.land_of(line.document) is none and after.land_of(line.document) is not none
       }
     }
 }
@@ -74,15 +74,15 @@ spec fn is_announced_once(before: State, after: State) -> Bool {
 spec fn is_alerted_once(before: State, after: State) -> Bool {
   every key: AlertKey {
     if is_newly_pointed_at(before, after, key) {
-      after.alerts.row(key) is not none and has_new_notice(before, after, key)
+      after.alerts.row(key) is not none and has_new_line(before, after, key)
     } else {
       after.alerts.row(key) is none or before.alerts.row(key) is not none
     }
   }
-    and every key: NoticeKey {
-      if is_new(before, after, key) and after.notices.row(key) is some(notice) {
-        (notice.topic is :alert(_))
-          == is_newly_pointed_at(before, after, (key.0, notice.parcel, notice.document))
+    and every key: LineKey {
+      if is_new(before, after, key) and after.lines.row(key) is some(line) {
+        (line.topic is :alert(_))
+          == is_newly_pointed_at(before, after, (key.0, line.parcel, line.document))
       }
     }
 }
@@ -101,40 +101,39 @@ spec fn alerts_end_rightly(before: State, after: State) -> Bool {
       if after.is_in_review(key.2) {
         after.alerts.row(key) is not none
       } else {
-        after.alerts.row(key) is none and has_new_notice(before, after, key)
+        after.alerts.row(key) is none and has_new_line(before, after, key)
       }
     }
   }
-    and every key: NoticeKey {
+    and every key: LineKey {
       if is_new(before, after, key)
-          and after.notices.row(key) is some(notice)
-          and notice.topic is :cleared {
-        before.alerts.row((key.0, notice.parcel, notice.document)) is not none
-          and not after.is_in_review(notice.document)
-          and after.parcels.row((key.0, notice.parcel)) is some(watched)
-          and not (after.land_of(notice.document) is some(claimed)
-            and watched.shares_ground(claimed))
+          and after.lines.row(key) is some(line)
+          and line.topic is :cleared {
+        before.alerts.row((key.0, line.parcel, line.document)) is not none
+          and not after.is_in_review(line.document)
+          and after.parcels.row((key.0, line.parcel)) is some(watched)
+          and not (after.land_of(line.document) is some(claimed) and watched.shares_ground(claimed))
       }
     }
 }
 
 // No change gives a parcel two lines about one document.
 spec fn says_nothing_twice(before: State, after: State) -> Bool {
-  every one: NoticeKey {
-    every other: NoticeKey {
+  every one: LineKey {
+    every other: LineKey {
       if is_new(before, after, one)
           and is_new(before, after, other)
           and one.0 == other.0
           and one.1 < other.1
-          and after.notices.row(one) is some(earlier)
-          and after.notices.row(other) is some(later) {
+          and after.lines.row(one) is some(earlier)
+          and after.lines.row(other) is some(later) {
         earlier.parcel != later.parcel or earlier.document != later.document
       }
     }
   }
 }
 
-// A number is never used again, so a late ACK can't remove a newer notice.
+// A number is never used again, so a late ACK can't remove a newer line.
 spec fn numbers_only_rise(before: State, after: State) -> Bool {
   every reviewer: Text { before.last_number(reviewer) <= after.last_number(reviewer) }
 }

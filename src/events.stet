@@ -5,7 +5,7 @@ part of state
 // if it was dismissed.
 type Event = review(Problem, Mentions) | land(Land)
 
-// Adds a notice for each parcel that the event affects, and opens or ends its alert.
+// Adds a line for each parcel that the event affects, and opens or ends its alert.
 fn State.announce(edit self, document: Id, event: Event) {
   claim is_announced(old self, self, :document(document, event))
 
@@ -13,20 +13,20 @@ fn State.announce(edit self, document: Id, event: Event) {
   near = @parcels_near(document, event)
   spec cause = Cause.document(document, event)
   for done, key in near {
-    invariant only_adds_notices(old self, self)
-    invariant new_notices_are_due(old self, self, cause)
-    invariant every added: NoticeKey {
-      if is_new(old self, self, added) and @notices.row(added) is some(notice) {
+    invariant only_adds_lines(old self, self)
+    invariant new_lines_are_due(old self, self, cause)
+    invariant every added: LineKey {
+      if is_new(old self, self, added) and @lines.row(added) is some(line) {
         every at in done..near.size {
-          if near[at].0 == added.0 { notice.parcel < near[at].1 }
+          if near[at].0 == added.0 { line.parcel < near[at].1 }
         }
       }
     }
 
-    invariant new_notices_are_in_order(old self, self, cause)
+    invariant new_lines_are_in_order(old self, self, cause)
     invariant every at in 0..done {
       if (old self).topic_due((near[at].0, near[at].1, document), cause) is not none {
-        has_new_notice(old self, self, (near[at].0, near[at].1, document))
+        has_new_line(old self, self, (near[at].0, near[at].1, document))
       }
     }
 
@@ -43,7 +43,7 @@ fn State.announce(edit self, document: Id, event: Event) {
     found = @parcels.read(key, watched => event.topic_for(watched, @alerts.has(alert)))
     topic = (found else panic("the indexes only list parcels that exist")) else continue
     if topic is :alert(_) { @alerts.put(alert, number) } else { @alerts.remove(alert) }
-    @add_notice(key.0, SavedNotice { document, parcel: key.1, topic })
+    @add_line(key.0, SavedLine { document, parcel: key.1, topic })
   }
 }
 

@@ -8,40 +8,43 @@ pub type News =
   | alert(Problem, words: Text)
   | cleared(Status)
 
-pub data Notice { document: Id, parcel: Id, news: News }
+pub data NumberedLine { document: Id, parcel: Id, news: News }
 
-fn State.add_notice(edit self, reviewer: Str, take found: SavedNotice) {
-  number = @notice_count(reviewer) + 1
-  @notice_counts.put(reviewer, number)
-  @notices.insert((reviewer, number), found)
+fn State.add_line(edit self, reviewer: Str, take found: SavedLine) {
+  number = @line_count(reviewer) + 1
+  @line_counts.put(reviewer, number)
+  @lines.insert((reviewer, number), found)
 }
 
-pub fn State.notice_count(self, reviewer: Str) -> Size { @notice_counts.get(reviewer) else 0 }
+pub fn State.line_count(self, reviewer: Str) -> Size { @line_counts.get(reviewer) else 0 }
 
-// Returns the reviewer's first unacknowledged notice with a higher number.
-pub fn State.notice_after(self, reviewer: Str, number: Int) -> (Int, Notice)? {
-  claim if result is some((found, notice)) {
-    found > number and @notices.row((reviewer, found)) is some(saved) and @is_told_by(saved, notice)
+// Returns the reviewer's first unacknowledged line with a higher number.
+pub fn State.line_after(self, reviewer: Str, number: Int) -> (Int, NumberedLine)? {
+  claim if result is some((found, line)) {
+    found > number and @lines.row((reviewer, found)) is some(saved) and @is_told_by(saved, line)
   }
 
   // None is passed over.
-  claim every key: NoticeKey {
-    if key.0 == reviewer and key.1 > number and @notices.row(key) is not none {
+  claim every key: LineKey {
+    if key.0 == reviewer and key.1 > number and @lines.row(key) is not none {
       result is some((found, _)) and found <= key.1
     }
   }
 
-  var later = @notices.all().under(reviewer).after((reviewer, number))
+  var later = @lines.all().under(reviewer).after((reviewer, number))
   row = try later.next()
   saved = row.value()
-  (row.key().1, Notice { document: saved.document, parcel: saved.parcel, news: @news_of(saved) })
+  (
+    row.key().1,
+    NumberedLine { document: saved.document, parcel: saved.parcel, news: @news_of(saved) },
+  )
 }
 
-spec fn State.is_told_by(self, saved: SavedNotice, notice: Notice) -> Bool {
-  notice.document == saved.document
-    and notice.parcel == saved.parcel
+spec fn State.is_told_by(self, saved: SavedLine, line: NumberedLine) -> Bool {
+  line.document == saved.document
+    and line.parcel == saved.parcel
     and @documents.row(saved.document) is some(document)
-    and match (saved.topic, document.status, notice.news) {
+    and match (saved.topic, document.status, line.news) {
       (:overlap(watched), :published(claimed) | :corrected(claimed), :claimed(overlap))
         | (:overlap(watched), :located(claimed), :possible(overlap)) =>
           is_shared(overlap, watched, claimed)
@@ -60,8 +63,8 @@ spec fn is_shared(overlap: Land, watched: Land, claimed: Land) -> Bool {
   }
 }
 
-fn State.news_of(self, saved: SavedNotice) -> News {
-  document = @documents.get(saved.document) else panic("a notice's document is kept")
+fn State.news_of(self, saved: SavedLine) -> News {
+  document = @documents.get(saved.document) else panic("a line's document is kept")
   match (saved.topic, document.status) {
     (:overlap(watched), :published(claimed) | :corrected(claimed)) =>
       :claimed(watched.overlap(claimed))
@@ -73,10 +76,10 @@ fn State.news_of(self, saved: SavedNotice) -> News {
 }
 
 fn State.acknowledge(edit self, reviewer: Str, number: Int) {
-  claim @notices.differs_only_at(old @notices, (reviewer, number))
+  claim @lines.differs_only_at(old @lines, (reviewer, number))
   claim succeeds == (1 <= number <= (old self).last_number(reviewer))
-  claim if succeeds { not @notices.has((reviewer, number)) }
+  claim if succeeds { not @lines.has((reviewer, number)) }
 
-  if not 1 <= number <= @notice_count(reviewer) { fail Refusal.not_found }
-  @notices.remove((reviewer, number))
+  if not 1 <= number <= @line_count(reviewer) { fail Refusal.not_found }
+  @lines.remove((reviewer, number))
 }

@@ -24,7 +24,7 @@ data Options is cli.Cli {
   data: cli.File?,      // the folder for the broker's data (data by default)
 }
 
-// A document is saved in one change with all of its notices. Quotas bound those for each reviewer,
+// A document is saved in one change with all of its lines. Quotas bound those for each reviewer,
 // but not in all, so any limit here would keep some documents from ever being published.
 const store_options = saved_state.Options { max_change_bytes: system.no_limit }
 

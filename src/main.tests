@@ -981,7 +981,7 @@ fn connect_all(model: Model, session: Str) {
   for reviewer in Reviewer.all {
     connection = "{reviewer.name} {session}"
     (parcels, pending) = (model.parcel_lines(reviewer), model.pending_lines(reviewer))
-    waiting = model.notice_lines(reviewer)
+    waiting = model.numbered_lines(reviewer)
     expect connect_reviewer(connection, reviewer.name) == waiting.join("\n")
 
     // A client that asks at once is still sent all that's waiting before the reply.
@@ -997,7 +997,7 @@ fn connect_all(model: Model, session: Str) {
 
 // Takes a step, and checks every line that the sender and the reviewers are sent.
 fn take_step(edit model: Model, step: Step, session: Str) {
-  (counts, earlier_reviews) = (model.notice_counts(), model.review_lines())
+  (counts, earlier_reviews) = (model.line_counts(), model.review_lines())
   Exchange { sender, request, reply } = model.take_step(step)
   received = send("{sender?.name else "cy"} {session}", request)
   (first_line, pushed) = received.cut('\n')
@@ -1006,7 +1006,7 @@ fn take_step(edit model: Model, step: Step, session: Str) {
 
   reviews = model.review_lines().filter(line => not earlier_reviews.has(line))
   for at, reviewer in Reviewer.all {
-    expected = model.notice_lines(reviewer, counts[at]) + reviews
+    expected = model.numbered_lines(reviewer, counts[at]) + reviews
     with_reply = if sender == reviewer { pushed else "" } else { "" }
     expect "{with_reply}{receive("{reviewer.name} {session}")}" == expected.join("\n")
   }
@@ -1060,7 +1060,7 @@ test "Ann and the clerk are sent the same lines, whether or not Bo does anything
   for step in steps { exchanges.push(model.take_step(step)) }
 
   others = exchanges.filter(exchange => exchange.sender is not some(:bo))
-  highest_number = model.notice_counts().sum()
+  highest_number = model.line_counts().sum()
   expect seen_by_ann_and_clerk(exchanges, highest_number)
     == seen_by_ann_and_clerk(others, highest_number)
 }

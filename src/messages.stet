@@ -4,7 +4,7 @@ import server/listener
 import ./land { Land }
 import ./problems { Problem }
 import ./protocol { Id }
-import ./state { Document, Notice, Status }
+import ./state { Document, NumberedLine, Status }
 import ./writing
 
 // Intricate land is slow to describe, so this is done where it doesn't hold up other clients.
@@ -13,9 +13,9 @@ pub fn area_and_description(described: Land) -> Text {
     else fail listener.EndReason.aborted
 }
 
-pub fn notice_line(number: Int, notice: Notice) -> Text {
-  subject = "{number} {notice.document} {notice.parcel}"
-  match notice.news {
+pub fn numbered_line(number: Int, line: NumberedLine) -> Text {
+  subject = "{number} {line.document} {line.parcel}"
+  match line.news {
     :claimed(overlap) => "NOTICE {subject} {area_and_description(overlap)}"
     :possible(overlap) => "POSSIBLE {subject} {area_and_description(overlap)}"
     :alert(problem, words) => "ALERT {subject} {problem_and_words(problem, words)}"

@@ -50,7 +50,7 @@ pub table Hint | words: Str                       | places: [Place] {
   elsewhere    | "Lot 4, Secs 11 and 14, T3N R4W" | []
 }
 
-// Documents and notices are counted back from the latest, and may not exist.
+// Documents and numbered lines are counted back from the latest, and may not exist.
 pub type Age = Int where 0 <= it <= 3
 
 pub type Step =
@@ -114,7 +114,7 @@ fn Deed.draft(self) -> deeds.Draft {
 
 data Desk {
   parcels: Map<Parcel, Ground> = Map(),
-  notices: Map<Int, Text> = Map(),
+  lines: Map<Int, Text> = Map(),
   count: Int = 0,
   alerts: List<(Int, Parcel)> = [],  // Each is a filing's index, and a parcel.
 }
@@ -216,12 +216,12 @@ fn Desk.alert(edit self, index: Int, hint: Hint, parcel: Parcel) {
 
 fn Desk.tell(edit self, verb: Str, index: Int, parcel: Parcel, details: Str) {
   @count += 1
-  @notices[@count] = "{verb} {@count} d{index} {parcel.name} {details}"
+  @lines[@count] = "{verb} {@count} d{index} {parcel.name} {details}"
 }
 
 fn Model.acknowledge(edit self, sender: Reviewer, number: Int) -> Exchange {
   edit desk = @desks[Int(sender)]
-  _ = desk.notices.swap_remove(number)
+  _ = desk.lines.swap_remove(number)
   reply = if 1 <= number <= desk.count { "OK" } else { "ERR not_found" }
   Exchange { sender, request: "ACK {number}", reply }
 }
@@ -268,12 +268,12 @@ fn ground_text(ground: Ground) -> Text {
 
 // ## What a new connection should be shown
 
-pub fn Model.notice_lines(self, reviewer: Reviewer, after: Int = 0) -> List<Text> {
-  notices = @desks[Int(reviewer)].notices
-  notices.keys().filter(number => number > after).sorted().map(number => notices[number])
+pub fn Model.numbered_lines(self, reviewer: Reviewer, after: Int = 0) -> List<Text> {
+  lines = @desks[Int(reviewer)].lines
+  lines.keys().filter(number => number > after).sorted().map(number => lines[number])
 }
 
-pub fn Model.notice_counts(self) -> List<Int> { @desks.map(desk => desk.count) }
+pub fn Model.line_counts(self) -> List<Int> { @desks.map(desk => desk.count) }
 
 pub fn Model.parcel_lines(self, reviewer: Reviewer) -> List<Text> {
   parcels = @desks[Int(reviewer)].parcels

@@ -8,7 +8,7 @@ const max_squares_per_reviewer = 100_000
 // A name can't be given to other land while it's in use, so a slip can't end a watch unnoticed.
 fn State.watch(edit self, reviewer: Str, id: Id, parcel: Land) {
   claim @parcels.differs_only_at(old @parcels, (reviewer, id))
-  claim @notice_counts.differs_only_at(old @notice_counts, reviewer)
+  claim @line_counts.differs_only_at(old @line_counts, reviewer)
   claim if (old @parcels).row((reviewer, id)) is some(earlier) {
     succeeds == (earlier == parcel) and identical(self, old self)
   } else if (old self).squares_used(reviewer) + parcel.squares() <= 100_000 {

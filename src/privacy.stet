@@ -1,4 +1,4 @@
-// Proves that what the state gives a reviewer doesn't depend on anyone else's parcels, notices or
+// Proves that what the state gives a reviewer doesn't depend on anyone else's parcels, lines or
 // alerts. Two states that look alike to them give the same answers, and go on looking alike
 // whatever is changed. Nothing calls this code.
 part of state
@@ -17,8 +17,8 @@ spec fn have_same_own_rows(one: State, other: State, reviewer: Text) -> Bool {
     and every key: ParcelKey {
       if key.0 == reviewer { identical(one.parcels.row(key), other.parcels.row(key)) }
     }
-    and every key: NoticeKey {
-      if key.0 == reviewer { identical(one.notices.row(key), other.notices.row(key)) }
+    and every key: LineKey {
+      if key.0 == reviewer { identical(one.lines.row(key), other.lines.row(key)) }
     }
     and every key: AlertKey {
       if key.0 == reviewer { one.alerts.row(key) == other.alerts.row(key) }
@@ -39,16 +39,16 @@ pub proof fn alerts_are_alike(one: State, other: State, reviewer: Text) {
   }
 }
 
-pub proof fn notice_counts_are_alike(one: State, other: State, reviewer: Text) {
+pub proof fn line_counts_are_alike(one: State, other: State, reviewer: Text) {
   require look_alike(one, other, reviewer)
-  claim one.notice_count(reviewer) == other.notice_count(reviewer)
+  claim one.line_count(reviewer) == other.line_count(reviewer)
 }
 
-pub fn notices_are_alike(one: State, other: State, reviewer: Text, number: Int) -> ProofOnly<Bool>
+pub fn lines_are_alike(one: State, other: State, reviewer: Text, number: Int) -> ProofOnly<Bool>
     fails nothing {
   claim result
 
-  (first, second) = (one.notice_after(reviewer, number), other.notice_after(reviewer, number))
+  (first, second) = (one.line_after(reviewer, number), other.line_after(reviewer, number))
   if first is some((_, ours)) and second is some((_, theirs)) {
     proof land.same_ground_is_same_land(ours.news.overlap(), theirs.news.overlap())
   }
@@ -164,7 +164,7 @@ pub fn clerks_change_ends_alike(
   proof_only(not were_alike or (identical(first, second) and look_alike(one, other, reviewer)))
 }
 
-// ## An announcement gives a reviewer the same notices in both states, under the same numbers
+// ## An announcement gives a reviewer the same lines in both states, under the same numbers
 
 spec data Runs { one: State, one_after: State, other: State, other_after: State }
 
@@ -175,9 +175,9 @@ spec fn Runs.both_announce(self, reviewer: Text, cause: Cause) -> Bool {
 }
 
 spec fn Runs.agree_below(self, reviewer: Text, number: Int) -> Bool {
-  every key: NoticeKey {
+  every key: LineKey {
     if key.0 == reviewer and key.1 < number {
-      identical(@one_after.notices.row(key), @other_after.notices.row(key))
+      identical(@one_after.lines.row(key), @other_after.lines.row(key))
     }
   }
 }
@@ -194,10 +194,10 @@ proof fn announcements_are_alike(runs: Runs, reviewer: Text, cause: Cause) {
 
   if not runs.both_announce(reviewer, cause) { return }
   agree_by_induction(runs, reviewer, cause, 1 << 63)
-  ours: NoticeKey = (reviewer, runs.one_after.last_number(reviewer))
-  theirs: NoticeKey = (reviewer, runs.other_after.last_number(reviewer))
-  prove identical(runs.one_after.notices.row(ours), runs.other_after.notices.row(ours))
-  prove identical(runs.one_after.notices.row(theirs), runs.other_after.notices.row(theirs))
+  ours: LineKey = (reviewer, runs.one_after.last_number(reviewer))
+  theirs: LineKey = (reviewer, runs.other_after.last_number(reviewer))
+  prove identical(runs.one_after.lines.row(ours), runs.other_after.lines.row(ours))
+  prove identical(runs.one_after.lines.row(theirs), runs.other_after.lines.row(theirs))
 }
 
 proof fn agree_by_induction(runs: Runs, reviewer: Text, cause: Cause, number: Int) {
@@ -207,9 +207,9 @@ proof fn agree_by_induction(runs: Runs, reviewer: Text, cause: Cause, number: In
 
   if number <= 0 { return }
   agree_by_induction(runs, reviewer, cause, number - 1)
-  prove every key: NoticeKey {
+  prove every key: LineKey {
     if key.0 == reviewer and key.1 == number - 1 {
-      identical(runs.one_after.notices.row(key), runs.other_after.notices.row(key))
+      identical(runs.one_after.lines.row(key), runs.other_after.lines.row(key))
     }
   } by {
     next_comes_no_later(runs, key, cause)
@@ -218,15 +218,15 @@ proof fn agree_by_induction(runs: Runs, reviewer: Text, cause: Cause, number: In
 }
 
 // The other run has to announce the same thing, and hasn't yet, so its next can't be a later one.
-proof fn next_comes_no_later(runs: Runs, key: NoticeKey, cause: Cause) {
+proof fn next_comes_no_later(runs: Runs, key: LineKey, cause: Cause) {
   require runs.both_announce(key.0, cause) and runs.agree_below(key.0, key.1)
-  claim if is_new(runs.one, runs.one_after, key) and runs.one_after.notices.row(key) is some(ours) {
+  claim if is_new(runs.one, runs.one_after, key) and runs.one_after.lines.row(key) is some(ours) {
     is_new(runs.other, runs.other_after, key)
-      and runs.other_after.notices.row(key) is some(theirs)
+      and runs.other_after.lines.row(key) is some(theirs)
       and not runs.one.comes_first(ours, theirs, cause)
   }
 
-  if is_new(runs.one, runs.one_after, key) and runs.one_after.notices.row(key) is some(ours) {
+  if is_new(runs.one, runs.one_after, key) and runs.one_after.lines.row(key) is some(ours) {
     prove runs.other.topic_due((key.0, ours.parcel, ours.document), cause) is not none
   }
 }

@@ -17,7 +17,7 @@ pub type Request =
   | unwatch(parcel: Id)
   | parcels
   | pending
-  | acknowledge(notice: Int)
+  | acknowledge(number: Int)
 
 // A client is sent the case's name, after ERR.
 pub type Refusal =

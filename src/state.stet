@@ -60,17 +60,17 @@ DocumentIndexes is store.Indexes<Id, Document> {
 // intricate as the document. An alert has its problem, which the document loses on leaving review.
 type Topic = overlap(watched: Land) | alert(Problem) | cleared
 
-// Every kind of line that's numbered for a reviewer is saved and delivered as a notice.
-data SavedNotice { document: Id, parcel: Id, topic: Topic }
+// A NOTICE, POSSIBLE, ALERT or CLEARED line, as it's saved for a reviewer.
+data SavedLine { document: Id, parcel: Id, topic: Topic }
 
-SavedNotice is store.Row {
+SavedLine is store.Row {
   version = 2
-  fn upgrade(take old: Match) -> SavedNotice {
-    SavedNotice { document: old.document, parcel: old.parcel, topic: :overlap(old.watched) }
+  fn upgrade(take old: Match) -> SavedLine {
+    SavedLine { document: old.document, parcel: old.parcel, topic: :overlap(old.watched) }
   }
 }
 
-// This is how a notice was saved before there were alerts.
+// This is how a NOTICE was saved before there were alerts.
 data Match { document: Id, parcel: Id, watched: Land }
 Match is store.Row
 
@@ -87,15 +87,17 @@ pub type State {
   parcels: store.Table<ParcelKey, Land, store.InMemory, ParcelIndexes> = store.Table(),
   documents: store.Table<Id, Document, store.InMemory, DocumentIndexes> = store.Table(),
 
-  // Each reviewer's notices are numbered from 1, and are kept until they're acknowledged.
-  notices: store.Table<(Text, Int), SavedNotice> = store.Table(),
-  notice_counts: store.Table<Text, Size> = store.Table(),
+  // Each reviewer's lines are numbered from 1, and are kept until they're acknowledged.
+  lines: store.Table<(Text, Int), SavedLine> = store.Table(),
+  line_counts: store.Table<Text, Size> = store.Table(),
 
   // The alerts that haven't ended, acknowledged or not, each with its document's number.
   alerts: store.Table<AlertKey, Int, store.InMemory, AlertIndexes> = store.Table(),
 }
 
-pub State is store.Tables
+// These two tables were named when a NOTICE was the only numbered line, and saved data still has
+// them under those names.
+pub State is store.Tables { lines as "notices", line_counts as "notice_counts" }
 
 pub const database = saved_state.Database<State>.new()
 

@@ -62,8 +62,8 @@ test "a saved document points at the same sections, though its words are searche
 
 test "a notice that was saved before there were alerts is still an overlap" {
   watched = read_description("NE1/4 Sec 12 T3N R4W")
-  expect SavedNotice.upgrade(Match { document: "d1", parcel: "farm", watched })
-    == SavedNotice { document: "d1", parcel: "farm", topic: :overlap(watched) }
+  expect SavedLine.upgrade(Match { document: "d1", parcel: "farm", watched })
+    == SavedLine { document: "d1", parcel: "farm", topic: :overlap(watched) }
 }
 
 test "a document that went to review before there were alerts only alerts new watches" {
@@ -80,7 +80,7 @@ test "a document that went to review before there were alerts only alerts new wa
   state.watch("ann", "farm", parcel)
   state.watch("ann", "field", parcel)
   _ = state.settle("d1", :dismissed)
-  expect state.notice_lines(:ann)
+  expect state.numbered_lines(:ann)
     == ["ALERT 1 d1 field unknown_word Lot 4, Sec 12", "CLEARED 2 d1 field dismissed"]
 }
 
@@ -95,7 +95,7 @@ test "a new watch is alerted oldest first, and again if it's watched again" {
   state.unwatch("ann", "farm")
   _ = state.settle("a", :dismissed)
   state.watch("ann", "farm", parcel)
-  expect state.notice_lines(:ann).map(line => copy line.cut_text(" farm").0)
+  expect state.numbered_lines(:ann).map(line => copy line.cut_text(" farm").0)
     == ["ALERT 1 c", "ALERT 2 a", "ALERT 3 b", "ALERT 4 c", "ALERT 5 b"]
 }
 
@@ -120,10 +120,10 @@ fn State.reply_to(edit self, exchange: Exchange) -> Text {
   if status is some(current) { "OK {messages.status_text(current)}" } else { "OK" }
 }
 
-fn State.notice_lines(self, reviewer: Reviewer, after: Int = 0) -> List<Text> {
+fn State.numbered_lines(self, reviewer: Reviewer, after: Int = 0) -> List<Text> {
   var lines = List<Text>(), last = after
-  while @notice_after(reviewer.name, last) is some((number, notice)) {
-    lines.push(messages.notice_line(number, notice))
+  while @line_after(reviewer.name, last) is some((number, line)) {
+    lines.push(messages.numbered_line(number, line))
     last = number
   }
 
@@ -140,15 +140,16 @@ fn State.review_lines(self) -> List<Text> {
   lines
 }
 
-test "reviewers get just the notices that the model says" (steps: List<Step>) {
+test "reviewers get just the lines that the model says" (steps: List<Step>) {
   var state = State {}, model = Model()
   for step in steps {
-    counts = model.notice_counts()
+    counts = model.line_counts()
     exchange = model.take_step(step)
     expect (exchange.request, state.reply_to(exchange)) == (exchange.request, exchange.reply)
     expect state.review_lines() == model.review_lines()
     for at, reviewer in Reviewer.all {
-      expect state.notice_lines(reviewer, counts[at]) == model.notice_lines(reviewer, counts[at])
+      expect state.numbered_lines(reviewer, counts[at])
+        == model.numbered_lines(reviewer, counts[at])
       expect state.alerts_of(reviewer.name)
           .map(((_, document, parcel)) => "OPEN {document} {parcel}")
         == model.pending_lines(reviewer)
@@ -156,6 +157,6 @@ test "reviewers get just the notices that the model says" (steps: List<Step>) {
   }
 
   for reviewer in Reviewer.all {
-    expect state.notice_lines(reviewer) == model.notice_lines(reviewer)
+    expect state.numbered_lines(reviewer) == model.numbered_lines(reviewer)
   }
 }

@@ -1,4 +1,5 @@
-// Handles one connection. Only its own task writes to it, so replies and notices never interleave.
+// Handles one connection. Only its own task writes to it, so replies and the feed's lines never
+// interleave.
 import error
 import net
 import server/listener
@@ -68,7 +69,7 @@ fn push_and_read(edit connection: listener.Connection, edit feed: Feed) -> Text?
 // A client may be writing ACKs while it's sent a backlog, and neither side should wait for the
 // other. None is answered until PENDING has replied, so there has to be room for them all.
 fn send_line(edit connection: listener.Connection, feed: Feed, line: Str) {
-  connection.send_while_reading("{line}\n", max_line_size + feed.notices_sent * max_ack_size)
+  connection.send_while_reading("{line}\n", max_line_size + feed.numbered_sent * max_ack_size)
 }
 
 // Returns none if the line isn't a command at all.
