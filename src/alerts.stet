@@ -2,29 +2,52 @@
 // document leaves review or the parcel is unwatched.
 part of state
 
-fn State.alerts_to(self, document: Id) -> List<AlertKey> {
-  claim every key: AlertKey {
-    result.has(key) == (key.2 == document and @alerts.row(key) is not none)
-  }
+// How the claims name the alert that a document may give a parcel, whether or not it's open.
+data Alert { reviewer: Text, parcel: Id, document: Id }
 
-  @alerts.all_with_key(it => it.document, document).keys()
+spec fn Alert.on(parcel: ParcelKey, document: Id) -> Alert {
+  Alert { reviewer: parcel.0, parcel: parcel.1, document }
 }
 
-// Returns the document's number, its name and the parcel's for each, in that order.
-pub fn State.alerts_of(self, reviewer: Str) -> List<(Int, Id, Id)> {
-  claim every (number, document, parcel) in result {
-    @alerts.row((reviewer, parcel, document)) == number
+spec fn Alert.key(self) -> AlertKey { (@reviewer, @parcel, @document) }
+
+spec fn Alert.parcel_key(self) -> ParcelKey { (@reviewer, @parcel) }
+
+// Returns the parcels that have an open alert about a document.
+fn State.parcels_alerted_to(self, document: Id) -> List<ParcelKey> {
+  claim every key: ParcelKey {
+    result.has(key) == (@alerts.row(Alert.on(key, document).key()) is not none)
   }
 
-  claim every key: AlertKey {
-    if key.0 == reviewer and @alerts.row(key) is some(number) { result.has((number, key.2, key.1)) }
+  keys = @alerts.all_with_key(it => it.document, document).keys()
+  keys.map(((reviewer, parcel, _)) => (reviewer, parcel))
+}
+
+// One of a reviewer's own alerts. These go by the document's age, and then by parcel name.
+pub data OpenAlert { document_number: Int, document: Id, parcel: Id }
+pub OpenAlert is Ordered
+
+fn OpenAlert.of(key: AlertKey, document_number: Int) -> OpenAlert {
+  (_, parcel, document) = key
+  OpenAlert { document_number, document, parcel }
+}
+
+pub fn State.alerts_of(self, reviewer: Str) -> List<OpenAlert> {
+  claim every open in result {
+    @alerts.row(Alert.on((reviewer, open.parcel), open.document).key()) == open.document_number
+  }
+
+  claim every alert: Alert {
+    if alert.reviewer == reviewer and @alerts.row(alert.key()) is some(document_number) {
+      result.has(OpenAlert { document_number, document: alert.document, parcel: alert.parcel })
+    }
   }
 
   claim every later in 0..result.size {
     every earlier in 0..later { result[earlier] < result[later] }
   }
 
-  @alerts.all().under(reviewer).to_list().map(((key, number)) => (number, key.2, key.1)).sorted()
+  @alerts.all().under(reviewer).to_list().map(((key, number)) => OpenAlert.of(key, number)).sorted()
 }
 
 // Alerts a parcel to the documents that are still in review, oldest first.
@@ -34,9 +57,11 @@ fn State.alert_new_watch(edit self, reviewer: Str, id: Id, parcel: Land) {
   claim @line_counts.differs_only_at(old @line_counts, reviewer)
 
   waiting = @reviews_pointing_into(parcel)
-  prove every each: AlertKey {
-    (@topic_due(each, cause) is not none)
-      == (each.0 == reviewer and each.1 == id and waiting.has((@number_of(each.2), each.2)))
+  prove every alert: Alert {
+    (@topic_due(alert, cause) is not none)
+      == (alert.reviewer == reviewer
+        and alert.parcel == id
+        and waiting.has((@number_of(alert.document), alert.document)))
   }
 
   for done, (number, document) in waiting {
@@ -49,16 +74,18 @@ fn State.alert_new_watch(edit self, reviewer: Str, id: Id, parcel: Land) {
     }
 
     invariant new_lines_are_in_order(old self, self, cause)
-    invariant every at in 0..done { has_new_line(old self, self, (reviewer, id, waiting[at].1)) }
+    invariant every at in 0..done {
+      has_new_line(old self, self, Alert.on((reviewer, id), waiting[at].1))
+    }
 
-    invariant every each: AlertKey {
-      @alerts.row(each)
-        == if each.0 == reviewer
-            and each.1 == id
-            and waiting[..done].has((@number_of(each.2), each.2)) {
-              some(@number_of(each.2))
+    invariant every alert: Alert {
+      @alerts.row(alert.key())
+        == if alert.reviewer == reviewer
+            and alert.parcel == id
+            and waiting[..done].has((@number_of(alert.document), alert.document)) {
+              some(@number_of(alert.document))
             } else {
-              (old @alerts).row(each)
+              (old @alerts).row(alert.key())
             }
     }
 

@@ -4,6 +4,11 @@ part of state
 // A reviewer's name, and the line's number.
 type LineKey = (Text, Int)
 
+// The parcel and the document that a line is about, if it's saved under this key.
+spec fn SavedLine.subject(self, key: LineKey) -> Alert {
+  Alert { reviewer: key.0, parcel: @parcel, document: @document }
+}
+
 // What there is to announce.
 spec type Cause = document(Id, Event) | new_watch(ParcelKey, Land)
 
@@ -12,27 +17,27 @@ spec fn is_announced(before: State, after: State, cause: Cause) -> Bool {
   only_adds_lines(before, after)
     and new_lines_are_due(before, after, cause)
     and new_lines_are_in_order(before, after, cause)
-    and every key: AlertKey {
-      if before.topic_due(key, cause) is not none { has_new_line(before, after, key) }
+    and every alert: Alert {
+      if before.topic_due(alert, cause) is not none { has_new_line(before, after, alert) }
     }
-    and every key: AlertKey {
-      after.alerts.row(key) == alert_left(before, after, key, cause)
+    and every alert: Alert {
+      after.alerts.row(alert.key()) == alert_left(before, after, alert, cause)
     }
 }
 
 // What a reviewer has to be told about one parcel and one document, if anything.
-spec fn State.topic_due(self, key: AlertKey, cause: Cause) -> Topic? {
+spec fn State.topic_due(self, alert: Alert, cause: Cause) -> Topic? {
   match cause {
     :document(id, event)
-      if id == key.2 and @parcels.row((key.0, key.1)) is some(watched) => match event {
+      if id == alert.document and @parcels.row(alert.parcel_key()) is some(watched) => match event {
         :review(problem, named) => if named.points_into(watched) { :alert(problem) } else { none }
         :land(claimed) if watched.shares_ground(claimed) => :overlap(watched)
-        :land(_) => if @alerts.row(key) is none { none } else { :cleared }
+        :land(_) => if @alerts.row(alert.key()) is none { none } else { :cleared }
       }
     :new_watch(parcel, watched)
-      if parcel == (key.0, key.1)
-        and @calls_for_alert(key.2, watched)
-        and @status_of(key.2) is some(:in_review(problem)) => :alert(problem)
+      if parcel == alert.parcel_key()
+        and @calls_for_alert(alert.document, watched)
+        and @status_of(alert.document) is some(:in_review(problem)) => :alert(problem)
     else => none
   }
 }
@@ -42,10 +47,10 @@ spec fn State.calls_for_alert(self, id: Id, watched: Land) -> Bool {
 }
 
 // An ALERT line opens an alert, and any other line ends it.
-spec fn alert_left(before: State, after: State, key: AlertKey, cause: Cause) -> Int? {
-  match before.topic_due(key, cause) {
-    none => before.alerts.row(key)
-    some(:alert(_)) => after.number_of(key.2)
+spec fn alert_left(before: State, after: State, alert: Alert, cause: Cause) -> Int? {
+  match before.topic_due(alert, cause) {
+    none => before.alerts.row(alert.key())
+    some(:alert(_)) => after.number_of(alert.document)
     some(_) => none
   }
 }
@@ -74,7 +79,7 @@ spec fn only_adds_lines(before: State, after: State) -> Bool {
 spec fn new_lines_are_due(before: State, after: State, cause: Cause) -> Bool {
   every key: LineKey {
     if is_new(before, after, key) and after.lines.row(key) is some(line) {
-      identical(before.topic_due((key.0, line.parcel, line.document), cause), some(line.topic))
+      identical(before.topic_due(line.subject(key), cause), some(line.topic))
     }
   }
 }
@@ -104,12 +109,12 @@ spec fn State.comes_first(self, one: SavedLine, other: SavedLine, cause: Cause) 
   }
 }
 
-spec fn has_new_line(before: State, after: State, about: AlertKey) -> Bool {
+spec fn has_new_line(before: State, after: State, about: Alert) -> Bool {
   any key: LineKey {
-    key.0 == about.0
+    key.0 == about.reviewer
       and is_new(before, after, key)
       and after.lines.row(key) is some(line)
-      and line.parcel == about.1
-      and line.document == about.2
+      and line.parcel == about.parcel
+      and line.document == about.document
   }
 }

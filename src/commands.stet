@@ -85,6 +85,6 @@ fn list_alerts(user: User, edit feed: Feed) -> Text {
   feed.catch_up_with(state)
   alerts = state.alerts_of(user.name)
   var listing = ""
-  for (_, document, parcel) in alerts { listing.add("OPEN {document} {parcel}\n") }
+  for alert in alerts { listing.add("OPEN {alert.document} {alert.parcel}\n") }
   "{listing}OK {alerts.size}"
 }

@@ -33,14 +33,16 @@ spec fn State.documents_are_numbered(self) -> Bool {
 
 // So an open alert can always be ended.
 spec fn State.alerts_are_sound(self) -> Bool {
-  every key: AlertKey {
-    if @alerts.row(key) is some(number) { @is_undecided(key) and number == @number_of(key.2) }
+  every alert: Alert {
+    if @alerts.row(alert.key()) is some(number) {
+      @is_undecided(alert) and number == @number_of(alert.document)
+    }
   }
 }
 
 // Whether the parcel is watched and the document is in review.
-spec fn State.is_undecided(self, key: AlertKey) -> Bool {
-  @parcels.row((key.0, key.1)) is not none and @is_in_review(key.2)
+spec fn State.is_undecided(self, alert: Alert) -> Bool {
+  @parcels.row(alert.parcel_key()) is not none and @is_in_review(alert.document)
 }
 
 spec fn State.land_of(self, id: Id) -> Land? {
@@ -72,36 +74,36 @@ spec fn is_announced_once(before: State, after: State) -> Bool {
 // A parcel is alerted in the change that first has it watched while a document in review points at
 // it, and at no other time.
 spec fn is_alerted_once(before: State, after: State) -> Bool {
-  every key: AlertKey {
-    if is_newly_pointed_at(before, after, key) {
-      after.alerts.row(key) is not none and has_new_line(before, after, key)
+  every alert: Alert {
+    if is_newly_pointed_at(before, after, alert) {
+      after.alerts.row(alert.key()) is not none and has_new_line(before, after, alert)
     } else {
-      after.alerts.row(key) is none or before.alerts.row(key) is not none
+      after.alerts.row(alert.key()) is none or before.alerts.row(alert.key()) is not none
     }
   }
     and every key: LineKey {
       if is_new(before, after, key) and after.lines.row(key) is some(line) {
-        (line.topic is :alert(_))
-          == is_newly_pointed_at(before, after, (key.0, line.parcel, line.document))
+        (line.topic is :alert(_)) == is_newly_pointed_at(before, after, line.subject(key))
       }
     }
 }
 
-spec fn is_newly_pointed_at(before: State, after: State, key: AlertKey) -> Bool {
-  not before.is_undecided(key)
-    and after.parcels.row((key.0, key.1)) is some(watched)
-    and after.calls_for_alert(key.2, watched)
+spec fn is_newly_pointed_at(before: State, after: State, alert: Alert) -> Bool {
+  not before.is_undecided(alert)
+    and after.parcels.row(alert.parcel_key()) is some(watched)
+    and after.calls_for_alert(alert.document, watched)
 }
 
 // An alert stays open until its parcel is unwatched, or until its document leaves review, which
 // gives it a line. CLEARED is only ever such a line, for a parcel that the clerk's land misses.
 spec fn alerts_end_rightly(before: State, after: State) -> Bool {
-  every key: AlertKey {
-    if before.alerts.row(key) is not none and after.parcels.row((key.0, key.1)) is not none {
-      if after.is_in_review(key.2) {
-        after.alerts.row(key) is not none
+  every alert: Alert {
+    if before.alerts.row(alert.key()) is not none
+        and after.parcels.row(alert.parcel_key()) is not none {
+      if after.is_in_review(alert.document) {
+        after.alerts.row(alert.key()) is not none
       } else {
-        after.alerts.row(key) is none and has_new_line(before, after, key)
+        after.alerts.row(alert.key()) is none and has_new_line(before, after, alert)
       }
     }
   }
@@ -109,7 +111,7 @@ spec fn alerts_end_rightly(before: State, after: State) -> Bool {
       if is_new(before, after, key)
           and after.lines.row(key) is some(line)
           and line.topic is :cleared {
-        before.alerts.row((key.0, line.parcel, line.document)) is not none
+        before.alerts.row(line.subject(key).key()) is not none
           and not after.is_in_review(line.document)
           and after.parcels.row((key.0, line.parcel)) is some(watched)
           and not (after.land_of(line.document) is some(claimed) and watched.shares_ground(claimed))

@@ -25,25 +25,26 @@ fn State.announce(edit self, document: Id, event: Event) {
 
     invariant new_lines_are_in_order(old self, self, cause)
     invariant every at in 0..done {
-      if (old self).topic_due((near[at].0, near[at].1, document), cause) is not none {
-        has_new_line(old self, self, (near[at].0, near[at].1, document))
+      if (old self).topic_due(Alert.on(near[at], document), cause) is not none {
+        has_new_line(old self, self, Alert.on(near[at], document))
       }
     }
 
-    invariant every each: AlertKey {
-      @alerts.row(each)
-        == if near[..done].has((each.0, each.1)) {
-          alert_left(old self, self, each, cause)
+    invariant every alert: Alert {
+      @alerts.row(alert.key())
+        == if near[..done].has(alert.parcel_key()) {
+          alert_left(old self, self, alert, cause)
         } else {
-          (old @alerts).row(each)
+          (old @alerts).row(alert.key())
         }
     }
 
-    alert = (key.0, key.1, document)
-    found = @parcels.read(key, watched => event.topic_for(watched, @alerts.has(alert)))
+    (reviewer, parcel) = key
+    alert_key: AlertKey = (reviewer, parcel, document)
+    found = @parcels.read(key, watched => event.topic_for(watched, @alerts.has(alert_key)))
     topic = (found else panic("the indexes only list parcels that exist")) else continue
-    if topic is :alert(_) { @alerts.put(alert, number) } else { @alerts.remove(alert) }
-    @add_line(key.0, SavedLine { document, parcel: key.1, topic })
+    if topic is :alert(_) { @alerts.put(alert_key, number) } else { @alerts.remove(alert_key) }
+    @add_line(reviewer, SavedLine { document, parcel, topic })
   }
 }
 
@@ -59,13 +60,13 @@ fn Event.topic_for(self, watched: Land, is_alerted: Bool) -> Topic? {
 // Returns the parcels that an event could affect, each of them once.
 fn State.parcels_near(self, document: Id, event: Event) -> List<ParcelKey> {
   claim every key: ParcelKey {
-    if @topic_due((key.0, key.1, document), :document(document, event)) is not none {
+    if @topic_due(Alert.on(key, document), :document(document, event)) is not none {
       result.has(key)
     }
   }
 
   claim every key in result {
-    @parcels.row(key) is not none or @alerts.row((key.0, key.1, document)) is not none
+    @parcels.row(key) is not none or @alerts.row(Alert.on(key, document).key()) is not none
   }
 
   claim every later in 0..result.size {
@@ -73,15 +74,15 @@ fn State.parcels_near(self, document: Id, event: Event) -> List<ParcelKey> {
   }
 
   var keys = Set<ParcelKey>()
-  keys.extend(@alerts_to(document).map(alert => (alert.0, alert.1)))
+  keys.extend(@parcels_alerted_to(document))
   scopes = event.scopes()
   for done, scope in scopes {
     invariant every key in keys {
-      @parcels.row(key) is not none or @alerts.row((key.0, key.1, document)) is not none
+      @parcels.row(key) is not none or @alerts.row(Alert.on(key, document).key()) is not none
     }
 
     invariant every key: ParcelKey {
-      if @alerts.row((key.0, key.1, document)) is not none { keys.has(key) }
+      if @alerts.row(Alert.on(key, document).key()) is not none { keys.has(key) }
     }
 
     invariant every key: ParcelKey {

@@ -37,9 +37,13 @@ fn State.squares_used(self, reviewer: Str) -> Size { @parcels.sum_by(it => it.sq
 fn State.unwatch(edit self, reviewer: Str, id: Id) {
   claim @parcels.differs_only_at(old @parcels, (reviewer, id))
   claim succeeds == (old @parcels).has((reviewer, id)) and not @parcels.has((reviewer, id))
-  claim every key: AlertKey {
-    @alerts.row(key)
-      == if succeeds and key.0 == reviewer and key.1 == id { none } else { (old @alerts).row(key) }
+  claim every alert: Alert {
+    @alerts.row(alert.key())
+      == if succeeds and alert.reviewer == reviewer and alert.parcel == id {
+        none
+      } else {
+        (old @alerts).row(alert.key())
+      }
   }
 
   if not @parcels.has((reviewer, id)) { fail Refusal.not_found }

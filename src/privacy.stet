@@ -20,8 +20,8 @@ spec fn have_same_own_rows(one: State, other: State, reviewer: Text) -> Bool {
     and every key: LineKey {
       if key.0 == reviewer { identical(one.lines.row(key), other.lines.row(key)) }
     }
-    and every key: AlertKey {
-      if key.0 == reviewer { one.alerts.row(key) == other.alerts.row(key) }
+    and every alert: Alert {
+      if alert.reviewer == reviewer { one.alerts.row(alert.key()) == other.alerts.row(alert.key()) }
     }
 }
 
@@ -227,6 +227,6 @@ proof fn next_comes_no_later(runs: Runs, key: LineKey, cause: Cause) {
   }
 
   if is_new(runs.one, runs.one_after, key) and runs.one_after.lines.row(key) is some(ours) {
-    prove runs.other.topic_due((key.0, ours.parcel, ours.document), cause) is not none
+    prove runs.other.topic_due(ours.subject(key), cause) is not none
   }
 }

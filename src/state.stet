@@ -74,13 +74,17 @@ SavedLine is store.Row {
 data Match { document: Id, parcel: Id, watched: Land }
 Match is store.Row
 
-// A reviewer's name, their parcel's, and the document's.
+// The fields of an Alert, in order. This stays a tuple, since it's saved as one, and the store only
+// finds rows by their first parts if their key is a tuple.
 type AlertKey = (Text, Id, Id)
 
 data AlertIndexes { document: store.Index<Id> }
 
 AlertIndexes is store.Indexes<AlertKey, Int> {
-  fn add_keys(edit self, key: AlertKey, _number: Int) { @document.add(key.2) }
+  fn add_keys(edit self, key: AlertKey, _number: Int) {
+    (_, _, document) = key
+    @document.add(document)
+  }
 }
 
 pub type State {

@@ -57,7 +57,8 @@ test "a saved document points at the same sections, though its words are searche
 
   state.watch("ann", "farm", read_description("Sec 12 T3N R4W"))
   state.watch("ann", "field", read_description("Sec 11 T3N R4W"))
-  expect state.alerts_of("ann") == [(1, "d1", "field")]
+  expect state.alerts_of("ann")
+    == [OpenAlert { document_number: 1, document: "d1", parcel: "field" }]
 }
 
 test "a notice that was saved before there were alerts is still an overlap" {
@@ -150,8 +151,7 @@ test "reviewers get just the lines that the model says" (steps: List<Step>) {
     for at, reviewer in Reviewer.all {
       expect state.numbered_lines(reviewer, counts[at])
         == model.numbered_lines(reviewer, counts[at])
-      expect state.alerts_of(reviewer.name)
-          .map(((_, document, parcel)) => "OPEN {document} {parcel}")
+      expect state.alerts_of(reviewer.name).map(alert => "OPEN {alert.document} {alert.parcel}")
         == model.pending_lines(reviewer)
     }
   }
