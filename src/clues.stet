@@ -93,8 +93,8 @@ fn read_clue(edit input: Words) -> Clue? {
 
 // The 6 of "R4W, 6th P.M." isn't another range.
 fn is_at_meridian(input: Words) -> Bool {
-  input.number_at(0) is not none
-    and ["ST", "ND", "RD", "TH"].any(ending => input.has_at(1, ending))
+  input.word_at(1) is some("ST" | "ND" | "RD" | "TH")
+    and input.number_at(0) is not none
     and ["P M", "PRINCIPAL", "BASE", "MERIDIAN"].any(title => input.has_at(2, title))
 }
 
