@@ -1,23 +1,23 @@
 # Land Description Watch
 
-A TCP broker that reads the land descriptions in newly recorded documents, and notifies the title reviewers whose parcels they overlap. Each notice has the shared land, as an exact fraction of a section and as a short description. A document that can't be read goes to a clerk for review, and meanwhile alerts the reviewers whose sections it names.
+Title reviewers have to hear about any new claim on land that they're about to insure. This program tells them. It's a broker that reviewers and recording clerks connect to over TCP.
 
-## Running it
+A reviewer watches parcels, which are described as parts of survey sections, such as "the north half of the southeast quarter of Section 12, Township 3 North, Range 4 West". A clerk publishes each newly recorded document with its description. The broker reads the description, and sends a notice to every reviewer whose parcel it overlaps. The notice gives the shared land, as an exact fraction of a section and as a short description.
+
+If the broker can't read a description, the document waits on a review channel until a clerk deals with it. Meanwhile, the broker alerts the reviewers whose sections the text names.
+
+## Try it
+
+Build the broker, and start it with one clerk and one reviewer. It keeps what it saves in the folder `data`.
 
     stet build
     export CLERK_TOKENS=cy:example-token-for-cy
-    export REVIEWER_TOKENS=ann:example-token-for-ann,bo:example-token-for-bo
+    export REVIEWER_TOKENS=ann:example-token-for-ann
     tmp/main --listen 127.0.0.1:7400 --data data
 
-For real use, make each token from 16 random bytes. There's no TLS, so keep the broker on a trusted network or behind a tunnel.
+Run `nc 127.0.0.1 7400` in two more terminals, one for the reviewer ann and one for the clerk cy. Type what follows each `>`, and you'll receive what follows each `<`. A connection that sends nothing in its first minute is closed.
 
-**Unacknowledged notices can fill the broker's memory.** They have no quota, since none may be dropped. Each holds a copy of its parcel, so a reviewer who watches the most that's allowed and never acknowledges can use 8 MB for every document. Once memory is full, no document can be published until notices are acknowledged, so watch the broker's memory, and see that every reviewer's client sends `ACK`. Alerts have no quota either. Each is small, but a text that only says `Sec 12` alerts every parcel in any section 12, and its alerts stay open until a clerk deals with it.
-
-Saved parcels, documents and notices keep their land and status, even if their words would be read another way today. Data from before there were alerts still loads. Its documents in review alert only new watches, so `PENDING` doesn't list them for a parcel that was already watched. They're searched by today's rules, where a later document keeps the sections that it pointed at when it was published. Back the folder up first, since an older broker won't start on data that this one has written.
-
-One broker covers one principal meridian. A meridian's name is read and ignored, as a county's is, so townships with the same numbers always match. Run a separate broker for each meridian.
-
-Connect with a tool such as `nc`. Here `>` is what a client sends, and `<` is what it receives.
+First ann watches a parcel, and cy publishes a document that overlaps it. She gets a notice, and acknowledges it so that it isn't sent again.
 
     ann> AUTH reviewer example-token-for-ann
     ann< OK ann
@@ -30,6 +30,9 @@ Connect with a tool such as `nc`. Here `>` is what a client sends, and `<` is wh
     ann< NOTICE 1 2027-101 farm 1/16 NE1/4 SE1/4 Sec 12 T3N R4W
     ann> ACK 1
     ann< OK
+
+The broker can't read the next document. So cy finds it on the review channel and corrects it, and then ann gets her notice.
+
     cy > PUBLISH 2027-102 The old Miller place
     cy < OK in_review unknown_word
     cy > REVIEWS
@@ -38,8 +41,12 @@ Connect with a tool such as `nc`. Here `>` is what a client sends, and `<` is wh
     cy > CORRECT 2027-102 W2SE4 Sec 12 T3N R4W
     cy < OK corrected
     ann< NOTICE 2 2027-102 farm 1/16 NW1/4 SE1/4 Sec 12 T3N R4W
+
+The last document can't be read either, but it names ann's section, so she's alerted at once. Her alert stays open until cy says where the land is, which turns out to be elsewhere.
+
     cy > PUBLISH 2027-103 Lot 1 of Sec 12
     cy < OK in_review unknown_word
+    cy < REVIEW 2027-103 unknown_word Lot 1 of Sec 12
     ann< ALERT 3 2027-103 farm unknown_word Lot 1 of Sec 12
     ann> PENDING
     ann< OPEN 2027-103 farm
@@ -47,6 +54,14 @@ Connect with a tool such as `nc`. Here `>` is what a client sends, and `<` is wh
     cy > LOCATE 2027-103 NE1/4 Sec 12 T3N R4W
     cy < OK located
     ann< CLEARED 4 2027-103 farm located
+
+Read [Running it for real](#running-it-for-real) before you rely on it.
+
+## How sure it is
+
+The geometry and the rules for what's saved are proved. Once a description has been parsed, a document matches a parcel exactly when they share some ground, and their overlap is exactly that ground. Publishing the document saves one notice for each such parcel, which only that parcel's reviewer can remove.
+
+Parsing a description is only tested. So are finding the sections that an unreadable text points at, wording and sending the lines, signing in, and recovering from a crash. [The last section](#what-is-proved-and-what-is-only-tested) has the full lists. To check it all yourself, run `stet prove` and `stet test --scripts`.
 
 ## The protocol
 
@@ -105,7 +120,9 @@ A client that closes just its sending side, as `nc -N` does, is sent all of thes
 
 A semicolon or a sentence's period ends a tract, unless "except" follows. An exception has to lie inside what's left of the land, and leave some of it.
 
-A part with no section of its own takes the next one in its list, or else its exception's. It never takes one from beyond the township that follows it. So the SW1/4 has none in `Sec 12 and the SW1/4, T3N R4W, and the NW1/4 of Sec 5`, and nor has the N1/2 in `Sec 36; the N1/2 of T3N R4W, except the NE1/4 of Sec 12`. Both are `no_section`.
+A section with no township of its own takes the next one that's named, and does so across a semicolon too. So section 12 is in T4N in `NE1/4 Sec 11 T3N R4W; SE1/4 Sec 12; SW1/4 Sec 1 T4N R4W`. If no township follows the section, or if its tract names one before it and none after it, the problem is `no_township`, unless the whole description names just one. In a description that begins with a township, each township heads the sections after it instead.
+
+A part with no section of its own may take the one that follows its list, as in `N1/2 and SW1/4 of Sec 12`, or the one that its exception names. It never takes one from beyond the township that follows it. So the SW1/4 has none in `Sec 12 and the SW1/4, T3N R4W, and the NW1/4 of Sec 5`, and nor has the N1/2 in `Sec 36; the N1/2 of T3N R4W, except the NE1/4 of Sec 12`. Both are `no_section`.
 
 An abbreviation's period can end a tract only where it closes a township, after its range, meridian, county or state, so the one in "qtr." never does. It ends the tract when another follows at once, beginning with "the", "all", a fraction or a section. It doesn't end it before a meridian, "except" or punctuation. Before "and" or a county, it's in doubt, as explained below. A township that heads its sections may end in a period, however it's spelled, as in `T3N R4W. Sec 1: N1/2. Sec 2: all.`
 
@@ -117,7 +134,7 @@ A description is read in full or not at all. If not, its problem is one of these
 | `bad_fraction`, `bad_section`, `bad_township` | `N1/3`, `NE1/2`, `Sec 37`, or a township with no range |
 | `no_section`, `no_township` | A part that doesn't say where it is |
 | `bad_grammar` | Words that are missing or out of order |
-| `ambiguous` | `NE1/4, SW1/4`, which could mean "and" or "of", and the wordings below |
+| `ambiguous` | `NE1/4, SW1/4`, and the other wordings that the broker won't guess at, below |
 | `bad_exception` | `SE1/4 except the N1/2`, since the section's north half isn't in the SE1/4 |
 | `too_fine` | A side that's halved more than eight times, to under 20 feet |
 | `too_complex` | Thousands of parts, or brackets 32 deep |
@@ -126,7 +143,7 @@ A description is read in full or not at all. If not, its problem is one of these
 
 A county may follow any township, or its meridian, after a comma, "in" or both. It's written `Adams County`, `County of Weld` or `the County of Weld`, and "Parish" means the same. Its state may follow after a comma, as `Nebraska` or `State of North Dakota`. That's any of the fifty, spelled out, and a state with no county isn't read. The description may then go on as it may after a spelled-out meridian.
 
-Both are ignored. The broker doesn't check that a county exists or lies in its state, never compares counties, and never writes one in the land that it sends. A document that went to review before counties were read stays there until a clerk deals with it.
+Both are ignored. The broker doesn't check that a county exists or lies in its state, never compares counties, and never writes one in the land that it sends.
 
 These names are read, in any case:
 
@@ -139,6 +156,10 @@ An apostrophe anywhere but in a county's name makes a text's problem `unknown_wo
 Any other name goes to review. If any words at all could be a name, the broker would drop the ones that matter in `outside Adams County` or `County of Weld and Outlot B`. To have another name read, add it to src/counties.stet.
 
 ### Wording that the broker won't guess at
+
+**A comma without "and".** `NE1/4, SW1/4` is `ambiguous`, since the comma could mean "and" or "of". An "and" has to follow such a comma before the list ends or names its section.
+
+**A section under a heading.** `Sec 12: NE1/4 Sec 13` is `ambiguous`, since the part may lie in either section.
 
 **A list that ends in "of the".** `the N1/2 and the SW1/4 of the SE1/4` may or may not put the N1/2 in the SE1/4. The question comes up whenever "the X of" a part, or "the X in" one, comes just after a part that has no "of" and no section of its own, in an exception too. The broker takes that earlier part and X as parts of one square. If they share no ground, the description is `ambiguous`. If they share some, as in `the NE1/4 and the N1/2 of the SE1/4`, they're read as separate parts, so use brackets if you mean otherwise. Without the second "the", it's always `ambiguous`. Here "all of the N1/2" counts as "the N1/2", on either side, and "thereof" counts as an "of". The earlier part may be a group in brackets, and its ground is what its own exceptions leave.
 
@@ -171,6 +192,8 @@ Any other name goes to review. If any words at all could be a name, the broker w
 | the N1/2 of one | `N1/2 of Sec 1 (except the NE1/4) and SW1/4 of Secs 1 and 2` |
 
 **A section that's named again after a comma.** `N1/2 (except the NE1/4 of Sec 12), Sec 12` is `ambiguous`, since the last words may claim the whole section or just say where the part lies. Name the section once, or write `and all of Sec 12`.
+
+**"Thereof" after another part.** `N1/2 except the NE1/4 and NW1/4 thereof` is `ambiguous`, since "thereof" may or may not cover both quarters. So is a "thereof" that has no single part to refer to, as in `NE1/4 and SW1/4 except the N1/2 thereof`.
 
 **"Thereof" after another exception.** In `Sec 12 except the NE1/4 less the SW1/4 thereof`, "thereof" may mean the section or the NE1/4. An exception that says "thereof" is `ambiguous` when it comes straight after another exception from the same land. It's read if "and", a semicolon or a sentence's period separates them, even before a township, as in `; all in T3N R4W, except`. A comma isn't enough, and nor is an abbreviation's period, as in `R4W. Except`, or the "and" in "less and except" or "save and except". A "thereof" in the later exception's own exception, as in `less the SW1/4 (less the N1/2 thereof)`, doesn't make it ambiguous.
 
@@ -222,7 +245,7 @@ These could mean something else, and don't go to review. `CHECK` shows how any d
 | `Sec 12 except the NE1/4, excepting therefrom the SE1/4` | an exception of the section's own SE1/4 | `Sec 12 except (the NE1/4 less the SE1/4 thereof)` |
 | `Sec 11 T3N R4W, and Sec 12, and Sec 1 T4N R4W` | section 12 of T4N | `Secs 11 and 12 T3N R4W, and Sec 1 T4N R4W` |
 
-With its only "and" inside the brackets, as in `Sec 12, (NE1/4 and SE1/4), Sec 13`, such a list is `ambiguous`.
+Unlike `Sec 12, (NE1/4) and SE1/4, Sec 13`, a list whose only "and" is inside the brackets, as in `Sec 12, (NE1/4 and SE1/4), Sec 13`, is `ambiguous`.
 
 ## What a text in review points at
 
@@ -255,7 +278,19 @@ Section numbers outside 1 to 36 don't count, and nor does a township or range 0.
 - A short form can't list its townships, so T4N is missed in `12-3N and 4N-4W`. A list before one only counts if its township has a direction, so the 12 is missed in `12 and 13-3-4`.
 - A direction straight after a lone number is always its own, so `Range 4 East Main Street` is only in the east.
 
-## How sure it is
+## Running it for real
+
+Make each token from 16 random bytes. To have several clerks or reviewers, put commas between them, as in `ann:TOKEN,bo:TOKEN`. There's no TLS, so keep the broker on a trusted network or behind a tunnel.
+
+One broker covers one principal meridian. A meridian's name is read and ignored, as a county's is, so townships with the same numbers always match. Run a separate broker for each meridian.
+
+**Unacknowledged notices can fill the broker's memory.** They have no quota, since none may be dropped. Each holds a copy of its parcel, so a reviewer who watches the most that's allowed and never acknowledges can use 8 MB for every document. Once memory is full, no document can be published until notices are acknowledged, so watch the broker's memory, and see that every reviewer's client sends `ACK`. Alerts have no quota either. Each is small, but a text that only says `Sec 12` alerts every parcel in any section 12, and its alerts stay open until a clerk deals with it.
+
+Saved parcels, documents and notices keep their land and status, even if their words would be read another way today. So a document that went to review before counties were read stays there until a clerk deals with it.
+
+Data from before there were alerts still loads. Its documents in review alert only new watches, so `PENDING` doesn't list them for a parcel that was already watched. They're searched by today's rules, where a later document keeps the sections that it pointed at when it was published. Back the folder up first, since an older broker won't start on data that this one has written.
+
+## What is proved and what is only tested
 
 The proofs cover the calls that return. They don't rule out a panic, which ends that connection, and they take the library's store on trust. Writing land to disk and loading it again is only tested.
 

@@ -1,6 +1,7 @@
 // The wordings that could fairly mean two things. Each is refused, since a wrong guess could hide a
-// claim from a reviewer, by a function that's named as README.md names the wording. The rest are
-// found earlier, by `refuse_all_in_a_part` in tokens.stet and by periods.stet.
+// claim from a reviewer, by a function that's named as README.md names the wording. A few are found
+// elsewhere: "all in" a part by tokens.stet, a period that's in doubt by periods.stet, and a
+// "thereof" with no single part to refer to by reading.stet.
 part of grammar
 
 // ## Between two items of a list

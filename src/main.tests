@@ -90,6 +90,35 @@ const field_alert = "ALERT 1 d1 field unknown_word Lot 4 and the SE1/4 of Sec 12
 const woods_alert = "ALERT 1 d1 woods unknown_word Lot 4 and the SE1/4 of Sec 12 T3N R4W"
 const field_alert_and_notice = "{field_alert}\nNOTICE 2 d1 field 1/8 N1/2 SE1/4 Sec 12 T3N R4W"
 
+// ## README.md's example
+
+const readme: [u8] = embed "../README.md"
+
+test "README.md's example runs as shown" {
+  // Each step is who sends a line, that line, and all that Ann and Cy then receive.
+  var steps = List<(Text, Text, Map<Text, List<Text>>)>()
+  for line in readme.utf8_lossy().lines() {
+    user = ["ann", "cy"].first_where(name => line.starts_with("    {name}")) else continue
+    rest = line.trim().trim_prefix(user).trim()
+    if rest.strip_prefix("> ") is some(request) {
+      steps.push((user, request.replace("example-token-for", "the-test-token-of"), Map()))
+    } else if rest.strip_prefix("< ") is some(received) {
+      steps[steps.size - 1].2.get_or_insert(user, []).push(received)
+    }
+  }
+
+  expect steps.size > 10
+  with_server(() => {
+    for (sender, request, shown) in steps {
+      reply = send(sender, request)
+      for user in ["ann", "cy"] {
+        received = if user == sender { reply } else { receive(user) }
+        expect (request, user, received) == (request, user, (shown.get(user) else []).join("\n"))
+      }
+    }
+  })
+}
+
 // ## Signing in and requests
 
 test "a client that doesn't sign in is turned away" {
